@@ -1,0 +1,127 @@
+// Works out the least and the most that one meter could have counted in a period. A meter only
+// counts up, and nothing else is supposed about what it did between two readings. All energy is in
+// watt-hours.
+
+// What a meter shows. This is nine digits of kWh, which is more than any dial has.
+pub type Count = Int where 0 <= it < 1_000_000_000_000
+
+pub data Reading { at: Moment, count: Count }
+pub data Period { start: Moment, end: Moment } where start < end
+
+// Why the readings set no upper limit.
+pub type Gap = never_read | not_read_before | not_read_after | only_read_during | contradictory
+
+// There's no number to take for a missing upper limit, so it can't be mistaken for zero.
+pub type Limit = at_most(Count) | unknown(Gap)
+
+pub data Usage { least: Count, most: Limit }
+
+pub spec fn allows(usage: Usage, used: Int) -> Bool {
+  usage.least <= used and if usage.most is :at_most(most) { used <= most }
+}
+
+// Whether the meter could have shown `count` at that moment.
+pub spec fn could_show(readings: [Reading], at: Moment, count: Int) -> Bool {
+  every reading in readings {
+    (reading.at > at or reading.count <= count) and (reading.at < at or count <= reading.count)
+  }
+}
+
+// Whether one meter that only counts up could have given all of these readings.
+pub spec fn agree(readings: [Reading]) -> Bool {
+  every a in readings {
+    every b in readings {
+      if a.at <= b.at { a.count <= b.count }
+    }
+  }
+}
+
+// The readings may come in any order.
+pub fn measure(readings: [Reading], period: Period) -> Usage {
+  // **A true range.** Whatever the meter really showed at the two ends, the difference is in range.
+  claim every first: Int {
+    every last: Int {
+      if could_show(readings, period.start, first)
+          and could_show(readings, period.end, last)
+          and first <= last {
+        allows(result, last - first)
+      }
+    }
+  }
+
+  // **Unread isn't zero.** There's an upper limit only if readings that agree enclose the period.
+  claim (result.most is :at_most(_))
+    == (agree(readings)
+      and (any reading in readings { reading.at <= period.start })
+      and (any reading in readings { reading.at >= period.end }))
+
+  if not are_consistent(readings) { return Usage { least: 0, most: :unknown(:contradictory) } }
+
+  // The use is smallest if the meter was as high as it could be at the start, and as low as it
+  // could be at the end. Those two can cross, if it wasn't read during the period.
+  least = match (ceiling_at(readings, period.start), floor_at(readings, period.end)) {
+    (some(first), some(last)) if first < last => last - first
+    else => 0
+  }
+
+  most: Limit = match (floor_at(readings, period.start), ceiling_at(readings, period.end)) {
+    (some(first), some(last)) => :at_most(last - first)
+    (some(_), none) => :unknown(:not_read_after)
+    (none, some(_)) => :unknown(:not_read_before)
+    (none, none) => :unknown(if readings.is_empty() { :never_read } else { :only_read_during })
+  }
+
+  Usage { least, most }
+}
+
+// The least that the meter can have shown at that moment.
+fn floor_at(readings: [Reading], at: Moment) -> Count? {
+  readings.filter(reading => reading.at <= at).max_by(reading => reading.count)?.count
+}
+
+// The most that the meter can have shown at that moment.
+fn ceiling_at(readings: [Reading], at: Moment) -> Count? {
+  readings.filter(reading => reading.at >= at).min_by(reading => reading.count)?.count
+}
+
+spec fn is_in_step(earlier: Reading, later: Reading) -> Bool {
+  earlier.count <= later.count and if earlier.at == later.at { earlier.count == later.count }
+}
+
+// A meter that goes backward was replaced, rolled over or was misread.
+fn are_consistent(readings: [Reading]) -> Bool {
+  claim result == agree(readings)
+
+  in_order = readings.sorted_by(reading => reading.at)
+  for i in 1..in_order.size {
+    invariant every j in 0..min(i, in_order.size) {
+      every k in 0..=j { is_in_step(in_order[k], in_order[j]) }
+    }
+
+    earlier = in_order[i - 1]
+    later = in_order[i]
+    if later.count < earlier.count { return false }
+    if later.at == earlier.at and later.count != earlier.count { return false }
+  }
+
+  true
+}
+
+// Returns the readings in the period, and the nearest on each side of it. Those further out can't
+// narrow the range, and would let a meter that was replaced years ago spoil every later period.
+pub fn nearest(readings: [Reading], period: Period) -> List<Reading> {
+  claim every reading in result { readings.has(reading) }
+
+  // A reading is left out only if another lies between it and the period.
+  claim every reading in readings {
+    result.has(reading) or any other in readings {
+      reading.at < other.at <= period.start or period.end <= other.at < reading.at
+    }
+  }
+
+  start = readings.filter(reading => reading.at <= period.start).max_by(reading => reading.at)?.at
+    else period.start
+  end = readings.filter(reading => reading.at >= period.end).min_by(reading => reading.at)?.at
+    else period.end
+  readings.filter(reading => start <= reading.at <= end)
+}
