@@ -1,0 +1,149 @@
+// The wiring tree: what feeds each node of the network, and where each household is connected.
+import json { Json }
+
+// The wiring as the powerhouse lists it, in any order. A node is a pole, a junction or the plant.
+pub data Listing is Json { nodes: List<ListedNode>, households: List<ListedHousehold> }
+pub data ListedNode is Json { id: Text, parent: Text? = none, metered: Bool = false }
+pub data ListedHousehold is Json { id: Text, node: Text }
+
+// A node's meter counts all that the node passes on, including to the households at that node.
+pub data Node { id: Text, parent: Size, is_metered: Bool }
+pub data Household { id: Text, node: Size }
+
+// The plant is node 0, and is its own parent.
+pub type Tree { pub readonly nodes: List<Node>, pub readonly households: List<Household> }
+  claim @nodes.size > 0 and @nodes[0].is_metered
+  claim every at in 1..@nodes.size { @nodes[at].parent < at }
+  claim every household in @households { household.node < @nodes.size }
+
+pub type Mistake =
+  | no_plant
+  | two_plants(Text, Text)
+  | unmetered_plant(Text)
+  | repeated_node(Text)
+  | unknown_parent(Text, Text)
+  | not_fed(Text)
+  | repeated_household(Text)
+  | unknown_node(Text, Text)
+
+pub fn Mistake.message(self) -> Text {
+  match self {
+    :no_plant => "there's no plant, which is the node with no parent"
+    :two_plants(a, b) => "nodes {a} and {b} both have no parent, but only the plant can have none"
+    :unmetered_plant(id) => "the plant, {id}, has no meter"
+    :repeated_node(id) => "node {id} is listed twice"
+    :unknown_parent(id, parent) => "node {id} is fed from {parent}, which isn't listed"
+    :not_fed(id) => "node {id} is fed from a loop, and not from the plant"
+    :repeated_household(id) => "household {id} is listed twice"
+    :unknown_node(id, node) => "household {id} is connected to {node}, which isn't listed"
+  }
+}
+
+pub fn build(listing: Listing) -> Tree {
+  // **Every household has one place,** which is the node that it's listed at.
+  claim if succeeds {
+    result.households.size == listing.households.size and every at, listed in listing.households {
+      result.households[at].id == listed.id
+        and result.nodes[result.households[at].node].id == listed.node
+    }
+  }
+
+  claim if succeeds {
+    every at, listed in listing.households {
+      every other in listing.households[..at] { other.id != listed.id }
+    }
+  }
+
+  nodes = from_the_plant_down(listing.nodes)
+  var positions = Map<Text, Size>()
+  for at, node in nodes {
+    invariant every id, position in positions { position < nodes.size and nodes[position].id == id }
+
+    positions[node.id] = at
+  }
+
+  if listing.nodes.first_where(listed => not positions.has(listed.id)) is some(cut_off) {
+    fail Mistake.not_fed(cut_off.id)
+  }
+
+  var households = List<Household>(), seen = Set<Text>()
+  for at, listed in listing.households {
+    invariant households.size == at
+    invariant every household in households { household.node < nodes.size }
+    invariant every i in 0..at {
+      households[i].id == listing.households[i].id
+        and nodes[households[i].node].id == listing.households[i].node
+    }
+
+    invariant every i in 0..at { seen.has(listing.households[i].id) }
+    invariant every i in 0..at {
+      every other in listing.households[..i] { other.id != listing.households[i].id }
+    }
+
+    if seen.has(listed.id) { fail Mistake.repeated_household(listed.id) }
+    seen.add(listed.id)
+    node = positions.get(listed.node) else fail Mistake.unknown_node(listed.id, listed.node)
+    households.push(Household { id: listed.id, node })
+  }
+
+  Tree { nodes, households }
+}
+
+// Returns the nodes that the plant feeds, following each line to its end before the next.
+fn from_the_plant_down(listed: [ListedNode]) -> List<Node> {
+  claim if succeeds { result.size > 0 and result[0].is_metered }
+  claim if succeeds {
+    every at in 1..result.size { result[at].parent < at }
+  }
+
+  children = children_by_parent(listed)
+  plant = find_plant(listed)
+  if not plant.metered { fail Mistake.unmetered_plant(plant.id) }
+
+  var nodes = List<Node>()
+  var waiting: List<Node> = [Node { id: plant.id, parent: 0, is_metered: true }]
+  while waiting.pop() is some(node) {
+    invariant if nodes.is_empty() {
+      waiting.size == 1 and waiting[0].is_metered
+    } else {
+      nodes[0].is_metered and every next in waiting { next.parent < nodes.size }
+    }
+
+    invariant every at in 1..nodes.size { nodes[at].parent < at }
+
+    fed = children.get(node.id) else panic("every listed node has an entry")
+    for child in fed.reversed() {
+      invariant every next in waiting { next.parent <= nodes.size }
+
+      waiting.push(Node { id: child.id, parent: nodes.size, is_metered: child.metered })
+    }
+
+    nodes.push(node)
+  }
+
+  nodes
+}
+
+fn find_plant(listed: [ListedNode]) -> ListedNode {
+  match listed.filter(node => node.parent is none) {
+    [] => fail Mistake.no_plant
+    [plant] => plant
+    [first, second, ..] => fail Mistake.two_plants(first.id, second.id)
+  }
+}
+
+fn children_by_parent(listed: [ListedNode]) -> Map<Text, List<ListedNode>> {
+  var children = Map<Text, List<ListedNode>>()
+  for node in listed {
+    if children.has(node.id) { fail Mistake.repeated_node(node.id) }
+    children[node.id] = []
+  }
+
+  for node in listed {
+    parent = node.parent else continue
+    edit siblings = children.get(parent) else fail Mistake.unknown_parent(node.id, parent)
+    siblings.push(node)
+  }
+
+  children
+}
