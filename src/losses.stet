@@ -1,0 +1,161 @@
+// Subtracts what was drawn from a line from what was supplied to it, and judges what's left. All
+// energy is in watt-hours.
+import ./usage { Count, Usage, allows }
+
+// An end of the range is none if the readings set no limit there. Either can be negative, since
+// the meters below a line may be able to account for more than it was supplied.
+pub data Loss { least: Int?, most: Int? }
+
+pub type Percent = Decimal(2) where 0 <= it <= 100
+
+// How much a section may lose in the period. A share is of what the section was supplied.
+pub type Allowance = share(Percent) | fixed(Count)
+
+pub type Verdict =
+  | inspect     // it lost more than the allowance, whatever happened between the readings
+  | impossible  // more was drawn than supplied, so a meter or the wiring tree is wrong
+  | unclear     // the gaps between readings leave it open
+  | within_allowance
+
+// Whether each meter could really have counted the amount at its position.
+pub spec fn allow_all(usages: [Usage], amounts: [Int]) -> Bool {
+  amounts.size == usages.size and every at, usage in usages { allows(usage, amounts[at]) }
+}
+
+pub spec fn covers(loss: Loss, lost: Int) -> Bool {
+  (if loss.least is some(least) { least <= lost }) and (if loss.most is some(most) { lost <= most })
+}
+
+// Whether a real loss is too much, with no ranges and no rounding.
+pub spec fn is_excessive(lost: Int, supplied: Int, allowance: Allowance) -> Bool {
+  match allowance {
+    :share(percent) => lost * 10_000 > supplied * percent.units
+    :fixed(amount) => lost > amount
+  }
+}
+
+pub fn subtract(supplied: Usage, drawn: [Usage]) -> Loss {
+  // **A true range.** Whatever each meter really counted, the loss is in range.
+  claim every real_supply: Int {
+    every amounts: [Int] {
+      if allows(supplied, real_supply) and allow_all(drawn, amounts) {
+        covers(result, real_supply - amounts.sum())
+      }
+    }
+  }
+
+  // **Unread isn't zero.** One meter with no upper limit could explain any loss.
+  claim (result.least is none) == drawn.any(usage => usage.most is :unknown(_))
+
+  // **No wider than it has to be.**
+  claim if result.least is some(least) {
+    least
+      == supplied.least - drawn.sum(usage => if usage.most is :at_most(most) { most } else { 0 })
+  }
+
+  claim if supplied.most is :at_most(supply) {
+    result.most is some(most) and most == supply - drawn.sum(usage => usage.least)
+  }
+
+  least = if most_used(drawn) is some(used) { supplied.least - used } else { none }
+  most = if supplied.most is :at_most(supply) { supply - least_used(drawn) } else { none }
+  Loss { least, most }
+}
+
+pub fn least_used(usages: [Usage]) -> Int {
+  claim result == usages.sum(usage => usage.least)
+  claim every amounts: [Int] {
+    if allow_all(usages, amounts) { result <= amounts.sum() }
+  }
+
+  var total = 0
+  for at, usage in usages {
+    invariant total == usages[..at].sum(each => each.least)
+    invariant every amounts: [Int] {
+      if allow_all(usages, amounts) { total <= amounts[..at].sum() }
+    }
+
+    total += usage.least
+  }
+
+  total
+}
+
+pub fn most_used(usages: [Usage]) -> Int? {
+  claim (result is none) == usages.any(usage => usage.most is :unknown(_))
+  claim if result is some(total) {
+    total == usages.sum(usage => if usage.most is :at_most(most) { most } else { 0 })
+  }
+
+  claim if result is some(total) {
+    every amounts: [Int] {
+      if allow_all(usages, amounts) { amounts.sum() <= total }
+    }
+  }
+
+  var total = 0
+  for at, usage in usages {
+    invariant total == usages[..at].sum(each => if each.most is :at_most(most) { most } else { 0 })
+    invariant every amounts: [Int] {
+      if allow_all(usages, amounts) { amounts[..at].sum() <= total }
+    }
+
+    :at_most(most) = usage.most else return none
+    total += most
+  }
+
+  total
+}
+
+// A share is taken of the least supply, since that's the supply that gives the smallest loss. Any
+// more that was supplied was all lost, so it can't bring the loss back under the share.
+pub fn Allowance.amount(self, supplied: Usage) -> Count {
+  match self {
+    :share(percent) => supplied.least * percent.units / 10_000
+    :fixed(amount) => amount
+  }
+}
+
+pub fn judge(loss: Loss, allowed: Count) -> Verdict {
+  // **The rule for flagging.**
+  claim (result == :inspect) == (loss.least is some(least) and least > allowed)
+
+  if loss.least is some(least) and least > allowed { return :inspect }
+  match loss.most {
+    some(most) if most < 0 => :impossible
+    some(most) if most <= allowed => :within_allowance
+    else => :unclear
+  }
+}
+
+pub data Account { loss: Loss, allowed: Count, verdict: Verdict }
+
+// Whether the account is right about a line that was really supplied and really lost this much.
+pub spec fn is_true(account: Account, supplied: Int, lost: Int, allowance: Allowance) -> Bool {
+  covers(account.loss, lost) and match account.verdict {
+    :inspect => is_excessive(lost, supplied, allowance)
+    :impossible => lost < 0
+    :unclear => true
+    :within_allowance => not is_excessive(lost, supplied, allowance)
+  }
+}
+
+pub fn settle(supplied: Usage, drawn: [Usage], allowance: Allowance) -> Account {
+  // **No wasted inspection, and no false comfort,** whatever each meter really counted.
+  claim every real_supply: Int {
+    every amounts: [Int] {
+      if allows(supplied, real_supply) and allow_all(drawn, amounts) {
+        is_true(result, real_supply, real_supply - amounts.sum(), allowance)
+      }
+    }
+  }
+
+  // **A loss that's certain is flagged.**
+  claim result.loss == subtract(supplied, drawn)
+  claim (result.verdict == :inspect)
+    == (result.loss.least is some(least) and is_excessive(least, supplied.least, allowance))
+
+  loss = subtract(supplied, drawn)
+  allowed = allowance.amount(supplied)
+  Account { loss, allowed, verdict: judge(loss, allowed) }
+}
