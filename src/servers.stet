@@ -1,0 +1,67 @@
+// Calls the powerhouse server and the billing server. README.md says what they have to send.
+import error
+import json { Json }
+import settings
+import web
+import ./audit { Readings }
+import ./usage { Period, Reading }
+import ./wiring { Listing }
+
+pub type Server { api: web.Client }
+
+pub fn powerhouse() -> Server {
+  url = settings.url("POWERHOUSE_URL") else fail error.other("POWERHOUSE_URL isn't set")
+  if not settings.has("POWERHOUSE_TOKEN") { return server_at(url, none) }
+  server_at(url, web.bearer_from_env("POWERHOUSE_TOKEN", url))
+}
+
+pub fn billing() -> Server {
+  url = settings.url("BILLING_URL") else fail error.other("BILLING_URL isn't set")
+  if not settings.has("BILLING_TOKEN") { return server_at(url, none) }
+  server_at(url, web.bearer_from_env("BILLING_TOKEN", url))
+}
+
+// A link to the hills can be slow or drop out, and every call only reads, so it's safe to repeat.
+fn server_at(url: Url, take auth: web.Auth?) -> Server {
+  retry = web.Retry { max_attempts: 3, first_delay: 1s }
+  Server { api: web.Client { site: web.site(url), auth, timeout: 60s, retry } }
+}
+
+pub fn Server.wiring(self) -> Listing { @api.get_json<Listing>("/wiring") }
+
+type Dial = Decimal(3) where 0 <= it < 1_000_000_000
+
+data Entry is Json { meter: Text, at: Moment, kwh: Dial?, estimated: Bool = false }
+data Page is Json { readings: List<Entry>, next: Text? = none }
+
+// `postdated` has the meters with a reading that was left out because it's dated in the future.
+pub data Fetched { readings: Readings = Map(), postdated: Set<Text> = Set() }
+
+// Fetches every page, or fails.
+pub fn Server.readings(self, period: Period, now: Moment) -> Fetched {
+  var fetched = Fetched {}, cursors = Set<Text>()
+  var page = @api.get_json<Page>("/readings?from={period.start}&to={period.end}")
+  loop {
+    for entry in page.readings { fetched.add(entry, now) }
+
+    cursor = page.next else return fetched
+    if cursors.has(cursor) { fail error.other("its pages go around in a circle") }
+    cursors.add(cursor)
+    page = @api.get_json<Page>("/readings?from={period.start}&to={period.end}&cursor={cursor}")
+  }
+}
+
+// Leaving a reading out can only widen the meter's range. The meter is noted all the same, so that
+// one that's missing from the wiring tree is still found.
+fn Fetched.add(edit self, entry: Entry, now: Moment) {
+  edit readings = @readings.get_or_insert(entry.meter, [])
+  kwh = entry.kwh else return
+  if entry.estimated { return }
+
+  // A Bikram Sambat year that's sent as a Gregorian one would pass for a reading after the period.
+  if entry.at > now {
+    @postdated.add(entry.meter)
+  } else {
+    readings.push(Reading { at: entry.at, count: kwh.units })
+  }
+}

@@ -1,0 +1,51 @@
+fn day(number: Int) -> Moment { Moment.epoch() + 24h * number }
+
+// Fetches from a server that gives these pages, on the tenth day of 1970.
+fn fetch(pages: [Str]) -> Fetched {
+  var http = web.FakeHttp { replies: pages.map(page => web.reply(200, page)) }
+  server = server_at("https://billing.example", none)
+  with Http = edit http {
+    server.readings(Period { start: day(1), end: day(3) }, day(9))
+  }
+}
+
+fn page_with(members: Str) -> Text { `{"readings": [{"meter": "h", ` + members + "}]}" }
+
+fn has_no_reading(fetched: Fetched) -> Bool {
+  fetched.readings.get("h") is some(readings) and readings.is_empty()
+}
+
+test "a meter's readings are gathered from every page, even past an empty one" {
+  fetched = fetch([
+    `{"readings": [{"meter": "h", "at": "1970-01-02T05:45:00+05:45", "kwh": 1.5}], "next": "a"}`,
+    `{"readings": [], "next": "b"}`,
+    `{"readings": [{"meter": "h", "at": "1970-01-05T00:00:00Z", "kwh": 20}], "next": null}`,
+  ])
+  expect fetched.readings.values()
+    == [[Reading { at: day(1), count: 1500 }, Reading { at: day(4), count: 20_000 }]]
+}
+
+test "a blank or an estimate isn't a reading" {
+  members = each(`"kwh": null`, `"note": "gate locked"`, `"kwh": 7, "estimated": true`)
+  expect has_no_reading(fetch([page_with(`"at": "1970-01-05T00:00:00Z", ` + members)]))
+}
+
+test "a reading from the future is left out, and noted" {
+  fetched = fetch([page_with(`"at": "2026-09-17T00:00:00Z", "kwh": 7`)])
+  expect has_no_reading(fetched) and fetched.postdated.keys() == ["h"]
+}
+
+test "a count that no dial could show is refused" {
+  kwh = each("-1", "1000000000", "1e30", `"seven"`)
+  expect fetch([page_with(`"at": "1970-01-05T00:00:00Z", "kwh": ` + kwh)]) fails error.Error { .. }
+}
+
+test "pages that go around in a circle are refused" {
+  pages: [Str] = [
+    `{"readings": [], "next": "a"}`,
+    `{"readings": [], "next": "b"}`,
+    `{"readings": [], "next": "a"}`,
+    `{"readings": []}`,
+  ]
+  expect fetch(pages) fails error.Error { .. }
+}
