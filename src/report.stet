@@ -1,0 +1,129 @@
+// Words an audit for the people who will walk the lines. Amounts are printed to the watt-hour, so
+// no rounding can narrow a range or hide why a section was flagged.
+import time
+import unicode
+import ./audit { Audit, Finding, Meter, Village }
+import ./losses { Allowance, Loss, Verdict }
+import ./usage { Gap, Period, Usage }
+
+// Nepal is 5:45 ahead of UTC all year.
+pub const nepal_offset: time.Offset = 345
+
+type Kwh = Decimal(3)
+
+// Unless `lists_all_meters` is set, it lists only the meters that need attention.
+pub fn write(found: Audit, period: Period, allowance: Allowance, lists_all_meters: Bool) -> Text {
+  var blocks: List<Text> = [heading(period, allowance), totals(found.village)]
+  if not found.findings.any(finding => finding.account.verdict == :inspect) {
+    blocks.push("No section is certain to have lost more than the allowance.\n")
+  }
+
+  for verdict in Verdict.all {
+    findings = found.findings.filter(finding => finding.account.verdict == verdict)
+    if not findings.is_empty() { blocks.push("{title(verdict)}\n{section_table(findings)}") }
+  }
+
+  rows = found.findings.flat_map(finding => meter_rows(finding, lists_all_meters))
+  if not rows.is_empty() {
+    caption = if lists_all_meters { "All meters" } else { "Meters to read or check" }
+    blocks.push("{caption}\n{tabulate(["Section", "Meter", "Used", "Problem"], rows)}")
+  }
+
+  blocks.join("\n")
+}
+
+table title(verdict: Verdict) -> Str {
+  :inspect          => "Worth inspecting: the smallest possible loss is over the allowance"
+  :impossible       => "More drawn than supplied: check the meters and the wiring tree"
+  :unclear          => "Can't tell: the readings leave it open"
+  :within_allowance => "Within the allowance"
+}
+
+table problem(gap: Gap) -> Str {
+  :never_read       => "no readings"
+  :not_read_before  => "no reading at or before the start"
+  :not_read_after   => "no reading at or after the end"
+  :only_read_during => "read only during the period"
+  :contradictory    => "readings go backward or disagree"
+}
+
+fn heading(period: Period, allowance: Allowance) -> Text {
+  allowed = match allowance {
+    :share(percent) => "{percent.text().without_trailing_zeros()}% of what a section was supplied"
+    :fixed(amount) => "{kwh(amount)} kWh for each section"
+  }
+
+  "From {nepal_time(period.start)} to {nepal_time(period.end)}\n"
+    + "The allowance is {allowed}. Amounts are in kWh.\n"
+}
+
+fn nepal_time(at: Moment) -> Text { time.Timestamp.of(at).format_with_offset(nepal_offset) }
+
+fn totals(village: Village) -> Text {
+  rows: List<List<Text>> = [
+    ["Generated", usage_range(village.generated)],
+    ["Used by households", range(village.least_used, village.most_used)],
+    ["Lost", loss_range(village.loss)],
+  ]
+  unicode.format_table(rows, [])
+}
+
+// The largest certain loss comes first. Sections with none stay in the order of the tree.
+fn section_table(findings: [Finding]) -> Text {
+  in_order = findings.sorted_by(finding => -(certain_loss(finding.account.loss) else 0))
+  rows = in_order.map(section_row)
+  tabulate(["Section", "Lost", "Allowance", "Households", "Runs to"], rows)
+}
+
+fn section_row(finding: Finding) -> List<Text> {
+  ends = finding.branches.map(meter => meter.id)
+  [
+    finding.supply.id,
+    loss_range(finding.account.loss),
+    kwh(finding.account.allowed),
+    finding.households.size.with_commas(),
+    if ends.is_empty() { "the end of the line" } else { ends.join(", ") },
+  ]
+}
+
+// A branch meter is listed once, in the section that it supplies.
+fn meter_rows(finding: Finding, lists_all_meters: Bool) -> List<List<Text>> {
+  var rows = List<List<Text>>()
+  for at, meter in [finding.supply] + finding.households {
+    name = if at == 0 { "its own meter" } else { "household {meter.id}" }
+    used = usage_range(meter.usage)
+    match meter.usage.most {
+      :unknown(gap) => rows.push([finding.supply.id, name, used, problem(gap)])
+      :at_most(_) => if lists_all_meters { rows.push([finding.supply.id, name, used]) }
+    }
+  }
+
+  rows
+}
+
+fn tabulate(header: List<Text>, rows: List<List<Text>>) -> Text {
+  unicode.format_table([header] + rows, []).lines().map(line => "  {line}\n").join("")
+}
+
+fn certain_loss(loss: Loss) -> Int? {
+  if loss.least is some(least) and least >= 0 { least } else { none }
+}
+
+// A smallest loss that's below zero would only puzzle a reader, so that end is left open.
+fn loss_range(loss: Loss) -> Text {
+  if certain_loss(loss) is some(least) { return range(least, loss.most) }
+  if loss.most is some(most) { "at most {kwh(most)}" } else { "unknown" }
+}
+
+fn usage_range(used: Usage) -> Text {
+  range(used.least, if used.most is :at_most(most) { most } else { none })
+}
+
+fn range(least: Int, most: Int?) -> Text {
+  limit = most else return if least == 0 { "unknown" } else { "at least {kwh(least)}" }
+  if least == limit { kwh(least) } else { "{kwh(least)} to {kwh(limit)}" }
+}
+
+fn kwh(watt_hours: Int) -> Text {
+  Kwh.units(watt_hours).text().without_trailing_zeros().with_commas()
+}
