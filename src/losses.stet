@@ -6,7 +6,8 @@ import ./usage { Count, Usage, allows }
 // the meters below a line may be able to account for more than it was supplied.
 pub data Loss { least: Int?, most: Int? }
 
-pub type Percent = Decimal(2) where 0 <= it <= 100
+pub type Hundredths = Decimal(2)
+pub type Percent = Hundredths where 0 <= it <= 100
 
 // How much a section may lose in the period. A share is of what the section was supplied.
 pub type Allowance = share(Percent) | fixed(Count)

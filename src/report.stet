@@ -4,12 +4,10 @@ import time
 import unicode
 import ./audit { Audit, Finding, Meter, Village }
 import ./losses { Allowance, Loss, Verdict }
-import ./usage { Gap, Period, Usage }
+import ./usage { Gap, Kwh, Period, Usage }
 
 // Nepal is 5:45 ahead of UTC all year.
 pub const nepal_offset: time.Offset = 345
-
-type Kwh = Decimal(3)
 
 // Unless `lists_all_meters` is set, it lists only the meters that need attention.
 pub fn write(found: Audit, period: Period, allowance: Allowance, lists_all_meters: Bool) -> Text {

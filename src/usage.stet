@@ -5,6 +5,9 @@
 // What a meter shows. This is nine digits of kWh, which is more than any dial has.
 pub type Count = Int where 0 <= it < 1_000_000_000_000
 
+// Energy as people write it. Its `units` are watt-hours.
+pub type Kwh = Decimal(3)
+
 pub data Reading { at: Moment, count: Count }
 pub data Period { start: Moment, end: Moment } where start < end
 
