@@ -1,8 +1,8 @@
 // These tests run the real main against two fake servers, on a simulated network and clock. Each
 // test begins on 2027-03-01.
 import server/scenarios {
-  Behavior, CommandResult, FakeResponse, PeerRequest, Peers, peer_address, run_command, set_peer,
-  set_peer_behavior,
+  Behavior, CommandResult, FakeResponse, PeerRequest, Peers, checkpoint, peer_address, run_command,
+  set_peer, set_peer_behavior,
 }
 
 with scenarios
@@ -43,10 +43,12 @@ const household_readings: List<Text> = [
   reading("farm", "2026-09-25", 10),
 ]
 
-shared type Servers { household_readings: List<Text> }
+// `credentials` has each server that was called, with the authorization that it was sent.
+shared type Servers { household_readings: List<Text>, credentials: Set<(Text, Text)> = Set() }
 
 Servers is Peers {
   fn respond(edit self, request: PeerRequest) -> FakeResponse {
+    @credentials.add((request.peer, request.header("authorization") else ""))
     match (request.peer[..], request.route) {
       ("powerhouse", ["GET", "wiring"]) => FakeResponse { body: village_wiring }
       ("powerhouse", ["GET", "readings"]) => page(branch_readings, request)
@@ -154,5 +156,83 @@ test "a wrong option or a missing address exits with 2" {
     expect wrong.exit_code == 2 and wrong.stderr.contains("--allowance must be")
     expect run_command(quarter)
       == CommandResult { exit_code: 2, stderr: "village-power: POWERHOUSE_URL isn't set\n" }
+  })
+}
+
+// ## When something is wrong
+
+fn expect_refusal(exit_code: Int, message: Str) {
+  run = run_command(quarter)
+  expect run.exit_code == exit_code and run.stdout == ""
+  expect run.stderr.contains(message) and run.stderr.lines().size == 1
+}
+
+test "whatever the network does, there's the whole report or none" {
+  with_servers(() => {
+    run = simulate(() => run_command(quarter))
+    expect run.stdout == if run.exit_code == 0 { quarter_report } else { "" }
+  })
+}
+
+test "a billing server that fails now and then can't change the report" {
+  with_servers(() => {
+    set_peer("billing", :flaky(30))
+    run = simulate(only: [], () => run_command(quarter))
+    expect run == CommandResult { stdout: quarter_report }
+      or (run.exit_code == 1 and run.stdout == "")
+  })
+}
+
+test "a busy server is tried three times" {
+  with_servers(() => {
+    set_peer("billing", :status(503))
+    since = checkpoint()
+    expect_refusal(1, "can't get the billing server's readings")
+    expect since.outgoing_calls("GET /readings").count(call => call.peer == "billing") == 3
+  })
+}
+
+test "a server that hangs, or doesn't send what it should, exits with 1" {
+  behavior = each(
+    Behavior { delay: 1h },
+    Behavior { response: :status(404) },
+    Behavior { body: "<html>" },
+    Behavior { body: "\{}" },
+  )
+  (path, message) = each(("/wiring", "the wiring tree"), ("/readings", "the powerhouse's readings"))
+  with_servers(() => {
+    set_peer_behavior("powerhouse", Behavior { ..behavior, path })
+    expect_refusal(1, "can't get {message}")
+  })
+}
+
+test "wiring that isn't a tree exits with 3" {
+  with_servers(() => {
+    body = `{"nodes": [{"id": "a", "metered": true}, {"id": "b", "parent": "b"}], "households": []}`
+    set_peer_behavior("powerhouse", Behavior { path: "/wiring", body })
+    expect_refusal(3, "the wiring tree is wrong: node b is fed from a loop")
+  })
+}
+
+test "a household that's billed but isn't in the tree exits with 3" {
+  Peers.household_readings.push(reading(`new\nhouse`, "2026-12-01", 5))
+  with_servers(() => expect_refusal(3, "no meter in the wiring tree: household new"))
+}
+
+test "a Bikram Sambat date doesn't pass for a reading after the period" {
+  Peers.household_readings.push(reading("farm", "2083-07-15", 20))
+  stderr = "village-power: ignored readings dated in the future, of households: farm\n"
+  with_servers(() => {
+    expect run_command(quarter) == CommandResult { stdout: quarter_report, stderr }
+  })
+}
+
+test "each token goes to its own server alone" {
+  with_settings(["POWERHOUSE_TOKEN=first-placeholder", "BILLING_TOKEN=second-placeholder"], () => {
+    expect run_command(quarter) == CommandResult { stdout: quarter_report }
+    expect Peers.credentials == Set.of([
+      ("powerhouse", "Bearer first-placeholder"),
+      ("billing", "Bearer second-placeholder"),
+    ])
   })
 }
