@@ -1,0 +1,87 @@
+#!/usr/bin/env python3
+# Runs the built program over real sockets, on a network far larger than any village's: one line of
+# 50,000 poles with a household at each, and a branch meter at every 500th that's logged hourly.
+# Households are read about monthly. One section is robbed, and only that one may be flagged.
+import datetime
+import http.server
+import json
+import os
+import random
+import subprocess
+import threading
+import urllib.parse
+
+POLES, SECTION, ROBBED, PAGE = 50_000, 500, 42 * 500, 20_000
+# In kWh. A household uses 1 each hour, so this is over 10% of what flows into the robbed section.
+STOLEN_EACH_HOUR = 5_000
+START = datetime.datetime.fromisoformat("2025-01-01T00:00:00+05:45")
+HOURS = 365 * 24
+random.seed(1)
+
+
+def reading(meter, hour, kwh):
+    return {"meter": meter, "at": (START + datetime.timedelta(hours=hour)).isoformat(), "kwh": kwh}
+
+
+wiring = {
+    "nodes": [
+        {"id": f"p{pole}", "parent": f"p{pole - 1}" if pole else None, "metered": pole % SECTION == 0}
+        for pole in reversed(range(POLES))
+    ],
+    "households": [{"id": f"h{pole}", "node": f"p{pole}"} for pole in range(POLES)],
+}
+
+branches = [
+    reading(f"p{pole}", hour, hour * (POLES - pole + (STOLEN_EACH_HOUR if pole <= ROBBED else 0)))
+    for pole in range(0, POLES, SECTION)
+    for hour in range(HOURS + 1)
+]
+
+households = []
+least_used = most_used = 0  # by the robbed section's households
+for pole in range(POLES):
+    inside = random.sample(range(1, HOURS), 11)
+    before, after = -random.randrange(1, 100), HOURS + random.randrange(1, 100)
+    households += [reading(f"h{pole}", hour, 100 + hour) for hour in [after, *inside, before]]
+    if ROBBED <= pole < ROBBED + SECTION:
+        least_used += max(inside) - min(inside)
+        most_used += after - before
+
+
+class Servers(http.server.BaseHTTPRequestHandler):
+    def do_GET(self):
+        url = urllib.parse.urlparse(self.path)
+        if url.path == "/powerhouse/wiring":
+            return self.reply(wiring)
+        readings = {"/powerhouse/readings": branches, "/billing/readings": households}[url.path]
+        first = int(dict(urllib.parse.parse_qsl(url.query)).get("cursor", 0))
+        end = first + PAGE
+        self.reply({"readings": readings[first:end], "next": str(end) if end < len(readings) else None})
+
+    def reply(self, value):
+        body = json.dumps(value).encode()
+        self.send_response(200)
+        self.send_header("Content-Length", str(len(body)))
+        self.end_headers()
+        self.wfile.write(body)
+
+    def log_message(self, *_):
+        pass
+
+
+server = http.server.ThreadingHTTPServer(("127.0.0.1", int(os.environ["PORT"])), Servers)
+threading.Thread(target=server.serve_forever, daemon=True).start()
+
+base = f"http://127.0.0.1:{server.server_port}"
+report = subprocess.run(
+    [os.environ["PROGRAM"], "--from", "2025-01-01", "--to", "2026-01-01", "--meters"],
+    env={**os.environ, "POWERHOUSE_URL": f"{base}/powerhouse", "BILLING_URL": f"{base}/billing"},
+    check=True, stdout=subprocess.PIPE, text=True, timeout=300,
+).stdout
+
+[flagged] = [block for block in report.split("\n\n") if block.startswith("Worth inspecting")]
+[row] = flagged.splitlines()[2:]
+supplied = HOURS * (SECTION + STOLEN_EACH_HOUR)
+expected = [f"p{ROBBED}", f"{supplied - most_used:,}", "to", f"{supplied - least_used:,}"]
+assert row.split()[:4] == expected, (row, expected)
+assert report.count(" household h") == POLES
