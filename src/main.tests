@@ -236,3 +236,13 @@ test "each token goes to its own server alone" {
     ])
   })
 }
+
+test "a token isn't sent in the clear" {
+  settings: [Str] = ["POWERHOUSE_URL=http://powerhouse.example", "POWERHOUSE_TOKEN=placeholder"]
+  scenarios.run(main, autostart: false, settings: settings, () => {
+    expect_refusal(
+      2,
+      "village-power: POWERHOUSE_TOKEN must be just the token, and needs POWERHOUSE_URL to be https",
+    )
+  })
+}

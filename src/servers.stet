@@ -12,13 +12,22 @@ pub type Server { api: web.Client }
 pub fn powerhouse() -> Server {
   url = settings.url("POWERHOUSE_URL") else fail error.other("POWERHOUSE_URL isn't set")
   if not settings.has("POWERHOUSE_TOKEN") { return server_at(url, none) }
-  server_at(url, web.bearer_from_env("POWERHOUSE_TOKEN", url))
+  auth = web.bearer_from_env("POWERHOUSE_TOKEN", url) catch _ { fail unusable_token("POWERHOUSE") }
+  server_at(url, auth)
 }
 
 pub fn billing() -> Server {
   url = settings.url("BILLING_URL") else fail error.other("BILLING_URL isn't set")
   if not settings.has("BILLING_TOKEN") { return server_at(url, none) }
-  server_at(url, web.bearer_from_env("BILLING_TOKEN", url))
+  auth = web.bearer_from_env("BILLING_TOKEN", url) catch _ { fail unusable_token("BILLING") }
+  server_at(url, auth)
+}
+
+// The library's own message is for programmers.
+fn unusable_token(server: LogLine) -> error.Error {
+  error.other(
+    "{server}_TOKEN must be just the token, and needs {server}_URL to be https or on this machine"
+  )
 }
 
 // A link to the hills can be slow or drop out, and every call only reads, so it's safe to repeat.
