@@ -12,3 +12,12 @@
 3. Each household is subtracted exactly once, from its nearest upstream meter. So is each branch meter.
 4. What a meter really counted in the period lies in the range given for it, and so does what a section really lost.
 5. No report is made from part of the data. If a page of readings is lost, or a meter has no place in the wiring tree, the command says so and stops.
+
+## Other rules
+- A meter whose readings go backward, or differ at the same moment, could have used any amount. Only the readings in the period and the nearest on each side are looked at, so an older replacement does no harm.
+- A reading that's dated in the future is ignored, with a warning, since it's probably a Bikram Sambat date.
+- An unread branch meter stays a boundary. The sections on its two sides aren't merged, and neither can be flagged. The village's total doesn't depend on it.
+- A share is taken of the least that the section was supplied, which includes what it passed on to the next branches.
+- A section whose largest possible loss is below zero is listed under "More drawn than supplied". If only its smallest is, the loss is shown as "at most".
+- In each list, the section with the largest certain loss comes first, and the rest follow the tree.
+- A call is tried up to three times, for a minute each. Redirects aren't followed.
