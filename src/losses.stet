@@ -70,14 +70,7 @@ pub fn least_used(usages: [Usage]) -> Int {
   }
 
   var total = 0
-  for at, usage in usages {
-    invariant total == usages[..at].sum(each => each.least)
-    invariant every amounts: [Int] {
-      if allow_all(usages, amounts) { total <= amounts[..at].sum() }
-    }
-
-    total += usage.least
-  }
+  for usage in usages { total += usage.least }
 
   total
 }
@@ -95,12 +88,7 @@ pub fn most_used(usages: [Usage]) -> Int? {
   }
 
   var total = 0
-  for at, usage in usages {
-    invariant total == usages[..at].sum(each => if each.most is :at_most(most) { most } else { 0 })
-    invariant every amounts: [Int] {
-      if allow_all(usages, amounts) { amounts[..at].sum() <= total }
-    }
-
+  for usage in usages {
     :at_most(most) = usage.most else return none
     total += most
   }

@@ -55,7 +55,6 @@ pub fn divide(tree: Tree) -> List<Section> {
   for meter, node in tree.nodes {
     invariant sections.map(section => section.meter)
       == range_list(0, meter).filter(at => tree.nodes[at].is_metered)
-    invariant every section in sections { is_complete(section, tree) }
     invariant every at in 0..tree.households.size {
       sections.sum(section => times(section.households, at))
         == if meters[tree.households[at].node] < meter { 1 } else { 0 }
@@ -100,7 +99,6 @@ fn branches_by_meter(tree: Tree, meters: [Size]) -> List<List<Size>> {
 
   var groups = List.filled(tree.nodes.size, List<Size>())
   for next, node in tree.nodes {
-    invariant groups.size == tree.nodes.size
     invariant every meter, group in groups {
       every at: Int {
         times(group, at) == if at < next and feeds_branch(tree, meter, at) { 1 } else { 0 }
@@ -124,7 +122,6 @@ fn households_by_meter(tree: Tree, meters: [Size]) -> List<List<Size>> {
 
   var groups = List.filled(tree.nodes.size, List<Size>())
   for next, household in tree.households {
-    invariant groups.size == tree.nodes.size
     invariant every meter, group in groups {
       every at: Int {
         times(group, at) == if at < next and feeds_household(tree, meter, at) { 1 } else { 0 }

@@ -69,7 +69,6 @@ pub fn build(listing: Listing) -> Tree {
   var households = List<Household>(), seen = Set<Text>()
   for at, listed in listing.households {
     invariant households.size == at
-    invariant every household in households { household.node < nodes.size }
     invariant every i in 0..at {
       households[i].id == listing.households[i].id
         and nodes[households[i].node].id == listing.households[i].node
