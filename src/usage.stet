@@ -39,24 +39,55 @@ pub spec fn agree(readings: [Reading]) -> Bool {
   }
 }
 
+// What a meter really showed at the start and at the end of a period. Only claims use it.
+pub data Dials { first: Int, last: Int }
+
+pub spec fn counted(dials: Dials) -> Int { dials.last - dials.first }
+
+// Whether a meter that showed this could have given these readings.
+pub spec fn fits(dials: Dials, readings: [Reading], period: Period) -> Bool {
+  dials.first <= dials.last
+    and could_show(readings, period.start, dials.first)
+    and could_show(readings, period.end, dials.last)
+}
+
+// Whether the meter was read at or beyond both ends of the period.
+pub spec fn enclose(readings: [Reading], period: Period) -> Bool {
+  (any reading in readings { reading.at <= period.start })
+    and (any reading in readings { reading.at >= period.end })
+}
+
+pub spec fn could_count(readings: [Reading], period: Period, used: Int) -> Bool {
+  any dials: Dials { fits(dials, readings, period) and counted(dials) == used }
+}
+
 // The readings may come in any order.
 pub fn measure(readings: [Reading], period: Period) -> Usage {
   // **A true range.** Whatever the meter really showed at the two ends, the difference is in range.
-  claim every first: Int {
-    every last: Int {
-      if could_show(readings, period.start, first)
-          and could_show(readings, period.end, last)
-          and first <= last {
-        allows(result, last - first)
-      }
-    }
+  claim every dials: Dials {
+    if fits(dials, readings, period) { allows(result, counted(dials)) }
   }
 
   // **Unread isn't zero.** There's an upper limit only if readings that agree enclose the period.
-  claim (result.most is :at_most(_))
-    == (agree(readings)
-      and (any reading in readings { reading.at <= period.start })
-      and (any reading in readings { reading.at >= period.end }))
+  claim (result.most is :at_most(_)) == (agree(readings) and enclose(readings, period))
+
+  // **No wider than it has to be.** The meter could really have counted either end of the range.
+  claim if agree(readings) {
+    could_count(readings, period, result.least)
+  } else {
+    result.least == 0
+  }
+
+  claim if result.most is :at_most(most) { could_count(readings, period, most) }
+
+  // **Use that was seen isn't forgotten,** which would hide a loss below this meter.
+  claim if agree(readings) {
+    every a in readings {
+      every b in readings {
+        if period.start <= a.at and b.at <= period.end { b.count - a.count <= result.least }
+      }
+    }
+  }
 
   if not are_consistent(readings) { return Usage { least: 0, most: :unknown(:contradictory) } }
 
@@ -74,7 +105,18 @@ pub fn measure(readings: [Reading], period: Period) -> Usage {
     (none, none) => :unknown(if readings.is_empty() { :never_read } else { :only_read_during })
   }
 
+  // The dials that give each end of the range. With no use to be seen, the meter stood still.
+  spec low = floor_at(readings, period.end) else 0
+  proof could_count_by(Dials { first: low - least, last: low }, readings, period)
+  spec first = floor_at(readings, period.start) else 0
+  spec last = ceiling_at(readings, period.end) else 0
+  proof could_count_by(Dials { first, last }, readings, period)
+
   Usage { least, most }
+}
+
+proof fn could_count_by(dials: Dials, readings: [Reading], period: Period) {
+  claim if fits(dials, readings, period) { could_count(readings, period, counted(dials)) }
 }
 
 // The least that the meter can have shown at that moment.
