@@ -1,7 +1,7 @@
 // Puts the wiring and the readings together, and settles the account of each section.
 import ./losses { Account, Allowance, Loss }
 import ./sections { Section }
-import ./usage { Period, Reading, Usage }
+import ./usage { Period, Reading, Usage, is_range_of, near }
 import ./wiring { Tree }
 
 // Each meter's readings, by its id.
@@ -21,6 +21,22 @@ pub data Audit { village: Village, findings: List<Finding> }
 
 // Meters that have readings but no place in the tree. What they used would look like a loss.
 pub data Strays { branches: List<Text>, households: List<Text> }
+
+// A meter that its server has never heard of has no readings.
+pub spec fn readings_of(id: Str, readings: Readings) -> [Reading] {
+  if readings.get(id) is some(all) { all } else { [] }
+}
+
+// Whether the meter's range comes from its own readings, among those of one server.
+pub spec fn is_read_from(meter: Meter, readings: Readings, period: Period) -> Bool {
+  is_range_of(meter.usage, near(readings_of(meter.id, readings), period), period)
+}
+
+pub spec fn uses_own_readings(finding: Finding, records: Records, period: Period) -> Bool {
+  is_read_from(finding.supply, records.branches, period)
+    and (every meter in finding.branches { is_read_from(meter, records.branches, period) })
+    and (every meter in finding.households { is_read_from(meter, records.households, period) })
+}
 
 pub fn audit(records: Records, period: Period, allowance: Allowance) -> Audit {
   tree = records.tree
@@ -53,6 +69,9 @@ fn missing_from(ids: [Text], readings: Readings) -> List<Text> {
 }
 
 fn examine(section: Section, records: Records, period: Period, allowance: Allowance) -> Finding {
+  claim result.supply.id == records.tree.nodes[section.meter].id
+  claim uses_own_readings(result, records, period)
+
   // All of the section's households and branch meters are subtracted, and nothing else is.
   claim result.households.map(meter => meter.id)
     == section.households.map(at => records.tree.households[at].id)
@@ -74,7 +93,7 @@ fn examine(section: Section, records: Records, period: Period, allowance: Allowa
 }
 
 fn read_meter(id: Str, readings: Readings, period: Period) -> Meter {
-  claim result.id == id
+  claim result.id == id and is_read_from(result, readings, period)
 
   // **Unread isn't zero,** even for a meter that its server has never heard of.
   claim if not readings.has(id) { result.usage.most is :unknown(_) }

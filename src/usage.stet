@@ -61,24 +61,37 @@ pub spec fn could_count(readings: [Reading], period: Period, used: Int) -> Bool 
   any dials: Dials { fits(dials, readings, period) and counted(dials) == used }
 }
 
-// The readings may come in any order.
-pub fn measure(readings: [Reading], period: Period) -> Usage {
+// Whether the range runs from the least to the most that these readings leave possible.
+pub spec fn is_range_of(usage: Usage, readings: [Reading], period: Period) -> Bool {
+  opaque
+
   // **A true range.** Whatever the meter really showed at the two ends, the difference is in range.
-  claim every dials: Dials {
-    if fits(dials, readings, period) { allows(result, counted(dials)) }
+  is_true = every dials: Dials {
+    if fits(dials, readings, period) { allows(usage, counted(dials)) }
   }
 
   // **Unread isn't zero.** There's an upper limit only if readings that agree enclose the period.
-  claim (result.most is :at_most(_)) == (agree(readings) and enclose(readings, period))
+  is_limit_read = (usage.most is :at_most(_)) == (agree(readings) and enclose(readings, period))
 
   // **No wider than it has to be.** The meter could really have counted either end of the range.
-  claim if agree(readings) {
-    could_count(readings, period, result.least)
+  is_least_possible = if agree(readings) {
+    could_count(readings, period, usage.least)
   } else {
-    result.least == 0
+    usage.least == 0
   }
 
-  claim if result.most is :at_most(most) { could_count(readings, period, most) }
+  is_most_possible = if usage.most is :at_most(most) {
+    could_count(readings, period, most)
+  } else {
+    true
+  }
+
+  is_true and is_limit_read and is_least_possible and is_most_possible
+}
+
+// The readings may come in any order.
+pub fn measure(readings: [Reading], period: Period) -> Usage {
+  claim is_range_of(result, readings, period)
 
   // **Use that was seen isn't forgotten,** which would hide a loss below this meter.
   claim if agree(readings) {
@@ -152,21 +165,40 @@ fn are_consistent(readings: [Reading]) -> Bool {
   true
 }
 
+// Whether no other reading lies between this one and the period.
+pub spec fn is_near(reading: Reading, readings: [Reading], period: Period) -> Bool {
+  not any other in readings {
+    reading.at < other.at <= period.start or period.end <= other.at < reading.at
+  }
+}
+
+pub spec fn near(readings: [Reading], period: Period) -> [Reading] {
+  readings.filter(reading => is_near(reading, readings, period))
+}
+
 // Returns the readings in the period, and the nearest on each side of it. Those further out can't
 // narrow the range, and would let a meter that was replaced years ago spoil every later period.
 pub fn nearest(readings: [Reading], period: Period) -> List<Reading> {
-  claim every reading in result { readings.has(reading) }
-
-  // A reading is left out only if another lies between it and the period.
-  claim every reading in readings {
-    result.has(reading) or any other in readings {
-      reading.at < other.at <= period.start or period.end <= other.at < reading.at
-    }
-  }
+  // A reading is left out exactly when another lies between it and the period.
+  claim result == near(readings, period)
 
   start = readings.filter(reading => reading.at <= period.start).max_by(reading => reading.at)?.at
     else period.start
   end = readings.filter(reading => reading.at >= period.end).min_by(reading => reading.at)?.at
     else period.end
   readings.filter(reading => start <= reading.at <= end)
+}
+
+// Leaving out the far readings never narrows a range, and only widens it if they disagree.
+pub proof fn far_readings_add_nothing(readings: [Reading], period: Period, dials: Dials) {
+  claim enclose(near(readings, period), period) == enclose(readings, period)
+  claim if fits(dials, readings, period) { fits(dials, near(readings, period), period) }
+  claim if agree(readings) and fits(dials, near(readings, period), period) {
+    fits(dials, readings, period)
+  }
+
+  earlier = readings.filter(reading => reading.at <= period.start)
+  later = readings.filter(reading => reading.at >= period.end)
+  prove if earlier.max_by(reading => reading.at) is some(last) { near(readings, period).has(last) }
+  prove if later.min_by(reading => reading.at) is some(next) { near(readings, period).has(next) }
 }
