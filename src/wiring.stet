@@ -39,20 +39,45 @@ pub fn Mistake.message(self) -> Text {
   }
 }
 
-pub fn build(listing: Listing) -> Tree {
-  // **Every household has one place,** which is the node that it's listed at.
-  claim if succeeds {
-    result.households.size == listing.households.size and every at, listed in listing.households {
-      result.households[at].id == listed.id
-        and result.nodes[result.households[at].node].id == listed.node
-    }
+// Whether the node has the id, the meter and the parent that it was listed with. `at` is its
+// position, and its parent is one of `nodes`.
+pub spec fn is_as_listed(node: Node, at: Int, nodes: [Node], listed: ListedNode) -> Bool {
+  node.id == listed.id and node.is_metered == listed.metered and match listed.parent {
+    none => at == 0
+    some(parent) => at > 0 and node.parent < nodes.size and nodes[node.parent].id == parent
   }
+}
 
-  claim if succeeds {
-    every at, listed in listing.households {
-      every other in listing.households[..at] { other.id != listed.id }
+// Whether the tree is the listed wiring, with nothing added, left out, repeated or moved.
+pub spec fn is_tree_of(tree: Tree, listing: Listing) -> Bool {
+  has_listed_nodes(tree.nodes, listing.nodes) and has_listed_households(tree, listing.households)
+}
+
+pub spec fn has_listed_nodes(nodes: [Node], listed: [ListedNode]) -> Bool {
+  listed.all_distinct(entry => entry.id)
+    and nodes.all_distinct(node => node.id)
+    and (every at, node in nodes { is_listed(node, at, nodes, listed) })
+    and (every entry in listed {
+      any node in nodes { node.id == entry.id }
+    })
+}
+
+pub spec fn is_listed(node: Node, at: Int, nodes: [Node], listed: [ListedNode]) -> Bool {
+  any entry in listed { is_as_listed(node, at, nodes, entry) }
+}
+
+pub spec fn has_listed_households(tree: Tree, listed: [ListedHousehold]) -> Bool {
+  listed.all_distinct(entry => entry.id)
+    and tree.households.size == listed.size
+    and every at, household in tree.households {
+      household.id == listed[at].id and tree.nodes[household.node].id == listed[at].node
     }
-  }
+}
+
+pub fn build(listing: Listing) -> Tree {
+  // **The wiring that was sent.** Each node keeps its parent and its meter, and each household has
+  // one place, which is the node that it's listed at.
+  claim if succeeds { is_tree_of(result, listing) }
 
   nodes = from_the_plant_down(listing.nodes)
   var positions = Map<Text, Size>()
@@ -95,6 +120,14 @@ fn from_the_plant_down(listed: [ListedNode]) -> List<Node> {
     every at in 1..result.size { result[at].parent < at }
   }
 
+  claim if succeeds {
+    listed.all_distinct(entry => entry.id) and result.all_distinct(node => node.id)
+  }
+
+  claim if succeeds {
+    every at, node in result { is_listed(node, at, result, listed) }
+  }
+
   children = children_by_parent(listed)
   plant = find_plant(listed)
   if not plant.metered { fail Mistake.unmetered_plant(plant.id) }
@@ -110,9 +143,30 @@ fn from_the_plant_down(listed: [ListedNode]) -> List<Node> {
 
     invariant every at in 1..nodes.size { nodes[at].parent < at }
 
+    invariant every at, placed in nodes { is_listed(placed, at, nodes, listed) }
+    invariant every next in waiting { is_listed(next, nodes.size, nodes, listed) }
+    invariant nodes.all_distinct(placed => placed.id) and waiting.all_distinct(next => next.id)
+    invariant every placed in nodes {
+      every next in waiting { placed.id != next.id }
+    }
+
     fed = children.get(node.id) else panic("every listed node has an entry")
-    for child in fed.reversed() {
+    spec after = nodes + [node]
+    prove every child in fed {
+      every placed in after { placed.id != child.id }
+    }
+
+    for at, child in reverse fed {
       invariant every next in waiting { next.parent <= nodes.size }
+      invariant every next in waiting { is_listed(next, after.size, after, listed) }
+      invariant waiting.all_distinct(next => next.id)
+      invariant every placed in after {
+        every next in waiting { placed.id != next.id }
+      }
+
+      invariant every i in 0..at {
+        every next in waiting { fed[i].id != next.id }
+      }
 
       waiting.push(Node { id: child.id, parent: nodes.size, is_metered: child.metered })
     }
@@ -132,13 +186,24 @@ fn find_plant(listed: [ListedNode]) -> ListedNode {
 }
 
 fn children_by_parent(listed: [ListedNode]) -> Map<Text, List<ListedNode>> {
+  claim if succeeds { listed.all_distinct(node => node.id) }
+  claim if succeeds {
+    every id, fed in result { fed == listed.filter(node => node.parent == id) }
+  }
+
   var children = Map<Text, List<ListedNode>>()
-  for node in listed {
+  for at, node in listed {
+    invariant listed[..at].all_distinct(each => each.id)
+    invariant every each in listed[..at] { children.has(each.id) }
+    invariant every _, fed in children { fed.is_empty() }
+
     if children.has(node.id) { fail Mistake.repeated_node(node.id) }
     children[node.id] = []
   }
 
-  for node in listed {
+  for at, node in listed {
+    invariant every id, fed in children { fed == listed[..at].filter(each => each.parent == id) }
+
     parent = node.parent else continue
     edit siblings = children.get(parent) else fail Mistake.unknown_parent(node.id, parent)
     siblings.push(node)
