@@ -1,6 +1,8 @@
 // The wiring tree: what feeds each node of the network, and where each household is connected.
 import json { Json }
 
+part proofs/wiring
+
 // The wiring as the powerhouse lists it, in any order. A node is a pole, a junction or the plant.
 pub data Listing is Json { nodes: List<ListedNode>, households: List<ListedHousehold> }
 pub data ListedNode is Json { id: Text, parent: Text? = none, metered: Bool = false }
@@ -79,10 +81,31 @@ pub fn build(listing: Listing) -> Tree {
   // one place, which is the node that it's listed at.
   claim if succeeds { is_tree_of(result, listing) }
 
+  // **Good wiring is never refused.**
+  claim every tree: Tree {
+    if is_tree_of(tree, listing) { succeeds }
+  }
+
+  prove every tree: Tree {
+    if is_tree_of(tree, listing) { is_linked(listing.nodes) }
+  } by {
+    a_tree_is_linked(tree, listing.nodes)
+  }
+
   nodes = from_the_plant_down(listing.nodes)
+  prove every tree: Tree {
+    if is_tree_of(tree, listing) {
+      every node in tree.nodes { has_node(nodes, node.id) }
+    }
+  } by {
+    the_walk_reaches(tree, tree.nodes.size, nodes, listing.nodes)
+  }
+
   var positions = Map<Text, Size>()
   for at, node in nodes {
     invariant every id, position in positions { position < nodes.size and nodes[position].id == id }
+
+    invariant every placed in nodes[..at] { positions.has(placed.id) }
 
     positions[node.id] = at
   }
@@ -104,6 +127,10 @@ pub fn build(listing: Listing) -> Tree {
       every other in listing.households[..i] { other.id != listing.households[i].id }
     }
 
+    invariant every id in seen {
+      any i in 0..at { listing.households[i].id == id }
+    }
+
     if seen.has(listed.id) { fail Mistake.repeated_household(listed.id) }
     seen.add(listed.id)
     node = positions.get(listed.node) else fail Mistake.unknown_node(listed.id, listed.node)
@@ -111,6 +138,31 @@ pub fn build(listing: Listing) -> Tree {
   }
 
   Tree { nodes, households }
+}
+
+// Whether there's one plant, with a meter, and each other node names one that's listed once.
+spec fn is_linked(listed: [ListedNode]) -> Bool {
+  listed.all_distinct(entry => entry.id)
+    and has_every_parent(listed)
+    and listed.filter(entry => entry.parent is none) is [plant]
+    and plant.metered
+}
+
+spec fn has_every_parent(listed: [ListedNode]) -> Bool {
+  every entry in listed {
+    if entry.parent is some(parent) {
+      any other in listed { other.id == parent }
+    }
+  }
+}
+
+spec fn has_node(nodes: [Node], id: Str) -> Bool {
+  any node in nodes { node.id == id }
+}
+
+// Whether the entry is the plant, or is fed from one of these nodes.
+spec fn hangs_from(entry: ListedNode, nodes: [Node]) -> Bool {
+  if entry.parent is some(parent) { has_node(nodes, parent) } else { true }
 }
 
 // Returns the nodes that the plant feeds, following each line to its end before the next.
@@ -126,6 +178,13 @@ fn from_the_plant_down(listed: [ListedNode]) -> List<Node> {
 
   claim if succeeds {
     every at, node in result { is_listed(node, at, result, listed) }
+  }
+
+  claim if is_linked(listed) { succeeds }
+  claim if succeeds {
+    every entry in listed {
+      if hangs_from(entry, result) { has_node(result, entry.id) }
+    }
   }
 
   children = children_by_parent(listed)
@@ -150,6 +209,10 @@ fn from_the_plant_down(listed: [ListedNode]) -> List<Node> {
       every next in waiting { placed.id != next.id }
     }
 
+    invariant every entry in listed {
+      if hangs_from(entry, nodes) { has_node(nodes, entry.id) or has_node(waiting, entry.id) }
+    }
+
     fed = children.get(node.id) else panic("every listed node has an entry")
     spec after = nodes + [node]
     prove every child in fed {
@@ -167,6 +230,12 @@ fn from_the_plant_down(listed: [ListedNode]) -> List<Node> {
       invariant every i in 0..at {
         every next in waiting { fed[i].id != next.id }
       }
+
+      invariant every entry in listed {
+        if hangs_from(entry, nodes) { has_node(after, entry.id) or has_node(waiting, entry.id) }
+      }
+
+      invariant every i in at..fed.size { has_node(waiting, fed[i].id) }
 
       waiting.push(Node { id: child.id, parent: nodes.size, is_metered: child.metered })
     }
@@ -191,11 +260,15 @@ fn children_by_parent(listed: [ListedNode]) -> Map<Text, List<ListedNode>> {
     every id, fed in result { fed == listed.filter(node => node.parent == id) }
   }
 
+  claim if listed.all_distinct(node => node.id) and has_every_parent(listed) { succeeds }
+
   var children = Map<Text, List<ListedNode>>()
   for at, node in listed {
     invariant listed[..at].all_distinct(each => each.id)
     invariant every each in listed[..at] { children.has(each.id) }
-    invariant every _, fed in children { fed.is_empty() }
+    invariant every id, fed in children {
+      fed.is_empty() and any each in listed[..at] { each.id == id }
+    }
 
     if children.has(node.id) { fail Mistake.repeated_node(node.id) }
     children[node.id] = []
@@ -203,6 +276,8 @@ fn children_by_parent(listed: [ListedNode]) -> Map<Text, List<ListedNode>> {
 
   for at, node in listed {
     invariant every id, fed in children { fed == listed[..at].filter(each => each.parent == id) }
+
+    invariant every each in listed { children.has(each.id) }
 
     parent = node.parent else continue
     edit siblings = children.get(parent) else fail Mistake.unknown_parent(node.id, parent)

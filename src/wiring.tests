@@ -29,3 +29,25 @@ test "each household has to have one place" {
   expect tree_of([plant], [("h", "plant"), ("h", "plant")]) fails Mistake.repeated_household("h")
   expect tree_of([plant], [("h", "x")]) fails Mistake.unknown_node("h", "x")
 }
+
+// The claims say nothing of a call that panics, or that goes around a loop of nodes forever.
+test "every tangle of four nodes is built or refused" {
+  var choices = List<ListedNode>()
+  for id in ["plant", "a", "b", "c"] {
+    choices.push(ListedNode { id })
+    for parent in ["plant", "a", "b", "c", "unlisted"] { choices.push(pole(id, parent)) }
+  }
+
+  var trees = 0
+  for first in choices {
+    for second in choices {
+      for third in choices {
+        _ = tree_of([first, second, plant, third]) catch _ { continue }
+        trees += 1
+      }
+    }
+  }
+
+  // There are 16 trees on four named nodes, and 6 orders to list a, b and c in.
+  expect trees == 16 * 6
+}
