@@ -1,6 +1,8 @@
 // Divides the wiring tree into sections. A section is all the line below a meter, as far as the
 // next meters.
-import ./wiring { Node, Tree }
+import ./wiring { Listing, Node, Tree, is_as_listed, is_listed, is_tree_of }
+
+part proofs/sections
 
 // `meter` and `branches` are positions in the tree's nodes, and `households` in its households.
 pub data Section { meter: Size, branches: List<Size>, households: List<Size> }
@@ -34,6 +36,74 @@ pub spec fn is_complete(section: Section, tree: Tree) -> Bool {
   }
 }
 
+// The same meter, found by following the listed parents by name, for at most `steps` of them.
+spec fn climb(listing: Listing, id: Str, steps: Int) -> Text? {
+  decreases steps
+
+  node = try listing.nodes.first_where(entry => entry.id == id)
+  if node.metered { return node.id }
+  if steps <= 0 { none } else { climb(listing, try node.parent, steps - 1) }
+}
+
+pub spec fn listed_meter(listing: Listing, node: Str) -> Text? {
+  climb(listing, node, listing.nodes.size)
+}
+
+pub spec fn metered_ids(listing: Listing) -> [Text] {
+  listing.nodes.filter(node => node.metered).map(node => node.id)
+}
+
+pub spec fn household_ids(listing: Listing) -> [Text] {
+  listing.households.map(household => household.id)
+}
+
+// The listed households whose nearest upstream meter is this one.
+pub spec fn households_under(listing: Listing, meter: Str) -> [Text] {
+  opaque
+
+  listing.households
+    .filter(household => listed_meter(listing, household.node) == meter)
+    .map(household => household.id)
+}
+
+// The listed branch meters whose nearest upstream meter is this one.
+pub spec fn branches_under(listing: Listing, meter: Str) -> [Text] {
+  opaque
+
+  listing.nodes
+    .filter(
+      node => node.metered
+        and node.parent is some(parent)
+        and listed_meter(listing, parent) == meter
+    )
+    .map(node => node.id)
+}
+
+pub spec fn node_ids_at(tree: Tree, positions: [Size]) -> [Text] {
+  positions.map(at => tree.nodes.get(at)?.id else "")
+}
+
+pub spec fn household_ids_at(tree: Tree, positions: [Size]) -> [Text] {
+  positions.map(at => tree.households.get(at)?.id else "")
+}
+
+// Whether these are the sections of the wiring as it was listed, by name.
+pub spec fn follow_listing(sections: [Section], tree: Tree, listing: Listing) -> Bool {
+  is_permutation(node_ids_at(tree, sections.map(section => section.meter)), metered_ids(listing))
+    and is_permutation(
+      sections.flat_map(section => household_ids_at(tree, section.households)),
+      household_ids(listing),
+    )
+    and every section in sections {
+      tree.nodes.get(section.meter) is some(meter)
+        and is_permutation(
+          household_ids_at(tree, section.households),
+          households_under(listing, meter.id),
+        )
+        and is_permutation(node_ids_at(tree, section.branches), branches_under(listing, meter.id))
+    }
+}
+
 pub fn divide(tree: Tree) -> List<Section> {
   // **One section for each meter.**
   claim result.map(section => section.meter)
@@ -45,6 +115,14 @@ pub fn divide(tree: Tree) -> List<Section> {
   // **Exactly once.** No household is left out, and none is counted twice.
   claim every at in 0..tree.households.size {
     result.sum(section => times(section.households, at)) == 1
+  }
+
+  // **All three hold of the wiring that was sent,** and not just of the tree that was built from
+  // it.
+  claim every listing: Listing {
+    if is_tree_of(tree, listing) { follow_listing(result, tree, listing) }
+  } by {
+    sections_by_name(result, tree, listing)
   }
 
   meters = nearest_meters(tree)
