@@ -144,6 +144,17 @@ pub fn settle(supplied: Usage, drawn: [Usage], allowance: Allowance) -> Account 
   claim (result.verdict == :inspect)
     == (result.loss.least is some(least) and is_excessive(least, supplied.least, allowance))
 
+  // The allowance that's shown is the largest loss that wouldn't be flagged.
+  claim not is_excessive(result.allowed, supplied.least, allowance)
+    and is_excessive(result.allowed + 1, supplied.least, allowance)
+
+  // "Can't tell" needs a range that goes over the allowance, and neither it nor "within the
+  // allowance" hides a line that gave out more than it got.
+  claim if result.loss.most is some(most) {
+    (if result.verdict == :unclear { most > result.allowed })
+      and (if result.verdict == :within_allowance { most >= 0 })
+  }
+
   loss = subtract(supplied, drawn)
   allowed = allowance.amount(supplied)
   Account { loss, allowed, verdict: judge(loss, allowed) }

@@ -37,3 +37,8 @@ test "a line can't deliver more than it was supplied" {
   expect verdict(between(900, 1000), at_least(1001)) == :impossible
   expect verdict(between(1000, 1000), at_least(1000)) == :within_allowance
 }
+
+test "a share is of the least supply, so a loosely read supply leaves a small loss open" {
+  expect settle(between(0, 1000), [between(950, 950)], :share(10))
+    == Account { loss: Loss { least: -950, most: 50 }, allowed: 0, verdict: :unclear }
+}
