@@ -1,8 +1,10 @@
 // Puts the wiring and the readings together, and settles the account of each section.
-import ./losses { Account, Allowance, Loss }
-import ./sections { Section }
-import ./usage { Period, Reading, Usage, is_range_of, near }
-import ./wiring { Tree }
+import ./losses { Account, Allowance, Loss, allow_all, is_excessive, is_true }
+import ./sections { Section, branches_under, household_ids, households_under, metered_ids }
+import ./usage { Period, Reading, Usage, agree, allows, could_count, enclose, is_range_of, near }
+import ./wiring { Listing, Tree, is_tree_of }
+
+part audit_rules, proofs/audit
 
 // Each meter's readings, by its id.
 pub type Readings = Map<Text, List<Reading>>
@@ -22,23 +24,34 @@ pub data Audit { village: Village, findings: List<Finding> }
 // Meters that have readings but no place in the tree. What they used would look like a loss.
 pub data Strays { branches: List<Text>, households: List<Text> }
 
-// A meter that its server has never heard of has no readings.
-pub spec fn readings_of(id: Str, readings: Readings) -> [Reading] {
-  if readings.get(id) is some(all) { all } else { [] }
-}
-
-// Whether the meter's range comes from its own readings, among those of one server.
-pub spec fn is_read_from(meter: Meter, readings: Readings, period: Period) -> Bool {
-  is_range_of(meter.usage, near(readings_of(meter.id, readings), period), period)
-}
-
-pub spec fn uses_own_readings(finding: Finding, records: Records, period: Period) -> Bool {
-  is_read_from(finding.supply, records.branches, period)
-    and (every meter in finding.branches { is_read_from(meter, records.branches, period) })
-    and (every meter in finding.households { is_read_from(meter, records.households, period) })
-}
-
 pub fn audit(records: Records, period: Period, allowance: Allowance) -> Audit {
+  // **No report from part of the data,** and no other reason to refuse one.
+  claim succeeds == has_no_strays(records)
+
+  // **Exactly once, from its nearest upstream meter,** in the wiring that the tree was built from.
+  claim if succeeds {
+    every listing: Listing {
+      if is_tree_of(records.tree, listing) { follow_wiring(result.findings, listing) }
+    }
+  }
+
+  // **Flagged exactly when the smallest possible loss exceeds the allowance.**
+  claim if succeeds {
+    every finding in result.findings {
+      uses_own_readings(finding, records, period) and is_flagged_by_rule(finding, allowance)
+    }
+  }
+
+  // **Unread isn't zero.**
+  claim if succeeds {
+    every finding in result.findings { allows_for_unread(finding, records, period) }
+  }
+
+  // **No wasted inspection, and no false comfort,** whatever happened between the readings.
+  claim if succeeds {
+    every finding in result.findings { is_sound(finding, records, period, allowance) }
+  }
+
   tree = records.tree
   strays = Strays {
     branches: missing_from(
@@ -50,7 +63,23 @@ pub fn audit(records: Records, period: Period, allowance: Allowance) -> Audit {
 
   if not strays.branches.is_empty() or not strays.households.is_empty() { fail strays }
 
-  findings = sections.divide(tree).map(section => examine(section, records, period, allowance))
+  divided = sections.divide(tree)
+  findings = divided.map(section => examine(section, records, period, allowance))
+  prove every at, finding in findings { is_finding_for(finding, divided[at], tree) }
+  prove every finding in findings {
+    uses_own_readings(finding, records, period) and is_settled(finding, allowance)
+  }
+
+  prove every listing: Listing {
+    if is_tree_of(tree, listing) { follow_wiring(findings, listing) }
+  } by {
+    findings_follow_wiring(findings, divided, tree, listing)
+  }
+
+  prove every finding in findings { is_sound(finding, records, period, allowance) } by {
+    finding_is_sound(finding, records, period, allowance)
+  }
+
   generated = findings[0].supply.usage
   used = findings.flat_map(finding => finding.households.map(meter => meter.usage))
   village = Village {
@@ -64,19 +93,18 @@ pub fn audit(records: Records, period: Period, allowance: Allowance) -> Audit {
 }
 
 fn missing_from(ids: [Text], readings: Readings) -> List<Text> {
+  claim result.is_empty() == every id, _ in readings { ids.has(id) }
+
   known = Set.of(ids)
   readings.keys().filter(id => not known.has(id))
 }
 
 fn examine(section: Section, records: Records, period: Period, allowance: Allowance) -> Finding {
-  claim result.supply.id == records.tree.nodes[section.meter].id
-  claim uses_own_readings(result, records, period)
-
   // All of the section's households and branch meters are subtracted, and nothing else is.
-  claim result.households.map(meter => meter.id)
-    == section.households.map(at => records.tree.households[at].id)
-  claim result.branches.map(meter => meter.id)
-    == section.branches.map(at => records.tree.nodes[at].id)
+  claim is_finding_for(result, section, records.tree)
+  claim uses_own_readings(result, records, period)
+  claim is_settled(result, allowance) and is_flagged_by_rule(result, allowance)
+  claim allows_for_unread(result, records, period)
   claim result.account == losses.settle(
     result.supply.usage,
     (result.branches + result.households).map(meter => meter.usage),
@@ -96,7 +124,7 @@ fn read_meter(id: Str, readings: Readings, period: Period) -> Meter {
   claim result.id == id and is_read_from(result, readings, period)
 
   // **Unread isn't zero,** even for a meter that its server has never heard of.
-  claim if not readings.has(id) { result.usage.most is :unknown(_) }
+  claim if not enclose(readings_of(id, readings), period) { result.usage.most is :unknown(_) }
 
   nearby = if readings.get(id) is some(all) { usage.nearest(all, period) } else { [] }
   Meter { id, usage: usage.measure(nearby, period) }

@@ -1,0 +1,120 @@
+// Joins what's proved of the sections, the meters and the accounts into the claims of `audit`.
+part of audit
+
+spec fn is_finding_for(finding: Finding, section: Section, tree: Tree) -> Bool {
+  tree.nodes.get(section.meter)?.id == finding.supply.id
+    and ids(finding.branches) == sections.node_ids_at(tree, section.branches)
+    and ids(finding.households) == sections.household_ids_at(tree, section.households)
+}
+
+// Whether the account is true for any amounts that are in its meters' ranges.
+spec fn is_settled(finding: Finding, allowance: Allowance) -> Bool {
+  every supplied: Int {
+    every amounts: [Int] {
+      if allows(finding.supply.usage, supplied) and allow_all(drawn_from(finding), amounts) {
+        is_true(finding.account, supplied, supplied - amounts.sum(), allowance)
+      }
+    }
+  } and drawn_from(finding).size <= 1 << 48
+}
+
+proof fn findings_follow_wiring(
+  findings: [Finding],
+  divided: [Section],
+  tree: Tree,
+  listing: Listing,
+) {
+  require sections.follow_listing(divided, tree, listing), findings.size == divided.size
+  require every at, finding in findings { is_finding_for(finding, divided[at], tree) }
+  claim follow_wiring(findings, listing)
+
+  prove findings.map(finding => finding.supply.id)
+    == sections.node_ids_at(tree, divided.map(section => section.meter))
+
+  household_ids_by_finding(findings)
+  flat_map_same(
+    findings,
+    finding => ids(finding.households),
+    divided,
+    section => sections.household_ids_at(tree, section.households),
+  )
+}
+
+proof fn household_ids_by_finding(findings: [Finding]) {
+  decreases findings.size
+  claim ids(all_households(findings)) == findings.flat_map(finding => ids(finding.households))
+
+  if not findings.is_empty() { household_ids_by_finding(findings[..findings.size - 1]) }
+}
+
+proof fn range_holds_truth(meter: Meter, amounts: Amounts, readings: Readings, period: Period) {
+  require is_read_from(meter, readings, period), could_use(meter.id, amounts, readings, period)
+  claim allows(meter.usage, amount(meter.id, amounts))
+}
+
+proof fn finding_is_sound(
+  finding: Finding,
+  records: Records,
+  period: Period,
+  allowance: Allowance,
+) {
+  require uses_own_readings(finding, records, period), is_settled(finding, allowance)
+  require every listing: Listing {
+    if is_tree_of(records.tree, listing) { has_nearest_meters(finding, listing) }
+  }
+
+  claim is_sound(finding, records, period, allowance)
+
+  prove every listing: Listing {
+    every truth: Truth {
+      if is_tree_of(records.tree, listing) and could_be(truth, records, period) {
+        is_true_of(finding, truth, listing, allowance)
+      }
+    }
+  } by {
+    range_holds_truth(finding.supply, truth.branches, records.branches, period)
+    ranges_hold_truth(finding.branches, truth.branches, records.branches, period)
+    ranges_hold_truth(finding.households, truth.households, records.households, period)
+    finding_is_true(finding, truth, listing, allowance)
+  }
+}
+
+spec fn allow_amounts(meters: [Meter], amounts: Amounts) -> Bool {
+  every meter in meters { allows(meter.usage, amount(meter.id, amounts)) }
+}
+
+proof fn ranges_hold_truth(meters: [Meter], amounts: Amounts, readings: Readings, period: Period) {
+  require every meter in meters {
+    is_read_from(meter, readings, period) and could_use(meter.id, amounts, readings, period)
+  }
+
+  claim allow_amounts(meters, amounts)
+
+  prove every meter in meters { allows(meter.usage, amount(meter.id, amounts)) } by {
+    range_holds_truth(meter, amounts, readings, period)
+  }
+}
+
+proof fn finding_is_true(finding: Finding, truth: Truth, listing: Listing, allowance: Allowance) {
+  require is_settled(finding, allowance), has_nearest_meters(finding, listing)
+  require allows(finding.supply.usage, amount(finding.supply.id, truth.branches))
+  require allow_amounts(finding.branches, truth.branches),
+    allow_amounts(finding.households, truth.households)
+  claim is_true_of(finding, truth, listing, allowance)
+
+  meter = finding.supply.id
+  amounts = ids(finding.branches).map(id => amount(id, truth.branches))
+    + ids(finding.households).map(id => amount(id, truth.households))
+  permutation_sum(
+    ids(finding.branches),
+    branches_under(listing, meter),
+    id => amount(id, truth.branches),
+  )
+  permutation_sum(
+    ids(finding.households),
+    households_under(listing, meter),
+    id => amount(id, truth.households),
+  )
+  prove allow_all(drawn_from(finding), amounts)
+  prove amount(meter, truth.branches) - amounts.sum() == real_loss(meter, truth, listing)
+}
