@@ -1,5 +1,5 @@
 // Puts the wiring and the readings together, and settles the account of each section.
-import ./losses { Account, Allowance, Loss, allow_all, is_excessive, is_true }
+import ./losses { Account, Allowance, Loss, allow_all, covers, is_excessive, is_true }
 import ./sections { Section, branches_under, household_ids, households_under, metered_ids }
 import ./usage { Period, Reading, Usage, agree, allows, could_count, enclose, is_range_of, near }
 import ./wiring { Listing, Tree, is_tree_of }
@@ -52,6 +52,11 @@ pub fn audit(records: Records, period: Period, allowance: Allowance) -> Audit {
     every finding in result.findings { is_sound(finding, records, period, allowance) }
   }
 
+  // **The village's total** is the plant less every household, and holds what was really lost.
+  claim if succeeds {
+    adds_up(result, records, period) and is_total_sound(result.village, records, period)
+  }
+
   tree = records.tree
   strays = Strays {
     branches: missing_from(
@@ -80,16 +85,25 @@ pub fn audit(records: Records, period: Period, allowance: Allowance) -> Audit {
     finding_is_sound(finding, records, period, allowance)
   }
 
+  found = Audit { village: add_up(findings), findings }
+  proof total_is_sound(found, records, period)
+  found
+}
+
+// The plant's finding comes first.
+fn add_up(findings: [Finding]) -> Village {
+  claim findings.size > 0
+    and is_total(result, findings[0].supply.usage, usages(all_households(findings)))
+
   generated = findings[0].supply.usage
   used = findings.flat_map(finding => finding.households.map(meter => meter.usage))
-  village = Village {
+  proof household_usages_by_finding(findings)
+  Village {
     generated,
     least_used: losses.least_used(used),
     most_used: losses.most_used(used),
     loss: losses.subtract(generated, used),
   }
-
-  Audit { village, findings }
 }
 
 fn missing_from(ids: [Text], readings: Readings) -> List<Text> {

@@ -5,9 +5,9 @@ part of audit
 
 spec fn ids(meters: [Meter]) -> [Text] { meters.map(meter => meter.id) }
 
-spec fn drawn_from(finding: Finding) -> [Usage] {
-  (finding.branches + finding.households).map(meter => meter.usage)
-}
+spec fn usages(meters: [Meter]) -> [Usage] { meters.map(meter => meter.usage) }
+
+spec fn drawn_from(finding: Finding) -> [Usage] { usages(finding.branches + finding.households) }
 
 spec fn all_households(findings: [Finding]) -> [Meter] {
   findings.flat_map(finding => finding.households)
@@ -145,4 +145,43 @@ spec fn is_sound(finding: Finding, records: Records, period: Period, allowance: 
       }
     }
   }
+}
+
+// ## The village's total
+
+spec fn is_total(village: Village, generated: Usage, used: [Usage]) -> Bool {
+  village.generated == generated
+    and is_difference(village.loss, generated, used)
+    and village.least_used == used.sum(each => each.least)
+    and match village.most_used {
+      none => village.loss.least is none
+      some(most) => village.loss.least is some(least) and least == generated.least - most
+    }
+}
+
+spec fn adds_up(found: Audit, records: Records, period: Period) -> Bool {
+  plant = found.findings.first()?.supply else return false
+  households = all_households(found.findings)
+  plant.id == records.tree.nodes[0].id
+    and is_total(found.village, plant.usage, usages(households))
+    and if has_unread(households, records.households, period) { found.village.loss.least is none }
+}
+
+// Whether the total's three ranges are right, whatever the readings leave possible.
+spec fn is_total_sound(village: Village, records: Records, period: Period) -> Bool {
+  every listing: Listing {
+    every truth: Truth {
+      if is_tree_of(records.tree, listing) and could_be(truth, records, period) {
+        generated = amount(records.tree.nodes[0].id, truth.branches)
+        is_total_true(village, generated, total(household_ids(listing), truth.households))
+      }
+    }
+  }
+}
+
+spec fn is_total_true(village: Village, generated: Int, used: Int) -> Bool {
+  allows(village.generated, generated)
+    and village.least_used <= used
+    and (if village.most_used is some(most) { used <= most })
+    and covers(village.loss, generated - used)
 }

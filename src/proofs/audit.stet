@@ -118,3 +118,64 @@ proof fn finding_is_true(finding: Finding, truth: Truth, listing: Listing, allow
   prove allow_all(drawn_from(finding), amounts)
   prove amount(meter, truth.branches) - amounts.sum() == real_loss(meter, truth, listing)
 }
+
+proof fn household_usages_by_finding(findings: [Finding]) {
+  decreases findings.size
+  claim usages(all_households(findings))
+    == findings.flat_map(finding => finding.households.map(meter => meter.usage))
+
+  if not findings.is_empty() { household_usages_by_finding(findings[..findings.size - 1]) }
+}
+
+proof fn total_is_sound(found: Audit, records: Records, period: Period) {
+  require found.findings.size > 0, found.findings[0].supply.id == records.tree.nodes[0].id
+  require is_total(
+    found.village,
+    found.findings[0].supply.usage,
+    usages(all_households(found.findings)),
+  )
+  require every finding in found.findings { uses_own_readings(finding, records, period) }
+  require every listing: Listing {
+    if is_tree_of(records.tree, listing) { follow_wiring(found.findings, listing) }
+  }
+
+  claim adds_up(found, records, period)
+  claim is_total_sound(found.village, records, period)
+
+  plant = found.findings[0].supply
+  households = all_households(found.findings)
+  prove every meter in households { is_read_from(meter, records.households, period) }
+  unread_has_no_limit(households, records.households, period)
+  prove every listing: Listing {
+    every truth: Truth {
+      if is_tree_of(records.tree, listing) and could_be(truth, records, period) {
+        is_total_true(
+          found.village,
+          amount(plant.id, truth.branches),
+          total(household_ids(listing), truth.households),
+        )
+      }
+    }
+  } by {
+    range_holds_truth(plant, truth.branches, records.branches, period)
+    ranges_hold_truth(households, truth.households, records.households, period)
+    total_is_in_range(households, truth.households)
+    permutation_sum(ids(households), household_ids(listing), id => amount(id, truth.households))
+  }
+}
+
+proof fn total_is_in_range(meters: [Meter], amounts: Amounts) {
+  require allow_amounts(meters, amounts)
+  claim usages(meters).sum(each => each.least) <= total(ids(meters), amounts)
+  claim if usages(meters).all(each => each.most is :at_most(_)) {
+    total(ids(meters), amounts)
+      <= usages(meters).sum(each => if each.most is :at_most(most) { most } else { 0 })
+  }
+}
+
+proof fn unread_has_no_limit(meters: [Meter], readings: Readings, period: Period) {
+  require every meter in meters { is_read_from(meter, readings, period) }
+  claim if has_unread(meters, readings, period) {
+    usages(meters).any(each => each.most is :unknown(_))
+  }
+}
