@@ -39,7 +39,7 @@ spec fn has_no_strays(records: Records) -> Bool {
 // ## What the readings say
 
 // A meter that its server has never heard of has no readings.
-spec fn readings_of(id: Str, readings: Readings) -> [Reading] {
+pub spec fn readings_of(id: Str, readings: Readings) -> [Reading] {
   if readings.get(id) is some(all) { all } else { [] }
 }
 

@@ -3,7 +3,7 @@ import error
 import json { Json }
 import settings
 import web
-import ./audit { Readings }
+import ./audit { Readings, readings_of }
 import ./usage { Period, Reading }
 import ./wiring { Listing }
 
@@ -46,12 +46,65 @@ data Page is Json { readings: List<Entry>, next: Text? = none }
 // `postdated` has the meters with a reading that was left out because it's dated in the future.
 pub data Fetched { readings: Readings = Map(), postdated: Set<Text> = Set() }
 
-// Fetches every page, or fails.
+// The reading that was really taken from the meter, if the entry is one.
+spec fn taken(entry: Entry, now: Moment) -> Reading? {
+  if entry.estimated or entry.at > now { return none }
+  Reading { at: entry.at, count: (try entry.kwh).units }
+}
+
+// Whether each entry's meter is noted, with the reading that was taken from it.
+spec fn are_kept(entries: [Entry], readings: Readings, now: Moment) -> Bool {
+  every entry in entries {
+    readings.has(entry.meter)
+      and if taken(entry, now) is some(reading) { readings_of(entry.meter, readings).has(reading) }
+  }
+}
+
+// Whether each meter's readings were given for that meter, on the pages fetched so far.
+spec fn were_sent(readings: Readings, now: Moment) -> Bool {
+  every meter, kept in readings {
+    every reading in kept {
+      any web.Client.get_json<Page>(_, _) returned page {
+        any entry in page.readings { entry.meter == meter and taken(entry, now) == reading }
+      }
+    }
+  }
+}
+
 pub fn Server.readings(self, period: Period, now: Moment) -> Fetched {
+  // **Every page, or none.** No page failed, and the last one said that there were no more.
+  claim if succeeds {
+    web.Client.get_json never failed
+      and last web.Client.get_json<Page>(_, _) returned final
+      and final.next is none
+  }
+
+  // **No reading is dropped, made up or given to another meter.**
+  claim if succeeds {
+    were_sent(result.readings, now) and every web.Client.get_json<Page>(_, _) returned sent {
+      are_kept(sent.readings, result.readings, now)
+    }
+  }
+
   var fetched = Fetched {}, cursors = Set<Text>()
   var page = @api.get_json<Page>("/readings?from={period.start}&to={period.end}")
   loop {
-    for entry in page.readings { fetched.add(entry, now) }
+    invariant web.Client.get_json never failed
+    invariant last web.Client.get_json<Page>(_, _) returned latest and latest == page
+    invariant were_sent(fetched.readings, now)
+    invariant every web.Client.get_json<Page>(_, _) returned sent {
+      sent == page or are_kept(sent.readings, fetched.readings, now)
+    }
+
+    for at, entry in page.readings {
+      invariant were_sent(fetched.readings, now)
+      invariant are_kept(page.readings[..at], fetched.readings, now)
+      invariant every web.Client.get_json<Page>(_, _) returned sent {
+        sent == page or are_kept(sent.readings, fetched.readings, now)
+      }
+
+      fetched.add(entry, now)
+    }
 
     cursor = page.next else return fetched
     if cursors.has(cursor) { fail error.other("its pages go around in a circle") }
