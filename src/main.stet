@@ -8,10 +8,10 @@ import system
 import tasks
 import web { Http }
 import ./arguments
-import ./audit { Records, Strays }
+import ./audit { Readings, Records, Strays }
 import ./losses { Allowance }
 import ./report
-import ./servers
+import ./servers { Server }
 import ./usage { Period }
 import ./wiring
 
@@ -32,7 +32,28 @@ Options is cli.Cli {
 // The ways that a run can fail. Each one holds the message for the user.
 type Failure = cannot_fetch(Text) | bad_setting(Text) | bad_wiring(Text)
 
+// Whether these are the readings that this server gave for the period.
+spec fn came_from(server: Server, readings: Readings, period: Period) -> Bool {
+  any Server.readings(asked, dates, _) returned fetched {
+    identical(asked, server) and dates == period and identical(fetched.readings, readings)
+  }
+}
+
 fn fetch_records(period: Period, now: Moment) -> Records {
+  // **Each from its own server.**
+  claim if succeeds {
+    any servers.powerhouse() returned server {
+      came_from(server, result.branches, period)
+        and any Server.wiring(asked) returned sent {
+          identical(asked, server) and wiring.is_tree_of(result.tree, sent)
+        }
+    }
+  }
+
+  claim if succeeds {
+    any servers.billing() returned server { came_from(server, result.households, period) }
+  }
+
   powerhouse = servers.powerhouse() catch e { fail Failure.bad_setting("{e}") }
   billing = servers.billing() catch e { fail Failure.bad_setting("{e}") }
 
@@ -71,6 +92,25 @@ fn describe_strays(strays: Strays) -> Text {
 fn run(period: Period, allowance: Allowance, lists_all_meters: Bool, now: Moment) {
   // **No report from part of the data.**
   claim before report.write(_, _, _, _) { fetch_records returned _ and audit.audit returned _ }
+
+  // What's printed is the report of those same records, for the period and the allowance asked for.
+  claim before audit.audit(audited, dates, allowed) {
+    dates == period
+      and allowed == allowance
+      and last fetch_records(period, now) returned fetched
+      and identical(fetched, audited)
+  }
+
+  claim before report.write(written, dates, allowed, _) {
+    dates == period
+      and allowed == allowance
+      and last audit.audit returned audited
+      and audited == written
+  }
+
+  claim if succeeds {
+    last report.write returned text and io.printed() == text.trim_suffix("\n") + "\n"
+  }
 
   records = fetch_records(period, now)
   found = audit.audit(records, period, allowance) catch strays {
