@@ -1,3 +1,4 @@
+import ./printed { MeterRow, Range, SectionRow }
 import ./usage { Count }
 
 fn meter(id: Str, least: Count, most: Count) -> Meter {
@@ -83,4 +84,99 @@ test "it says so when nothing is flagged" {
 test "a name can't forge a line or drive the terminal" {
   text = report_of([finding(meter("पूर्व\n\u{1b}[2J", 9000, 9000), meter("a", 0, 0))])
   expect text.contains("पूर्व\u{fffd}\u{fffd}[2J")
+}
+
+// ## Any findings, read back from the text
+
+// Amounts go up to 65 kWh or to nearly a billion, so that they sometimes tie and sometimes are
+// long.
+data Sample { least: u16, spread: u8, is_large: Bool, gap: Gap?, is_read: Bool }
+data SampleSection { supply: Sample, branches: Samples, households: Samples }
+type Samples = List<Sample> where it.size <= 3
+type SampleSections = List<SampleSection> where 1 <= it.size <= 8
+
+fn sample_meter(id: Str, sample: Sample) -> Meter {
+  scale = if sample.is_large { 15_000_001 } else { 1 }
+  least = Int(sample.least) * scale
+  if not sample.is_read and sample.gap is some(gap) {
+    return Meter { id, usage: Usage { least, most: :unknown(gap) } }
+  }
+
+  meter(id, least, least + Int(sample.spread) * scale)
+}
+
+fn sample_finding(id: Str, section: SampleSection, allowance: Allowance) -> Finding {
+  supply = sample_meter(id, section.supply)
+  branches =
+    List.filled_by(section.branches.size, at => sample_meter("{id}-b{at}", section.branches[at]))
+  households = List.filled_by(
+    section.households.size,
+    at => sample_meter("{id}-h{at}", section.households[at]),
+  )
+  drawn = (branches + households).map(each => each.usage)
+  Finding { supply, branches, households, account: losses.settle(supply.usage, drawn, allowance) }
+}
+
+fn expected_section(found: Finding) -> SectionRow {
+  SectionRow {
+    id: found.supply.id,
+    verdict: found.account.verdict,
+    lost: printed.loss(found.account.loss.least, found.account.loss.most),
+    allowed: found.account.allowed,
+    households: found.households.size,
+    runs_to: found.branches.map(branch => branch.id),
+  }
+}
+
+fn expected_use(used: Usage) -> Range {
+  printed.used(used.least, if used.most is :at_most(most) { most } else { none })
+}
+
+fn expected_meter(section: Str, name: Str, used: Usage) -> MeterRow {
+  words: Text? = match used.most {
+    :at_most(_) => none
+    :unknown(:never_read) => "no readings"
+    :unknown(:not_read_before) => "no reading at or before the start"
+    :unknown(:not_read_after) => "no reading at or after the end"
+    :unknown(:only_read_during) => "read only during the period"
+    :unknown(:contradictory) => "readings go backward or disagree"
+  }
+
+  MeterRow { section, name, used: expected_use(used), problem: words }
+}
+
+fn expected_meters(found: Finding) -> List<MeterRow> {
+  id = found.supply.id
+  [expected_meter(id, "its own meter", found.supply.usage)]
+    + found.households.map(home => expected_meter(id, "household {home.id}", home.usage))
+}
+
+test "every section is printed once, under its own verdict, with its own range" (
+  samples: SampleSections,
+  allowance: Allowance,
+  lists_all_meters: Bool,
+) {
+  findings = List.filled_by(samples.size, at => sample_finding("s{at}", samples[at], allowance))
+  generated = findings[0].supply.usage
+  used = findings.flat_map(found => found.households.map(home => home.usage))
+  village = Village {
+    generated,
+    least_used: losses.least_used(used),
+    most_used: losses.most_used(used),
+    loss: losses.subtract(generated, used),
+  }
+
+  period = Period { start: Moment.epoch(), end: Moment.epoch() + 24h }
+  report = printed.parse(write(Audit { village, findings }, period, allowance, lists_all_meters))
+
+  expect report.sections
+    == findings.map(expected_section).sorted_by(row => (Int(row.verdict), -(row.lost.least else 0)))
+  expect report.says_none_is_flagged == report.sections.all(row => row.verdict != :inspect)
+  expect report.meters
+    == findings.flat_map(expected_meters).filter(row => lists_all_meters or row.used.most is none)
+  expect report.totals == [
+    ("Generated", expected_use(generated)),
+    ("Used by households", printed.used(village.least_used, village.most_used)),
+    ("Lost", printed.loss(village.loss.least, village.loss.most)),
+  ]
 }

@@ -1,0 +1,101 @@
+// Reads a report back from its text, as a person would, and with none of the code that wrote it.
+import ./losses { Verdict }
+
+// In watt-hours. An end that the text leaves open is none.
+pub data Range { least: Int?, most: Int? }
+
+pub data SectionRow {
+  id: Text,
+  verdict: Verdict,
+  lost: Range,
+  allowed: Int,
+  households: Int,
+  runs_to: List<Text>,
+}
+
+pub data MeterRow { section: Text, name: Text, used: Range, problem: Text? }
+
+pub data Report {
+  totals: List<(Text, Range)> = [],
+  says_none_is_flagged: Bool = false,
+  sections: List<SectionRow> = [],
+  meters: List<MeterRow> = [],
+}
+
+// A loss reads as a use does, except that a smallest loss that's below zero isn't shown.
+pub fn loss(least: Int?, most: Int?) -> Range {
+  if least is some(lost) and lost >= 0 { used(lost, most) } else { Range { least: none, most } }
+}
+
+// How a use should read. "At least 0" is just unknown.
+pub fn used(least: Int, most: Int?) -> Range {
+  Range { least: if least == 0 and most is none { none } else { least }, most }
+}
+
+pub fn parse(text: Str) -> Report {
+  var report = Report {}
+  for block in text.split_text("\n\n").list()[1..] {
+    rows = block.lines().map(cells)
+    match rows[0][0].cut(':').0 {
+      "Generated" => report.totals.append(rows.map(row => (row[0], parse_range(row[1]))))
+      "No section is certain to have lost more than the allowance." =>
+        report.says_none_is_flagged = true
+      "All meters" | "Meters to read or check" => report.meters.append(rows[2..].map(parse_meter))
+      title => report.sections.append(rows[2..].map(row => parse_section(row, title)))
+    }
+  }
+
+  report
+}
+
+fn cells(line: Str) -> List<Text> {
+  line.split_text("  ").filter(cell => not cell.is_blank()).map(cell => "{cell.trim()}")
+}
+
+fn parse_section(row: [Text], title: Str) -> SectionRow {
+  [id, lost, allowed, households, ends] = row else panic("a section has five cells")
+  verdict: Verdict = match title {
+    "Worth inspecting" => :inspect
+    "More drawn than supplied" => :impossible
+    "Can't tell" => :unclear
+    "Within the allowance" => :within_allowance
+    else => panic("that's no verdict")
+  }
+
+  SectionRow {
+    id,
+    verdict,
+    lost: parse_range(lost),
+    allowed: watt_hours(allowed),
+    households: whole_number(households),
+    runs_to: if ends == "the end of the line" {
+      []
+    } else {
+      ends.split_text(", ").map(end => "{end}")
+    },
+  }
+}
+
+fn parse_meter(row: List<Text>) -> MeterRow {
+  MeterRow { section: row[0], name: row[1], used: parse_range(row[2]), problem: row.get(3) }
+}
+
+fn parse_range(text: Str) -> Range {
+  match text.words().list() {
+    ["unknown"] => Range { least: none, most: none }
+    ["at", "least", least] => Range { least: watt_hours(least), most: none }
+    ["at", "most", most] => Range { least: none, most: watt_hours(most) }
+    [least, "to", most] => Range { least: watt_hours(least), most: watt_hours(most) }
+    [exact] => Range { least: watt_hours(exact), most: watt_hours(exact) }
+    else => panic("that's no range")
+  }
+}
+
+fn watt_hours(kwh: Str) -> Int {
+  (whole, fraction) = kwh.cut('.')
+  whole_number("{whole}{(fraction else "").pad_end(3, '0')}")
+}
+
+fn whole_number(text: Str) -> Int {
+  text.replace(",", "").to_int() else panic("that's no number")
+}
