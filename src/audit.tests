@@ -1,4 +1,5 @@
 import ./usage { Count }
+import ./villages { Kind, Part, flow }
 import ./wiring { ListedHousehold, ListedNode, Listing }
 
 fn day(number: Int) -> Moment { Moment.epoch() + 24h * number }
@@ -63,65 +64,20 @@ test "a meter with no place in the tree stops the audit" {
 
 // ## A village where the truth is known
 
-// A node or a household. It uses or leaks `daily` on each of four days, and the bits of `read_on`
-// say on which of the five midnights its meter is read.
-data Part { feeder: u8, kind: Kind, daily: [u8; 4], read_on: u8 }
-type Kind = pole | branch | household
-
-// Part 0 is the plant, and each other part hangs from an earlier one that isn't a household.
-fn feeder_of(parts: [Part], at: Int) -> Int {
-  var feeder = Int(parts[at].feeder) % at
-  while parts[feeder].kind == :household { feeder -= 1 }
-  feeder
-}
-
-fn meter_above(parts: [Part], at: Int) -> Int {
-  feeder = feeder_of(parts, at)
-  if parts[feeder].kind == :branch { feeder } else { meter_above(parts, feeder) }
-}
-
-fn used_by(part: Part, midnight: Int) -> Int { part.daily[..midnight].sum(amount => Int(amount)) }
-
-// All that has flowed through the part by that midnight.
-fn flow(parts: [Part], at: Int, midnight: Int) -> Int {
-  var total = used_by(parts[at], midnight)
-  for below in at + 1..parts.size {
-    if feeder_of(parts, below) == at { total += flow(parts, below, midnight) }
-  }
-
-  total
-}
-
-fn records_of(parts: [Part], is_always_read: Bool) -> Records {
-  var listing = Listing { nodes: [], households: [] }
-  var branches = Map<Text, List<Reading>>(), households = Map<Text, List<Reading>>()
-  for at, part in reverse parts {
-    readings = [4, 0, 2, 1, 3]
-      .filter(midnight => is_always_read or (Int(part.read_on) >> midnight) % 2 == 1)
+fn readings_by_id(parts: [Part], kind: Kind) -> Readings {
+  Map.of(villages.all_of(parts, kind), at => {
+    readings = villages.midnights_read(parts[at])
       .map(midnight => Reading { at: day(midnight), count: flow(parts, at, midnight) })
-    if part.kind == :household {
-      listing.households.push(ListedHousehold { id: "{at}", node: "{feeder_of(parts, at)}" })
-      households["{at}"] = readings
-    } else {
-      parent: Text? = if at == 0 { none } else { "{feeder_of(parts, at)}" }
-      listing.nodes.push(ListedNode { id: "{at}", parent, metered: part.kind == :branch })
-      if part.kind == :branch { branches["{at}"] = readings }
-    }
-  }
-
-  Records { tree: wiring.build(listing), branches, households }
+    (villages.id_of(parts, at), readings)
+  })
 }
 
-// What leaked in the period, from the meter's own node and the poles that it's nearest to.
-fn leaked(parts: [Part], meter: Int) -> Int {
-  var total = 0
-  for at, part in parts {
-    if at == meter or (part.kind == :pole and meter_above(parts, at) == meter) {
-      total += used_by(part, 3) - used_by(part, 1)
-    }
+fn records_of(parts: [Part]) -> Records {
+  Records {
+    tree: wiring.build(villages.listing_of(parts)),
+    branches: readings_by_id(parts, :branch),
+    households: readings_by_id(parts, :household),
   }
-
-  total
 }
 
 fn holds(loss: Loss, lost: Int) -> Bool { (loss.least else lost) <= lost <= (loss.most else lost) }
@@ -131,15 +87,14 @@ test "each section's range holds what really leaked there" (
   others: List<Part>,
   is_always_read: Bool,
 ) {
-  var parts: List<Part> = [Part { ..plant, kind: :branch }]
-  parts.extend(others)
-  found = audit(records_of(parts, is_always_read), days_1_to_3(), :share(10))
+  parts = villages.assemble(plant, others, is_always_read)
+  found = audit(records_of(parts), days_1_to_3(), :share(10))
   expect found.findings.size == parts.count(part => part.kind == :branch)
 
   var total = 0
   for finding in found.findings {
-    meter = finding.supply.id.to_int() else panic("each id is a position")
-    lost = leaked(parts, meter)
+    meter = villages.branch_named(parts, finding.supply.id)
+    lost = villages.leaked(parts, meter)
     is_too_much = lost * 10 > flow(parts, meter, 3) - flow(parts, meter, 1)
     total += lost
 

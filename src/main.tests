@@ -1,9 +1,13 @@
 // These tests run the real main against two fake servers, on a simulated network and clock. Each
 // test begins on 2027-03-01.
+import json
 import server/scenarios {
   Behavior, CommandResult, FakeResponse, PeerRequest, Peers, checkpoint, peer_address, run_command,
   set_peer, set_peer_behavior,
 }
+import ./losses { Verdict }
+import ./printed { Range, SectionRow }
+import ./villages { Kind, Part, flow, id_of }
 
 with scenarios
 
@@ -18,7 +22,7 @@ const village_wiring = """
                   \{"id": "inn", "node": "bazaar"}, \{"id": "farm", "node": "ridge"}]}
   """
 
-fn reading(meter: Str, date: Str, kwh: Int) -> Text {
+fn reading(meter: Str, date: Str, kwh: usage.Kwh) -> Text {
   "\{\"meter\": \"{meter}\", \"at\": \"{date}T00:00:00+05:45\", \"kwh\": {kwh}}"
 }
 
@@ -44,21 +48,26 @@ const household_readings: List<Text> = [
 ]
 
 // `credentials` has each server that was called, with the authorization that it was sent.
-shared type Servers { household_readings: List<Text>, credentials: Set<(Text, Text)> = Set() }
+shared type Servers {
+  wiring: Text,
+  branch_readings: List<Text>,
+  household_readings: List<Text>,
+  credentials: Set<(Text, Text)> = Set(),
+}
 
 Servers is Peers {
   fn respond(edit self, request: PeerRequest) -> FakeResponse {
     @credentials.add((request.peer, request.header("authorization") else ""))
     match (request.peer[..], request.route) {
-      ("powerhouse", ["GET", "wiring"]) => FakeResponse { body: village_wiring }
-      ("powerhouse", ["GET", "readings"]) => page(branch_readings, request)
+      ("powerhouse", ["GET", "wiring"]) => FakeResponse { body: @wiring }
+      ("powerhouse", ["GET", "readings"]) => page(@branch_readings, request)
       ("billing", ["GET", "readings"]) => page(@household_readings, request)
       else => FakeResponse { status: 404 }
     }
   }
 }
 
-with Peers = Servers { household_readings }
+with Peers = Servers { wiring: village_wiring, branch_readings, household_readings }
 
 // A page has four readings. Its cursor has characters that a URL has to escape.
 fn page(readings: [Text], request: PeerRequest) -> FakeResponse {
@@ -244,5 +253,106 @@ test "a token isn't sent in the clear" {
       2,
       "village-power: POWERHOUSE_TOKEN must be just the token, and needs POWERHOUSE_URL to be https",
     )
+  })
+}
+
+// ## Generated villages, from the servers to the report
+
+type Parts = List<Part> where 3 <= it.size <= 12
+
+// The quarter is from the second of these to the fourth.
+const midnights: List<Text> = ["2026-09-01", "2026-10-01", "2026-11-15", "2027-01-01", "2027-02-01"]
+
+fn sent_readings(parts: [Part], kind: Kind) -> List<Text> {
+  villages.all_of(parts, kind).flat_map(at => {
+    villages.midnights_read(parts[at]).map(midnight => {
+      reading(id_of(parts, at), midnights[midnight], usage.Kwh.units(flow(parts, at, midnight)))
+    })
+  })
+}
+
+// A slow model of the least and the most that these meters counted, from every pair of readings.
+fn model_use(parts: [Part], meters: [Int]) -> (Int, Int?) {
+  var least = 0, most: Int? = 0
+  for at in meters {
+    var inside: List<Int> = [0], around = List<Int>()
+    for first in villages.midnights_read(parts[at]) {
+      for last in villages.midnights_read(parts[at]) {
+        counted = flow(parts, at, last) - flow(parts, at, first)
+        if 1 <= first <= last <= 3 { inside.push(counted) }
+        if first <= 1 and 3 <= last { around.push(counted) }
+      }
+    }
+
+    least += inside.max() else panic("it starts with an item")
+    most = if most is some(total) and around.min() is some(limit) { total + limit } else { none }
+  }
+
+  (least, most)
+}
+
+fn model_loss(parts: [Part], meter: Int, drawn: [Int]) -> (Int?, Int?) {
+  (least_in, most_in) = model_use(parts, [meter])
+  (least_out, most_out) = model_use(parts, drawn)
+  (most_out.map(out => least_in - out), most_in.map(supply => supply - least_out))
+}
+
+fn model_section(parts: [Part], meter: Int) -> SectionRow {
+  branches = villages.under(parts, meter, :branch)
+  households = villages.under(parts, meter, :household)
+  (least, most) = model_loss(parts, meter, branches + households)
+  allowed = model_use(parts, [meter]).0 / 10
+  verdict: Verdict = match (least, most) {
+    (some(lost), _) if lost > allowed => :inspect
+    (_, some(lost)) if lost <= allowed => :within_allowance
+    else => :unclear
+  }
+
+  SectionRow {
+    id: id_of(parts, meter),
+    verdict,
+    lost: printed.loss(least, most),
+    allowed,
+    households: households.size,
+    runs_to: branches.map(at => id_of(parts, at)).sorted(),
+  }
+}
+
+fn model_totals(parts: [Part]) -> List<(Text, Range)> {
+  households = villages.all_of(parts, :household)
+  generated = model_use(parts, [0])
+  used = model_use(parts, households)
+  lost = model_loss(parts, 0, households)
+  [
+    ("Generated", printed.used(generated.0, generated.1)),
+    ("Used by households", printed.used(used.0, used.1)),
+    ("Lost", printed.loss(lost.0, lost.1)),
+  ]
+}
+
+test "a generated village's report has each section once, with what really leaked in its range" (
+  plant: Part,
+  others: Parts,
+  is_always_read: Bool,
+) {
+  parts = villages.assemble(plant, others, is_always_read)
+  Peers.wiring = json.encode(villages.listing_of(parts))
+  Peers.branch_readings = sent_readings(parts, :branch)
+  Peers.household_readings = sent_readings(parts, :household)
+
+  with_servers(() => {
+    run = run_command(quarter)
+    expect run.exit_code == 0 and run.stderr == ""
+
+    shown = printed.parse(run.stdout)
+    rows = shown.sections.map(row => SectionRow { ..row, runs_to: row.runs_to.sorted() })
+    expect rows.sorted_by(row => villages.branch_named(parts, row.id))
+      == villages.all_of(parts, :branch).map(meter => model_section(parts, meter))
+    expect shown.totals == model_totals(parts)
+
+    for row in rows {
+      lost = villages.leaked(parts, villages.branch_named(parts, row.id))
+      expect (row.lost.least else lost) <= lost <= (row.lost.most else lost)
+    }
   })
 }
