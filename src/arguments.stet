@@ -13,6 +13,8 @@ pub table Problem | message: LogLine {
 }
 
 pub fn period(from: Str, to: Str, now: Moment) -> Period {
+  claim if succeeds { result.end <= now }
+
   start = moment(from) else fail Problem.bad_start
   end = moment(to) else fail Problem.bad_end
   if start >= end { fail Problem.empty_period }

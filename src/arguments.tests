@@ -12,6 +12,8 @@ test "a period has to have some length, and be over" {
   expect period_of("2026-10-01", "2027-01-01T07:00:00") fails Problem.bad_end
   expect period_of("2026-10-01", each("2026-10-01", "2026-09-01")) fails Problem.empty_period
   expect period_of("2083-06-01", "2083-09-01") fails Problem.future_end
+  expect period_of("2026-10-01", "2027-01-07T12:00:01Z") fails Problem.future_end
+  expect period_of("2026-10-01", "2027-01-07T12:00:00Z").end == utc("2027-01-07T12:00")
 }
 
 test "an allowance is a share or an amount" {

@@ -215,6 +215,26 @@ test "a server that hangs, or doesn't send what it should, exits with 1" {
   })
 }
 
+test "a server is given a minute to answer" {
+  with_servers(() => {
+    set_peer_behavior("billing", Behavior { delay: 59s })
+    expect run_command(quarter) == CommandResult { stdout: quarter_report }
+    set_peer_behavior("billing", Behavior { delay: 61s })
+    expect_refusal(1, "can't get the billing server's readings")
+  })
+}
+
+test "a redirect isn't followed" {
+  path = each("/wiring", "/readings")
+  with_servers(() => {
+    moved = Behavior { response: :status(302), path, headers: [("location", "/moved")] }
+    set_peer_behavior("powerhouse", moved)
+    since = checkpoint()
+    expect_refusal(1, "can't get the")
+    expect since.outgoing_calls("GET /moved").is_empty()
+  })
+}
+
 test "wiring that isn't a tree exits with 3" {
   with_servers(() => {
     body = `{"nodes": [{"id": "a", "metered": true}, {"id": "b", "parent": "b"}], "households": []}`
@@ -247,11 +267,16 @@ test "each token goes to its own server alone" {
 }
 
 test "a token isn't sent in the clear" {
-  settings: [Str] = ["POWERHOUSE_URL=http://powerhouse.example", "POWERHOUSE_TOKEN=placeholder"]
-  scenarios.run(main, autostart: false, settings: settings, () => {
+  (server, other) = each(("POWERHOUSE", "BILLING"), ("BILLING", "POWERHOUSE"))
+  all: List<Text> = [
+    "{server}_URL=http://plain.example",
+    "{server}_TOKEN=placeholder",
+    "{other}_URL=https://other.example",
+  ]
+  scenarios.run(main, autostart: false, settings: all.map(setting => setting[..]), () => {
     expect_refusal(
       2,
-      "village-power: POWERHOUSE_TOKEN must be just the token, and needs POWERHOUSE_URL to be https",
+      "village-power: {server}_TOKEN must be just the token, and needs {server}_URL to be https",
     )
   })
 }

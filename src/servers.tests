@@ -35,8 +35,13 @@ test "a reading from the future is left out, and noted" {
   expect has_no_reading(fetched) and fetched.postdated.keys() == ["h"]
 }
 
+test "the largest count is read to the watt-hour" {
+  fetched = fetch([page_with(`"at": "1970-01-05T00:00:00Z", "kwh": 999999999.999`)])
+  expect fetched.readings.values() == [[Reading { at: day(4), count: 999_999_999_999 }]]
+}
+
 test "a count that no dial could show is refused" {
-  kwh = each("-1", "1000000000", "1e30", `"seven"`)
+  kwh = each("-1", "1000000000", "1e30", "0.0005", `"seven"`)
   expect fetch([page_with(`"at": "1970-01-05T00:00:00Z", "kwh": ` + kwh)]) fails error.Error { .. }
 }
 
