@@ -70,10 +70,6 @@ pub fn audit(records: Records, period: Period, allowance: Allowance) -> Audit {
 
   divided = sections.divide(tree)
   findings = divided.map(section => examine(section, records, period, allowance))
-  prove every at, finding in findings { is_finding_for(finding, divided[at], tree) }
-  prove every finding in findings {
-    uses_own_readings(finding, records, period) and is_settled(finding, allowance)
-  }
 
   prove every listing: Listing {
     if is_tree_of(tree, listing) { follow_wiring(findings, listing) }

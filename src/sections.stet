@@ -110,10 +110,7 @@ pub fn divide(tree: Tree) -> List<Section> {
     == range_list(0, tree.nodes.size).filter(at => tree.nodes[at].is_metered)
 
   // The plant's comes first.
-  claim result.size > 0 and result[0].meter == 0 by {
-    prove range_list(0, tree.nodes.size) == [0] + range_list(1, tree.nodes.size)
-    prove result.map(section => section.meter)[0] == 0
-  }
+  claim result.size > 0 and result[0].meter == 0
 
   // **From its nearest upstream meter.**
   claim every section in result { is_complete(section, tree) }

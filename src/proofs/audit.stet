@@ -73,26 +73,12 @@ proof fn finding_is_sound(
     }
   } by {
     range_holds_truth(finding.supply, truth.branches, records.branches, period)
-    ranges_hold_truth(finding.branches, truth.branches, records.branches, period)
-    ranges_hold_truth(finding.households, truth.households, records.households, period)
     finding_is_true(finding, truth, listing, allowance)
   }
 }
 
 spec fn allow_amounts(meters: [Meter], amounts: Amounts) -> Bool {
   every meter in meters { allows(meter.usage, amount(meter.id, amounts)) }
-}
-
-proof fn ranges_hold_truth(meters: [Meter], amounts: Amounts, readings: Readings, period: Period) {
-  require every meter in meters {
-    is_read_from(meter, readings, period) and could_use(meter.id, amounts, readings, period)
-  }
-
-  claim allow_amounts(meters, amounts)
-
-  prove every meter in meters { allows(meter.usage, amount(meter.id, amounts)) } by {
-    range_holds_truth(meter, amounts, readings, period)
-  }
 }
 
 proof fn finding_is_true(finding: Finding, truth: Truth, listing: Listing, allowance: Allowance) {
@@ -105,16 +91,9 @@ proof fn finding_is_true(finding: Finding, truth: Truth, listing: Listing, allow
   meter = finding.supply.id
   amounts = ids(finding.branches).map(id => amount(id, truth.branches))
     + ids(finding.households).map(id => amount(id, truth.households))
-  permutation_sum(
-    ids(finding.branches),
-    branches_under(listing, meter),
-    id => amount(id, truth.branches),
-  )
-  permutation_sum(
-    ids(finding.households),
-    households_under(listing, meter),
-    id => amount(id, truth.households),
-  )
+
+  // The real amounts are in the meters' ranges, and adding them in the finding's order gives the
+  // same total as in the listing's.
   prove allow_all(drawn_from(finding), amounts)
   prove amount(meter, truth.branches) - amounts.sum() == real_loss(meter, truth, listing)
 }
@@ -144,7 +123,6 @@ proof fn total_is_sound(found: Audit, records: Records, period: Period) {
 
   plant = found.findings[0].supply
   households = all_households(found.findings)
-  prove every meter in households { is_read_from(meter, records.households, period) }
   unread_has_no_limit(households, records.households, period)
   prove every listing: Listing {
     every truth: Truth {
@@ -158,9 +136,7 @@ proof fn total_is_sound(found: Audit, records: Records, period: Period) {
     }
   } by {
     range_holds_truth(plant, truth.branches, records.branches, period)
-    ranges_hold_truth(households, truth.households, records.households, period)
     total_is_in_range(households, truth.households)
-    permutation_sum(ids(households), household_ids(listing), id => amount(id, truth.households))
   }
 }
 

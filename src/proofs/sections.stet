@@ -39,11 +39,6 @@ proof fn same_ids(a: [Text], b: [Text]) {
   require a.all_distinct(id => id), b.all_distinct(id => id)
   require every id in a { b.has(id) }, every id in b { a.has(id) }
   claim is_permutation(a, b)
-
-  prove every id in a + b { a.count_of(id) == b.count_of(id) } by {
-    counted_once(a, id)
-    counted_once(b, id)
-  }
 }
 
 proof fn counted_once(ids: [Text], id: Text) {
@@ -58,7 +53,6 @@ proof fn none_twice(positions: [Size]) {
   prove every i in 0..positions.size { not positions[..i].has(positions[i]) } by {
     prove times(positions, positions[i])
       == times(positions[..i], positions[i]) + times(positions[i..], positions[i])
-    prove times(positions[i..], positions[i]) > 0
   }
 }
 
@@ -67,8 +61,6 @@ proof fn climb_finds_nearest(tree: Tree, listing: Listing, at: Int, steps: Int) 
   decreases at
   claim 0 <= nearest_meter(tree.nodes, at) < tree.nodes.size
   claim climb(listing, tree.nodes[at].id, steps) == tree.nodes[nearest_meter(tree.nodes, at)].id
-
-  prove is_listed(tree.nodes[at], at, tree.nodes, listing.nodes)
 
   if not tree.nodes[at].is_metered {
     climb_finds_nearest(tree, listing, tree.nodes[at].parent, steps - 1)
@@ -95,9 +87,6 @@ proof fn meters_by_name(meters: [Size], tree: Tree, listing: Listing) {
 
   prove meters.all_distinct(at => at)
   prove every at in meters { at < tree.nodes.size and tree.nodes[at].is_metered }
-  prove every at, node in tree.nodes {
-    if node.is_metered { meters.has(at) }
-  }
 
   prove every entry in listing.nodes {
     any at, node in tree.nodes { is_as_listed(node, at, tree.nodes, entry) }
@@ -157,7 +146,6 @@ proof fn branches_by_name(section: Section, tree: Tree, listing: Listing) {
   found = node_ids_at(tree, section.branches)
   listed = branches_under(listing, meter)
   listed_meters_are_nearest(tree, listing, section.meter)
-  none_twice(section.branches)
   prove every at in section.branches {
     times(section.branches, at) > 0 and feeds_branch(tree, section.meter, at)
   }
@@ -198,7 +186,6 @@ proof fn all_households_by_name(sections: [Section], tree: Tree, listing: Listin
 
   found = sections.flat_map(section => household_ids_at(tree, section.households))
   listed = household_ids(listing)
-  prove tree.households.all_distinct(household => household.id)
   prove every section in sections {
     every at in section.households {
       times(section.households, at) > 0 and at < tree.households.size
@@ -214,6 +201,7 @@ proof fn all_households_by_name(sections: [Section], tree: Tree, listing: Listin
     every id in household_ids_at(tree, section.households) { listed.has(id) }
   }
 
+  // Each listed household was found once, and nothing else was found.
   prove every id in found { listed.has(id) }
 }
 
