@@ -63,16 +63,21 @@ Both servers answer `GET /readings?from=TIME&to=TIME`, with each meter's reading
 ## What's proved, and what's tested
 All of this supposes that the readings are right and that a meter only counts up.
 
-Proved:
-- What a meter counted in the period lies in its range. The range has an upper limit only if the meter was read at or beyond both ends of the period, and those readings and the ones between them agree. So an unread meter never counts as zero.
-- Given the tree, each household belongs exactly once to the section of its nearest upstream meter, and so does each branch meter. A section subtracts those meters and no others. A household that's listed twice is refused.
-- Given its meters' ranges, what a section really lost lies in its range. It's flagged exactly when its smallest possible loss exceeds the allowance. Whatever happened between the readings, a flagged section really lost more than the allowance, and one that's "within the allowance" didn't.
-- The report isn't written if fetching or checking the records ended in a failure.
+Proved, from the servers' decoded responses to the findings that the report is written from:
+- **Fetching.** No report is written unless each server's pages were followed until one had no `next`, and none failed. Each reading on them is kept under its own meter, except for blanks, estimates and those dated in the future, and none is made up. The wiring and the branch readings are the powerhouse's, and the households' readings are the billing server's.
+- **The wiring.** The tree has each listed node once, with its listed parent and meter, and each household once, at its listed node. Wiring is refused exactly when it isn't such a tree under a metered plant. The audit stops exactly when a server names a meter that isn't in it.
+- **Each meter.** Its range comes from its own readings at its own server: those in the period, and the nearest on each side. If they agree, what it really counted lies in the range, and it could have counted either end, so the range is no wider than it has to be. If they don't, the range is any amount.
+- **An unread meter never counts as zero.** Unless a meter was read at or beyond both ends of the period, it has no upper limit, and the section that it's subtracted from isn't flagged.
+- **Each household is subtracted exactly once,** from its nearest upstream meter in the wiring that was sent, and so is each branch meter. There's one section for each meter. Its supply is that meter, and it subtracts no others.
+- **A section is flagged exactly when its smallest possible loss exceeds the allowance.** That loss is the least that its meter counted, less the most that the meters below it did. Whatever happened between the readings, what it really lost lies in its range, a flagged section really lost more than the allowance, and one that's "within the allowance" didn't.
+- **The village's total** is the plant less every household, and its three ranges hold the real amounts.
 
-Only tested:
-- That a meter's range is no wider than it has to be, against every small history.
-- Linking the nodes into a tree, matching each meter with its readings, and the village's total, against generated villages whose real leaks are known.
-- The options, the report's wording and the calls, including that every page is fetched, against fake servers that fail in many ways.
+The claims about the findings are on `audit` in src/audit.stet, in terms that src/audit_rules.stet defines.
+
+The proofs stop at HTTP and JSON on one side, and at the report's text on the other. These are only tested:
+- That the text has each section once, under its own verdict, with its own range, and likewise the meters and the totals. Generated findings are printed and read back. Generated villages, whose real leaks are known, are also run from fake servers to the printed report, and compared with a slow model.
+- Reading the options and the JSON, and the calls themselves: each server's address and token, the dates and the cursor that are sent, retries, timeouts and redirects. The fake servers fail in many ways.
+- That a run ends without a panic, which the proofs take for granted. Wiring with loops is tried, in every arrangement of a plant and three other nodes.
 - The built program, over real sockets, with 50,000 households and 1.5 million readings. That takes about a second of its own time, and 70 MB.
 
 Sums are checked for overflow as it runs.
