@@ -256,6 +256,23 @@ test "a Bikram Sambat date doesn't pass for a reading after the period" {
   })
 }
 
+test "a glitch at the very start or end of the period doesn't get a section flagged" {
+  // The plant's meter really showed 50,000 and 52,000, and its section lost only 50.
+  (first, last) = each((usage.Kwh(0), usage.Kwh(52_000)), (usage.Kwh(50_000), usage.Kwh(57_000)))
+  Peers.branch_readings = branch_readings[2..] + [
+    reading("plant", "2026-09-30", 49_980),
+    reading("plant", "2026-10-01", first),
+    reading("plant", "2027-01-01", last),
+    reading("plant", "2027-01-02", 52_020),
+  ]
+  with_servers(() => {
+    shown = printed.parse(run_command(quarter).stdout)
+    expect shown.sections.filter(row => row.verdict == :inspect).map(row => row.id) == ["bazaar"]
+    expect shown.meters[0].section == "plant"
+    expect shown.meters[0].problem == "readings go backward or disagree"
+  })
+}
+
 test "each token goes to its own server alone" {
   with_settings(["POWERHOUSE_TOKEN=first-placeholder", "BILLING_TOKEN=second-placeholder"], () => {
     expect run_command(quarter) == CommandResult { stdout: quarter_report }
