@@ -43,9 +43,14 @@ pub spec fn readings_of(id: Str, readings: Readings) -> [Reading] {
   if readings.get(id) is some(all) { all } else { [] }
 }
 
-// Whether the meter's range comes from its own readings, among those of one server.
+// Whether the meter's range comes from its own readings, among those of one server, and nothing is
+// taken from a meter that was seen to go backward.
 spec fn is_read_from(meter: Meter, readings: Readings, period: Period) -> Bool {
-  is_range_of(meter.usage, near(readings_of(meter.id, readings), period), period)
+  own = readings_of(meter.id, readings)
+  is_range_of(meter.usage, near(own, period), period)
+    and if usage.falls_in(own, period) {
+      meter.usage.least == 0 and meter.usage.most is :unknown(:contradictory)
+    }
 }
 
 spec fn uses_own_readings(finding: Finding, records: Records, period: Period) -> Bool {

@@ -165,6 +165,21 @@ fn are_consistent(readings: [Reading]) -> Bool {
   true
 }
 
+// Whether the dial fell from one reading to the next, at a time that may have been in the period.
+pub spec fn falls_in(readings: [Reading], period: Period) -> Bool {
+  opaque
+
+  any earlier in readings {
+    any later in readings {
+      earlier.at <= later.at
+        and earlier.count > later.count
+        and earlier.at <= period.end
+        and period.start <= later.at
+        and not any other in readings { earlier.at < other.at < later.at }
+    }
+  }
+}
+
 // Whether no other reading lies between this one and the period.
 pub spec fn is_near(reading: Reading, readings: [Reading], period: Period) -> Bool {
   not any other in readings {
