@@ -14,7 +14,7 @@
 5. No report is made from part of the data. If a page of readings is lost, or a meter has no place in the wiring tree, the command says so and stops.
 
 ## Other rules
-- A meter whose readings go backward, or differ at the same moment, could have used any amount. Only the readings in the period and the nearest on each side are looked at, so an older replacement does no harm.
+- A meter whose readings go backward, or differ at the same moment, could have used any amount. Only the readings in the period, which includes its two ends, and the nearest beyond each end are looked at, so an older replacement does no harm.
 - A reading that's dated in the future is ignored, with a warning, since it's probably a Bikram Sambat date.
 - An unread branch meter stays a boundary. The sections on its two sides aren't merged, and neither can be flagged. The village's total doesn't depend on it.
 - A share is taken of the least that the section was supplied, which includes what it passed on to the next branches. So a section whose own meter has a wide range can be under "Can't tell", even if its largest loss is a small share of its largest supply.

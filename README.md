@@ -54,7 +54,7 @@ The powerhouse answers `GET /wiring`. The plant is the one node with no parent, 
 {"nodes": [{"id": "plant", "metered": true}, {"id": "bridge", "parent": "plant"}],
  "households": [{"id": "mill", "node": "bridge"}]}
 ```
-Both servers answer `GET /readings?from=TIME&to=TIME`, with each meter's readings in the period and the nearest on each side of it. They may send more, in any order. `meter` is a node's id at the powerhouse, and a household's at the billing server.
+Both servers answer `GET /readings?from=TIME&to=TIME`, with each meter's readings in the period, which includes its two ends, and the nearest beyond each end. They may send more, in any order. `meter` is a node's id at the powerhouse, and a household's at the billing server.
 ```json
 {"readings": [{"meter": "mill", "at": "2026-06-29T10:00:00+05:45", "kwh": 9020.5}], "next": "page-2"}
 ```
@@ -66,7 +66,7 @@ All of this supposes that the readings are right and that a meter only counts up
 Proved, from the servers' decoded responses to the findings that the report is written from:
 - **Fetching.** No report is written unless each server's pages were followed until one had no `next`, and none failed. Each reading on them is kept under its own meter, except for blanks, estimates and those dated in the future, and none is made up. The wiring and the branch readings are the powerhouse's, and the households' readings are the billing server's.
 - **The wiring.** The tree has each listed node once, with its listed parent and meter, and each household once, at its listed node. Wiring is refused exactly when it isn't such a tree under a metered plant. The audit stops exactly when a server names a meter that isn't in it.
-- **Each meter.** Its range comes from its own readings at its own server: those in the period, and the nearest on each side. If they agree, what it really counted lies in the range, and it could have counted either end, so the range is no wider than it has to be. If they don't, the range is any amount.
+- **Each meter.** Its range comes from its own readings at its own server: those in the period, and the nearest on each side. If they agree, what it really counted lies in the range, and it could have counted either end, so the range is no wider than it has to be. If they don't, the range is any amount, as it always is if the dial fell between two successive readings whose gap touches the period.
 - **An unread meter never counts as zero.** Unless a meter was read at or beyond both ends of the period, it has no upper limit, and the section that it's subtracted from isn't flagged.
 - **Each household is subtracted exactly once,** from its nearest upstream meter in the wiring that was sent, and so is each branch meter. There's one section for each meter. Its supply is that meter, and it subtracts no others.
 - **A section is flagged exactly when its smallest possible loss exceeds the allowance.** That loss is the least that its meter counted, less the most that the meters below it did. Whatever happened between the readings, what it really lost lies in its range, a flagged section really lost more than the allowance, and one that's "within the allowance" didn't.

@@ -183,7 +183,7 @@ pub spec fn falls_in(readings: [Reading], period: Period) -> Bool {
 // Whether no other reading lies between this one and the period.
 pub spec fn is_near(reading: Reading, readings: [Reading], period: Period) -> Bool {
   not any other in readings {
-    reading.at < other.at <= period.start or period.end <= other.at < reading.at
+    reading.at < other.at < period.start or period.end < other.at < reading.at
   }
 }
 
@@ -193,13 +193,14 @@ pub spec fn near(readings: [Reading], period: Period) -> [Reading] {
 
 // Returns the readings in the period, and the nearest on each side of it. Those further out can't
 // narrow the range, and would let a meter that was replaced years ago spoil every later period.
+// A reading at an end is in the period, so the one beyond it is kept, to check it against.
 pub fn nearest(readings: [Reading], period: Period) -> List<Reading> {
   // A reading is left out exactly when another lies between it and the period.
   claim result == near(readings, period)
 
-  start = readings.filter(reading => reading.at <= period.start).max_by(reading => reading.at)?.at
+  start = readings.filter(reading => reading.at < period.start).max_by(reading => reading.at)?.at
     else period.start
-  end = readings.filter(reading => reading.at >= period.end).min_by(reading => reading.at)?.at
+  end = readings.filter(reading => reading.at > period.end).min_by(reading => reading.at)?.at
     else period.end
   readings.filter(reading => start <= reading.at <= end)
 }
@@ -216,4 +217,9 @@ pub proof fn far_readings_add_nothing(readings: [Reading], period: Period, dials
   later = readings.filter(reading => reading.at >= period.end)
   prove if earlier.max_by(reading => reading.at) is some(last) { near(readings, period).has(last) }
   prove if later.min_by(reading => reading.at) is some(next) { near(readings, period).has(next) }
+}
+
+// Leaving out the far readings never hides a fall that may have been in the period.
+pub proof fn falls_are_near(readings: [Reading], period: Period) {
+  claim if falls_in(readings, period) { not agree(near(readings, period)) }
 }

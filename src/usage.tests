@@ -37,6 +37,12 @@ test "readings that contradict each other say nothing" {
   expect usage_of([(8, 100), (8, 100), (22, 150)]) == between(0, 50)
 }
 
+test "a reading at an end of the period is checked against the next one out, and no further" {
+  expect usage_of([(9, 90), (10, 0), (20, 130)]) == at_least(0, :contradictory)
+  expect usage_of([(10, 100), (20, 930), (21, 135)]) == at_least(0, :contradictory)
+  expect usage_of([(1, 9000), (9, 90), (10, 100), (20, 130), (21, 135), (30, 2)]) == between(30, 30)
+}
+
 test "a meter that was replaced well outside the period still counts" {
   expect usage_of([(1, 9000), (8, 100), (22, 150), (30, 2)]) == between(0, 50)
 }
