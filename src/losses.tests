@@ -38,7 +38,9 @@ test "a line can't deliver more than it was supplied" {
   expect verdict(between(1000, 1000), at_least(1000)) == :within_allowance
 }
 
-test "a share is of the least supply, so a loosely read supply leaves a small loss open" {
+test "a loosely read supply doesn't leave a loss open that's surely within the share" {
   expect settle(between(0, 1000), [between(950, 950)], :share(10))
-    == Account { loss: Loss { least: -950, most: 50 }, allowed: 0, verdict: :unclear }
+    == Account { loss: Loss { least: -950, most: 50 }, allowed: 100, verdict: :within_allowance }
+  expect verdict(between(0, 1000), between(900, 900)) == :within_allowance
+  expect verdict(between(0, 1000), between(899, 899)) == :unclear
 }
