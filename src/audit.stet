@@ -52,6 +52,13 @@ pub fn audit(records: Records, period: Period, allowance: Allowance) -> Audit {
     every finding in result.findings { is_sound(finding, records, period, allowance) }
   }
 
+  // **No idle doubt.**
+  claim if succeeds {
+    every finding in result.findings {
+      losses.has_no_idle_doubt(finding.account, finding.supply.usage, allowance)
+    }
+  }
+
   // **The village's total** is the plant less every household, and holds what was really lost.
   claim if succeeds {
     adds_up(result, records, period) and is_total_sound(result.village, records, period)

@@ -129,6 +129,14 @@ pub spec fn is_true(account: Account, supplied: Int, lost: Int, allowance: Allow
   }
 }
 
+// Whether "Can't tell" is only said of a line that could really have lost too much. The largest
+// loss is the largest share too, and comes with the largest supply.
+pub spec fn has_no_idle_doubt(account: Account, supplied: Usage, allowance: Allowance) -> Bool {
+  if account.verdict != :unclear { return true }
+  :at_most(supply) = supplied.most else return true
+  account.loss.most is some(lost) and is_excessive(lost, supply, allowance)
+}
+
 pub fn settle(supplied: Usage, drawn: [Usage], allowance: Allowance) -> Account {
   // **No wasted inspection, and no false comfort,** whatever each meter really counted.
   claim every real_supply: Int {
@@ -143,6 +151,9 @@ pub fn settle(supplied: Usage, drawn: [Usage], allowance: Allowance) -> Account 
   claim result.loss == subtract(supplied, drawn)
   claim (result.verdict == :inspect)
     == (result.loss.least is some(least) and is_excessive(least, supplied.least, allowance))
+
+  // **No idle doubt.**
+  claim has_no_idle_doubt(result, supplied, allowance)
 
   // The allowance that's shown is the largest loss that wouldn't be flagged.
   claim not is_excessive(result.allowed, supplied.least, allowance)
