@@ -17,7 +17,7 @@
 - A meter whose readings go backward, or differ at the same moment, could have used any amount. Only the readings in the period, which includes its two ends, and the nearest beyond each end are looked at, so an older replacement does no harm.
 - A reading that's dated in the future is ignored, with a warning, since it's probably a Bikram Sambat date.
 - An unread branch meter stays a boundary. The sections on its two sides aren't merged, and neither can be flagged. The village's total doesn't depend on it.
-- A share is taken of the least that the section was supplied, which includes what it passed on to the next branches. So a section whose own meter has a wide range can be under "Can't tell", even if its largest loss is a small share of its largest supply.
+- A share is taken of what the section was supplied, which includes what it passed on to the next branches. The smallest loss is judged by the smallest supply, and the largest by the largest. The allowance that's shown is that of the largest supply under "Within the allowance", and of the smallest elsewhere.
 - A section whose largest possible loss is below zero is listed under "More drawn than supplied". If only its smallest is, the loss is shown as "at most".
 - In each list, the section with the largest certain loss comes first, and the rest follow the tree.
 - A call is tried up to three times, for a minute each. Redirects aren't followed.

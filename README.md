@@ -70,6 +70,7 @@ Proved, from the servers' decoded responses to the findings that the report is w
 - **An unread meter never counts as zero.** Unless a meter was read at or beyond both ends of the period, it has no upper limit, and the section that it's subtracted from isn't flagged.
 - **Each household is subtracted exactly once,** from its nearest upstream meter in the wiring that was sent, and so is each branch meter. There's one section for each meter. Its supply is that meter, and it subtracts no others.
 - **A section is flagged exactly when its smallest possible loss exceeds the allowance.** That loss is the least that its meter counted, less the most that the meters below it did. Whatever happened between the readings, what it really lost lies in its range, a flagged section really lost more than the allowance, and one that's "within the allowance" didn't.
+- **"Can't tell"** is only said of a section whose own meter has no upper limit, or whose largest possible loss is over the allowance.
 - **The village's total** is the plant less every household, and its three ranges hold the real amounts.
 
 The claims about the findings are on `audit` in src/audit.stet, in terms that src/audit_rules.stet defines.

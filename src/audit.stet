@@ -1,5 +1,7 @@
 // Puts the wiring and the readings together, and settles the account of each section.
-import ./losses { Account, Allowance, Loss, allow_all, covers, is_excessive, is_true }
+import ./losses {
+  Account, Allowance, Loss, allow_all, covers, has_no_idle_doubt, is_excessive, is_true,
+}
 import ./sections { Section, branches_under, household_ids, households_under, metered_ids }
 import ./usage { Period, Reading, Usage, agree, allows, could_count, enclose, is_range_of, near }
 import ./wiring { Listing, Tree, is_tree_of }
@@ -55,7 +57,7 @@ pub fn audit(records: Records, period: Period, allowance: Allowance) -> Audit {
   // **No idle doubt.**
   claim if succeeds {
     every finding in result.findings {
-      losses.has_no_idle_doubt(finding.account, finding.supply.usage, allowance)
+      has_no_idle_doubt(finding.account, finding.supply.usage, allowance)
     }
   }
 
@@ -122,6 +124,7 @@ fn examine(section: Section, records: Records, period: Period, allowance: Allowa
   claim uses_own_readings(result, records, period)
   claim is_settled(result, allowance) and is_flagged_by_rule(result, allowance)
   claim allows_for_unread(result, records, period)
+  claim has_no_idle_doubt(result.account, result.supply.usage, allowance)
   claim result.account == losses.settle(
     result.supply.usage,
     (result.branches + result.households).map(meter => meter.usage),

@@ -35,6 +35,11 @@ pub spec fn is_excessive(lost: Int, supplied: Int, allowance: Allowance) -> Bool
   }
 }
 
+// Whether `allowed` is the largest loss that isn't too much for this supply.
+spec fn is_allowance_of(supplied: Int, allowed: Int, allowance: Allowance) -> Bool {
+  not is_excessive(allowed, supplied, allowance) and is_excessive(allowed + 1, supplied, allowance)
+}
+
 pub fn subtract(supplied: Usage, drawn: [Usage]) -> Loss {
   // **A true range.** Whatever each meter really counted, the loss is in range.
   claim every real_supply: Int {
@@ -96,24 +101,10 @@ pub fn most_used(usages: [Usage]) -> Int? {
   total
 }
 
-// A share is taken of the least supply, since that's the supply that gives the smallest loss. Any
-// more that was supplied was all lost, so it can't bring the loss back under the share.
-pub fn Allowance.amount(self, supplied: Usage) -> Count {
+fn Allowance.amount(self, supplied: Count) -> Count {
   match self {
-    :share(percent) => supplied.least * percent.units / 10_000
+    :share(percent) => supplied * percent.units / 10_000
     :fixed(amount) => amount
-  }
-}
-
-pub fn judge(loss: Loss, allowed: Count) -> Verdict {
-  // **The rule for flagging.**
-  claim (result == :inspect) == (loss.least is some(least) and least > allowed)
-
-  if loss.least is some(least) and least > allowed { return :inspect }
-  match loss.most {
-    some(most) if most < 0 => :impossible
-    some(most) if most <= allowed => :within_allowance
-    else => :unclear
   }
 }
 
@@ -137,6 +128,8 @@ pub spec fn has_no_idle_doubt(account: Account, supplied: Usage, allowance: Allo
   account.loss.most is some(lost) and is_excessive(lost, supply, allowance)
 }
 
+// Each end of the loss is judged by the supply that gives it. Any more that was supplied was all
+// lost, so the loss grows at least as fast as its share does.
 pub fn settle(supplied: Usage, drawn: [Usage], allowance: Allowance) -> Account {
   // **No wasted inspection, and no false comfort,** whatever each meter really counted.
   claim every real_supply: Int {
@@ -155,9 +148,12 @@ pub fn settle(supplied: Usage, drawn: [Usage], allowance: Allowance) -> Account 
   // **No idle doubt.**
   claim has_no_idle_doubt(result, supplied, allowance)
 
-  // The allowance that's shown is the largest loss that wouldn't be flagged.
-  claim not is_excessive(result.allowed, supplied.least, allowance)
-    and is_excessive(result.allowed + 1, supplied.least, allowance)
+  // The allowance that's shown is that of the supply that the verdict rests on.
+  claim if result.verdict == :within_allowance {
+    supplied.most is :at_most(supply) and is_allowance_of(supply, result.allowed, allowance)
+  } else {
+    is_allowance_of(supplied.least, result.allowed, allowance)
+  }
 
   // "Can't tell" needs a range that goes over the allowance, and neither it nor "within the
   // allowance" hides a line that gave out more than it got.
@@ -167,6 +163,19 @@ pub fn settle(supplied: Usage, drawn: [Usage], allowance: Allowance) -> Account 
   }
 
   loss = subtract(supplied, drawn)
-  allowed = allowance.amount(supplied)
-  Account { loss, allowed, verdict: judge(loss, allowed) }
+  allowed = allowance.amount(supplied.least)
+  if loss.least is some(least) and least > allowed {
+    return Account { loss, allowed, verdict: :inspect }
+  }
+
+  if loss.most is some(most) and supplied.most is :at_most(most_supplied) {
+    if most < 0 { return Account { loss, allowed, verdict: :impossible } }
+
+    most_allowed = allowance.amount(most_supplied)
+    if most <= most_allowed {
+      return Account { loss, allowed: most_allowed, verdict: :within_allowance }
+    }
+  }
+
+  Account { loss, allowed, verdict: :unclear }
 }

@@ -343,11 +343,11 @@ fn model_section(parts: [Part], meter: Int) -> SectionRow {
   branches = villages.under(parts, meter, :branch)
   households = villages.under(parts, meter, :household)
   (least, most) = model_loss(parts, meter, branches + households)
-  allowed = model_use(parts, [meter]).0 / 10
-  verdict: Verdict = match (least, most) {
-    (some(lost), _) if lost > allowed => :inspect
-    (_, some(lost)) if lost <= allowed => :within_allowance
-    else => :unclear
+  (least_in, most_in) = model_use(parts, [meter])
+  (verdict, allowed) = match (least, most, most_in) {
+    (some(lost), _, _) if lost * 10 > least_in => (Verdict.inspect, least_in / 10)
+    (_, some(lost), some(supply)) if lost * 10 <= supply => (Verdict.within_allowance, supply / 10)
+    else => (Verdict.unclear, least_in / 10)
   }
 
   SectionRow {

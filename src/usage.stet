@@ -18,6 +18,7 @@ pub type Gap = never_read | not_read_before | not_read_after | only_read_during 
 pub type Limit = at_most(Count) | unknown(Gap)
 
 pub data Usage { least: Count, most: Limit }
+  where if most is :at_most(limit) { least <= limit } else { true }
 
 pub spec fn allows(usage: Usage, used: Int) -> Bool {
   usage.least <= used and if usage.most is :at_most(most) { used <= most }
