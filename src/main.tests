@@ -256,6 +256,20 @@ test "a Bikram Sambat date doesn't pass for a reading after the period" {
   })
 }
 
+test "an entry that's to be ignored doesn't stop the report" {
+  Peers.household_readings.push(
+    each(
+      `{"meter": "farm", "at": null, "kwh": null}`,
+      `{"meter": "farm", "at": "2027-01-02T00:00:00+05:45", "kwh": 43.33333, "estimated": true}`,
+      `{"meter": "farm", "at": "2083-03-32T00:00:00+05:45", "kwh": 20}`,
+    )
+  )
+  with_servers(() => {
+    run = run_command(quarter)
+    expect run.exit_code == 0 and run.stdout == quarter_report
+  })
+}
+
 test "a glitch at the very start or end of the period doesn't get a section flagged" {
   // The plant's meter really showed 50,000 and 52,000, and its section lost only 50.
   (first, last) = each((usage.Kwh(0), usage.Kwh(52_000)), (usage.Kwh(50_000), usage.Kwh(57_000)))
