@@ -45,6 +45,43 @@ test "a count that no dial could show is refused" {
   expect fetch([page_with(`"at": "1970-01-05T00:00:00Z", "kwh": ` + kwh)]) fails error.Error { .. }
 }
 
+table SentTime  | member: Str {
+  past          | `"at": "1970-01-05T00:00:00Z", `
+  future        | `"at": "1970-01-10T00:00:01Z", `
+  bikram_sambat | `"at": "2026-03-32T00:00:00+05:45", `
+  no_such_day   | `"at": "1970-01-32T00:00:00Z", `
+  no_offset     | `"at": "1970-01-05T00:00:00", `
+  seconds       | `"at": "345600", `
+  empty         | `"at": "", `
+  null          | `"at": null, `
+  missing       | ""
+}
+
+table SentDial | member: Str {
+  number       | `"kwh": 7.5, `
+  quoted       | `"kwh": "7.500", `
+  too_fine     | `"kwh": 7.33333333333333333333, `
+  too_large    | `"kwh": 1e30, `
+  negative     | `"kwh": -1, `
+  words        | `"kwh": "n/a", `
+  null         | `"kwh": null , `
+  missing      | ""
+}
+
+test "every kind of entry is kept, ignored or refused, and only a reading is ever refused" {
+  (at, kwh, is_estimate) = (each(SentTime.all), each(SentDial.all), each(false, true))
+  page = page_with("{at.member}{kwh.member}\"estimated\": {is_estimate}")
+  if is_estimate or kwh is :null | :missing {
+    expect has_no_reading(fetch([page])) and fetch([page]).postdated.is_empty()
+  } else if at is :future | :bikram_sambat {
+    expect has_no_reading(fetch([page])) and fetch([page]).postdated.keys() == ["h"]
+  } else if at == :past and kwh is :number | :quoted {
+    expect fetch([page]).readings.values() == [[Reading { at: day(4), count: 7500 }]]
+  } else {
+    expect fetch([page]) fails error.Error { .. }
+  }
+}
+
 test "pages that go around in a circle are refused" {
   pages: [Str] = [
     `{"readings": [], "next": "a"}`,
