@@ -270,6 +270,11 @@ test "an entry that's to be ignored doesn't stop the report" {
   })
 }
 
+test "a reading that can't be understood exits with 1, and names its meter" {
+  Peers.household_readings.push(reading("farm", "2026-11-01", -1))
+  with_servers(() => expect_refusal(1, "in the reading of farm dated"))
+}
+
 test "a glitch at the very start or end of the period doesn't get a section flagged" {
   // The plant's meter really showed 50,000 and 52,000, and its section lost only 50.
   (first, last) = each((usage.Kwh(0), usage.Kwh(52_000)), (usage.Kwh(50_000), usage.Kwh(57_000)))

@@ -1,7 +1,8 @@
 // Calls the powerhouse server and the billing server. README.md says what they have to send.
 import error
-import json { Json }
+import json { Json, RawJson }
 import settings
+import time
 import web
 import ./audit { Readings, readings_of }
 import ./usage { Period, Reading }
@@ -40,23 +41,47 @@ pub fn Server.wiring(self) -> Listing { @api.get_json<Listing>("/wiring") }
 
 type Dial = Decimal(3) where 0 <= it < 1_000_000_000
 
-data Entry is Json { meter: Text, at: Moment, kwh: Dial?, estimated: Bool = false }
+// The time and the dial are left as they were sent, since an ignored entry's needn't make sense.
+data Entry is Json { meter: Text, at: Text?, kwh: RawJson?, estimated: Bool = false }
 data Page is Json { readings: List<Entry>, next: Text? = none }
+
+fn Entry.moment(self) -> Moment? { time.parse(try @at) }
+
+fn Entry.dial(self) -> Dial? { json.try_decode<Dial>((try @kwh).text()) }
+
+fn Entry.is_blank(self) -> Bool {
+  kwh = @kwh else return true
+  kwh.text() == "null"
+}
+
+// A Bikram Sambat month can have 32 days, so such a date may only be known by its year.
+fn Entry.is_postdated(self, now: Moment) -> Bool {
+  if @moment() is some(at) { return at > now }
+  @at is some(text)
+    and text.cut('-') is (digits, some(_))
+    and digits.to_int() is some(year)
+    and year > time.date(now).year
+}
 
 // `postdated` has the meters with a reading that was left out because it's dated in the future.
 pub data Fetched { readings: Readings = Map(), postdated: Set<Text> = Set() }
 
 // The reading that was really taken from the meter, if the entry is one.
 spec fn taken(entry: Entry, now: Moment) -> Reading? {
-  if entry.estimated or entry.at > now { return none }
-  Reading { at: entry.at, count: (try entry.kwh).units }
+  at = try entry.moment()
+  if entry.estimated or entry.is_blank() or at > now { return none }
+  Reading { at, count: (try entry.dial()).units }
 }
 
-// Whether each entry's meter is noted, with the reading that was taken from it.
+// Whether each entry's meter is noted, with its reading unless there's a reason to ignore it.
 spec fn are_kept(entries: [Entry], readings: Readings, now: Moment) -> Bool {
   every entry in entries {
     readings.has(entry.meter)
-      and if taken(entry, now) is some(reading) { readings_of(entry.meter, readings).has(reading) }
+      and if taken(entry, now) is some(reading) {
+        readings_of(entry.meter, readings).has(reading)
+      } else {
+        entry.estimated or entry.is_blank() or entry.is_postdated(now)
+      }
   }
 }
 
@@ -117,13 +142,23 @@ pub fn Server.readings(self, period: Period, now: Moment) -> Fetched {
 // one that's missing from the wiring tree is still found.
 fn Fetched.add(edit self, entry: Entry, now: Moment) {
   edit readings = @readings.get_or_insert(entry.meter, [])
-  kwh = entry.kwh else return
-  if entry.estimated { return }
+  if entry.estimated or entry.is_blank() { return }
 
   // A Bikram Sambat year that's sent as a Gregorian one would pass for a reading after the period.
-  if entry.at > now {
+  if entry.is_postdated(now) {
     @postdated.add(entry.meter)
-  } else {
-    readings.push(Reading { at: entry.at, count: kwh.units })
+    return
   }
+
+  at = entry.moment()
+    else fail unreadable(entry, "at must be a time such as 2026-10-01T07:00:00+05:45")
+  dial = entry.dial() else fail unreadable(
+    entry,
+    "kwh must be from 0 to 999999999.999, with at most three decimal places",
+  )
+  readings.push(Reading { at, count: dial.units })
+}
+
+fn unreadable(entry: Entry, rule: LogLine) -> error.Error {
+  error.other("in the reading of {entry.meter} dated {entry.at else ""}, {rule}")
 }
