@@ -91,3 +91,18 @@ test "pages that go around in a circle are refused" {
   ]
   expect fetch(pages) fails error.Error { .. }
 }
+
+// Each has a new cursor, as from a server that goes on counting past the end of its readings.
+fn unfinished_pages(count: Size) -> List<Text> {
+  List.filled_by(count, number => "\{\"readings\": [], \"next\": \"{number}\"}")
+}
+
+test "it gives up on pages that never end" {
+  var http = web.FakeHttp { replies: unfinished_pages(11_000).map(page => web.reply(200, page)) }
+  server = server_at("https://billing.example", none)
+  with Http = edit http {
+    expect server.readings(Period { start: day(1), end: day(3) }, day(9)) fails error.Error { .. }
+  }
+
+  expect http.sent.size < 11_000
+}
