@@ -96,6 +96,9 @@ spec fn were_sent(readings: Readings, now: Moment) -> Bool {
   }
 }
 
+// Even at 100 to a page, this is a year of hourly readings from over a hundred meters.
+const max_pages = 10_000
+
 pub fn Server.readings(self, period: Period, now: Moment) -> Fetched {
   // **Every page, or none.** No page failed, and the last one said that there were no more.
   claim if succeeds {
@@ -110,6 +113,9 @@ pub fn Server.readings(self, period: Period, now: Moment) -> Fetched {
       are_kept(sent.readings, result.readings, now)
     }
   }
+
+  // **No server can keep it asking forever.**
+  claim web.Client.get_json.calls.size <= max_pages
 
   var fetched = Fetched {}, cursors = Set<Text>()
   var page = @api.get_json<Page>("/readings?from={period.start}&to={period.end}")
