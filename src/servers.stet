@@ -120,6 +120,7 @@ pub fn Server.readings(self, period: Period, now: Moment) -> Fetched {
   var fetched = Fetched {}, cursors = Set<Text>()
   var page = @api.get_json<Page>("/readings?from={period.start}&to={period.end}")
   loop {
+    invariant web.Client.get_json.calls.size == cursors.size + 1 <= max_pages
     invariant web.Client.get_json never failed
     invariant last web.Client.get_json<Page>(_, _) returned latest and latest == page
     invariant were_sent(fetched.readings, now)
@@ -140,6 +141,10 @@ pub fn Server.readings(self, period: Period, now: Moment) -> Fetched {
     cursor = page.next else return fetched
     if cursors.has(cursor) { fail error.other("its pages go around in a circle") }
     cursors.add(cursor)
+    if cursors.size == max_pages {
+      fail error.other("it still had more after {max_pages} pages")
+    }
+
     page = @api.get_json<Page>("/readings?from={period.start}&to={period.end}&cursor={cursor}")
   }
 }

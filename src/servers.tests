@@ -106,3 +106,10 @@ test "it gives up on pages that never end" {
 
   expect http.sent.size < 11_000
 }
+
+test "a server can send 10,000 pages, and no more" {
+  pages = unfinished_pages(10_000) + [page_with(`"at": "1970-01-05T00:00:00Z", "kwh": 7`)]
+  all = pages.map(page => page[..])
+  expect fetch(all[1..]).readings.values() == [[Reading { at: day(4), count: 7000 }]]
+  expect fetch(all) fails error.Error { .. }
+}
