@@ -32,10 +32,13 @@ Options is cli.Cli {
 // The ways that a run can fail. Each one holds the message for the user.
 type Failure = cannot_fetch(Text) | bad_setting(Text) | bad_wiring(Text)
 
-// Whether these are the readings that this server gave for the period.
-spec fn came_from(server: Server, readings: Readings, period: Period) -> Bool {
-  any Server.readings(asked, dates, _) returned fetched {
-    identical(asked, server) and dates == period and identical(fetched.readings, readings)
+// Whether these are the readings that this server gave for the period, up to now.
+spec fn came_from(server: Server, readings: Readings, period: Period, now: Moment) -> Bool {
+  any Server.readings(asked, dates, cutoff) returned fetched {
+    identical(asked, server)
+      and dates == period
+      and cutoff == now
+      and identical(fetched.readings, readings)
   }
 }
 
@@ -43,7 +46,7 @@ fn fetch_records(period: Period, now: Moment) -> Records {
   // **Each from its own server.**
   claim if succeeds {
     any servers.powerhouse() returned server {
-      came_from(server, result.branches, period)
+      came_from(server, result.branches, period, now)
         and any Server.wiring(asked) returned sent {
           identical(asked, server) and wiring.is_tree_of(result.tree, sent)
         }
@@ -51,7 +54,7 @@ fn fetch_records(period: Period, now: Moment) -> Records {
   }
 
   claim if succeeds {
-    any servers.billing() returned server { came_from(server, result.households, period) }
+    any servers.billing() returned server { came_from(server, result.households, period, now) }
   }
 
   powerhouse = servers.powerhouse() catch e { fail Failure.bad_setting("{e}") }

@@ -37,7 +37,13 @@ fn server_at(url: Url, take auth: web.Auth?) -> Server {
   Server { api: web.Client { site: web.site(url), auth, timeout: 60s, retry } }
 }
 
-pub fn Server.wiring(self) -> Listing { @api.get_json<Listing>("/wiring") }
+pub fn Server.wiring(self) -> Listing {
+  claim if succeeds {
+    last web.Client.get_json<Listing>(_, _) returned sent and sent == result
+  }
+
+  @api.get_json<Listing>("/wiring")
+}
 
 type Dial = Decimal(3) where 0 <= it < 1_000_000_000
 
@@ -96,6 +102,15 @@ spec fn were_sent(readings: Readings, now: Moment) -> Bool {
   }
 }
 
+// Whether each meter was named on the pages fetched so far, even if it has no readings.
+spec fn were_named(readings: Readings) -> Bool {
+  every meter, _ in readings {
+    any web.Client.get_json<Page>(_, _) returned page {
+      any entry in page.readings { entry.meter == meter }
+    }
+  }
+}
+
 // Even at 100 to a page, this is a year of hourly readings from over a hundred meters.
 const max_pages = 10_000
 
@@ -114,6 +129,9 @@ pub fn Server.readings(self, period: Period, now: Moment) -> Fetched {
     }
   }
 
+  // **No meter is made up,** which would stop the audit.
+  claim if succeeds { were_named(result.readings) }
+
   // **No server can keep it asking forever.**
   claim web.Client.get_json.calls.size <= max_pages
 
@@ -123,13 +141,13 @@ pub fn Server.readings(self, period: Period, now: Moment) -> Fetched {
     invariant web.Client.get_json.calls.size == cursors.size + 1 <= max_pages
     invariant web.Client.get_json never failed
     invariant last web.Client.get_json<Page>(_, _) returned latest and latest == page
-    invariant were_sent(fetched.readings, now)
+    invariant were_sent(fetched.readings, now) and were_named(fetched.readings)
     invariant every web.Client.get_json<Page>(_, _) returned sent {
       sent == page or are_kept(sent.readings, fetched.readings, now)
     }
 
     for at, entry in page.readings {
-      invariant were_sent(fetched.readings, now)
+      invariant were_sent(fetched.readings, now) and were_named(fetched.readings)
       invariant are_kept(page.readings[..at], fetched.readings, now)
       invariant every web.Client.get_json<Page>(_, _) returned sent {
         sent == page or are_kept(sent.readings, fetched.readings, now)
