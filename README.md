@@ -46,7 +46,7 @@ A longer period, or one that begins and ends near a round of readings, leaves le
 
 If a server needs a bearer token, set `POWERHOUSE_TOKEN` or `BILLING_TOKEN`. A token is only sent over https, or to the same machine. To install the program, build it with `stet release -o out/village-power` and copy all of out/.
 
-It exits with 0 after a report, whether or not a section is flagged. With no report, it exits with 1 if a server can't be reached or understood, 2 for a wrong option or setting, and 3 if the wiring isn't a tree or leaves out a meter that has readings.
+It exits with 0 after a report, whether or not a section is flagged. With no report, it exits with 1 if a server can't be reached or understood, 2 for a wrong option or setting, and 3 if the wiring isn't a tree or leaves out a meter that has readings. If the report can't be written, as on a full disk, it exits with 101.
 
 ## What the servers send
 The powerhouse answers `GET /wiring`. The plant is the one node with no parent, and has to be metered. A node's meter counts everything below it, including the households at that node.
@@ -77,7 +77,7 @@ The claims about the findings are on `audit` in src/audit.stet, in terms that sr
 
 The proofs stop at HTTP and JSON on one side, and at the report's text on the other. These are only tested:
 - That the text has each section once, under its own verdict, with its own range, and likewise the meters and the totals. Generated findings are printed and read back. Generated villages, whose real leaks are known, are also run from fake servers to the printed report, and compared with a slow model.
-- Reading the options and the JSON, and the calls themselves: each server's address and token, the dates and the cursor that are sent, retries, timeouts and redirects. The fake servers fail in many ways.
+- Reading the options and the JSON, including which entries are blank or dated in the future, and the calls themselves: each server's address and token, the dates and the cursor that are sent, retries, timeouts and redirects. The fake servers fail in many ways.
 - That a run ends without a panic, which the proofs take for granted. Wiring with loops is tried, in every arrangement of a plant and three other nodes.
 - The built program, over real sockets, with 50,000 households and 1.5 million readings. That takes about a second of its own time, and 70 MB.
 
