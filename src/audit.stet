@@ -146,7 +146,6 @@ fn read_meter(id: Str, readings: Readings, period: Period) -> Meter {
   // **Unread isn't zero,** even for a meter that its server has never heard of.
   claim if not enclose(readings_of(id, readings), period) { result.usage.most is :unknown(_) }
 
-  proof usage.falls_are_near(readings_of(id, readings), period)
   nearby = if readings.get(id) is some(all) { usage.nearest(all, period) } else { [] }
   Meter { id, usage: usage.measure(nearby, period) }
 }

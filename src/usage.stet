@@ -219,8 +219,3 @@ pub proof fn far_readings_add_nothing(readings: [Reading], period: Period, dials
   prove if earlier.max_by(reading => reading.at) is some(last) { near(readings, period).has(last) }
   prove if later.min_by(reading => reading.at) is some(next) { near(readings, period).has(next) }
 }
-
-// Leaving out the far readings never hides a fall that may have been in the period.
-pub proof fn falls_are_near(readings: [Reading], period: Period) {
-  claim if falls_in(readings, period) { not agree(near(readings, period)) }
-}

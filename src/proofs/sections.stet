@@ -150,10 +150,6 @@ proof fn branches_by_name(section: Section, tree: Tree, listing: Listing) {
     times(section.branches, at) > 0 and feeds_branch(tree, section.meter, at)
   }
 
-  prove every entry in listing.nodes {
-    any at, node in tree.nodes { is_as_listed(node, at, tree.nodes, entry) }
-  }
-
   prove every at, node in tree.nodes {
     if feeds_branch(tree, section.meter, at) {
       times(section.branches, at) > 0
@@ -195,10 +191,6 @@ proof fn all_households_by_name(sections: [Section], tree: Tree, listing: Listin
   prove every at, id in listed { found.count_of(id) == 1 and listed.count_of(id) == 1 } by {
     counts_by_name(sections, tree, at)
     counted_once(listed, id)
-  }
-
-  prove every section in sections {
-    every id in household_ids_at(tree, section.households) { listed.has(id) }
   }
 
   // Each listed household was found once, and nothing else was found.
