@@ -58,13 +58,13 @@ Both servers answer `GET /readings?from=TIME&to=TIME`, with each meter's reading
 ```json
 {"readings": [{"meter": "mill", "at": "2026-06-29T10:00:00+05:45", "kwh": 9020.5}], "next": "page-2"}
 ```
-`kwh` is what the dial shows, with up to nine digits and three decimal places. A reading with no `kwh`, or with `"estimated": true`, is ignored. While a page has a `next`, the command asks again with `&cursor=` and that value. Each response can be up to 16 MiB, and each server can send up to 10,000 pages.
+`kwh` is what the dial shows, with up to nine digits and three decimal places. A reading with no `kwh`, or with `"estimated": true`, is ignored. `"estimated": null` means that it isn't an estimate. While a page has a `next` that isn't null or `""`, the command asks again with `&cursor=` and that value. Each response can be up to 16 MiB, and each server can send up to 10,000 pages.
 
 ## What's proved, and what's tested
 All of this supposes that the readings are right and that a meter only counts up.
 
 Proved, from the servers' decoded responses to the findings that the report is written from:
-- **Fetching.** No report is written unless each server's pages were followed until one had no `next`, and none failed. No more than 10,000 are asked of a server. Each reading on them is kept under its own meter, except for blanks, estimates and those dated in the future, and none is made up. The wiring and the branch readings are the powerhouse's, and the households' readings are the billing server's.
+- **Fetching.** No report is written unless each server's pages were followed until one had no `next`, or an empty one, and none failed. Nothing is asked for after that page, and no more than 10,000 are asked of a server. Each reading on them is kept under its own meter, except for blanks, estimates and those dated in the future, and none is made up. The wiring and the branch readings are the powerhouse's, and the households' readings are the billing server's.
 - **The wiring.** The tree has each listed node once, with its listed parent and meter, and each household once, at its listed node. Wiring is refused exactly when it isn't such a tree under a metered plant. The audit stops exactly when a server names a meter that isn't in it.
 - **Each meter.** Its range comes from its own readings at its own server: those in the period, and the nearest on each side. If they agree, what it really counted lies in the range, and it could have counted either end, so the range is no wider than it has to be. If they don't, the range is any amount, as it always is if the dial fell between two successive readings whose gap touches the period.
 - **An unread meter never counts as zero.** Unless a meter was read at or beyond both ends of the period, it has no upper limit, and the section that it's subtracted from isn't flagged.

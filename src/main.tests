@@ -8,6 +8,7 @@ import server/scenarios {
 import ./losses { Verdict }
 import ./printed { Range, SectionRow }
 import ./villages { Kind, Part, flow, id_of }
+import ./wiring { ListedHousehold, ListedNode, Listing }
 
 with scenarios
 
@@ -47,11 +48,19 @@ const household_readings: List<Text> = [
   reading("farm", "2026-09-25", 10),
 ]
 
+// The period that a server expects to be asked for, and the `next` that it sends on its last page.
+data Paging {
+  from: Text = "2026-09-30T18:15:00.000Z",
+  to: Text = "2026-12-31T18:15:00.000Z",
+  last_next: Text = "null",
+}
+
 // `credentials` has each server that was called, with the authorization that it was sent.
 shared type Servers {
   wiring: Text,
   branch_readings: List<Text>,
   household_readings: List<Text>,
+  paging: Paging = Paging {},
   credentials: Set<(Text, Text)> = Set(),
 }
 
@@ -60,8 +69,8 @@ Servers is Peers {
     @credentials.add((request.peer, request.header("authorization") else ""))
     match (request.peer[..], request.route) {
       ("powerhouse", ["GET", "wiring"]) => FakeResponse { body: @wiring }
-      ("powerhouse", ["GET", "readings"]) => page(@branch_readings, request)
-      ("billing", ["GET", "readings"]) => page(@household_readings, request)
+      ("powerhouse", ["GET", "readings"]) => page(@branch_readings, @paging, request)
+      ("billing", ["GET", "readings"]) => page(@household_readings, @paging, request)
       else => FakeResponse { status: 404 }
     }
   }
@@ -70,13 +79,13 @@ Servers is Peers {
 with Peers = Servers { wiring: village_wiring, branch_readings, household_readings }
 
 // A page has four readings. Its cursor has characters that a URL has to escape.
-fn page(readings: [Text], request: PeerRequest) -> FakeResponse {
-  expect request.query.get("from") == "2026-09-30T18:15:00.000Z"
-  expect request.query.get("to") == "2026-12-31T18:15:00.000Z"
+fn page(readings: [Text], paging: Paging, request: PeerRequest) -> FakeResponse {
+  expect request.query.get("from") == paging.from
+  expect request.query.get("to") == paging.to
 
   cursor = request.query.get("cursor") else "&+/=0"
   first = cursor.trim_prefix("&+/=").to_int() else panic("the cursor was changed")
-  next = if first + 4 < readings.size { "\"&+/={first + 4}\"" } else { "null" }
+  next = if first + 4 < readings.size { "\"&+/={first + 4}\"" } else { paging.last_next }
   FakeResponse {
     body: "\{\"readings\": [{readings[first..].first_items(4).join(",")}], \"next\": {next}}",
   }
@@ -314,6 +323,78 @@ test "a token isn't sent in the clear" {
       2,
       "village-power: {server}_TOKEN must be just the token, and needs {server}_URL to be https",
     )
+  })
+}
+
+// ## One day, in a village of a few meters
+
+const day_start = "2025-01-01T00:00:00+05:45"
+const day_end = "2025-01-02T00:00:00+05:45"
+
+// `kwh` is sent just as it's written, and may be followed by more members.
+fn entry(meter: Str, at: Str, kwh: Str) -> Text {
+  "\{\"meter\": \"{meter}\", \"at\": \"{at}\", \"kwh\": {kwh}}"
+}
+
+fn at_both_ends(meter: Str, first: Str, last: Str) -> List<Text> {
+  [entry(meter, day_start, first), entry(meter, day_end, last)]
+}
+
+// The plant is p. Each branch meter is directly under it, and each household is given with its
+// node.
+data Day {
+  branches: List<Text> = [],
+  households: List<(Text, Text)> = [("h", "p")],
+  powerhouse: List<Text> = at_both_ends("p", "0", "100"),
+  billing: List<Text>,
+  last_next: Text = "null",
+}
+
+fn Day.run(self, options: Str = "") -> CommandResult {
+  Peers.wiring = json.encode(Listing {
+    nodes: [ListedNode { id: "p", metered: true }]
+      + @branches.map(id => ListedNode { id, parent: "p", metered: true }),
+    households: @households.map(((id, node)) => ListedHousehold { id, node }),
+  })
+
+  Peers.branch_readings = @powerhouse
+  Peers.household_readings = @billing
+  Peers.paging = Paging {
+    from: "2024-12-31T18:15:00.000Z",
+    to: "2025-01-01T18:15:00.000Z",
+    last_next: @last_next,
+  }
+
+  run_command("--from 2025-01-01 --to 2025-01-02 {options}")
+}
+
+// What a report says below its heading and its totals.
+fn findings_of(run: CommandResult) -> Text {
+  expect run.exit_code == 0 and run.stderr == ""
+  run.stdout.split_text("\n\n").list()[2..].join("\n\n")
+}
+
+const lost_ten = """
+  No section is certain to have lost more than the allowance.
+
+  Within the allowance
+    Section  Lost  Allowance  Households  Runs to
+    p        10    10         1           the end of the line
+
+  """
+
+test "either server may send a null for estimated, and end its pages with an empty next" {
+  day = Day {
+    powerhouse: at_both_ends("p", `0, "estimated": null`, `100, "estimated": null`),
+    billing: at_both_ends("h", `0, "estimated": null`, `90, "estimated": null`),
+    last_next: `""`,
+  }
+
+  with_servers(() => {
+    since = checkpoint()
+    expect findings_of(day.run()) == lost_ten
+    expect since.outgoing_calls("GET /readings").map(call => call.peer).sorted()
+      == ["billing", "powerhouse"]
   })
 }
 

@@ -48,7 +48,7 @@ pub fn Server.wiring(self) -> Listing {
 type Dial = Decimal(3) where 0 <= it < 1_000_000_000
 
 // The time and the dial are left as they were sent, since an ignored entry's needn't make sense.
-data Entry is Json { meter: Text, at: Text?, kwh: RawJson?, estimated: Bool = false }
+data Entry is Json { meter: Text, at: Text?, kwh: RawJson?, estimated: Bool? = none }
 data Page is Json { readings: List<Entry>, next: Text? = none }
 
 fn Entry.moment(self) -> Moment? { time.parse(try @at) }
@@ -75,7 +75,7 @@ pub data Fetched { readings: Readings = Map(), postdated: Set<Text> = Set() }
 // The reading that was really taken from the meter, if the entry is one.
 spec fn taken(entry: Entry, now: Moment) -> Reading? {
   at = try entry.moment()
-  if entry.estimated or entry.is_blank() or at > now { return none }
+  if entry.estimated == true or entry.is_blank() or at > now { return none }
   Reading { at, count: (try entry.dial()).units }
 }
 
@@ -86,7 +86,7 @@ spec fn are_kept(entries: [Entry], readings: Readings, now: Moment) -> Bool {
       and if taken(entry, now) is some(reading) {
         readings_of(entry.meter, readings).has(reading)
       } else {
-        entry.estimated or entry.is_blank() or entry.is_postdated(now)
+        entry.estimated == true or entry.is_blank() or entry.is_postdated(now)
       }
   }
 }
@@ -111,6 +111,9 @@ spec fn were_named(readings: Readings) -> Bool {
   }
 }
 
+// Whether the page says that there are no more.
+spec fn is_last(page: Page) -> Bool { page.next is none or page.next == "" }
+
 // Even at 100 to a page, this is a year of hourly readings from over a hundred meters.
 const max_pages = 10_000
 
@@ -119,7 +122,12 @@ pub fn Server.readings(self, period: Period, now: Moment) -> Fetched {
   claim if succeeds {
     web.Client.get_json never failed
       and last web.Client.get_json<Page>(_, _) returned final
-      and final.next is none
+      and is_last(final)
+  }
+
+  // **Nothing more is asked for** once a page has said that.
+  claim before web.Client.get_json<Page>(_, _) {
+    every web.Client.get_json<Page>(_, _) returned earlier { not is_last(earlier) }
   }
 
   // **No reading is dropped, made up or given to another meter.**
@@ -157,6 +165,7 @@ pub fn Server.readings(self, period: Period, now: Moment) -> Fetched {
     }
 
     cursor = page.next else return fetched
+    if cursor.is_empty() { return fetched }
     if cursors.has(cursor) { fail error.other("its pages go around in a circle") }
     cursors.add(cursor)
     if cursors.size == max_pages {
@@ -171,7 +180,7 @@ pub fn Server.readings(self, period: Period, now: Moment) -> Fetched {
 // one that's missing from the wiring tree is still found.
 fn Fetched.add(edit self, entry: Entry, now: Moment) {
   edit readings = @readings.get_or_insert(entry.meter, [])
-  if entry.estimated or entry.is_blank() { return }
+  if entry.estimated == true or entry.is_blank() { return }
 
   // A Bikram Sambat year that's sent as a Gregorian one would pass for a reading after the period.
   if entry.is_postdated(now) {

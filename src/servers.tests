@@ -25,6 +25,16 @@ test "a meter's readings are gathered from every page, even past an empty one" {
     == [[Reading { at: day(1), count: 1500 }, Reading { at: day(4), count: 20_000 }]]
 }
 
+test "an empty next ends the pages, as a missing or null one does" {
+  ending = each("", `, "next": null`, `, "next": ""`)
+  fetched = fetch([
+    `{"readings": [], "next": " "}`,
+    `{"readings": [{"meter": "h", "at": "1970-01-05T00:00:00Z", "kwh": 20}]` + ending + "}",
+    "this isn't asked for",
+  ])
+  expect fetched.readings.values() == [[Reading { at: day(4), count: 20_000 }]]
+}
+
 test "a blank or an estimate isn't a reading" {
   members = each(`"kwh": null`, `"note": "gate locked"`, `"kwh": 7, "estimated": true`)
   expect has_no_reading(fetch([page_with(`"at": "1970-01-05T00:00:00Z", ` + members)]))
@@ -69,9 +79,9 @@ table SentDial | member: Str {
 }
 
 test "every kind of entry is kept, ignored or refused, and only a reading is ever refused" {
-  (at, kwh, is_estimate) = (each(SentTime.all), each(SentDial.all), each(false, true))
-  page = page_with("{at.member}{kwh.member}\"estimated\": {is_estimate}")
-  if is_estimate or kwh is :null | :missing {
+  (at, kwh, estimated) = (each(SentTime.all), each(SentDial.all), each("false", "null", "true"))
+  page = page_with("{at.member}{kwh.member}\"estimated\": {estimated}")
+  if estimated == "true" or kwh is :null | :missing {
     expect has_no_reading(fetch([page])) and fetch([page]).postdated.is_empty()
   } else if at is :future | :bikram_sambat {
     expect has_no_reading(fetch([page])) and fetch([page]).postdated.keys() == ["h"]
@@ -108,7 +118,9 @@ test "it gives up on pages that never end" {
 }
 
 test "a server can send 10,000 pages, and no more" {
-  pages = unfinished_pages(10_000) + [page_with(`"at": "1970-01-05T00:00:00Z", "kwh": 7`)]
+  last = page_with(`"at": "1970-01-05T00:00:00Z", "kwh": 7`).trim_suffix("}")
+    + each("}", `, "next": ""}`)
+  pages = unfinished_pages(10_000) + [last]
   all = pages.map(page => page[..])
   expect fetch(all[1..]).readings.values() == [[Reading { at: day(4), count: 7000 }]]
   expect fetch(all) fails error.Error { .. }
