@@ -398,6 +398,27 @@ test "either server may send a null for estimated, and end its pages with an emp
   })
 }
 
+test "floating-point noise in a dial is passed over, from either server" {
+  day = Day {
+    powerhouse: at_both_ends("p", "0", each("100", "100.00000000000001")),
+    billing: at_both_ends(
+      "h",
+      "960",
+      each("1050.0000000000002", "1049.9999999999998", "1049.999999"),
+    ),
+  }
+
+  with_servers(() => { expect findings_of(day.run()) == lost_ten })
+}
+
+test "a dial that's further from a watt-hour exits with 1, and names its meter" {
+  day = Day { billing: at_both_ends("h", "960", each("1049.999998", "1050.0005")) }
+  with_servers(() => {
+    run = day.run()
+    expect run.exit_code == 1 and run.stdout == "" and run.stderr.contains("the reading of h dated")
+  })
+}
+
 // ## Generated villages, from the servers to the report
 
 type Parts = List<Part> where 3 <= it.size <= 12

@@ -1,11 +1,12 @@
 // Calls the powerhouse server and the billing server. README.md says what they have to send.
+import decimal { Unbounded }
 import error
 import json { Json, RawJson }
 import settings
 import time
 import web
 import ./audit { Readings, readings_of }
-import ./usage { Period, Reading }
+import ./usage { Kwh, Period, Reading }
 import ./wiring { Listing }
 
 pub type Server { api: web.Client }
@@ -45,7 +46,21 @@ pub fn Server.wiring(self) -> Listing {
   @api.get_json<Listing>("/wiring")
 }
 
-type Dial = Decimal(3) where 0 <= it < 1_000_000_000
+type Dial = Kwh where 0 <= it < 1_000_000_000
+type Millionths = Decimal(6)
+
+// A dial that has been through floating point may be sent as 1050.0000000000002. This returns the
+// whole watt-hour that's within 0.000001 kWh of the number, which may be in quotes.
+fn without_noise(sent: Str) -> Dial? {
+  number = try json.Number.of(json.unquote(sent) else sent)
+  nearest = try Dial.of(try Kwh.from_float(try number.float(), :half_even))
+
+  // A float is good enough to find the watt-hour, but the distance takes every digit.
+  exact = try Unbounded.read(number.source)
+  middle = Millionths.units(nearest.units * 1000)
+  (lowest, highest) = (Unbounded.of(middle - 0.000001), Unbounded.of(middle + 0.000001))
+  if exact.compare(lowest) >= 0 and exact.compare(highest) <= 0 { nearest } else { none }
+}
 
 // The time and the dial are left as they were sent, since an ignored entry's needn't make sense.
 data Entry is Json { meter: Text, at: Text?, kwh: RawJson?, estimated: Bool? = none }
@@ -53,7 +68,11 @@ data Page is Json { readings: List<Entry>, next: Text? = none }
 
 fn Entry.moment(self) -> Moment? { time.parse(try @at) }
 
-fn Entry.dial(self) -> Dial? { json.try_decode<Dial>((try @kwh).text()) }
+// Most dials are exact, and those are much quicker to read.
+fn Entry.dial(self) -> Dial? {
+  sent = (try @kwh).text()
+  json.try_decode<Dial>(sent) else without_noise(sent)
+}
 
 fn Entry.is_blank(self) -> Bool {
   kwh = @kwh else return true

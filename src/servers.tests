@@ -55,6 +55,66 @@ test "a count that no dial could show is refused" {
   expect fetch([page_with(`"at": "1970-01-05T00:00:00Z", "kwh": ` + kwh)]) fails error.Error { .. }
 }
 
+// The watt-hours that a reading with this `kwh` counts as, or none if it's refused.
+fn count_of(kwh: Str) -> Int? {
+  fetched = fetch([page_with(`"at": "1970-01-05T00:00:00Z", "kwh": ` + kwh)]) catch _ {
+    return none
+  }
+
+  fetched.readings.values()[0][0].count
+}
+
+test "a count within a millionth of a kWh of a watt-hour is that watt-hour" {
+  (kwh, count) = each(
+    ("1050.0000000000002", 1_050_000),
+    ("1049.9999999999998", 1_050_000),
+    ("1049.999999", 1_050_000),
+    ("1050.000001", 1_050_000),
+    ("1050.000001000000000000000000000000", 1_050_000),
+    ("1049.999999000000000000000000000001", 1_050_000),
+    ("1.0500000000000002E+3", 1_050_000),
+    ("0.30000000000000004", 300),
+    ("5.551115123125783e-17", 0),
+    ("1e-99999999999999999999", 0),
+    ("-0.000001", 0),
+    ("999999999.999001", 999_999_999_999),
+  )
+  expect count_of(kwh) == count and count_of(json.quote(kwh)) == count
+}
+
+test "a count that's any further away, or is near a watt-hour that no dial shows, is refused" {
+  kwh = each(
+    "1049.999998",
+    "1050.0005",
+    "1050.000001000000000000000000000001",
+    "1049.999998999999999999999999999999",
+    "-0.0000011",
+    "-0.0009999",
+    "999999999.9999999",
+    "1e99999999999999999999",
+  )
+  expect count_of(kwh) is none and count_of(json.quote(kwh)) is none
+}
+
+test "a count in quotes still has to be written as JSON would write it" {
+  expect count_of(json.quote(each("+7", "07", ".5", "7.", " 7", "7,000", "NaN", ""))) is none
+}
+
+type NearDial = Int where -2 <= it <= 1_000_000_000_001
+
+test "any watt-hour is found from up to a millionth away, and from no further" (
+  watt_hours: NearDial,
+  places: u8,
+) {
+  // The number is this many millionths from the watt-hour, and then `nudge` in its very last place.
+  (millionths, nudge) = (each(-500, -2, -1, 0, 1, 2, 499), each(-1, 0, 1))
+  scale = 10.pow(1 + Int(places) % 18)
+  digits = (i128(watt_hours) * 1000 + millionths) * scale + nudge
+  is_near = (millionths * i128(scale) + nudge).abs() <= scale
+  expected: Int? = if is_near and 0 <= watt_hours < 1_000_000_000_000 { watt_hours } else { none }
+  expect count_of("{digits}e-{7 + Int(places) % 18}") == expected
+}
+
 table SentTime  | member: Str {
   past          | `"at": "1970-01-05T00:00:00Z", `
   future        | `"at": "1970-01-10T00:00:01Z", `
@@ -70,6 +130,7 @@ table SentTime  | member: Str {
 table SentDial | member: Str {
   number       | `"kwh": 7.5, `
   quoted       | `"kwh": "7.500", `
+  noisy        | `"kwh": 7.499999999999999, `
   too_fine     | `"kwh": 7.33333333333333333333, `
   too_large    | `"kwh": 1e30, `
   negative     | `"kwh": -1, `
@@ -85,7 +146,7 @@ test "every kind of entry is kept, ignored or refused, and only a reading is eve
     expect has_no_reading(fetch([page])) and fetch([page]).postdated.is_empty()
   } else if at is :future | :bikram_sambat {
     expect has_no_reading(fetch([page])) and fetch([page]).postdated.keys() == ["h"]
-  } else if at == :past and kwh is :number | :quoted {
+  } else if at == :past and kwh is :number | :quoted | :noisy {
     expect fetch([page]).readings.values() == [[Reading { at: day(4), count: 7500 }]]
   } else {
     expect fetch([page]) fails error.Error { .. }
