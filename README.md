@@ -42,6 +42,8 @@ Meters to read or check
 | `--allowance` | What each section may lose: a share of what it was supplied, such as `7.5%`, or an amount, such as `50kWh`. The default is `10%`. |
 | `--meters` | Lists every meter's range. |
 
+A dial *didn't move* if its meter's range is exactly 0. The readings can't tell a stuck meter, or a number that was carried forward, from an empty house. So the dial is taken at its word, and is listed under "Meters to read or check". Billing has to send an unread meter as a blank or an estimate, and a dial that stood still for only part of the period isn't noticed.
+
 A longer period, or one that begins and ends near a round of readings, leaves less in doubt.
 
 If a server needs a bearer token, set `POWERHOUSE_TOKEN` or `BILLING_TOKEN`. A token is only sent over https, or to the same machine. To install the program, build it with `stet release -o out/village-power` and copy all of out/.

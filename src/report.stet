@@ -92,6 +92,8 @@ fn meter_rows(finding: Finding, lists_all_meters: Bool) -> List<List<Text>> {
     used = usage_range(meter.usage)
     match meter.usage.most {
       :unknown(gap) => rows.push([finding.supply.id, name, used, problem(gap)])
+      :at_most(_) if meter.usage.is_still() =>
+        rows.push([finding.supply.id, name, used, "dial didn't move"])
       :at_most(_) => if lists_all_meters { rows.push([finding.supply.id, name, used]) }
     }
   }

@@ -89,20 +89,21 @@ test "a name can't forge a line or drive the terminal" {
 // ## Any findings, read back from the text
 
 // Amounts go up to 65 kWh or to nearly a billion, so that they sometimes tie and sometimes are
-// long.
-data Sample { least: u16, spread: u8, is_large: Bool, gap: Gap?, is_read: Bool }
+// long. Many ranges start at 0, and some of those end there too.
+data Sample { least: u16, spread: u8, is_large: Bool, gap: Gap?, is_read: Bool, use: Use }
+type Use = certain | possible | nothing
 data SampleSection { supply: Sample, branches: Samples, households: Samples }
 type Samples = List<Sample> where it.size <= 3
 type SampleSections = List<SampleSection> where 1 <= it.size <= 8
 
 fn sample_meter(id: Str, sample: Sample) -> Meter {
   scale = if sample.is_large { 15_000_001 } else { 1 }
-  least = Int(sample.least) * scale
+  least = if sample.use == :certain { Int(sample.least) * scale } else { 0 }
   if not sample.is_read and sample.gap is some(gap) {
     return Meter { id, usage: Usage { least, most: :unknown(gap) } }
   }
 
-  meter(id, least, least + Int(sample.spread) * scale)
+  meter(id, least, if sample.use == :nothing { 0 } else { least + Int(sample.spread) * scale })
 }
 
 fn sample_finding(id: Str, section: SampleSection, allowance: Allowance) -> Finding {
@@ -134,6 +135,7 @@ fn expected_use(used: Usage) -> Range {
 
 fn expected_meter(section: Str, name: Str, used: Usage) -> MeterRow {
   words: Text? = match used.most {
+    :at_most(0) => "dial didn't move"
     :at_most(_) => none
     :unknown(:never_read) => "no readings"
     :unknown(:not_read_before) => "no reading at or before the start"
@@ -172,8 +174,8 @@ test "every section is printed once, under its own verdict, with its own range" 
   expect report.sections
     == findings.map(expected_section).sorted_by(row => (Int(row.verdict), -(row.lost.least else 0)))
   expect report.says_none_is_flagged == report.sections.all(row => row.verdict != :inspect)
-  expect report.meters
-    == findings.flat_map(expected_meters).filter(row => lists_all_meters or row.used.most is none)
+  expect report.meters == findings.flat_map(expected_meters)
+    .filter(row => lists_all_meters or (row.used.most else 0) == 0)
   expect report.totals == [
     ("Generated", expected_use(generated)),
     ("Used by households", printed.used(village.least_used, village.most_used)),

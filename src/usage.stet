@@ -24,6 +24,18 @@ pub spec fn allows(usage: Usage, used: Int) -> Bool {
   usage.least <= used and if usage.most is :at_most(most) { used <= most }
 }
 
+// Whether the dial didn't move in the period.
+pub fn Usage.is_still(self) -> Bool {
+  claim result == (@least == 0 and @most == :at_most(0))
+
+  // **Nothing but zero.** A meter that may have counted something isn't said to have stood still.
+  claim every used: Int {
+    if result and allows(self, used) { used == 0 }
+  }
+
+  @most is :at_most(0)
+}
+
 // Whether the meter could have shown `count` at that moment.
 pub spec fn could_show(readings: [Reading], at: Moment, count: Int) -> Bool {
   every reading in readings {
