@@ -42,7 +42,11 @@ Meters to read or check
 | `--allowance` | What each section may lose: a share of what it was supplied, such as `7.5%`, or an amount, such as `50kWh`. The default is `10%`. |
 | `--meters` | Lists every meter's range. |
 
-A dial *didn't move* if its meter's range is exactly 0. The readings can't tell a stuck meter, or a number that was carried forward, from an empty house. So the dial is taken at its word, and is listed under "Meters to read or check". Billing has to send an unread meter as a blank or an estimate, and a dial that stood still for only part of the period isn't noticed.
+A dial *didn't move* if its meter's range is exactly 0. The readings can't tell a stuck meter, or a number that was carried forward, from an empty house. So the dial is taken at its word, and is listed under "Meters to read or check". Each flagged section that subtracts one also gets a line under "Worth inspecting":
+
+    Before walking bazaar, check these dials, which didn't move: school-lane, household H-02
+
+Billing has to send an unread meter as a blank or an estimate, and a dial that stood still for only part of the period isn't noticed.
 
 A longer period, or one that begins and ends near a round of readings, leaves less in doubt.
 

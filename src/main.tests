@@ -6,7 +6,7 @@ import server/scenarios {
   set_peer, set_peer_behavior,
 }
 import ./losses { Verdict }
-import ./printed { Range, SectionRow }
+import ./printed { Range, SectionRow, Warning }
 import ./villages { Kind, Part, flow, id_of }
 import ./wiring { ListedHousehold, ListedNode, Listing }
 
@@ -423,6 +423,51 @@ const day_before = "2024-12-31T00:00:00+05:45"
 const noon = "2025-01-01T12:00:00+05:45"
 const day_after = "2025-01-03T00:00:00+05:45"
 
+test "a flagged section names the household whose dial didn't move" {
+  day = Day { billing: at_both_ends("h", "5", each("5", "5.000000000000001")) }
+  with_servers(() => {
+    expect findings_of(day.run()) == """
+      Worth inspecting: the smallest possible loss is over the allowance
+        Section  Lost  Allowance  Households  Runs to
+        p        100   10         1           the end of the line
+        Before walking p, check these dials, which didn't move: household h
+
+      Meters to read or check
+        Section  Meter        Used  Problem
+        p        household h  0     dial didn't move
+
+      """
+  })
+}
+
+test "a stuck branch meter is named under the section above it" {
+  day = Day {
+    branches: ["b"],
+    households: [("h", "b"), ("g", "p")],
+    powerhouse: at_both_ends("p", "0", "1000") + at_both_ends("b", "70", "70"),
+    billing: at_both_ends("h", "0", "950") + at_both_ends("g", "8", "8"),
+  }
+
+  with_servers(() => {
+    expect findings_of(day.run()) == """
+      Worth inspecting: the smallest possible loss is over the allowance
+        Section  Lost   Allowance  Households  Runs to
+        p        1,000  100        1           b
+        Before walking p, check these dials, which didn't move: b, household g
+
+      More drawn than supplied: check the meters and the wiring tree
+        Section  Lost          Allowance  Households  Runs to
+        b        at most -950  0          1           the end of the line
+
+      Meters to read or check
+        Section  Meter          Used  Problem
+        p        household g    0     dial didn't move
+        b        its own meter  0     dial didn't move
+
+      """
+  })
+}
+
 test "a dial that didn't move is listed, even in a section that's within the allowance" {
   day = Day {
     households: [("h", "p"), ("g", "p")],
@@ -566,6 +611,19 @@ fn model_section(parts: [Part], meter: Int) -> SectionRow {
   }
 }
 
+// The names are sorted, since the model doesn't know the order of the meters.
+fn model_warning(parts: [Part], meter: Int) -> Warning? {
+  var dials = List<Text>()
+  for (kind, prefix) in [(Kind.branch, ""), (Kind.household, "household ")] {
+    for at in villages.under(parts, meter, kind) {
+      if model_use(parts, [at]) is (0, some(0)) { dials.push("{prefix}{id_of(parts, at)}") }
+    }
+  }
+
+  if model_section(parts, meter).verdict != :inspect or dials.is_empty() { return none }
+  Warning { section: id_of(parts, meter), dials: dials.sorted() }
+}
+
 fn model_totals(parts: [Part]) -> List<(Text, Range)> {
   households = villages.all_of(parts, :household)
   generated = model_use(parts, [0])
@@ -582,8 +640,9 @@ test "a generated village's report has each section once, with what really leake
   plant: Part,
   others: Parts,
   is_always_read: Bool,
+  idle: u16,
 ) {
-  parts = villages.assemble(plant, others, is_always_read)
+  parts = villages.with_idle(villages.assemble(plant, others, is_always_read), idle)
   Peers.wiring = json.encode(villages.listing_of(parts))
   Peers.branch_readings = sent_readings(parts, :branch)
   Peers.household_readings = sent_readings(parts, :household)
@@ -597,6 +656,10 @@ test "a generated village's report has each section once, with what really leake
     expect rows.sorted_by(row => villages.branch_named(parts, row.id))
       == villages.all_of(parts, :branch).map(meter => model_section(parts, meter))
     expect shown.totals == model_totals(parts)
+
+    warnings = shown.warnings.map(warning => Warning { ..warning, dials: warning.dials.sorted() })
+    expect warnings.sorted_by(warning => villages.branch_named(parts, warning.section))
+      == villages.all_of(parts, :branch).filter_map(meter => model_warning(parts, meter))
 
     for row in rows {
       lost = villages.leaked(parts, villages.branch_named(parts, row.id))

@@ -15,10 +15,14 @@ pub data SectionRow {
 
 pub data MeterRow { section: Text, name: Text, used: Range, problem: Text? }
 
+// A line that says which dials to check before walking a section.
+pub data Warning { section: Text, dials: List<Text> }
+
 pub data Report {
   totals: List<(Text, Range)> = [],
   says_none_is_flagged: Bool = false,
   sections: List<SectionRow> = [],
+  warnings: List<Warning> = [],
   meters: List<MeterRow> = [],
 }
 
@@ -41,6 +45,11 @@ pub fn parse(text: Str) -> Report {
       "No section is certain to have lost more than the allowance." =>
         report.says_none_is_flagged = true
       "All meters" | "Meters to read or check" => report.meters.append(rows[2..].map(parse_meter))
+      "Worth inspecting" => {
+        end = rows.find_where(row => row[0].starts_with("Before walking ")) else rows.size
+        report.sections.append(rows[2..end].map(row => parse_section(row, "Worth inspecting")))
+        report.warnings.append(block.lines()[end..].map(parse_warning))
+      }
       title => report.sections.append(rows[2..].map(row => parse_section(row, title)))
     }
   }
@@ -74,6 +83,13 @@ fn parse_section(row: [Text], title: Str) -> SectionRow {
       ends.split_text(", ").map(end => "{end}")
     },
   }
+}
+
+fn parse_warning(line: Str) -> Warning {
+  rest = line.strip_prefix("  Before walking ") else panic("only warnings follow a warning")
+  (section, some(dials)) =
+    rest.cut_text(", check these dials, which didn't move: ") else panic("that's no warning")
+  Warning { section, dials: dials.split_text(", ").map(dial => "{dial}") }
 }
 
 fn parse_meter(row: List<Text>) -> MeterRow {

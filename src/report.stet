@@ -18,7 +18,12 @@ pub fn write(found: Audit, period: Period, allowance: Allowance, lists_all_meter
 
   for verdict in Verdict.all {
     findings = found.findings.filter(finding => finding.account.verdict == verdict)
-    if not findings.is_empty() { blocks.push("{title(verdict)}\n{section_table(findings)}") }
+    if findings.is_empty() { continue }
+
+    // The largest certain loss comes first. Sections with none stay in the order of the tree.
+    in_order = findings.sorted_by(finding => -(certain_loss(finding.account.loss) else 0))
+    warnings = if verdict == :inspect { in_order.filter_map(dial_warning).join("") } else { "" }
+    blocks.push("{title(verdict)}\n{section_table(in_order)}{warnings}")
   }
 
   rows = found.findings.flat_map(finding => meter_rows(finding, lists_all_meters))
@@ -66,10 +71,8 @@ fn totals(village: Village) -> Text {
   unicode.format_table(rows, [])
 }
 
-// The largest certain loss comes first. Sections with none stay in the order of the tree.
 fn section_table(findings: [Finding]) -> Text {
-  in_order = findings.sorted_by(finding => -(certain_loss(finding.account.loss) else 0))
-  rows = in_order.map(section_row)
+  rows = findings.map(section_row)
   tabulate(["Section", "Lost", "Allowance", "Households", "Runs to"], rows)
 }
 
@@ -82,6 +85,50 @@ fn section_row(finding: Finding) -> List<Text> {
     finding.households.size.with_commas(),
     if ends.is_empty() { "the end of the line" } else { ends.join(", ") },
   ]
+}
+
+// What passed through a stuck meter looks like a loss in the section that it's subtracted from.
+fn dial_warning(finding: Finding) -> Text? {
+  names = still_dials(finding)
+  if names.is_empty() { return none }
+
+  // As a table of one cell, it's indented and its ids are made safe to print, just as in the rows.
+  tabulate(
+    [
+      "Before walking {finding.supply.id}, check these dials, which didn't move: {names.join(", ")}",
+    ],
+    [],
+  )
+}
+
+fn still_dials(finding: Finding) -> List<Text> {
+  // **Each one that's subtracted is named.**
+  claim every meter in finding.branches {
+    if used_nothing(meter) { result.has(meter.id) }
+  }
+
+  claim every meter in finding.households {
+    if used_nothing(meter) { result.has("household {meter.id}") }
+  }
+
+  // **No other is.**
+  claim result.size
+    == finding.branches.count(meter => used_nothing(meter))
+      + finding.households.count(meter => used_nothing(meter))
+  claim every name in result {
+    (any meter in finding.branches { used_nothing(meter) and name == meter.id })
+      or (any meter in finding.households {
+        used_nothing(meter) and name == "household {meter.id}"
+      })
+  }
+
+  branches = finding.branches.filter(meter => meter.usage.is_still())
+  households = finding.households.filter(meter => meter.usage.is_still())
+  branches.map(meter => meter.id) + households.map(meter => "household {meter.id}")
+}
+
+spec fn used_nothing(meter: Meter) -> Bool {
+  meter.usage.least == 0 and meter.usage.most is :at_most(0)
 }
 
 // A branch meter is listed once, in the section that it supplies.

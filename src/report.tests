@@ -1,4 +1,4 @@
-import ./printed { MeterRow, Range, SectionRow }
+import ./printed { MeterRow, Range, SectionRow, Warning }
 import ./usage { Count }
 
 fn meter(id: Str, least: Count, most: Count) -> Meter {
@@ -86,6 +86,41 @@ test "a name can't forge a line or drive the terminal" {
   expect text.contains("पूर्व\u{fffd}\u{fffd}[2J")
 }
 
+test "nor can a name among the dials to check" {
+  text = report_of([finding(meter("a\n\u{1b}", 9000, 9000), meter("b\r\u{202e}\u{200e}", 0, 0))])
+  expect text.lines().has(
+    "  Before walking a\u{fffd}\u{fffd}, check these dials, which didn't move: household b\u{fffd}\u{fffd}"
+  )
+}
+
+test "the dials to check follow the table's order, with branch meters first" {
+  (still, moved) = (meter("z", 0, 0), meter("m", 1000, 1000))
+  large = Finding {
+    ..finding(meter("large", 20_000, 20_000), moved),
+    branches: [meter("y", 0, 0), meter("x", 0, 1), meter("w", 0, 0)],
+    households: [meter("b", 0, 0), moved, meter("a", 0, 0)],
+  }
+
+  text = report_of([
+    finding(meter("small", 9000, 9000), still),
+    finding(meter("plain", 15_000, 15_000), moved),
+    finding(meter("open", 0, 9000), still),
+    large,
+  ])
+  expect text.contains("""
+    Worth inspecting: the smallest possible loss is over the allowance
+      Section  Lost  Allowance  Households  Runs to
+      large    19    5          3           y, x, w
+      plain    14    5          1           the end of the line
+      small    9     5          1           the end of the line
+      Before walking large, check these dials, which didn't move: y, w, household b, household a
+      Before walking small, check these dials, which didn't move: household z
+
+    Can't tell
+    """)
+  expect text.count("Before walking") == 2
+}
+
 // ## Any findings, read back from the text
 
 // Amounts go up to 65 kWh or to nearly a billion, so that they sometimes tie and sometimes are
@@ -153,6 +188,17 @@ fn expected_meters(found: Finding) -> List<MeterRow> {
     + found.households.map(home => expected_meter(id, "household {home.id}", home.usage))
 }
 
+fn expected_warning(found: Finding) -> Warning? {
+  var dials = List<Text>()
+  for at, drawn in found.branches + found.households {
+    if expected_use(drawn.usage) != (Range { least: 0, most: 0 }) { continue }
+    dials.push(if at < found.branches.size { drawn.id } else { "household {drawn.id}" })
+  }
+
+  if found.account.verdict != :inspect or dials.is_empty() { return none }
+  Warning { section: found.supply.id, dials }
+}
+
 test "every section is printed once, under its own verdict, with its own range" (
   samples: SampleSections,
   allowance: Allowance,
@@ -173,6 +219,9 @@ test "every section is printed once, under its own verdict, with its own range" 
 
   expect report.sections
     == findings.map(expected_section).sorted_by(row => (Int(row.verdict), -(row.lost.least else 0)))
+  warnings = findings.filter_map(expected_warning)
+  expect report.warnings
+    == report.sections.flat_map(row => warnings.filter(warning => warning.section == row.id))
   expect report.says_none_is_flagged == report.sections.all(row => row.verdict != :inspect)
   expect report.meters == findings.flat_map(expected_meters)
     .filter(row => lists_all_meters or (row.used.most else 0) == 0)

@@ -12,6 +12,14 @@ pub fn assemble(plant: Part, others: [Part], is_always_read: Bool) -> List<Part>
   if is_always_read { parts.map(part => Part { ..part, read_on: 0b11111 }) } else { parts }
 }
 
+// The bits of `idle` say which parts after the plant use and leak nothing, as in an empty house.
+pub fn with_idle(parts: [Part], idle: u16) -> List<Part> {
+  List.filled_by(parts.size, at => {
+    is_idle = at > 0 and (Int(idle) >> (at - 1)) % 2 == 1
+    if is_idle { Part { ..parts[at], daily: [0; 4] } } else { parts[at] }
+  })
+}
+
 // Nodes and households are both numbered from 0, so the two servers use the same ids.
 pub fn id_of(parts: [Part], at: Int) -> Text {
   is_household = parts[at].kind == :household
