@@ -2,9 +2,11 @@
 # Runs the built program over real sockets, on a network far larger than any village's: one line of
 # 50,000 poles with a household at each, and a branch meter at every 500th that's logged hourly.
 # Households are read about monthly. One section is robbed, and only that one may be flagged.
+# It's run again on an untidy export of the same readings, and with every household's dial stuck.
 import datetime
 import http.server
 import json
+import math
 import os
 import random
 import subprocess
@@ -47,6 +49,8 @@ for pole in range(POLES):
         least_used += max(inside) - min(inside)
         most_used += after - before
 
+last_next = None
+
 
 class Servers(http.server.BaseHTTPRequestHandler):
     def do_GET(self):
@@ -56,7 +60,7 @@ class Servers(http.server.BaseHTTPRequestHandler):
         readings = {"/powerhouse/readings": branches, "/billing/readings": households}[url.path]
         first = int(dict(urllib.parse.parse_qsl(url.query)).get("cursor", 0))
         end = first + PAGE
-        self.reply({"readings": readings[first:end], "next": str(end) if end < len(readings) else None})
+        self.reply({"readings": readings[first:end], "next": str(end) if end < len(readings) else last_next})
 
     def reply(self, value):
         body = json.dumps(value).encode()
@@ -73,15 +77,38 @@ server = http.server.ThreadingHTTPServer(("127.0.0.1", int(os.environ["PORT"])),
 threading.Thread(target=server.serve_forever, daemon=True).start()
 
 base = f"http://127.0.0.1:{server.server_port}"
-report = subprocess.run(
-    [os.environ["PROGRAM"], "--from", "2025-01-01", "--to", "2026-01-01", "--meters"],
-    env={**os.environ, "POWERHOUSE_URL": f"{base}/powerhouse", "BILLING_URL": f"{base}/billing"},
-    check=True, stdout=subprocess.PIPE, text=True, timeout=300,
-).stdout
 
+
+def run(*options):
+    return subprocess.run(
+        [os.environ["PROGRAM"], "--from", "2025-01-01", "--to", "2026-01-01", *options],
+        env={**os.environ, "POWERHOUSE_URL": f"{base}/powerhouse", "BILLING_URL": f"{base}/billing"},
+        check=True, stdout=subprocess.PIPE, text=True, timeout=300,
+    ).stdout
+
+
+report = run("--meters")
 [flagged] = [block for block in report.split("\n\n") if block.startswith("Worth inspecting")]
 [row] = flagged.splitlines()[2:]
 supplied = HOURS * (SECTION + STOLEN_EACH_HOUR)
 expected = [f"p{ROBBED}", f"{supplied - most_used:,}", "to", f"{supplied - least_used:,}"]
 assert row.split()[:4] == expected, (row, expected)
 assert report.count(" household h") == POLES
+
+# Each dial is now the next float up or down.
+last_next = ""
+for entry in branches + households:
+    entry.update(kwh=math.nextafter(entry["kwh"], random.choice([-1, math.inf])), estimated=None)
+assert run("--meters") == report
+
+# With no allowance, every section is flagged, and names all of its households.
+for entry in households:
+    entry["kwh"] = 7
+report = run("--allowance", "0kWh")
+warnings = [line for line in report.splitlines() if line.startswith("  Before walking")]
+assert sorted(warnings) == sorted(
+    f"  Before walking p{first}, check these dials, which didn't move: "
+    + ", ".join(f"household h{pole}" for pole in range(first, first + SECTION))
+    for first in range(0, POLES, SECTION)
+)
+assert report.count("dial didn't move") == POLES
