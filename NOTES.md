@@ -7,7 +7,7 @@ The owner has left both of these for a later ticket.
 
 ## Rules that must always hold
 1. A section is flagged only when its smallest possible loss exceeds the allowance, and then it always is. Nobody is sent to inspect a loss that the gaps between readings could explain.
-2. An unread meter is never treated as using nothing.
+2. An unread meter is never treated as using nothing. A number that billing carries forward without marking it as an estimate counts as a reading.
 3. Each household is subtracted exactly once, from its nearest upstream meter. So is each branch meter.
 4. What a meter really counted in the period lies in the range given for it, and so does what a section really lost.
 5. No report is made from part of the data. If a page of readings is lost, or a meter has no place in the wiring tree, the command says so and stops.
@@ -15,10 +15,9 @@ The owner has left both of these for a later ticket.
 
 ## Other rules
 - The servers' routes and fields are those in README.md, and the allowance is 10% unless the user gives another.
-- From either server, `"next": ""` ends the pages, and `"estimated": null` means that a reading isn't an estimate.
-- A `kwh` within 0.000001 of a whole watt-hour, that distance included, counts as that watt-hour, and the limits on a dial apply to the result. So -0.000001 is 0, and 999999999.9999999 is refused. Every digit that's sent counts toward the distance, and a number in quotes is read in the same way.
+- A `kwh` that's exactly 0.000001 from a whole watt-hour still counts as that watt-hour, and the limits on a dial apply to the result. So -0.000001 is 0, and 999999999.9999999 is refused. Every digit that's sent counts toward the distance, and a number in quotes is read in the same way.
 - Each reading is taken as exact, so the allowance has to cover the meters' own error.
-- A dial *didn't move* when its meter's range is exactly 0, whether it's a household's, a branch meter or the plant's. It's taken at its word, and has a row among the meters whatever its section's verdict. A range of 0 to something, or an unknown one, doesn't count.
+- A household, a branch meter or the plant whose dial didn't move has a row among the meters, whatever its section's verdict.
 - Directly under the table "Worth inspecting", and in its order, each section that subtracts such a meter has one line that names them. Branch meters come first, in the order of "Runs to", and then households, in the order of the list of meters.
 - The sections on the two sides of an unread branch meter are judged apart, even if they're certain to have lost too much between them. Only the village's total shows that.
 - A section is flagged by the usual rule even if the one below it drew more than it was supplied.

@@ -67,7 +67,7 @@ Both servers answer `GET /readings?from=TIME&to=TIME`, with each meter's reading
 `kwh` is what the dial shows, with up to nine digits and three decimal places. One that's within 0.000001 of a whole watt-hour, such as 1050.0000000000002, counts as that watt-hour. A reading with no `kwh`, or with `"estimated": true`, is ignored. `"estimated": null` means that it isn't an estimate. While a page has a `next` that isn't null or `""`, the command asks again with `&cursor=` and that value. Each response can be up to 16 MiB, and each server can send up to 10,000 pages.
 
 ## What's proved, and what's tested
-All of this supposes that the readings are right and that a meter only counts up.
+All of this supposes that the readings are exact and right, and that a meter only counts up.
 
 Proved, from the servers' decoded responses to the findings that the report is written from:
 - **Fetching.** No report is written unless each server's pages were followed until one had no `next`, or an empty one, and none failed. Nothing is asked for after that page, and no more than 10,000 are asked of a server. Each reading on them is kept under its own meter, except for blanks, estimates and those dated in the future, and none is made up. The wiring and the branch readings are the powerhouse's, and the households' readings are the billing server's.
@@ -78,13 +78,14 @@ Proved, from the servers' decoded responses to the findings that the report is w
 - **A section is flagged exactly when its smallest possible loss exceeds the allowance.** That loss is the least that its meter counted, less the most that the meters below it did. Whatever happened between the readings, what it really lost lies in its range, a flagged section really lost more than the allowance, and one that's "within the allowance" didn't.
 - **"Can't tell"** is only said of a section whose own meter has no upper limit, or whose largest possible loss is over the allowance.
 - **The village's total** is the plant less every household, and its three ranges hold the real amounts.
+- **The dials to check** for a section are those of the meters subtracted from it whose range is exactly 0, and no others. That they're printed for each flagged section, and in what order, is only tested.
 
-The claims about the findings are on `audit` in src/audit.stet, in terms that src/audit_rules.stet defines.
+The claims about the findings are on `audit` in src/audit.stet, in terms that src/audit_rules.stet defines. Those about the dials to check are on `still_dials` in src/report.stet.
 
 The proofs stop at HTTP and JSON on one side, and at the report's text on the other. These are only tested:
-- That the text has each section once, under its own verdict, with its own range, and likewise the meters and the totals. Generated findings are printed and read back. Generated villages, whose real leaks are known, are also run from fake servers to the printed report, and compared with a slow model.
-- Reading the options and the JSON, including which entries are blank or dated in the future, and the calls themselves: each server's address and token, the dates and the cursor that are sent, retries, timeouts and redirects. The fake servers fail in many ways.
+- That the text has each section once, under its own verdict, with its own range, and likewise the meters, their problems, the "Before walking" lines and the totals. Generated findings are printed and read back. Generated villages, whose real leaks are known, are also run from fake servers to the printed report, and compared with a slow model.
+- Reading the options and the JSON, including which entries are blank or dated in the future and which watt-hour a `kwh` counts as, and the calls themselves: each server's address and token, the dates and the cursor that are sent, retries, timeouts and redirects. The fake servers fail in many ways.
 - That a run ends without a panic, which the proofs take for granted. Wiring with loops is tried, in every arrangement of a plant and three other nodes.
-- The built program, over real sockets, with 50,000 households and 1.5 million readings. That takes about a second of its own time, and 70 MB.
+- The built program, over real sockets, with 50,000 households and 1.5 million readings. That takes about a second of its own time, and 70 MB, even with floating-point noise in every dial.
 
 Sums are checked for overflow as it runs.
