@@ -1,12 +1,12 @@
 // Calls the powerhouse server and the billing server. README.md says what they have to send.
-import decimal { Unbounded }
 import error
 import json { Json, RawJson }
 import settings
 import time
 import web
 import ./audit { Readings, readings_of }
-import ./usage { Kwh, Period, Reading }
+import ./notation
+import ./usage { Count, Period, Reading }
 import ./wiring { Listing }
 
 pub type Server { api: web.Client }
@@ -46,46 +46,18 @@ pub fn Server.wiring(self) -> Listing {
   @api.get_json<Listing>("/wiring")
 }
 
-type Dial = Kwh where 0 <= it < 1_000_000_000
-type Millionths = Decimal(6)
-
-// A dial that has been through floating point may be sent as 1050.0000000000002. This returns the
-// whole watt-hour that's within 0.000001 kWh of the number, which may be in quotes.
-fn without_noise(sent: Str) -> Dial? {
-  number = try json.Number.of(json.unquote(sent) else sent)
-  nearest = try Dial.of(try Kwh.from_float(try number.float(), :half_even))
-
-  // A float is good enough to find the watt-hour, but the distance takes every digit.
-  exact = try Unbounded.read(number.source)
-  middle = Millionths.units(nearest.units * 1000)
-  (lowest, highest) = (Unbounded.of(middle - 0.000001), Unbounded.of(middle + 0.000001))
-  if exact.compare(lowest) >= 0 and exact.compare(highest) <= 0 { nearest } else { none }
-}
-
 // The time and the dial are left as they were sent, since an ignored entry's needn't make sense.
 data Entry is Json { meter: Text, at: Text?, kwh: RawJson?, estimated: Bool? = none }
 data Page is Json { readings: List<Entry>, next: Text? = none }
 
 fn Entry.moment(self) -> Moment? { time.parse(try @at) }
 
-// Most dials are exact, and those are much quicker to read.
-fn Entry.dial(self) -> Dial? {
-  sent = (try @kwh).text()
-  json.try_decode<Dial>(sent) else without_noise(sent)
-}
+fn Entry.dial(self) -> Count? { notation.count(try @kwh) }
 
-fn Entry.is_blank(self) -> Bool {
-  kwh = @kwh else return true
-  kwh.text() == "null"
-}
+fn Entry.is_blank(self) -> Bool { notation.is_blank(@kwh) }
 
-// A Bikram Sambat month can have 32 days, so such a date may only be known by its year.
 fn Entry.is_postdated(self, now: Moment) -> Bool {
-  if @moment() is some(at) { return at > now }
-  @at is some(text)
-    and text.cut('-') is (digits, some(_))
-    and digits.to_int() is some(year)
-    and year > time.date(now).year
+  @at is some(text) and notation.is_future(text, now)
 }
 
 // `postdated` has the meters with a reading that was left out because it's dated in the future.
@@ -95,7 +67,7 @@ pub data Fetched { readings: Readings = Map(), postdated: Set<Text> = Set() }
 spec fn taken(entry: Entry, now: Moment) -> Reading? {
   at = try entry.moment()
   if entry.estimated == true or entry.is_blank() or at > now { return none }
-  Reading { at, count: (try entry.dial()).units }
+  Reading { at, count: try entry.dial() }
 }
 
 // Whether each entry's meter is noted, with its reading unless there's a reason to ignore it.
@@ -209,11 +181,11 @@ fn Fetched.add(edit self, entry: Entry, now: Moment) {
 
   at = entry.moment()
     else fail unreadable(entry, "at must be a time such as 2026-10-01T07:00:00+05:45")
-  dial = entry.dial() else fail unreadable(
+  count = entry.dial() else fail unreadable(
     entry,
     "kwh must be from 0 to 999999999.999, with at most three decimal places",
   )
-  readings.push(Reading { at, count: dial.units })
+  readings.push(Reading { at, count })
 }
 
 fn unreadable(entry: Entry, rule: LogLine) -> error.Error {
