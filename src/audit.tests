@@ -22,7 +22,7 @@ fn small_village() -> Records {
     ListedHousehold { id: "2", node: "1" },
   ]
   Records {
-    tree: wiring.build(Listing { nodes, households }),
+    tree: wiring.build(Listing { nodes, households }, day(9)),
     branches: Map.of_pairs([("plant", exactly(1000)), ("1", exactly(600))]),
     households: Map.of_pairs([("1", exactly(390)), ("2", exactly(200))]),
   }
@@ -74,7 +74,7 @@ fn readings_by_id(parts: [Part], kind: Kind) -> Readings {
 
 fn records_of(parts: [Part]) -> Records {
   Records {
-    tree: wiring.build(villages.listing_of(parts)),
+    tree: wiring.build(villages.listing_of(parts), day(9)),
     branches: readings_by_id(parts, :branch),
     households: readings_by_id(parts, :household),
   }

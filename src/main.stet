@@ -72,7 +72,11 @@ fn fetch_records(period: Period, now: Moment) -> Records {
     },
   )
 
-  tree = wiring.build(listing) catch mistake {
+  tree = wiring.build(listing, now) catch mistake {
+    if mistake.is_unreadable() {
+      fail Failure.cannot_fetch("can't get the wiring tree: {mistake.message()}")
+    }
+
     fail Failure.bad_wiring("the wiring tree is wrong: {mistake.message()}")
   }
 

@@ -5,6 +5,7 @@ import server/scenarios {
   Behavior, CommandResult, FakeResponse, PeerRequest, Peers, checkpoint, peer_address, run_command,
   set_peer, set_peer_behavior,
 }
+import ./fittings { ListedFitting }
 import ./losses { Verdict }
 import ./printed { Range, SectionRow, Warning }
 import ./villages { Kind, Part, flow, id_of }
@@ -340,21 +341,35 @@ fn at_both_ends(meter: Str, first: Str, last: Str) -> List<Text> {
   [entry(meter, day_start, first), entry(meter, day_end, last)]
 }
 
-// The plant is p. Each branch meter is directly under it, and each household is given with its
-// node.
+// The plant is p. Each branch meter and pole is directly under it, and each household is given with
+// its node. `fittings` has the members of each fitting, with the id of its node or household.
 data Day {
   branches: List<Text> = [],
+  poles: List<Text> = [],
+  fittings: List<(Text, Text)> = [],
   households: List<(Text, Text)> = [("h", "p")],
   powerhouse: List<Text> = at_both_ends("p", "0", "100"),
   billing: List<Text>,
   last_next: Text = "null",
 }
 
+fn Day.fittings_of(self, id: Str) -> List<ListedFitting> {
+  @fittings
+    .filter(((owner, _)) => owner == id)
+    .map(((_, members)) => json.decode<ListedFitting>("\{{members}}"))
+}
+
 fn Day.run(self, options: Str = "") -> CommandResult {
   Peers.wiring = json.encode(Listing {
-    nodes: [ListedNode { id: "p", metered: true }]
-      + @branches.map(id => ListedNode { id, parent: "p", metered: true }),
-    households: @households.map(((id, node)) => ListedHousehold { id, node }),
+    nodes: [ListedNode { id: "p", metered: true, fittings: @fittings_of("p") }]
+      + (@branches + @poles).map(id => {
+        ListedNode { id, parent: "p", metered: @branches.has(id), fittings: @fittings_of(id) }
+      }),
+    households: @households.map(((id, node)) => ListedHousehold {
+      id,
+      node,
+      fittings: @fittings_of(id),
+    }),
   })
 
   Peers.branch_readings = @powerhouse
@@ -546,6 +561,59 @@ test "a dial that may have moved isn't pointed out" {
         p        99 to 100  10         1           the end of the line
 
       """
+  })
+}
+
+// ## Meters that are fitted, replaced, moved or removed
+
+fn hour(number: Int) -> Text { "2025-01-01T{number.zero_pad(2)}:00:00+05:45" }
+
+fn midnight_of(date: Str) -> Text { "{date}T00:00:00+05:45" }
+
+fn from(at: Str, first: Str = "null") -> Text { "\"from\": \"{at}\", \"first_kwh\": {first}" }
+
+fn until(at: Str, last: Str = "null") -> Text { "\"until\": \"{at}\", \"last_kwh\": {last}" }
+
+fn Day.expect_refusal(self, exit_code: Int, message: Str) {
+  run = @run()
+  expect run.exit_code == exit_code and run.stdout == ""
+  expect run.stderr.contains(message) and run.stderr.lines().size == 1
+}
+
+test "wrong fittings exit with 3, and name their household or node" {
+  wrong: List<List<Text>> = [
+    [until(noon), from(hour(11))],
+    [from(hour(11)), from(noon)],
+    ["{from(noon)}, {until(noon)}"],
+    [from(midnight_of("2083-01-01"))],
+    [until(midnight_of("2083-03-32"))],
+    [`"last_kwh": 5`],
+    [`"first_kwh": 5`],
+    [`"node": "x"`],
+    [until(midnight_of("2019-06-01")), until(midnight_of("2018-06-01"))],
+  ]
+  (id, named) = each(("h", "household h"), ("b", "node b"), ("p", "node p"))
+  fittings = wrong[each(0..wrong.size)].map(members => ("{id}", members))
+  day = Day { branches: ["b"], fittings, billing: [] }
+  with_servers(() => day.expect_refusal(3, named))
+}
+
+test "a fitting on a pole exits with 3" {
+  day = Day { poles: ["b"], fittings: [("b", from(noon))], billing: [] }
+  with_servers(() => day.expect_refusal(3, "node b"))
+}
+
+test "a fitting's bad time or dial exits with 1" {
+  (id, named) = each(("h", "household h"), ("p", "node p"))
+  members = each(from(noon, "-1"), from("yesterday"), `"first_kwh": -1`, until(noon, "true"))
+  day = Day { fittings: [(id, members)], billing: [] }
+  with_servers(() => day.expect_refusal(1, named))
+}
+
+test "null or empty fittings change nothing, even on a pole" {
+  Peers.wiring = village_wiring.replace(`{"id"`, `{"fittings": ` + each("null", "[]") + `, "id"`)
+  with_servers(() => {
+    expect run_command(quarter) == CommandResult { stdout: quarter_report }
   })
 }
 

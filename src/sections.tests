@@ -3,7 +3,7 @@ import ./wiring { ListedHousehold, ListedNode, Listing }
 // Describes each section as "meter: branch meters / households".
 fn sections_of(nodes: List<ListedNode>, households: [(Str, Str)]) -> List<Text> {
   listed = households.map(((id, node)) => ListedHousehold { id, node })
-  tree = wiring.build(Listing { nodes, households: listed })
+  tree = wiring.build(Listing { nodes, households: listed }, Moment.epoch())
   divide(tree).map(section => {
     branches = section.branches.map(at => tree.nodes[at].id).join(" ")
     homes = section.households.map(at => tree.households[at].id).join(" ")

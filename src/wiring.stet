@@ -1,19 +1,35 @@
 // The wiring tree: what feeds each node of the network, and where each household is connected.
 import json { Json }
+import ./fittings { Fault, History, ListedFitting, are_past, is_history_of }
 
 part proofs/wiring
 
 // The wiring as the powerhouse lists it, in any order. A node is a pole, a junction or the plant.
 pub data Listing is Json { nodes: List<ListedNode>, households: List<ListedHousehold> }
-pub data ListedNode is Json { id: Text, parent: Text? = none, metered: Bool = false }
-pub data ListedHousehold is Json { id: Text, node: Text }
+
+pub data ListedNode is Json {
+  id: Text,
+  parent: Text? = none,
+  metered: Bool = false,
+  fittings: List<ListedFitting> = [],
+}
+
+pub data ListedHousehold is Json { id: Text, node: Text, fittings: List<ListedFitting> = [] }
 
 // A node's meter counts all that the node passes on, including to the households at that node.
 pub data Node { id: Text, parent: Size, is_metered: Bool }
 pub data Household { id: Text, node: Size }
 
+// The fittings of each metered node, or of each household, by its id.
+pub type Histories = Map<Text, History>
+
 // The plant is node 0, and is its own parent.
-pub type Tree { pub readonly nodes: List<Node>, pub readonly households: List<Household> }
+pub type Tree {
+  pub readonly nodes: List<Node>,
+  pub readonly households: List<Household>,
+  pub readonly node_fittings: Histories,
+  pub readonly household_fittings: Histories,
+}
   claim @nodes.size > 0 and @nodes[0].is_metered
   claim every at in 1..@nodes.size { @nodes[at].parent < at }
   claim every household in @households { household.node < @nodes.size }
@@ -27,6 +43,8 @@ pub type Mistake =
   | not_fed(Text)
   | repeated_household(Text)
   | unknown_node(Text, Text)
+  | node_fittings(Text, Fault)
+  | household_fittings(Text, Fault)
 
 pub fn Mistake.message(self) -> Text {
   match self {
@@ -38,7 +56,15 @@ pub fn Mistake.message(self) -> Text {
     :not_fed(id) => "node {id} is fed from a loop, and not from the plant"
     :repeated_household(id) => "household {id} is listed twice"
     :unknown_node(id, node) => "household {id} is connected to {node}, which isn't listed"
+    :node_fittings(id, fault) => "in the fittings of node {id}, {fault.message}"
+    :household_fittings(id, fault) => "in the fittings of household {id}, {fault.message}"
   }
+}
+
+// Whether the powerhouse wasn't understood, and so the wiring isn't known to be wrong.
+pub fn Mistake.is_unreadable(self) -> Bool {
+  self is :node_fittings(_, fault) | :household_fittings(_, fault)
+    and fault is :bad_time | :bad_dial
 }
 
 // Whether the node has the id, the meter and the parent that it was listed with. `at` is its
@@ -52,7 +78,16 @@ pub spec fn is_as_listed(node: Node, at: Int, nodes: [Node], listed: ListedNode)
 
 // Whether the tree is the listed wiring, with nothing added, left out, repeated or moved.
 pub spec fn is_tree_of(tree: Tree, listing: Listing) -> Bool {
-  has_listed_nodes(tree.nodes, listing.nodes) and has_listed_households(tree, listing.households)
+  has_listed_nodes(tree.nodes, listing.nodes)
+    and has_listed_households(tree, listing.households)
+    and has_node_fittings(tree.node_fittings, listing.nodes)
+    and has_household_fittings(tree.household_fittings, listing.households, tree.nodes)
+}
+
+// Whether no fitting has a time after now.
+pub spec fn is_past(listing: Listing, now: Moment) -> Bool {
+  (every entry in listing.nodes { are_past(entry.fittings, now) })
+    and (every entry in listing.households { are_past(entry.fittings, now) })
 }
 
 pub spec fn has_listed_nodes(nodes: [Node], listed: [ListedNode]) -> Bool {
@@ -76,14 +111,41 @@ pub spec fn has_listed_households(tree: Tree, listed: [ListedHousehold]) -> Bool
     }
 }
 
-pub fn build(listing: Listing) -> Tree {
+// Whether each metered node has its listed fittings, none of which is anywhere else.
+pub spec fn has_node_fittings(histories: Histories, listed: [ListedNode]) -> Bool {
+  histories.keys() == listed.filter(entry => entry.metered).map(entry => entry.id)
+    and every entry in listed {
+      if entry.metered {
+        histories.get(entry.id) is some(history)
+          and is_history_of(history, entry.fittings, entry.id)
+          and every fitting in entry.fittings { fitting.node is none }
+      } else {
+        entry.fittings.is_empty()
+      }
+    }
+}
+
+// Whether each household has its listed fittings, each of them at one of these nodes.
+pub spec fn has_household_fittings(
+  histories: Histories,
+  listed: [ListedHousehold],
+  nodes: [Node],
+) -> Bool {
+  histories.keys() == listed.map(entry => entry.id) and every entry in listed {
+    histories.get(entry.id) is some(history)
+      and is_history_of(history, entry.fittings, entry.node)
+      and every fitting in history.fittings { has_node(nodes, fitting.node) }
+  }
+}
+
+pub fn build(listing: Listing, now: Moment) -> Tree {
   // **The wiring that was sent.** Each node keeps its parent and its meter, and each household has
-  // one place, which is the node that it's listed at.
-  claim if succeeds { is_tree_of(result, listing) }
+  // one place at a time, which is the node that it's listed at for that time.
+  claim if succeeds { is_tree_of(result, listing) and is_past(listing, now) }
 
   // **Good wiring is never refused.**
   claim every tree: Tree {
-    if is_tree_of(tree, listing) { succeeds }
+    if is_tree_of(tree, listing) and is_past(listing, now) { succeeds }
   }
 
   prove every tree: Tree {
@@ -137,7 +199,51 @@ pub fn build(listing: Listing) -> Tree {
     households.push(Household { id: listed.id, node })
   }
 
-  Tree { nodes, households }
+  Tree {
+    nodes,
+    households,
+    node_fittings: fit_nodes(listing.nodes, now),
+    household_fittings: fit_households(listing.households, positions, now),
+  }
+}
+
+fn fit_nodes(listed: [ListedNode], now: Moment) -> Histories {
+  var histories = Histories()
+  for entry in listed {
+    if not entry.metered {
+      if entry.fittings.is_empty() { continue }
+      fail Mistake.node_fittings(entry.id, :unmetered_node)
+    }
+
+    history = fittings.read(entry.fittings, entry.id, now) catch fault {
+      fail Mistake.node_fittings(entry.id, fault)
+    }
+
+    if entry.fittings.any(fitting => fitting.node is not none) {
+      fail Mistake.node_fittings(entry.id, :moved_node)
+    }
+
+    histories[entry.id] = history
+  }
+
+  histories
+}
+
+fn fit_households(listed: [ListedHousehold], positions: Map<Text, Size>, now: Moment) -> Histories {
+  var histories = Histories()
+  for entry in listed {
+    history = fittings.read(entry.fittings, entry.node, now) catch fault {
+      fail Mistake.household_fittings(entry.id, fault)
+    }
+
+    if history.fittings.first_where(fitting => not positions.has(fitting.node)) is some(astray) {
+      fail Mistake.unknown_node(entry.id, astray.node)
+    }
+
+    histories[entry.id] = history
+  }
+
+  histories
 }
 
 // Whether there's one plant, with a meter, and each other node names one that's listed once.

@@ -3,7 +3,8 @@ const plant = ListedNode { id: "plant", metered: true }
 fn pole(id: Str, parent: Str) -> ListedNode { ListedNode { id, parent } }
 
 fn tree_of(nodes: List<ListedNode>, households: [(Str, Str)] = []) -> Tree {
-  build(Listing { nodes, households: households.map(((id, node)) => ListedHousehold { id, node }) })
+  listed = households.map(((id, node)) => ListedHousehold { id, node })
+  build(Listing { nodes, households: listed }, Moment.epoch())
 }
 
 test "nodes can be listed in any order, and end up below their parents" {
@@ -28,6 +29,15 @@ test "each node has to be fed from the plant, in one way" {
 test "each household has to have one place" {
   expect tree_of([plant], [("h", "plant"), ("h", "plant")]) fails Mistake.repeated_household("h")
   expect tree_of([plant], [("h", "x")]) fails Mistake.unknown_node("h", "x")
+}
+
+test "only a metered node can have fittings, and they can't be anywhere else" {
+  fitted = ListedNode { ..pole("a", "plant"), fittings: [ListedFitting {}] }
+  expect tree_of([plant, fitted]) fails Mistake.node_fittings("a", :unmetered_node)
+  expect tree_of([plant, ListedNode { ..fitted, metered: true }]).node_fittings.has("a")
+
+  moved = ListedNode { ..plant, fittings: [ListedFitting { node: each("plant", "a", "x") }] }
+  expect tree_of([moved, pole("a", "plant")]) fails Mistake.node_fittings("plant", :moved_node)
 }
 
 // The claims say nothing of a call that panics, or that goes around a loop of nodes forever.
