@@ -2,9 +2,10 @@
 import ./losses {
   Account, Allowance, Loss, allow_all, covers, has_no_idle_doubt, is_excessive, is_true,
 }
+import ./meters { is_explained }
 import ./sections { Section, branches_under, household_ids, households_under, metered_ids }
 import ./usage { Period, Reading, Usage, agree, allows, could_count, enclose, is_range_of, near }
-import ./wiring { Listing, Tree, is_tree_of }
+import ./wiring { Histories, Listing, Tree, is_tree_of }
 
 part audit_rules, proofs/audit
 
@@ -23,8 +24,13 @@ pub data Village { generated: Usage, least_used: Int, most_used: Int?, loss: Los
 
 pub data Audit { village: Village, findings: List<Finding> }
 
-// Meters that have readings but no place in the tree. What they used would look like a loss.
-pub data Strays { branches: List<Text>, households: List<Text> }
+pub data MeterIds { branches: List<Text>, households: List<Text> }
+
+pub fn MeterIds.is_empty(self) -> Bool { @branches.is_empty() and @households.is_empty() }
+
+// Meters that have readings but no place in the tree, or none at the time of a reading. What they
+// used would look like a loss.
+pub data Strays { unlisted: MeterIds, unfitted: MeterIds }
 
 pub fn audit(records: Records, period: Period, allowance: Allowance) -> Audit {
   // **No report from part of the data,** and no other reason to refuse one.
@@ -68,14 +74,17 @@ pub fn audit(records: Records, period: Period, allowance: Allowance) -> Audit {
 
   tree = records.tree
   strays = Strays {
-    branches: missing_from(
-      tree.nodes.filter(node => node.is_metered).map(node => node.id),
-      records.branches,
-    ),
-    households: missing_from(tree.households.map(household => household.id), records.households),
+    unlisted: MeterIds {
+      branches: missing_from(tree.node_fittings, records.branches),
+      households: missing_from(tree.household_fittings, records.households),
+    },
+    unfitted: MeterIds {
+      branches: read_outside(tree.node_fittings, records.branches),
+      households: read_outside(tree.household_fittings, records.households),
+    },
   }
 
-  if not strays.branches.is_empty() or not strays.households.is_empty() { fail strays }
+  if not strays.unlisted.is_empty() or not strays.unfitted.is_empty() { fail strays }
 
   divided = sections.divide(tree)
   findings = divided.map(section => examine(section, records, period, allowance))
@@ -111,11 +120,19 @@ fn add_up(findings: [Finding]) -> Village {
   }
 }
 
-fn missing_from(ids: [Text], readings: Readings) -> List<Text> {
-  claim result.is_empty() == every id, _ in readings { ids.has(id) }
+fn missing_from(histories: Histories, readings: Readings) -> List<Text> {
+  claim result.is_empty() == every id, _ in readings { histories.has(id) }
 
-  known = Set.of(ids)
-  readings.keys().filter(id => not known.has(id))
+  readings.keys().filter(id => not histories.has(id))
+}
+
+fn read_outside(histories: Histories, readings: Readings) -> List<Text> {
+  // **Each such meter is named,** and no other.
+  claim every id: Text { result.has(id) == is_read_outside(id, histories, readings) }
+
+  readings.keys().filter(id => {
+    histories.get(id) is some(history) and not meters.explains(history, readings[id])
+  })
 }
 
 fn examine(section: Section, records: Records, period: Period, allowance: Allowance) -> Finding {

@@ -55,11 +55,17 @@ test "an unread branch meter leaves both its sides unclear, but not the village'
 test "a meter with no place in the tree stops the audit" {
   var records = small_village()
   records.households["3"] = exactly(400)
-  expect verdicts(records) fails Strays { branches: [], households: ["3"] }
+  expect verdicts(records) fails Strays {
+    unlisted: MeterIds { branches: [], households: ["3"] },
+    unfitted: MeterIds { branches: [], households: [] },
+  }
 
   records = small_village()
   records.branches["pole"] = exactly(400)
-  expect verdicts(records) fails Strays { branches: ["pole"], households: [] }
+  expect verdicts(records) fails Strays {
+    unlisted: MeterIds { branches: ["pole"], households: [] },
+    unfitted: MeterIds { branches: [], households: [] },
+  }
 }
 
 // ## A village where the truth is known

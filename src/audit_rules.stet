@@ -26,14 +26,22 @@ spec fn has_nearest_meters(finding: Finding, listing: Listing) -> Bool {
     and is_permutation(ids(finding.branches), branches_under(listing, finding.supply.id))
 }
 
-// Whether every meter that a server has readings for is a meter of that kind in the tree.
+spec fn is_read_outside(id: Str, histories: Histories, readings: Readings) -> Bool {
+  histories.get(id) is some(history)
+    and any reading in readings_of(id, readings) { not is_explained(reading, history.fittings) }
+}
+
+spec fn are_placed(readings: Readings, histories: Histories) -> Bool {
+  every id, _ in readings {
+    histories.has(id) and not is_read_outside(id, histories, readings)
+  }
+}
+
+// Whether every meter that a server has readings for is a meter of that kind in the tree, and shows
+// no use outside its fittings.
 spec fn has_no_strays(records: Records) -> Bool {
-  (every id, _ in records.branches {
-    any node in records.tree.nodes { node.id == id and node.is_metered }
-  })
-    and (every id, _ in records.households {
-      any household in records.tree.households { household.id == id }
-    })
+  are_placed(records.branches, records.tree.node_fittings)
+    and are_placed(records.households, records.tree.household_fittings)
 }
 
 // ## What the readings say

@@ -8,7 +8,7 @@ import system
 import tasks
 import web { Http }
 import ./arguments
-import ./audit { Readings, Records, Strays }
+import ./audit { MeterIds, Readings, Records, Strays }
 import ./losses { Allowance }
 import ./report
 import ./servers { Server }
@@ -91,9 +91,18 @@ fn warn_of_postdated(kind: Str, ids: [Text]) {
 }
 
 fn describe_strays(strays: Strays) -> Text {
-  meters =
-    strays.branches.map(id => "branch meter {id}") + strays.households.map(id => "household {id}")
-  "these have readings, but no meter in the wiring tree: {meters.join(", ")}"
+  [
+    describe_meters("these have readings, but no meter in the wiring tree", strays.unlisted),
+    describe_meters("these have readings from outside their fittings", strays.unfitted),
+  ]
+    .filter_map(sentence => sentence)
+    .join("; ")
+}
+
+fn describe_meters(problem: Str, ids: MeterIds) -> Text? {
+  if ids.is_empty() { return none }
+  names = ids.branches.map(id => "branch meter {id}") + ids.households.map(id => "household {id}")
+  "{problem}: {names.join(", ")}"
 }
 
 fn run(period: Period, allowance: Allowance, lists_all_meters: Bool, now: Moment) {

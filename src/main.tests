@@ -617,6 +617,48 @@ test "null or empty fittings change nothing, even on a pole" {
   })
 }
 
+// h joins in the period, g left years before it, and k joins after it.
+fn joined_and_left(last_of_g: Str) -> Day {
+  Day {
+    households: [("h", "p"), ("g", "p"), ("k", "p")],
+    fittings: [
+      ("h", from(hour(6), "10")),
+      ("g", until(midnight_of("2019-06-01"), "900")),
+      ("k", from(midnight_of("2025-02-01"))),
+    ],
+    billing: [
+      entry("h", hour(18), "40"),
+      entry("h", day_after, "60"),
+      entry("g", midnight_of("2019-06-02"), last_of_g),
+    ],
+  }
+}
+
+test "a former member whose dial has moved since exits with 3" {
+  with_servers(() => {
+    expect joined_and_left("900").run().exit_code == 0
+    expect joined_and_left("905").run() == CommandResult {
+      exit_code: 3,
+      stderr: "village-power: these have readings from outside their fittings: household g\n",
+    }
+  })
+}
+
+test "each meter that's read outside its fittings is named, along with any that isn't listed" {
+  var day = joined_and_left("905")
+  day.fittings.push(("p", from(noon)))
+  day.billing.append([entry("k", noon, "0"), entry("x", noon, "0")])
+  message = "these have readings, but no meter in the wiring tree: household x; "
+    + "these have readings from outside their fittings: branch meter p, household g, household k\n"
+  with_servers(() => day.expect_refusal(3, message))
+}
+
+test "a blank, an estimate or a future date outside the fittings doesn't stop the report" {
+  var day = joined_and_left(each("null", `905, "estimated": true`))
+  day.billing.push(entry("g", midnight_of("2083-01-01"), "905"))
+  with_servers(() => { expect day.run().exit_code == 0 })
+}
+
 // ## Generated villages, from the servers to the report
 
 type Parts = List<Part> where 3 <= it.size <= 12
