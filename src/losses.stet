@@ -1,6 +1,6 @@
 // Subtracts what was drawn from a line from what was supplied to it, and judges what's left. All
 // energy is in watt-hours.
-import ./usage { Count, Usage, allows }
+import ./usage { Count, Energy, Usage, allows }
 
 // An end of the range is none if the readings set no limit there. Either can be negative, since
 // the meters below a line may be able to account for more than it was supplied.
@@ -101,14 +101,14 @@ pub fn most_used(usages: [Usage]) -> Int? {
   total
 }
 
-fn Allowance.amount(self, supplied: Count) -> Count {
+fn Allowance.amount(self, supplied: Energy) -> Energy {
   match self {
-    :share(percent) => supplied * percent.units / 10_000
+    :share(percent) => Int(i128(supplied) * percent.units / 10_000)
     :fixed(amount) => amount
   }
 }
 
-pub data Account { loss: Loss, allowed: Count, verdict: Verdict }
+pub data Account { loss: Loss, allowed: Energy, verdict: Verdict }
 
 // Whether the account is right about a line that was really supplied and really lost this much.
 pub spec fn is_true(account: Account, supplied: Int, lost: Int, allowance: Allowance) -> Bool {

@@ -44,3 +44,8 @@ test "a loosely read supply doesn't leave a loss open that's surely within the s
   expect verdict(between(0, 1000), between(900, 900)) == :within_allowance
   expect verdict(between(0, 1000), between(899, 899)) == :unclear
 }
+
+test "a share is exact, even of more than a hundred thousand full dials" {
+  supplied = Usage { least: 250_000_000_000_000_009, most: :unknown(:meter_out) }
+  expect settle(supplied, [], :share(10)).allowed == 25_000_000_000_000_000
+}

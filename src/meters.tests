@@ -42,3 +42,77 @@ test "a reading outside the fittings has to equal the dial just before it or jus
       .join(" ")
     == dials
 }
+
+fn days_10_to_20() -> Period { Period { start: day(10), end: day(20) } }
+
+fn between(least: Int, most: Int) -> Usage {
+  Usage { least: least * 1000, most: :at_most(most * 1000) }
+}
+
+fn at_least(least: Int, gap: usage.Gap) -> Usage {
+  Usage { least: least * 1000, most: :unknown(gap) }
+}
+
+// Takes a day and a dial for each reading.
+fn household_use(listed: [ListedFitting], readings: [(Int, Int)]) -> Usage {
+  all = readings.map(((number, kwh)) => reading(number, kwh))
+  of_household("h", stints("h", history_of(listed), all, days_10_to_20())).usage
+}
+
+fn node_use(listed: [ListedFitting], readings: [(Int, Int)]) -> Usage {
+  all = readings.map(((number, kwh)) => reading(number, kwh))
+  of_node("b", history_of(listed), all, days_10_to_20()).usage
+}
+
+test "a meter's range is the sum of its fittings' ranges" {
+  replaced = [fitted(none, (15, 540)), fitted((15, 0), none)]
+  readings = [(8, 490), (12, 500), (15, 540), (15, 0), (18, 30), (22, 35)]
+  expect household_use(replaced, readings) == between(70, 85)
+  expect node_use(replaced, readings) == between(70, 85)
+}
+
+test "a dial from outside the period limits a range, as a reading would" {
+  expect household_use([fitted((5, 10), (25, 70))], []) == between(0, 60)
+  expect household_use([fitted((5, 10), (25, 70))], [(8, 20), (22, 50)]) == between(0, 30)
+}
+
+test "one fitting's readings never narrow another's range, even if the dial carries on" {
+  expect household_use([fitted(none, (15, none)), fitted((15, 45), none)], [(10, 0), (20, 65)])
+    == at_least(20, :not_read_at_change)
+  expect household_use([fitted(none, (10, 45)), fitted((10, none), none)], [(10, 45), (20, 65)])
+    == at_least(0, :not_read_before)
+}
+
+test "a reading at a fitting's end stands in for its dial, and has to agree with it" {
+  expect household_use([fitted((12, none), (15, none))], [(12, 5), (15, 9)]) == between(4, 4)
+  expect household_use([fitted((12, 4), (15, none))], [(12, 5)]) == at_least(0, :contradictory)
+}
+
+test "a meter with no upper limit takes the problem of its earliest such fitting" {
+  backward = fitted((12, 9), (14, 2))
+  expect household_use([backward, fitted((16, none), none)], []) == at_least(0, :contradictory)
+  expect household_use([backward, fitted(none, (11, 3))], []) == at_least(0, :not_read_before)
+  expect household_use([fitted((10, none), (20, none))], []) == at_least(0, :never_read)
+  expect household_use([fitted((10, none), (19, none))], []) == at_least(0, :not_read_at_change)
+}
+
+test "a household uses nothing outside its fittings, but power still passes a node" {
+  listed = each(
+    [fitted((11, 0), (15, 3)), fitted((15, 0), (20, 4))],
+    [fitted((10, 0), (15, 3)), fitted((16, 0), (20, 4))],
+    [fitted((10, 0), (15, 3)), fitted((15, 0), (19, 4))],
+    [fitted((1, 0), (10, 3)), fitted((15, 0), (20, 7))],
+  )
+  expect household_use(listed, []) == between(7, 7)
+  expect node_use(listed, []) == at_least(7, :meter_out)
+}
+
+test "a node's missing meter comes before any other problem" {
+  expect node_use([fitted((12, 9), (14, 2))], []) == at_least(0, :meter_out)
+  expect node_use([fitted((20, 0), none)], []) == at_least(0, :meter_out)
+}
+
+test "a sum can be more than any one dial holds" {
+  listed = [fitted((10, 0), (15, 999_999_999)), fitted((15, 0), (20, 999_999_999))]
+  expect node_use(listed, []) == between(1_999_999_998, 1_999_999_998)
+}

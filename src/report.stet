@@ -43,11 +43,13 @@ table title(verdict: Verdict) -> Str {
 }
 
 table problem(gap: Gap) -> Str {
-  :never_read       => "no readings"
-  :not_read_before  => "no reading at or before the start"
-  :not_read_after   => "no reading at or after the end"
-  :only_read_during => "read only during the period"
-  :contradictory    => "readings go backward or disagree"
+  :never_read         => "no readings"
+  :not_read_before    => "no reading at or before the start"
+  :not_read_after     => "no reading at or after the end"
+  :only_read_during   => "read only during the period"
+  :contradictory      => "readings go backward or disagree"
+  :not_read_at_change => "not read when fitted or removed"
+  :meter_out          => "no meter for part of the period"
 }
 
 fn heading(period: Period, allowance: Allowance) -> Text {

@@ -177,6 +177,8 @@ fn expected_meter(section: Str, name: Str, used: Usage) -> MeterRow {
     :unknown(:not_read_after) => "no reading at or after the end"
     :unknown(:only_read_during) => "read only during the period"
     :unknown(:contradictory) => "readings go backward or disagree"
+    :unknown(:not_read_at_change) => "not read when fitted or removed"
+    :unknown(:meter_out) => "no meter for part of the period"
   }
 
   MeterRow { section, name, used: expected_use(used), problem: words }

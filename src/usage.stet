@@ -5,6 +5,9 @@
 // What a meter shows. This is nine digits of kWh, which is more than any dial has.
 pub type Count = Int where 0 <= it < 1_000_000_000_000
 
+// What was counted, which may be more than any one dial holds if the meter was replaced.
+pub type Energy = Int where it >= 0
+
 // Energy as people write it. Its `units` are watt-hours.
 pub type Kwh = Decimal(3)
 
@@ -12,12 +15,19 @@ pub data Reading { at: Moment, count: Count }
 pub data Period { start: Moment, end: Moment } where start < end
 
 // Why the readings set no upper limit.
-pub type Gap = never_read | not_read_before | not_read_after | only_read_during | contradictory
+pub type Gap =
+  | never_read
+  | not_read_before
+  | not_read_after
+  | only_read_during
+  | contradictory
+  | not_read_at_change
+  | meter_out
 
 // There's no number to take for a missing upper limit, so it can't be mistaken for zero.
-pub type Limit = at_most(Count) | unknown(Gap)
+pub type Limit = at_most(Energy) | unknown(Gap)
 
-pub data Usage { least: Count, most: Limit }
+pub data Usage { least: Energy, most: Limit }
   where if most is :at_most(limit) { least <= limit } else { true }
 
 pub spec fn allows(usage: Usage, used: Int) -> Bool {
@@ -34,6 +44,32 @@ pub fn Usage.is_still(self) -> Bool {
   }
 
   @most is :at_most(0)
+}
+
+// Whether the total adds up the parts' ranges, or has the gap of the first with no upper limit.
+pub spec fn is_sum(total: Usage, parts: [Usage]) -> Bool {
+  total.least == parts.sum(part => part.least)
+    and match parts.first_where(part => part.most is :unknown(_)) {
+      some(open) => total.most == open.most
+      none => total.most is :at_most(most)
+        and most == parts.sum(part => if part.most is :at_most(limit) { limit } else { 0 })
+    }
+}
+
+pub fn sum(parts: [Usage]) -> Usage {
+  claim is_sum(result, parts)
+
+  var total = Usage { least: 0, most: :at_most(0) }
+  for part in parts {
+    most: Limit = match (total.most, part.most) {
+      (:at_most(so_far), :at_most(more)) => :at_most(so_far + more)
+      (:unknown(gap), _) | (_, :unknown(gap)) => :unknown(gap)
+    }
+
+    total = Usage { least: total.least + part.least, most }
+  }
+
+  total
 }
 
 // Whether the meter could have shown `count` at that moment.
