@@ -1,10 +1,14 @@
 // Puts the wiring and the readings together, and settles the account of each section.
+import ./fittings { Fitting }
 import ./losses {
   Account, Allowance, Loss, allow_all, covers, has_no_idle_doubt, is_excessive, is_true,
 }
-import ./meters { is_explained }
-import ./sections { Section, branches_under, household_ids, households_under, metered_ids }
-import ./usage { Period, Reading, Usage, agree, allows, could_count, enclose, is_range_of, near }
+import ./meters {
+  Meter, Stint, adds_stints, counting, cover, is_explained, is_measured, is_node_meter, is_unread,
+  own_readings, part_covered,
+}
+import ./sections { Section, branches_under, listed_meter, metered_ids }
+import ./usage { Period, Reading, Usage, agree, allows, could_count, near }
 import ./wiring { Histories, Listing, Tree, is_tree_of }
 
 part audit_rules, proofs/audit
@@ -14,8 +18,6 @@ pub type Readings = Map<Text, List<Reading>>
 
 // Branch meters and households are numbered by different people, so an id may be in both.
 pub data Records { tree: Tree, branches: Readings, households: Readings }
-
-pub data Meter { id: Text, usage: Usage }
 
 pub data Finding { supply: Meter, branches: List<Meter>, households: List<Meter>, account: Account }
 
@@ -36,10 +38,13 @@ pub fn audit(records: Records, period: Period, allowance: Allowance) -> Audit {
   // **No report from part of the data,** and no other reason to refuse one.
   claim succeeds == has_no_strays(records)
 
-  // **Exactly once, from its nearest upstream meter,** in the wiring that the tree was built from.
+  // **Exactly once, from its nearest upstream meter at the time,** in the wiring that the tree was
+  // built from.
   claim if succeeds {
     every listing: Listing {
-      if is_tree_of(records.tree, listing) { follow_wiring(result.findings, listing) }
+      if is_tree_of(records.tree, listing) {
+        follow_wiring(result.findings, records.tree, listing, period)
+      }
     }
   }
 
@@ -86,22 +91,10 @@ pub fn audit(records: Records, period: Period, allowance: Allowance) -> Audit {
 
   if not strays.unlisted.is_empty() or not strays.unfitted.is_empty() { fail strays }
 
-  divided = sections.divide(tree)
+  divided = sections.divide(tree, household_stints(records, period))
   findings = divided.map(section => examine(section, records, period, allowance))
 
-  prove every listing: Listing {
-    if is_tree_of(tree, listing) { follow_wiring(findings, listing) }
-  } by {
-    findings_follow_wiring(findings, divided, tree, listing)
-  }
-
-  prove every finding in findings { is_sound(finding, records, period, allowance) } by {
-    finding_is_sound(finding, records, period, allowance)
-  }
-
-  found = Audit { village: add_up(findings), findings }
-  proof total_is_sound(found, records, period)
-  found
+  Audit { village: add_up(findings), findings }
 }
 
 // The plant's finding comes first.
@@ -111,7 +104,6 @@ fn add_up(findings: [Finding]) -> Village {
 
   generated = findings[0].supply.usage
   used = findings.flat_map(finding => finding.households.map(meter => meter.usage))
-  proof household_usages_by_finding(findings)
   Village {
     generated,
     least_used: losses.least_used(used),
@@ -138,9 +130,13 @@ fn read_outside(histories: Histories, readings: Readings) -> List<Text> {
 fn examine(section: Section, records: Records, period: Period, allowance: Allowance) -> Finding {
   // All of the section's households and branch meters are subtracted, and nothing else is.
   claim is_finding_for(result, section, records.tree)
-  claim uses_own_readings(result, records, period)
+  claim if are_read_from(
+    section.stints, records.tree.household_fittings, records.households, period,
+  ) {
+    uses_own_readings(result, records, period) and allows_for_unread(result, records, period)
+  }
+
   claim is_settled(result, allowance) and is_flagged_by_rule(result, allowance)
-  claim allows_for_unread(result, records, period)
   claim has_no_idle_doubt(result.account, result.supply.usage, allowance)
   claim result.account == losses.settle(
     result.supply.usage,
@@ -148,21 +144,34 @@ fn examine(section: Section, records: Records, period: Period, allowance: Allowa
     allowance,
   )
 
-  tree = records.tree
-  supply = read_meter(tree.nodes[section.meter].id, records.branches, period)
-  branches = section.branches.map(at => read_meter(tree.nodes[at].id, records.branches, period))
+  supply = node_meter(section.meter, records, period)
+  branches = section.branches.map(at => node_meter(at, records, period))
   households =
-    section.households.map(at => read_meter(tree.households[at].id, records.households, period))
+    section.stints.group_by(stint => stint.id).map((id, stints) => meters.of_household(id, stints))
   drawn = (branches + households).map(meter => meter.usage)
   Finding { supply, branches, households, account: losses.settle(supply.usage, drawn, allowance) }
 }
 
-fn read_meter(id: Str, readings: Readings, period: Period) -> Meter {
-  claim result.id == id and is_read_from(result, readings, period)
+fn node_meter(at: Size, records: Records, period: Period) -> Meter {
+  claim records.tree.nodes.get(at)?.id == result.id and is_read_at_node(result, records, period)
 
-  // **Unread isn't zero,** even for a meter that its server has never heard of.
-  claim if not enclose(readings_of(id, readings), period) { result.usage.most is :unknown(_) }
+  id = records.tree.nodes[at].id
+  history = records.tree.node_fittings.get(id) else panic("every metered node has a history")
+  meters.of_node(id, history, sent_for(id, records.branches), period)
+}
 
-  nearby = if readings.get(id) is some(all) { usage.nearest(all, period) } else { [] }
-  Meter { id, usage: usage.measure(nearby, period) }
+fn household_stints(records: Records, period: Period) -> List<Stint> {
+  claim places(result) == connections(records.tree, period)
+  claim are_read_from(result, records.tree.household_fittings, records.households, period)
+
+  histories = records.tree.household_fittings
+  histories.keys().flat_map(id => {
+    meters.stints(id, histories[id], sent_for(id, records.households), period)
+  })
+}
+
+fn sent_for(id: Str, readings: Readings) -> [Reading] {
+  claim result == readings_of(id, readings)
+
+  if readings.get(id) is some(all) { all } else { [] }
 }

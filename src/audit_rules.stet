@@ -13,17 +13,56 @@ spec fn all_households(findings: [Finding]) -> [Meter] {
   findings.flat_map(finding => finding.households)
 }
 
-// Whether each listed meter supplies one finding, which has just the households and branch meters
-// that it's nearest to, and each listed household is in one finding, once.
-spec fn follow_wiring(findings: [Finding], listing: Listing) -> Bool {
-  is_permutation(findings.map(finding => finding.supply.id), metered_ids(listing))
-    and is_permutation(ids(all_households(findings)), household_ids(listing))
-    and every finding in findings { has_nearest_meters(finding, listing) }
+spec fn stints_of(meters: [Meter]) -> [Stint] { meters.flat_map(meter => meter.stints) }
+
+spec fn fittings_of(id: Str, histories: Histories) -> [Fitting] {
+  if histories.get(id) is some(history) { history.fittings } else { [] }
 }
 
-spec fn has_nearest_meters(finding: Finding, listing: Listing) -> Bool {
-  is_permutation(ids(finding.households), households_under(listing, finding.supply.id))
-    and is_permutation(ids(finding.branches), branches_under(listing, finding.supply.id))
+// One fitting of one household or node.
+data Place { id: Text, fitting: Fitting }
+
+spec fn places(stints: [Stint]) -> [Place] {
+  stints.map(stint => Place { id: stint.id, fitting: stint.fitting })
+}
+
+spec fn places_of(id: Str, histories: Histories, period: Period) -> [Place] {
+  counting(fittings_of(id, histories), period).map(fitting => Place { id, fitting })
+}
+
+// Every household's fittings that count in the period. No reading has a say in this.
+spec fn connections(tree: Tree, period: Period) -> [Place] {
+  tree.household_fittings.keys().flat_map(id => places_of(id, tree.household_fittings, period))
+}
+
+// Those of them whose nearest upstream meter is this one.
+spec fn connections_under(meter: Str, tree: Tree, listing: Listing, period: Period) -> [Place] {
+  connections(tree, period).filter(place => listed_meter(listing, place.fitting.node) == meter)
+}
+
+// Whether each listed meter supplies one finding, which has just the households' fittings and the
+// branch meters that it's nearest to, and each fitting that counts is in one finding, once.
+spec fn follow_wiring(findings: [Finding], tree: Tree, listing: Listing, period: Period) -> Bool {
+  is_permutation(findings.map(finding => finding.supply.id), metered_ids(listing))
+    and is_permutation(places(stints_of(all_households(findings))), connections(tree, period))
+    and every finding in findings { has_nearest_meters(finding, tree, listing, period) }
+}
+
+spec fn has_nearest_meters(finding: Finding, tree: Tree, listing: Listing, period: Period) -> Bool {
+  meter = finding.supply.id
+  is_permutation(
+    places(stints_of(finding.households)),
+    connections_under(meter, tree, listing, period),
+  )
+    and are_grouped(finding.households)
+    and is_permutation(ids(finding.branches), branches_under(listing, meter))
+}
+
+// Whether each household is one meter, made of its own fittings, and has at least one.
+spec fn are_grouped(households: [Meter]) -> Bool {
+  households.all_distinct(meter => meter.id) and every meter in households {
+    meter.stints.size > 0 and every stint in meter.stints { stint.id == meter.id }
+  }
 }
 
 spec fn is_read_outside(id: Str, histories: Histories, readings: Readings) -> Bool {
@@ -51,25 +90,57 @@ pub spec fn readings_of(id: Str, readings: Readings) -> [Reading] {
   if readings.get(id) is some(all) { all } else { [] }
 }
 
-// Whether the meter's range comes from its own readings, among those of one server, and nothing is
-// taken from a meter that was seen to go backward.
-spec fn is_read_from(meter: Meter, readings: Readings, period: Period) -> Bool {
-  own = readings_of(meter.id, readings)
-  is_range_of(meter.usage, near(own, period), period)
-    and if usage.falls_in(own, period) {
-      meter.usage.least == 0 and meter.usage.most is :unknown(:contradictory)
-    }
+// Whether each stint's range comes from its own readings, among those of one server.
+spec fn are_read_from(
+  stints: [Stint],
+  histories: Histories,
+  readings: Readings,
+  period: Period,
+) -> Bool {
+  every stint in stints {
+    is_measured(stint, fittings_of(stint.id, histories), readings_of(stint.id, readings), period)
+  }
+}
+
+spec fn is_read_at_node(meter: Meter, records: Records, period: Period) -> Bool {
+  histories = records.tree.node_fittings
+  is_node_meter(meter, fittings_of(meter.id, histories), period)
+    and (every stint in meter.stints { stint.id == meter.id })
+    and are_read_from(meter.stints, histories, records.branches, period)
+}
+
+spec fn is_read_at_home(meter: Meter, records: Records, period: Period) -> Bool {
+  adds_stints(meter)
+    and are_read_from(meter.stints, records.tree.household_fittings, records.households, period)
 }
 
 spec fn uses_own_readings(finding: Finding, records: Records, period: Period) -> Bool {
-  is_read_from(finding.supply, records.branches, period)
-    and (every meter in finding.branches { is_read_from(meter, records.branches, period) })
-    and (every meter in finding.households { is_read_from(meter, records.households, period) })
+  is_read_at_node(finding.supply, records, period)
+    and (every meter in finding.branches { is_read_at_node(meter, records, period) })
+    and (every meter in finding.households { is_read_at_home(meter, records, period) })
 }
 
-// Whether one of these meters wasn't read at or beyond both ends of the period.
-spec fn has_unread(meters: [Meter], readings: Readings, period: Period) -> Bool {
-  any meter in meters { not enclose(readings_of(meter.id, readings), period) }
+// Whether one of the meter's fittings wasn't read at or beyond both ends of its part of the period.
+spec fn has_unread(meter: Meter, histories: Histories, readings: Readings, period: Period) -> Bool {
+  any stint in meter.stints {
+    is_unread(
+      stint.fitting,
+      fittings_of(stint.id, histories),
+      readings_of(stint.id, readings),
+      period,
+    )
+  }
+}
+
+spec fn is_home_unread(meter: Meter, records: Records, period: Period) -> Bool {
+  has_unread(meter, records.tree.household_fittings, records.households, period)
+}
+
+// A node is unread, too, for any time that it had no meter.
+spec fn is_node_unread(meter: Meter, records: Records, period: Period) -> Bool {
+  histories = records.tree.node_fittings
+  has_unread(meter, histories, records.branches, period)
+    or not cover(fittings_of(meter.id, histories), period)
 }
 
 // Whether the loss runs from the least supplied less the most drawn, to the most less the least.
@@ -96,9 +167,9 @@ spec fn is_flagged_by_rule(finding: Finding, allowance: Allowance) -> Bool {
 
 spec fn allows_for_unread(finding: Finding, records: Records, period: Period) -> Bool {
   account = finding.account
-  is_draw_unread = has_unread(finding.households, records.households, period)
-    or has_unread(finding.branches, records.branches, period)
-  is_supply_unread = not enclose(readings_of(finding.supply.id, records.branches), period)
+  is_draw_unread = (any meter in finding.households { is_home_unread(meter, records, period) })
+    or (any meter in finding.branches { is_node_unread(meter, records, period) })
+  is_supply_unread = is_node_unread(finding.supply, records, period)
 
   (if is_draw_unread { account.loss.least is none and account.verdict != :inspect })
     and (if is_supply_unread {
@@ -108,53 +179,74 @@ spec fn allows_for_unread(finding: Finding, records: Records, period: Period) ->
 
 // ## What really happened
 
-// What each meter really counted in the period, by its id.
-type Amounts = Map<Text, Int>
-data Truth { branches: Amounts, households: Amounts }
+// What each fitting really counted in the period, and what really passed each metered node.
+type Amounts = Map<Place, Int>
+data Truth { branches: Amounts, households: Amounts, passed: Map<Text, Int> }
 
-spec fn amount(id: Str, amounts: Amounts) -> Int { amounts.get(id) else 0 }
+spec fn amount(place: Place, amounts: Amounts) -> Int { amounts.get(place) else 0 }
 
-spec fn total(meters: [Text], amounts: Amounts) -> Int { meters.sum(id => amount(id, amounts)) }
-
-// A meter whose readings disagree could have counted any amount.
-spec fn could_use(id: Str, amounts: Amounts, readings: Readings, period: Period) -> Bool {
-  opaque
-
-  nearby = near(readings_of(id, readings), period)
-  used = amount(id, amounts)
-  if agree(nearby) { could_count(nearby, period, used) } else { used >= 0 }
+spec fn total(some_places: [Place], amounts: Amounts) -> Int {
+  some_places.sum(place => amount(place, amounts))
 }
 
-spec fn could_be(truth: Truth, records: Records, period: Period) -> Bool {
-  every id: Text {
-    could_use(id, truth.branches, records.branches, period)
-      and could_use(id, truth.households, records.households, period)
+spec fn passed(id: Str, truth: Truth) -> Int { truth.passed.get(id) else 0 }
+
+// A fitting whose readings disagree could have counted any amount.
+spec fn could_use(used: Int, own: [Reading], part: Period) -> Bool {
+  opaque
+
+  nearby = near(own, part)
+  if agree(nearby) { could_count(nearby, part, used) } else { used >= 0 }
+}
+
+spec fn could_all_use(
+  amounts: Amounts,
+  histories: Histories,
+  readings: Readings,
+  period: Period,
+) -> Bool {
+  every id, history in histories {
+    every fitting in history.fittings {
+      if part_covered(fitting, period) is some(part) {
+        own = own_readings(fitting, history.fittings, readings_of(id, readings))
+        could_use(amount(Place { id, fitting }, amounts), own, part)
+      }
+    }
   }
 }
 
-// What was lost between this meter and the next ones down, by the listed wiring.
-spec fn real_loss(meter: Str, truth: Truth, listing: Listing) -> Int {
-  amount(meter, truth.branches)
-    - total(branches_under(listing, meter), truth.branches)
-    - total(households_under(listing, meter), truth.households)
+// Any amount could have passed a node while its meter was out.
+spec fn could_pass(id: Str, truth: Truth, histories: Histories, period: Period) -> Bool {
+  counted = total(places_of(id, histories, period), truth.branches)
+  if cover(fittings_of(id, histories), period) {
+    passed(id, truth) == counted
+  } else {
+    passed(id, truth) >= counted
+  }
 }
 
-spec fn is_true_of(finding: Finding, truth: Truth, listing: Listing, allowance: Allowance) -> Bool {
-  meter = finding.supply.id
-  is_true(
-    finding.account,
-    amount(meter, truth.branches),
-    real_loss(meter, truth, listing),
-    allowance,
-  )
+spec fn could_be(truth: Truth, records: Records, period: Period) -> Bool {
+  tree = records.tree
+  could_all_use(truth.branches, tree.node_fittings, records.branches, period)
+    and could_all_use(truth.households, tree.household_fittings, records.households, period)
+    and every id: Text { could_pass(id, truth, tree.node_fittings, period) }
+}
+
+// What was lost between this meter and the next ones down, by the listed wiring.
+spec fn real_loss(meter: Str, truth: Truth, tree: Tree, listing: Listing, period: Period) -> Int {
+  passed(meter, truth)
+    - branches_under(listing, meter).sum(id => passed(id, truth))
+    - total(connections_under(meter, tree, listing, period), truth.households)
 }
 
 // Whether the finding's range and verdict are right, whatever the readings leave possible.
 spec fn is_sound(finding: Finding, records: Records, period: Period, allowance: Allowance) -> Bool {
+  meter = finding.supply.id
   every listing: Listing {
     every truth: Truth {
       if is_tree_of(records.tree, listing) and could_be(truth, records, period) {
-        is_true_of(finding, truth, listing, allowance)
+        lost = real_loss(meter, truth, records.tree, listing, period)
+        is_true(finding.account, passed(meter, truth), lost, allowance)
       }
     }
   }
@@ -177,7 +269,9 @@ spec fn adds_up(found: Audit, records: Records, period: Period) -> Bool {
   households = all_households(found.findings)
   plant.id == records.tree.nodes[0].id
     and is_total(found.village, plant.usage, usages(households))
-    and if has_unread(households, records.households, period) { found.village.loss.least is none }
+    and if households.any(meter => is_home_unread(meter, records, period)) {
+      found.village.loss.least is none
+    }
 }
 
 // Whether the total's three ranges are right, whatever the readings leave possible.
@@ -185,8 +279,12 @@ spec fn is_total_sound(village: Village, records: Records, period: Period) -> Bo
   every listing: Listing {
     every truth: Truth {
       if is_tree_of(records.tree, listing) and could_be(truth, records, period) {
-        generated = amount(records.tree.nodes[0].id, truth.branches)
-        is_total_true(village, generated, total(household_ids(listing), truth.households))
+        generated = passed(records.tree.nodes[0].id, truth)
+        is_total_true(
+          village,
+          generated,
+          total(connections(records.tree, period), truth.households),
+        )
       }
     }
   }

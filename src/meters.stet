@@ -148,7 +148,8 @@ pub spec fn is_measured(
   period: Period,
 ) -> Bool {
   own = own_readings(stint.fitting, fittings, readings)
-  part_covered(stint.fitting, period) is some(part)
+  fittings.has(stint.fitting)
+    and part_covered(stint.fitting, period) is some(part)
     and is_range_of(stint.usage, near(own, part), part)
     and if falls_in(own, part) {
       stint.usage.least == 0 and stint.usage.most is :unknown(:contradictory)
@@ -213,6 +214,11 @@ fn measure_part(own: [Reading], part: Period, period: Period) -> Usage {
 
 // A node's meter, or a household's in one section. Its stints are in order of time.
 pub data Meter { id: Text, stints: List<Stint>, usage: Usage }
+
+// Whether a dial didn't move. Stuck meters are the ones that get replaced, so one is enough.
+pub fn Meter.is_still(self) -> Bool {
+  @usage.most is :at_most(_) and @stints.any(stint => stint.usage.is_still())
+}
 
 pub spec fn adds_stints(meter: Meter) -> Bool {
   is_sum(meter.usage, meter.stints.map(stint => stint.usage))

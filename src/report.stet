@@ -2,8 +2,9 @@
 // no rounding can narrow a range or hide why a section was flagged.
 import time
 import unicode
-import ./audit { Audit, Finding, Meter, Village }
+import ./audit { Audit, Finding, Village }
 import ./losses { Allowance, Loss, Verdict }
+import ./meters { Meter }
 import ./usage { Gap, Kwh, Period, Usage }
 
 // Nepal is 5:45 ahead of UTC all year.
@@ -106,31 +107,30 @@ fn dial_warning(finding: Finding) -> Text? {
 fn still_dials(finding: Finding) -> List<Text> {
   // **Each one that's subtracted is named.**
   claim every meter in finding.branches {
-    if used_nothing(meter) { result.has(meter.id) }
+    if stood_still(meter) { result.has(meter.id) }
   }
 
   claim every meter in finding.households {
-    if used_nothing(meter) { result.has("household {meter.id}") }
+    if stood_still(meter) { result.has("household {meter.id}") }
   }
 
   // **No other is.**
   claim result.size
-    == finding.branches.count(meter => used_nothing(meter))
-      + finding.households.count(meter => used_nothing(meter))
+    == finding.branches.count(meter => stood_still(meter))
+      + finding.households.count(meter => stood_still(meter))
   claim every name in result {
-    (any meter in finding.branches { used_nothing(meter) and name == meter.id })
-      or (any meter in finding.households {
-        used_nothing(meter) and name == "household {meter.id}"
-      })
+    (any meter in finding.branches { stood_still(meter) and name == meter.id })
+      or (any meter in finding.households { stood_still(meter) and name == "household {meter.id}" })
   }
 
-  branches = finding.branches.filter(meter => meter.usage.is_still())
-  households = finding.households.filter(meter => meter.usage.is_still())
+  branches = finding.branches.filter(meter => meter.is_still())
+  households = finding.households.filter(meter => meter.is_still())
   branches.map(meter => meter.id) + households.map(meter => "household {meter.id}")
 }
 
-spec fn used_nothing(meter: Meter) -> Bool {
-  meter.usage.least == 0 and meter.usage.most is :at_most(0)
+spec fn stood_still(meter: Meter) -> Bool {
+  meter.usage.most is :at_most(_)
+    and any stint in meter.stints { stint.usage.least == 0 and stint.usage.most is :at_most(0) }
 }
 
 // A branch meter is listed once, in the section that it supplies.
@@ -141,7 +141,7 @@ fn meter_rows(finding: Finding, lists_all_meters: Bool) -> List<List<Text>> {
     used = usage_range(meter.usage)
     match meter.usage.most {
       :unknown(gap) => rows.push([finding.supply.id, name, used, problem(gap)])
-      :at_most(_) if meter.usage.is_still() =>
+      :at_most(_) if meter.is_still() =>
         rows.push([finding.supply.id, name, used, "dial didn't move"])
       :at_most(_) => if lists_all_meters { rows.push([finding.supply.id, name, used]) }
     }

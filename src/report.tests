@@ -1,8 +1,16 @@
+import ./fittings { Fitting }
+import ./meters { Stint }
 import ./printed { MeterRow, Range, SectionRow, Warning }
 import ./usage { Count }
 
+// A meter with one fitting, for all time.
+fn meter_with(id: Str, used: Usage) -> Meter {
+  fitting = Fitting { node: "node", from: none, until: none }
+  Meter { id, stints: [Stint { id, fitting, usage: used }], usage: used }
+}
+
 fn meter(id: Str, least: Count, most: Count) -> Meter {
-  Meter { id, usage: Usage { least, most: :at_most(most) } }
+  meter_with(id, Usage { least, most: :at_most(most) })
 }
 
 fn finding(supply: Meter, household: Meter) -> Finding {
@@ -36,7 +44,7 @@ test "a range with an open end is never shown as a number" {
 }
 
 test "sections are grouped by verdict, with the largest certain loss first" {
-  unread = Meter { id: "e", usage: Usage { least: 0, most: :unknown(:contradictory) } }
+  unread = meter_with("e", Usage { least: 0, most: :unknown(:contradictory) })
   text = report_of([
     finding(meter("fine", 9000, 9000), meter("a", 8000, 8000)),
     finding(meter("small", 9000, 90_000), meter("b", 1000, 2000)),
@@ -135,7 +143,7 @@ fn sample_meter(id: Str, sample: Sample) -> Meter {
   scale = if sample.is_large { 15_000_001 } else { 1 }
   least = if sample.use == :certain { Int(sample.least) * scale } else { 0 }
   if not sample.is_read and sample.gap is some(gap) {
-    return Meter { id, usage: Usage { least, most: :unknown(gap) } }
+    return meter_with(id, Usage { least, most: :unknown(gap) })
   }
 
   meter(id, least, if sample.use == :nothing { 0 } else { least + Int(sample.spread) * scale })

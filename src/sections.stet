@@ -1,11 +1,12 @@
 // Divides the wiring tree into sections. A section is all the line below a meter, as far as the
 // next meters.
+import ./meters { Stint }
 import ./wiring { Listing, Node, Tree, is_as_listed, is_listed, is_tree_of }
 
 part proofs/sections
 
-// `meter` and `branches` are positions in the tree's nodes, and `households` in its households.
-pub data Section { meter: Size, branches: List<Size>, households: List<Size> }
+// `meter` and `branches` are positions in the tree's nodes, and `stints` are its households'.
+pub data Section { meter: Size, branches: List<Size>, stints: List<Stint> }
 
 // The first meter on the way from this node to the plant, which may be the node's own.
 pub spec fn nearest_meter(nodes: [Node], at: Int) -> Int {
@@ -15,8 +16,8 @@ pub spec fn nearest_meter(nodes: [Node], at: Int) -> Int {
   if nodes[at].is_metered { at } else { nearest_meter(nodes, nodes[at].parent) }
 }
 
-spec fn feeds_household(tree: Tree, meter: Int, at: Int) -> Bool {
-  0 <= at < tree.households.size and nearest_meter(tree.nodes, tree.households[at].node) == meter
+spec fn meter_above(tree: Tree, stint: Stint) -> Int? {
+  nearest_meter(tree.nodes, try tree.positions.get(stint.fitting.node))
 }
 
 spec fn feeds_branch(tree: Tree, meter: Int, at: Int) -> Bool {
@@ -27,13 +28,12 @@ spec fn feeds_branch(tree: Tree, meter: Int, at: Int) -> Bool {
 
 spec fn times(positions: [Size], at: Int) -> Int { positions.count(each => each == at) }
 
-// Whether the section holds each household and branch meter that it's nearest to once, and no
-// other.
-pub spec fn is_complete(section: Section, tree: Tree) -> Bool {
-  every at: Int {
-    times(section.households, at) == (if feeds_household(tree, section.meter, at) { 1 } else { 0 })
-      and times(section.branches, at) == (if feeds_branch(tree, section.meter, at) { 1 } else { 0 })
-  }
+// Whether the section holds each stint and branch meter that it's nearest to once, and no other.
+pub spec fn is_complete(section: Section, tree: Tree, stints: [Stint]) -> Bool {
+  section.stints == stints.filter(stint => meter_above(tree, stint) == section.meter)
+    and every at: Int {
+      times(section.branches, at) == (if feeds_branch(tree, section.meter, at) { 1 } else { 0 })
+    }
 }
 
 // The same meter, found by following the listed parents by name, for at most `steps` of them.
@@ -53,19 +53,6 @@ pub spec fn metered_ids(listing: Listing) -> [Text] {
   listing.nodes.filter(node => node.metered).map(node => node.id)
 }
 
-pub spec fn household_ids(listing: Listing) -> [Text] {
-  listing.households.map(household => household.id)
-}
-
-// The listed households whose nearest upstream meter is this one.
-pub spec fn households_under(listing: Listing, meter: Str) -> [Text] {
-  opaque
-
-  listing.households
-    .filter(household => listed_meter(listing, household.node) == meter)
-    .map(household => household.id)
-}
-
 // The listed branch meters whose nearest upstream meter is this one.
 pub spec fn branches_under(listing: Listing, meter: Str) -> [Text] {
   opaque
@@ -83,28 +70,23 @@ pub spec fn node_ids_at(tree: Tree, positions: [Size]) -> [Text] {
   positions.map(at => tree.nodes.get(at)?.id else "")
 }
 
-pub spec fn household_ids_at(tree: Tree, positions: [Size]) -> [Text] {
-  positions.map(at => tree.households.get(at)?.id else "")
-}
-
 // Whether these are the sections of the wiring as it was listed, by name.
-pub spec fn follow_listing(sections: [Section], tree: Tree, listing: Listing) -> Bool {
+pub spec fn follow_listing(
+  sections: [Section],
+  tree: Tree,
+  stints: [Stint],
+  listing: Listing,
+) -> Bool {
   is_permutation(node_ids_at(tree, sections.map(section => section.meter)), metered_ids(listing))
-    and is_permutation(
-      sections.flat_map(section => household_ids_at(tree, section.households)),
-      household_ids(listing),
-    )
     and every section in sections {
       tree.nodes.get(section.meter) is some(meter)
-        and is_permutation(
-          household_ids_at(tree, section.households),
-          households_under(listing, meter.id),
-        )
+        and section.stints
+          == stints.filter(stint => listed_meter(listing, stint.fitting.node) == meter.id)
         and is_permutation(node_ids_at(tree, section.branches), branches_under(listing, meter.id))
     }
 }
 
-pub fn divide(tree: Tree) -> List<Section> {
+pub fn divide(tree: Tree, stints: [Stint]) -> List<Section> {
   // **One section for each meter.**
   claim result.map(section => section.meter)
     == range_list(0, tree.nodes.size).filter(at => tree.nodes[at].is_metered)
@@ -113,36 +95,30 @@ pub fn divide(tree: Tree) -> List<Section> {
   claim result.size > 0 and result[0].meter == 0
 
   // **From its nearest upstream meter.**
-  claim every section in result { is_complete(section, tree) }
+  claim every section in result { is_complete(section, tree, stints) }
 
-  // **Exactly once.** No household is left out, and none is counted twice.
-  claim every at in 0..tree.households.size {
-    result.sum(section => times(section.households, at)) == 1
-  }
+  // **Exactly once.** No household's stint is left out, and none is counted twice.
+  claim is_permutation(result.flat_map(section => section.stints), stints)
 
-  // **All three hold of the wiring that was sent,** and not just of the tree that was built from
+  // **The same holds of the wiring that was sent,** and not just of the tree that was built from
   // it.
   claim every listing: Listing {
-    if is_tree_of(tree, listing) { follow_listing(result, tree, listing) }
+    if is_tree_of(tree, listing) { follow_listing(result, tree, stints, listing) }
   } by {
-    sections_by_name(result, tree, listing)
+    sections_by_name(result, tree, stints, listing)
   }
 
   meters = nearest_meters(tree)
   branches = branches_by_meter(tree, meters)
-  households = households_by_meter(tree, meters)
+  drawn = stints_by_meter(tree, meters, stints)
 
   var sections = List<Section>()
   for meter, node in tree.nodes {
     invariant sections.map(section => section.meter)
       == range_list(0, meter).filter(at => tree.nodes[at].is_metered)
-    invariant every at in 0..tree.households.size {
-      sections.sum(section => times(section.households, at))
-        == if meters[tree.households[at].node] < meter { 1 } else { 0 }
-    }
 
     if node.is_metered {
-      sections.push(Section { meter, branches: branches[meter], households: households[meter] })
+      sections.push(Section { meter, branches: branches[meter], stints: drawn[meter] })
     }
   }
 
@@ -192,24 +168,18 @@ fn branches_by_meter(tree: Tree, meters: [Size]) -> List<List<Size>> {
   groups
 }
 
-fn households_by_meter(tree: Tree, meters: [Size]) -> List<List<Size>> {
+fn stints_by_meter(tree: Tree, meters: [Size], stints: [Stint]) -> List<List<Stint>> {
   proved require meters.size == tree.nodes.size and are_nearest(meters, tree)
   claim result.size == tree.nodes.size
+  claim every stint in stints { tree.positions.has(stint.fitting.node) }
   claim every meter, group in result {
-    every at: Int {
-      times(group, at) == if feeds_household(tree, meter, at) { 1 } else { 0 }
-    }
+    group == stints.filter(stint => meter_above(tree, stint) == meter)
   }
 
-  var groups = List.filled(tree.nodes.size, List<Size>())
-  for next, household in tree.households {
-    invariant every meter, group in groups {
-      every at: Int {
-        times(group, at) == if at < next and feeds_household(tree, meter, at) { 1 } else { 0 }
-      }
-    }
-
-    groups[meters[household.node]].push(next)
+  var groups = List.filled(tree.nodes.size, List<Stint>())
+  for stint in stints {
+    node = tree.positions.get(stint.fitting.node) else panic("every fitting is at a listed node")
+    groups[meters[node]].push(stint)
   }
 
   groups

@@ -1,12 +1,17 @@
+import ./meters
+import ./usage { Period }
 import ./wiring { ListedHousehold, ListedNode, Listing }
 
 // Describes each section as "meter: branch meters / households".
 fn sections_of(nodes: List<ListedNode>, households: [(Str, Str)]) -> List<Text> {
   listed = households.map(((id, node)) => ListedHousehold { id, node })
   tree = wiring.build(Listing { nodes, households: listed }, Moment.epoch())
-  divide(tree).map(section => {
+  period = Period { start: Moment.epoch(), end: Moment.epoch() + 24h }
+  stints =
+    listed.flat_map(home => meters.stints(home.id, tree.household_fittings[home.id], [], period))
+  divide(tree, stints).map(section => {
     branches = section.branches.map(at => tree.nodes[at].id).join(" ")
-    homes = section.households.map(at => tree.households[at].id).join(" ")
+    homes = section.stints.map(stint => stint.id).join(" ")
     "{tree.nodes[section.meter].id}: {branches} / {homes}"
   })
 }

@@ -18,21 +18,20 @@ pub data ListedHousehold is Json { id: Text, node: Text, fittings: List<ListedFi
 
 // A node's meter counts all that the node passes on, including to the households at that node.
 pub data Node { id: Text, parent: Size, is_metered: Bool }
-pub data Household { id: Text, node: Size }
 
 // The fittings of each metered node, or of each household, by its id.
 pub type Histories = Map<Text, History>
 
-// The plant is node 0, and is its own parent.
+// The plant is node 0, and is its own parent. `positions` finds a node by its id.
 pub type Tree {
   pub readonly nodes: List<Node>,
-  pub readonly households: List<Household>,
+  pub readonly positions: Map<Text, Size>,
   pub readonly node_fittings: Histories,
   pub readonly household_fittings: Histories,
 }
   claim @nodes.size > 0 and @nodes[0].is_metered
   claim every at in 1..@nodes.size { @nodes[at].parent < at }
-  claim every household in @households { household.node < @nodes.size }
+  claim every id, at in @positions { at < @nodes.size and @nodes[at].id == id }
 
 pub type Mistake =
   | no_plant
@@ -79,9 +78,8 @@ pub spec fn is_as_listed(node: Node, at: Int, nodes: [Node], listed: ListedNode)
 // Whether the tree is the listed wiring, with nothing added, left out, repeated or moved.
 pub spec fn is_tree_of(tree: Tree, listing: Listing) -> Bool {
   has_listed_nodes(tree.nodes, listing.nodes)
-    and has_listed_households(tree, listing.households)
     and has_node_fittings(tree.node_fittings, listing.nodes)
-    and has_household_fittings(tree.household_fittings, listing.households, tree.nodes)
+    and has_listed_households(tree.household_fittings, listing.households, tree.nodes)
 }
 
 // Whether no fitting has a time after now.
@@ -103,14 +101,6 @@ pub spec fn is_listed(node: Node, at: Int, nodes: [Node], listed: [ListedNode]) 
   any entry in listed { is_as_listed(node, at, nodes, entry) }
 }
 
-pub spec fn has_listed_households(tree: Tree, listed: [ListedHousehold]) -> Bool {
-  listed.all_distinct(entry => entry.id)
-    and tree.households.size == listed.size
-    and every at, household in tree.households {
-      household.id == listed[at].id and tree.nodes[household.node].id == listed[at].node
-    }
-}
-
 // Whether each metered node has its listed fittings, none of which is anywhere else.
 pub spec fn has_node_fittings(histories: Histories, listed: [ListedNode]) -> Bool {
   histories.keys() == listed.filter(entry => entry.metered).map(entry => entry.id)
@@ -125,14 +115,15 @@ pub spec fn has_node_fittings(histories: Histories, listed: [ListedNode]) -> Boo
     }
 }
 
-// Whether each household has its listed fittings, each of them at one of these nodes.
-pub spec fn has_household_fittings(
+// Whether each household is there once, with its listed fittings, and names only these nodes.
+pub spec fn has_listed_households(
   histories: Histories,
   listed: [ListedHousehold],
   nodes: [Node],
 ) -> Bool {
   histories.keys() == listed.map(entry => entry.id) and every entry in listed {
-    histories.get(entry.id) is some(history)
+    has_node(nodes, entry.node)
+      and histories.get(entry.id) is some(history)
       and is_history_of(history, entry.fittings, entry.node)
       and every fitting in history.fittings { has_node(nodes, fitting.node) }
   }
@@ -176,35 +167,9 @@ pub fn build(listing: Listing, now: Moment) -> Tree {
     fail Mistake.not_fed(cut_off.id)
   }
 
-  var households = List<Household>(), seen = Set<Text>()
-  for at, listed in listing.households {
-    invariant households.size == at
-    invariant every i in 0..at {
-      households[i].id == listing.households[i].id
-        and nodes[households[i].node].id == listing.households[i].node
-    }
-
-    invariant every i in 0..at { seen.has(listing.households[i].id) }
-    invariant every i in 0..at {
-      every other in listing.households[..i] { other.id != listing.households[i].id }
-    }
-
-    invariant every id in seen {
-      any i in 0..at { listing.households[i].id == id }
-    }
-
-    if seen.has(listed.id) { fail Mistake.repeated_household(listed.id) }
-    seen.add(listed.id)
-    node = positions.get(listed.node) else fail Mistake.unknown_node(listed.id, listed.node)
-    households.push(Household { id: listed.id, node })
-  }
-
-  Tree {
-    nodes,
-    households,
-    node_fittings: fit_nodes(listing.nodes, now),
-    household_fittings: fit_households(listing.households, positions, now),
-  }
+  node_fittings = fit_nodes(listing.nodes, now)
+  household_fittings = fit_households(listing.households, positions, now)
+  Tree { nodes, positions, node_fittings, household_fittings }
 }
 
 fn fit_nodes(listed: [ListedNode], now: Moment) -> Histories {
@@ -232,6 +197,8 @@ fn fit_nodes(listed: [ListedNode], now: Moment) -> Histories {
 fn fit_households(listed: [ListedHousehold], positions: Map<Text, Size>, now: Moment) -> Histories {
   var histories = Histories()
   for entry in listed {
+    if histories.has(entry.id) { fail Mistake.repeated_household(entry.id) }
+    if not positions.has(entry.node) { fail Mistake.unknown_node(entry.id, entry.node) }
     history = fittings.read(entry.fittings, entry.node, now) catch fault {
       fail Mistake.household_fittings(entry.id, fault)
     }

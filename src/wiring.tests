@@ -10,7 +10,8 @@ fn tree_of(nodes: List<ListedNode>, households: [(Str, Str)] = []) -> Tree {
 test "nodes can be listed in any order, and end up below their parents" {
   tree = tree_of([pole("c", "a"), pole("a", "plant"), pole("b", "plant"), plant], [("h", "b")])
   expect tree.nodes.map(node => "{node.id}<{node.parent}").join(" ") == "plant<0 a<0 c<1 b<0"
-  expect tree.households == [Household { id: "h", node: 3 }]
+  expect tree.household_fittings.keys() == ["h"]
+  expect tree.household_fittings["h"].fittings.map(fitting => tree.positions[fitting.node]) == [3]
 }
 
 test "there has to be one plant, with a meter" {

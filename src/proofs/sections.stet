@@ -1,28 +1,24 @@
 // Carries what's proved of positions in the tree over to the names in the listing.
 part of sections
 
-proof fn sections_by_name(sections: [Section], tree: Tree, listing: Listing) {
+proof fn sections_by_name(sections: [Section], tree: Tree, stints: [Stint], listing: Listing) {
   require is_tree_of(tree, listing)
   require sections.map(section => section.meter)
     == range_list(0, tree.nodes.size).filter(at => tree.nodes[at].is_metered)
-  require every section in sections { is_complete(section, tree) }
-  require every at in 0..tree.households.size {
-    sections.sum(section => times(section.households, at)) == 1
-  }
+  require every section in sections { is_complete(section, tree, stints) }
+  require every stint in stints { tree.positions.has(stint.fitting.node) }
 
-  claim follow_listing(sections, tree, listing)
+  claim follow_listing(sections, tree, stints, listing)
 
   meters = sections.map(section => section.meter)
   meters_by_name(meters, tree, listing)
-  all_households_by_name(sections, tree, listing)
   prove every at, section in sections { meters[at] == section.meter < tree.nodes.size }
   prove every section in sections {
-    is_permutation(
-      household_ids_at(tree, section.households),
-      households_under(listing, tree.nodes[section.meter].id),
+    section.stints == stints.filter(
+      stint => listed_meter(listing, stint.fitting.node) == tree.nodes[section.meter].id
     )
   } by {
-    households_by_name(section, tree, listing)
+    stints_by_name(section, tree, stints, listing)
   }
 
   prove every section in sections {
@@ -31,7 +27,7 @@ proof fn sections_by_name(sections: [Section], tree: Tree, listing: Listing) {
       branches_under(listing, tree.nodes[section.meter].id),
     )
   } by {
-    branches_by_name(section, tree, listing)
+    branches_by_name(section, tree, stints, listing)
   }
 }
 
@@ -39,21 +35,6 @@ proof fn same_ids(a: [Text], b: [Text]) {
   require a.all_distinct(id => id), b.all_distinct(id => id)
   require every id in a { b.has(id) }, every id in b { a.has(id) }
   claim is_permutation(a, b)
-}
-
-proof fn counted_once(ids: [Text], id: Text) {
-  require ids.all_distinct(each => each)
-  claim ids.count_of(id) == if ids.has(id) { 1 } else { 0 }
-}
-
-proof fn none_twice(positions: [Size]) {
-  require every at: Int { times(positions, at) <= 1 }
-  claim positions.all_distinct(at => at)
-
-  prove every i in 0..positions.size { not positions[..i].has(positions[i]) } by {
-    prove times(positions, positions[i])
-      == times(positions[..i], positions[i]) + times(positions[i..], positions[i])
-  }
 }
 
 proof fn climb_finds_nearest(tree: Tree, listing: Listing, at: Int, steps: Int) {
@@ -103,40 +84,22 @@ proof fn meters_by_name(meters: [Size], tree: Tree, listing: Listing) {
   same_ids(node_ids_at(tree, meters), metered_ids(listing))
 }
 
-proof fn households_by_name(section: Section, tree: Tree, listing: Listing) {
-  require is_tree_of(tree, listing), section.meter < tree.nodes.size, is_complete(section, tree)
-  claim is_permutation(
-    household_ids_at(tree, section.households),
-    households_under(listing, tree.nodes[section.meter].id),
+proof fn stints_by_name(section: Section, tree: Tree, stints: [Stint], listing: Listing) {
+  require is_tree_of(tree, listing),
+    section.meter < tree.nodes.size,
+    is_complete(section, tree, stints)
+  require every stint in stints { tree.positions.has(stint.fitting.node) }
+  claim section.stints == stints.filter(
+    stint => listed_meter(listing, stint.fitting.node) == tree.nodes[section.meter].id
   )
 
-  meter = tree.nodes[section.meter].id
-  found = household_ids_at(tree, section.households)
-  listed = households_under(listing, meter)
   listed_meters_are_nearest(tree, listing, section.meter)
-  none_twice(section.households)
-  prove every at in section.households {
-    times(section.households, at) > 0 and feeds_household(tree, section.meter, at)
-  }
-
-  prove every at, entry in listing.households {
-    (listed_meter(listing, entry.node) == meter) == feeds_household(tree, section.meter, at)
-  }
-
-  prove every at, entry in listing.households {
-    if feeds_household(tree, section.meter, at) {
-      times(section.households, at) > 0
-        and section.households.has(at)
-        and found.has(entry.id)
-        and listed.has(entry.id)
-    }
-  }
-
-  same_ids(found, listed)
 }
 
-proof fn branches_by_name(section: Section, tree: Tree, listing: Listing) {
-  require is_tree_of(tree, listing), section.meter < tree.nodes.size, is_complete(section, tree)
+proof fn branches_by_name(section: Section, tree: Tree, stints: [Stint], listing: Listing) {
+  require is_tree_of(tree, listing),
+    section.meter < tree.nodes.size,
+    is_complete(section, tree, stints)
   claim is_permutation(
     node_ids_at(tree, section.branches),
     branches_under(listing, tree.nodes[section.meter].id),
@@ -166,57 +129,4 @@ proof fn branches_by_name(section: Section, tree: Tree, listing: Listing) {
   }
 
   same_ids(found, listed)
-}
-
-proof fn all_households_by_name(sections: [Section], tree: Tree, listing: Listing) {
-  require is_tree_of(tree, listing)
-  require every section in sections { is_complete(section, tree) }
-  require every at in 0..tree.households.size {
-    sections.sum(section => times(section.households, at)) == 1
-  }
-
-  claim is_permutation(
-    sections.flat_map(section => household_ids_at(tree, section.households)),
-    household_ids(listing),
-  )
-
-  found = sections.flat_map(section => household_ids_at(tree, section.households))
-  listed = household_ids(listing)
-  prove every section in sections {
-    every at in section.households {
-      times(section.households, at) > 0 and at < tree.households.size
-    }
-  }
-
-  prove every at, id in listed { found.count_of(id) == 1 and listed.count_of(id) == 1 } by {
-    counts_by_name(sections, tree, at)
-    counted_once(listed, id)
-  }
-
-  // Each listed household was found once, and nothing else was found.
-  prove every id in found { listed.has(id) }
-}
-
-proof fn counts_by_name(sections: [Section], tree: Tree, at: Int) {
-  require tree.households.all_distinct(household => household.id), 0 <= at < tree.households.size
-  require every section in sections {
-    every each in section.households { each < tree.households.size }
-  }
-
-  decreases sections.size
-  claim sections
-      .flat_map(section => household_ids_at(tree, section.households))
-      .count_of(tree.households[at].id)
-    == sections.sum(section => times(section.households, at))
-
-  if sections.last() is some(last) {
-    counts_by_name(sections[..sections.size - 1], tree, at)
-    count_by_name(last.households, tree, at)
-  }
-}
-
-proof fn count_by_name(positions: [Size], tree: Tree, at: Int) {
-  require tree.households.all_distinct(household => household.id), 0 <= at < tree.households.size
-  require every each in positions { each < tree.households.size }
-  claim household_ids_at(tree, positions).count_of(tree.households[at].id) == times(positions, at)
 }
