@@ -5,6 +5,7 @@ import server/scenarios {
   Behavior, CommandResult, FakeResponse, PeerRequest, Peers, checkpoint, peer_address, run_command,
   set_peer, set_peer_behavior,
 }
+import ./changes
 import ./fittings { ListedFitting }
 import ./losses { Verdict }
 import ./printed { Range, SectionRow, Warning }
@@ -931,6 +932,30 @@ test "a generated village's report has each section once, with what really leake
 
     for row in rows {
       lost = villages.leaked(parts, villages.branch_named(parts, row.id))
+      expect (row.lost.least else lost) <= lost <= (row.lost.most else lost)
+    }
+  })
+}
+
+test "a village whose meters come and go has the model's report, with what really leaked in range" (
+  village: changes.Village,
+) {
+  Peers.wiring = json.encode(village.listing())
+  Peers.branch_readings =
+    village.readings([0, 1, 2]).map(((id, date, kwh)) => reading(id, date, kwh))
+  Peers.household_readings =
+    village.readings([3, 4, 5]).map(((id, date, kwh)) => reading(id, date, kwh))
+
+  with_servers(() => {
+    run = run_command("{quarter} --meters")
+    expect run.exit_code == 0 and run.stderr == ""
+
+    var shown = printed.parse(run.stdout)
+    shown.sections.sort_by(row => (row.id != "p", row.id[..]))
+    shown.warnings.sort_by(warning => (warning.section != "p", warning.section[..]))
+    expect shown == village.report()
+    for row in shown.sections {
+      lost = village.leaked(row.id)
       expect (row.lost.least else lost) <= lost <= (row.lost.most else lost)
     }
   })
