@@ -2,7 +2,8 @@
 # Runs the built program over real sockets, on a network far larger than any village's: one line of
 # 50,000 poles with a household at each, and a branch meter at every 500th that's logged hourly.
 # Households are read about monthly. One section is robbed, and only that one may be flagged.
-# It's run again on an untidy export of the same readings, and with every household's dial stuck.
+# It's run again on an untidy export of the same readings, with every household's dial stuck, and
+# with meters that move.
 import datetime
 import http.server
 import json
@@ -112,3 +113,32 @@ assert sorted(warnings) == sorted(
     for first in range(0, POLES, SECTION)
 )
 assert report.count("dial didn't move") == POLES
+
+# Every household moves one section down the line at midyear, with a new meter. The old one read 7
+# throughout, and the new one counts 1, so each household is one meter in each of two sections.
+midyear = reading(None, HOURS // 2, None)["at"]
+households = []
+for pole, household in enumerate(wiring["households"]):
+    household["fittings"] = [
+        {"from": midyear, "first_kwh": 0, "node": f"p{(pole + SECTION) % POLES}"},
+        {"until": midyear, "last_kwh": 7},
+    ]
+    households += [reading(f"h{pole}", hour, kwh) for hour, kwh in [(0, 7), (HOURS // 2, 3), (HOURS, 1)]]
+report = run("--meters")
+assert f"Used by households  {POLES:,}\n" in report
+assert sum(line.split()[1:2] == ["household"] for line in report.splitlines()) == 2 * POLES
+assert report.count("dial didn't move") == POLES
+
+# One household has nearly as many fittings as a response can hold, which take it to every node in turn.
+# Each counts a full dial, and is read in between.
+FITTINGS, FULL = 100_000, 999_999_999
+times = [reading(None, step / 60, None)["at"] for step in range(2 * FITTINGS + 1)]
+wiring["households"] = [{"id": "h", "node": "p0", "fittings": [
+    {"from": times[2 * turn], "until": times[2 * turn + 2], "first_kwh": 0, "last_kwh": FULL, "node": f"p{turn % POLES}"}
+    for turn in reversed(range(FITTINGS))
+]}]
+wiring["nodes"] = [{"id": f"p{pole}", "parent": "p0" if pole else None, "metered": True} for pole in range(POLES)]
+households = [{"meter": "h", "at": at, "kwh": 5} for at in times[1:-1]]
+report = run("--meters")
+assert f"Used by households  {FITTINGS * FULL:,}\n" in report
+assert report.count(" household h") == POLES
