@@ -1,12 +1,13 @@
 // Puts the wiring and the readings together, and settles the account of each section.
 import ./fittings { Fitting }
 import ./losses {
-  Account, Allowance, Loss, allow_all, covers, has_no_idle_doubt, is_excessive, is_true,
+  Account, Allowance, Counted, Loss, allow_all, covers, has_no_idle_doubt, is_excessive, is_true,
 }
 import ./meters {
   Meter, Stint, adds_stints, counting, cover, is_explained, is_measured, is_node_meter, is_unread,
   own_readings, part_covered,
 }
+import ./proofs/groups { groups_hold_all }
 import ./sections { Section, branches_under, listed_meter, metered_ids }
 import ./usage { Period, Reading, Usage, agree, allows, could_count, near }
 import ./wiring { Histories, Listing, Tree, is_tree_of }
@@ -91,10 +92,29 @@ pub fn audit(records: Records, period: Period, allowance: Allowance) -> Audit {
 
   if not strays.unlisted.is_empty() or not strays.unfitted.is_empty() { fail strays }
 
-  divided = sections.divide(tree, household_stints(records, period))
+  stints = household_stints(records, period)
+  divided = sections.divide(tree, stints)
+  prove every section in divided {
+    are_read_from(section.stints, tree.household_fittings, records.households, period)
+  } by {
+    prove every stint in section.stints { stints.has(stint) }
+  }
+
   findings = divided.map(section => examine(section, records, period, allowance))
 
-  Audit { village: add_up(findings), findings }
+  prove every listing: Listing {
+    if is_tree_of(tree, listing) { follow_wiring(findings, tree, listing, period) }
+  } by {
+    findings_follow_wiring(findings, divided, stints, tree, listing, period)
+  }
+
+  prove every finding in findings { is_sound(finding, records, period, allowance) } by {
+    finding_is_sound(finding, records, period, allowance)
+  }
+
+  found = Audit { village: add_up(findings), findings }
+  proof total_is_sound(found, records, period)
+  found
 }
 
 // The plant's finding comes first.
@@ -104,6 +124,7 @@ fn add_up(findings: [Finding]) -> Village {
 
   generated = findings[0].supply.usage
   used = findings.flat_map(finding => finding.households.map(meter => meter.usage))
+  proof household_usages_by_finding(findings)
   Village {
     generated,
     least_used: losses.least_used(used),
@@ -128,12 +149,15 @@ fn read_outside(histories: Histories, readings: Readings) -> List<Text> {
 }
 
 fn examine(section: Section, records: Records, period: Period, allowance: Allowance) -> Finding {
+  proved require are_read_from(
+    section.stints, records.tree.household_fittings, records.households, period,
+  )
+
   // All of the section's households and branch meters are subtracted, and nothing else is.
   claim is_finding_for(result, section, records.tree)
-  claim if are_read_from(
-    section.stints, records.tree.household_fittings, records.households, period,
-  ) {
-    uses_own_readings(result, records, period) and allows_for_unread(result, records, period)
+  claim uses_own_readings(result, records, period)
+  claim allows_for_unread(result, records, period) by {
+    unread_is_allowed_for(result, records, period, allowance)
   }
 
   claim is_settled(result, allowance) and is_flagged_by_rule(result, allowance)
@@ -146,10 +170,25 @@ fn examine(section: Section, records: Records, period: Period, allowance: Allowa
 
   supply = node_meter(section.meter, records, period)
   branches = section.branches.map(at => node_meter(at, records, period))
-  households =
-    section.stints.group_by(stint => stint.id).map((id, stints) => meters.of_household(id, stints))
+  households = household_meters(section.stints)
   drawn = (branches + households).map(meter => meter.usage)
   Finding { supply, branches, households, account: losses.settle(supply.usage, drawn, allowance) }
+}
+
+fn household_meters(stints: [Stint]) -> List<Meter> {
+  claim is_permutation(stints_of(result), stints) and are_grouped(result)
+  claim every meter in result {
+    adds_stints(meter) and meter.stints == stints.filter(stint => stint.id == meter.id)
+  }
+
+  homes = stints.group_by(stint => stint.id).map((id, own) => meters.of_household(id, own))
+  prove homes.all_distinct(meter => meter.id)
+  prove every stint in stints {
+    any meter in homes { stint.id == meter.id }
+  }
+
+  proof groups_hold_all(homes, meter => meter.id, meter => meter.stints, stints, stint => stint.id)
+  homes
 }
 
 fn node_meter(at: Size, records: Records, period: Period) -> Meter {

@@ -4,6 +4,8 @@ import time
 import ./notation
 import ./usage { Count }
 
+part proofs/fittings
+
 // A fitting as the powerhouse lists it.
 pub data ListedFitting is Json {
   from: Text? = none,
@@ -47,7 +49,7 @@ pub spec fn are_in_turn(fittings: [Fitting]) -> Bool {
 }
 
 // Whether the end has the time and the dial that were listed for it.
-spec fn is_end_as_listed(end: End?, at: Text?, kwh: RawJson?) -> Bool {
+fn is_end_as_listed(end: End?, at: Text?, kwh: RawJson?) -> Bool {
   text = at else return end is none and notation.is_blank(kwh)
   end is some(known) and time.parse(text) == known.at and match known.count {
     none => notation.is_blank(kwh)
@@ -83,7 +85,7 @@ pub spec fn is_history_of(history: History, listed: [ListedFitting], own_node: S
   }
 }
 
-spec fn is_past(at: Text?, now: Moment) -> Bool {
+fn is_past(at: Text?, now: Moment) -> Bool {
   text = at else return true
   time.parse(text) is some(moment) and moment <= now
 }
@@ -108,18 +110,43 @@ pub fn read(listed: [ListedFitting], own_node: Str, now: Moment) -> History {
   }
 
   var fittings = listed.map(entry => read_fitting(entry, own_node, now))
+  spec unsorted = fittings
   fittings.sort_by(start_of)
+  prove are_as_listed(unsorted, listed, own_node)
+  prove every history: History {
+    if is_history_of(history, listed, own_node) { are_apart(fittings) }
+  } by {
+    a_history_is_apart(history, unsorted, listed, own_node)
+    stay_apart(fittings, unsorted)
+  }
+
   for at in 1..fittings.size {
     if not fittings[at - 1].precedes(fittings[at]) { fail Fault.overlap }
   }
 
-  History { fittings }
+  in_order = History { fittings }
+  proof sorted_is_history(in_order, unsorted, listed, own_node)
+  in_order
 }
 
 // One that was always there comes first.
 fn start_of(fitting: Fitting) -> Int { fitting.from?.at.micros() else Int.min_value() }
 
 fn read_fitting(listed: ListedFitting, own_node: Str, now: Moment) -> Fitting {
+  claim if succeeds {
+    is_as_listed(result, listed, own_node)
+      and is_past(listed.from, now)
+      and is_past(listed.until, now)
+  }
+
+  claim every fitting: Fitting {
+    if is_as_listed(fitting, listed, own_node)
+        and is_past(listed.from, now)
+        and is_past(listed.until, now) {
+      succeeds
+    }
+  }
+
   from = read_end(listed.from, listed.first_kwh, now)
   until = read_end(listed.until, listed.last_kwh, now)
   if from is some(start) and until is some(end) and end.at <= start.at { fail Fault.backward }

@@ -18,6 +18,9 @@ pub type Verdict =
   | unclear     // the gaps between readings leave it open
   | within_allowance
 
+// What some meters really counted. These have no limit, since each may be the sum of many dials.
+pub spec data Counted { amounts: List<Int> }
+
 // Whether each meter could really have counted the amount at its position.
 pub spec fn allow_all(usages: [Usage], amounts: [Int]) -> Bool {
   amounts.size == usages.size and every at, usage in usages { allows(usage, amounts[at]) }
@@ -43,9 +46,9 @@ spec fn is_allowance_of(supplied: Int, allowed: Int, allowance: Allowance) -> Bo
 pub fn subtract(supplied: Usage, drawn: [Usage]) -> Loss {
   // **A true range.** Whatever each meter really counted, the loss is in range.
   claim every real_supply: Int {
-    every amounts: [Int] {
-      if allows(supplied, real_supply) and allow_all(drawn, amounts) {
-        covers(result, real_supply - amounts.sum())
+    every real: Counted {
+      if allows(supplied, real_supply) and allow_all(drawn, real.amounts) {
+        covers(result, real_supply - real.amounts.sum())
       }
     }
   }
@@ -70,8 +73,8 @@ pub fn subtract(supplied: Usage, drawn: [Usage]) -> Loss {
 
 pub fn least_used(usages: [Usage]) -> Int {
   claim result == usages.sum(usage => usage.least)
-  claim every amounts: [Int] {
-    if allow_all(usages, amounts) { result <= amounts.sum() }
+  claim every real: Counted {
+    if allow_all(usages, real.amounts) { result <= real.amounts.sum() }
   }
 
   var total = 0
@@ -87,8 +90,8 @@ pub fn most_used(usages: [Usage]) -> Int? {
   }
 
   claim if result is some(total) {
-    every amounts: [Int] {
-      if allow_all(usages, amounts) { amounts.sum() <= total }
+    every real: Counted {
+      if allow_all(usages, real.amounts) { real.amounts.sum() <= total }
     }
   }
 
@@ -133,9 +136,9 @@ pub spec fn has_no_idle_doubt(account: Account, supplied: Usage, allowance: Allo
 pub fn settle(supplied: Usage, drawn: [Usage], allowance: Allowance) -> Account {
   // **No wasted inspection, and no false comfort,** whatever each meter really counted.
   claim every real_supply: Int {
-    every amounts: [Int] {
-      if allows(supplied, real_supply) and allow_all(drawn, amounts) {
-        is_true(result, real_supply, real_supply - amounts.sum(), allowance)
+    every real: Counted {
+      if allows(supplied, real_supply) and allow_all(drawn, real.amounts) {
+        is_true(result, real_supply, real_supply - real.amounts.sum(), allowance)
       }
     }
   }

@@ -167,6 +167,23 @@ pub spec fn is_unread(
     and not enclose(own_readings(fitting, fittings, readings), part)
 }
 
+pub proof fn unread_is_unlimited(
+  stint: Stint,
+  fittings: [Fitting],
+  readings: [Reading],
+  period: Period,
+) {
+  require is_measured(stint, fittings, readings, period)
+
+  // **Unread isn't zero.**
+  claim if is_unread(stint.fitting, fittings, readings, period) { stint.usage.most is :unknown(_) }
+
+  if part_covered(stint.fitting, period) is some(part) {
+    own = own_readings(stint.fitting, fittings, readings)
+    prove if enclose(near(own, part), part) { enclose(own, part) }
+  }
+}
+
 pub fn stints(id: Str, history: History, readings: [Reading], period: Period) -> List<Stint> {
   // **Only the dates say which fittings count,** whatever was or wasn't read.
   claim result.map(stint => stint.fitting) == counting(history.fittings, period)
@@ -187,6 +204,12 @@ pub fn stints(id: Str, history: History, readings: [Reading], period: Period) ->
 }
 
 fn measure_part(own: [Reading], part: Period, period: Period) -> Usage {
+  // A fitting has no readings from before it began, or after it ended.
+  proved require every reading in own {
+    (part.start <= period.start or part.start <= reading.at)
+      and (period.end <= part.end or reading.at <= part.end)
+  }
+
   claim is_range_of(result, near(own, part), part)
   claim if falls_in(own, part) {
     result.least == 0 and result.most is :unknown(:contradictory)
@@ -204,6 +227,7 @@ fn measure_part(own: [Reading], part: Period, period: Period) -> Usage {
   })
 
   if is_change_unread and used.most != :unknown(:contradictory) {
+    prove not enclose(near(own, part), part)
     return Usage { ..used, most: :unknown(:not_read_at_change) }
   }
 
@@ -269,11 +293,23 @@ fn covers(history: History, period: Period) -> Bool {
   claim result == cover(history.fittings, period)
 
   var reached = period.start
-  for fitting in history.fittings {
+  for next, fitting in history.fittings {
+    invariant period.start <= reached <= period.end
+    invariant every at: Moment {
+      if period.start <= at < period.end {
+        (at < reached) == any earlier in history.fittings[..next] { is_in_place(earlier, at) }
+      }
+    }
+
     part = part_covered(fitting, period) else continue
-    if part.start > reached { return false }
+    if part.start > reached {
+      prove not any each in history.fittings { is_in_place(each, reached) }
+      return false
+    }
+
     reached = part.end
   }
 
+  prove reached == period.end or not any each in history.fittings { is_in_place(each, reached) }
   reached == period.end
 }

@@ -1,6 +1,7 @@
 // Divides the wiring tree into sections. A section is all the line below a meter, as far as the
 // next meters.
 import ./meters { Stint }
+import ./proofs/groups { groups_hold_all }
 import ./wiring { Listing, Node, Tree, is_as_listed, is_listed, is_tree_of }
 
 part proofs/sections
@@ -116,12 +117,29 @@ pub fn divide(tree: Tree, stints: [Stint]) -> List<Section> {
   for meter, node in tree.nodes {
     invariant sections.map(section => section.meter)
       == range_list(0, meter).filter(at => tree.nodes[at].is_metered)
+    invariant every stint in stints {
+      if meters[tree.positions[stint.fitting.node]] < meter {
+        any section in sections { meter_above(tree, stint) == section.meter }
+      }
+    }
 
     if node.is_metered {
       sections.push(Section { meter, branches: branches[meter], stints: drawn[meter] })
     }
   }
 
+  prove sections.all_distinct(section => section.meter)
+  prove every stint in stints {
+    any section in sections { meter_above(tree, stint) == section.meter }
+  }
+
+  proof groups_hold_all(
+    sections,
+    section => Int(section.meter),
+    section => section.stints,
+    stints,
+    stint => meter_above(tree, stint) else -1,
+  )
   sections
 }
 

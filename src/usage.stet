@@ -141,6 +141,8 @@ pub spec fn is_range_of(usage: Usage, readings: [Reading], period: Period) -> Bo
 // The readings may come in any order.
 pub fn measure(readings: [Reading], period: Period) -> Usage {
   claim is_range_of(result, readings, period)
+  claim (result.most == :unknown(:contradictory)) != agree(readings)
+  claim result.most is not :unknown(:not_read_at_change | :meter_out)
 
   // **Use that was seen isn't forgotten,** which would hide a loss below this meter.
   claim if agree(readings) {

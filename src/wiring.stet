@@ -32,6 +32,7 @@ pub type Tree {
   claim @nodes.size > 0 and @nodes[0].is_metered
   claim every at in 1..@nodes.size { @nodes[at].parent < at }
   claim every id, at in @positions { at < @nodes.size and @nodes[at].id == id }
+  claim every node in @nodes { @positions.has(node.id) }
 
 pub type Mistake =
   | no_plant
@@ -79,7 +80,7 @@ pub spec fn is_as_listed(node: Node, at: Int, nodes: [Node], listed: ListedNode)
 pub spec fn is_tree_of(tree: Tree, listing: Listing) -> Bool {
   has_listed_nodes(tree.nodes, listing.nodes)
     and has_node_fittings(tree.node_fittings, listing.nodes)
-    and has_listed_households(tree.household_fittings, listing.households, tree.nodes)
+    and has_listed_households(tree.household_fittings, listing.households, tree.positions)
 }
 
 // Whether no fitting has a time after now.
@@ -119,13 +120,13 @@ pub spec fn has_node_fittings(histories: Histories, listed: [ListedNode]) -> Boo
 pub spec fn has_listed_households(
   histories: Histories,
   listed: [ListedHousehold],
-  nodes: [Node],
+  positions: Map<Text, Size>,
 ) -> Bool {
   histories.keys() == listed.map(entry => entry.id) and every entry in listed {
-    has_node(nodes, entry.node)
+    positions.has(entry.node)
       and histories.get(entry.id) is some(history)
       and is_history_of(history, entry.fittings, entry.node)
-      and every fitting in history.fittings { has_node(nodes, fitting.node) }
+      and every fitting in entry.fittings { positions.has(fitting.node else entry.node) }
   }
 }
 
@@ -167,14 +168,38 @@ pub fn build(listing: Listing, now: Moment) -> Tree {
     fail Mistake.not_fed(cut_off.id)
   }
 
+  prove every tree: Tree {
+    if is_tree_of(tree, listing) {
+      has_listed_households(tree.household_fittings, listing.households, positions)
+    }
+  } by {
+    prove every id, _ in tree.positions { positions.has(id) }
+  }
+
   node_fittings = fit_nodes(listing.nodes, now)
   household_fittings = fit_households(listing.households, positions, now)
   Tree { nodes, positions, node_fittings, household_fittings }
 }
 
 fn fit_nodes(listed: [ListedNode], now: Moment) -> Histories {
+  proved require listed.all_distinct(entry => entry.id)
+  claim if succeeds {
+    has_node_fittings(result, listed) and every entry in listed { are_past(entry.fittings, now) }
+  }
+
+  claim every good: Histories {
+    if has_node_fittings(good, listed)
+        and (every entry in listed { are_past(entry.fittings, now) }) {
+      succeeds
+    }
+  }
+
   var histories = Histories()
-  for entry in listed {
+  for at, entry in listed {
+    invariant has_node_fittings(histories, listed[..at])
+    invariant every done in listed[..at] { are_past(done.fittings, now) }
+    invariant every later in listed[at..] { not histories.has(later.id) }
+
     if not entry.metered {
       if entry.fittings.is_empty() { continue }
       fail Mistake.node_fittings(entry.id, :unmetered_node)
@@ -195,16 +220,34 @@ fn fit_nodes(listed: [ListedNode], now: Moment) -> Histories {
 }
 
 fn fit_households(listed: [ListedHousehold], positions: Map<Text, Size>, now: Moment) -> Histories {
+  claim if succeeds {
+    has_listed_households(result, listed, positions)
+      and every entry in listed { are_past(entry.fittings, now) }
+  }
+
+  claim every good: Histories {
+    if has_listed_households(good, listed, positions)
+        and (every entry in listed { are_past(entry.fittings, now) }) {
+      succeeds
+    }
+  }
+
   var histories = Histories()
-  for entry in listed {
+  for at, entry in listed {
+    invariant has_listed_households(histories, listed[..at], positions)
+    invariant every done in listed[..at] { are_past(done.fittings, now) }
+
     if histories.has(entry.id) { fail Mistake.repeated_household(entry.id) }
     if not positions.has(entry.node) { fail Mistake.unknown_node(entry.id, entry.node) }
     history = fittings.read(entry.fittings, entry.node, now) catch fault {
       fail Mistake.household_fittings(entry.id, fault)
     }
 
-    if history.fittings.first_where(fitting => not positions.has(fitting.node)) is some(astray) {
-      fail Mistake.unknown_node(entry.id, astray.node)
+    if entry.fittings
+          .filter_map(fitting => fitting.node)
+          .first_where(node => not positions.has(node))
+        is some(node) {
+      fail Mistake.unknown_node(entry.id, node)
     }
 
     histories[entry.id] = history

@@ -11,10 +11,372 @@ spec fn is_finding_for(finding: Finding, section: Section, tree: Tree) -> Bool {
 // Whether the account is true for any amounts that are in its meters' ranges.
 spec fn is_settled(finding: Finding, allowance: Allowance) -> Bool {
   every supplied: Int {
-    every amounts: [Int] {
-      if allows(finding.supply.usage, supplied) and allow_all(drawn_from(finding), amounts) {
-        is_true(finding.account, supplied, supplied - amounts.sum(), allowance)
+    every real: Counted {
+      if allows(finding.supply.usage, supplied) and allow_all(drawn_from(finding), real.amounts) {
+        is_true(finding.account, supplied, supplied - real.amounts.sum(), allowance)
       }
     }
   } and drawn_from(finding).size <= 1 << 48
+}
+
+proof fn findings_follow_wiring(
+  findings: [Finding],
+  divided: [Section],
+  stints: [Stint],
+  tree: Tree,
+  listing: Listing,
+  period: Period,
+) {
+  require sections.follow_listing(divided, tree, stints, listing), findings.size == divided.size
+  require is_permutation(divided.flat_map(section => section.stints), stints)
+  require places(stints) == connections(tree, period)
+  require every at, finding in findings { is_finding_for(finding, divided[at], tree) }
+  claim follow_wiring(findings, tree, listing, period)
+
+  prove findings.map(finding => finding.supply.id)
+    == sections.node_ids_at(tree, divided.map(section => section.meter))
+
+  stints_by_finding(findings, divided)
+  same_places(stints_of(all_households(findings)), stints)
+  prove every at, finding in findings { has_nearest_meters(finding, tree, listing, period) } by {
+    same_places(stints_of(finding.households), divided[at].stints)
+    places_under(finding.supply.id, stints, listing)
+  }
+}
+
+proof fn stints_by_finding(findings: [Finding], divided: [Section]) {
+  require findings.size == divided.size
+  require every at, finding in findings {
+    is_permutation(stints_of(finding.households), divided[at].stints)
+  }
+
+  decreases findings.size
+  claim is_permutation(
+    stints_of(all_households(findings)),
+    divided.flat_map(section => section.stints),
+  )
+
+  if findings.last() is some(last) {
+    earlier = findings[..findings.size - 1]
+    stints_by_finding(earlier, divided[..earlier.size])
+    prove all_households(findings) == all_households(earlier) + last.households
+    flat_map_join(all_households(earlier), last.households, meter => meter.stints)
+  }
+}
+
+proof fn same_places(a: [Stint], b: [Stint]) {
+  require is_permutation(a, b)
+  claim is_permutation(places(a), places(b))
+
+  permutation_map(a, b, stint => Place { id: stint.id, fitting: stint.fitting })
+}
+
+proof fn places_under(meter: Str, stints: [Stint], listing: Listing) {
+  decreases stints.size
+  claim places(stints.filter(stint => listed_meter(listing, stint.fitting.node) == meter))
+    == places(stints).filter(place => listed_meter(listing, place.fitting.node) == meter)
+
+  if not stints.is_empty() { places_under(meter, stints[..stints.size - 1], listing) }
+}
+
+// ## An unread meter has no upper limit
+
+proof fn unread_has_no_limit(
+  meter: Meter,
+  histories: Histories,
+  readings: Readings,
+  period: Period,
+) {
+  require are_read_from(meter.stints, histories, readings, period), adds_stints(meter)
+  claim if has_unread(meter, histories, readings, period) { meter.usage.most is :unknown(_) }
+
+  prove every stint in meter.stints {
+    if is_unread(
+      stint.fitting,
+      fittings_of(stint.id, histories),
+      readings_of(stint.id, readings),
+      period,
+    ) {
+      stint.usage.most is :unknown(_)
+    }
+  } by {
+    meters.unread_is_unlimited(
+      stint,
+      fittings_of(stint.id, histories),
+      readings_of(stint.id, readings),
+      period,
+    )
+  }
+}
+
+proof fn unread_node_has_no_limit(meter: Meter, records: Records, period: Period) {
+  require is_read_at_node(meter, records, period)
+  claim if is_node_unread(meter, records, period) { meter.usage.most is :unknown(_) }
+
+  if cover(fittings_of(meter.id, records.tree.node_fittings), period) {
+    unread_has_no_limit(meter, records.tree.node_fittings, records.branches, period)
+  }
+}
+
+proof fn unread_homes_have_no_limit(homes: [Meter], records: Records, period: Period) {
+  require every meter in homes { is_read_at_home(meter, records, period) }
+  claim every meter in homes {
+    if is_home_unread(meter, records, period) { meter.usage.most is :unknown(_) }
+  } by {
+    unread_has_no_limit(meter, records.tree.household_fittings, records.households, period)
+  }
+}
+
+proof fn unread_is_allowed_for(
+  finding: Finding,
+  records: Records,
+  period: Period,
+  allowance: Allowance,
+) {
+  require uses_own_readings(finding, records, period), is_flagged_by_rule(finding, allowance)
+  require finding.account.loss.most is not none or finding.account.verdict is :inspect | :unclear
+  claim allows_for_unread(finding, records, period)
+
+  unread_node_has_no_limit(finding.supply, records, period)
+  unread_homes_have_no_limit(finding.households, records, period)
+  prove every meter in finding.branches {
+    if is_node_unread(meter, records, period) { meter.usage.most is :unknown(_) }
+  } by {
+    unread_node_has_no_limit(meter, records, period)
+  }
+}
+
+// ## Each range holds what really happened
+
+proof fn stint_holds_truth(
+  stint: Stint,
+  amounts: Amounts,
+  histories: Histories,
+  readings: Readings,
+  period: Period,
+) {
+  require is_measured(
+    stint,
+    fittings_of(stint.id, histories),
+    readings_of(stint.id, readings),
+    period,
+  )
+  require could_all_use(amounts, histories, readings, period)
+  claim allows(stint.usage, amount(Place { id: stint.id, fitting: stint.fitting }, amounts))
+
+  if part_covered(stint.fitting, period) is some(part) {
+    own = own_readings(
+      stint.fitting,
+      fittings_of(stint.id, histories),
+      readings_of(stint.id, readings),
+    )
+    prove could_use(amount(Place { id: stint.id, fitting: stint.fitting }, amounts), own, part)
+  }
+}
+
+proof fn sums_hold(parts: [Usage], amounts: [Int]) {
+  require allow_all(parts, amounts)
+  claim parts.sum(each => each.least) <= amounts.sum()
+  claim if parts.all(each => each.most is :at_most(_)) {
+    amounts.sum() <= parts.sum(each => if each.most is :at_most(most) { most } else { 0 })
+  }
+}
+
+proof fn meter_holds_truth(
+  meter: Meter,
+  amounts: Amounts,
+  histories: Histories,
+  readings: Readings,
+  period: Period,
+) {
+  require are_read_from(meter.stints, histories, readings, period)
+  require could_all_use(amounts, histories, readings, period)
+  claim meter.stints.sum(stint => stint.usage.least) <= total(places(meter.stints), amounts)
+  claim if adds_stints(meter) { allows(meter.usage, total(places(meter.stints), amounts)) }
+
+  prove every stint in meter.stints {
+    allows(stint.usage, amount(Place { id: stint.id, fitting: stint.fitting }, amounts))
+  } by {
+    stint_holds_truth(stint, amounts, histories, readings, period)
+  }
+
+  sums_hold(
+    meter.stints.map(stint => stint.usage),
+    places(meter.stints).map(place => amount(place, amounts)),
+  )
+}
+
+proof fn node_holds_truth(meter: Meter, truth: Truth, records: Records, period: Period) {
+  require is_read_at_node(meter, records, period), could_be(truth, records, period)
+  claim allows(meter.usage, passed(meter.id, truth))
+
+  histories = records.tree.node_fittings
+  meter_holds_truth(meter, truth.branches, histories, records.branches, period)
+  prove places(meter.stints) == places_of(meter.id, histories, period)
+  prove could_pass(meter.id, truth, histories, period)
+}
+
+spec fn amounts_of(homes: [Meter], amounts: Amounts) -> [Int] {
+  homes.map(meter => total(places(meter.stints), amounts))
+}
+
+proof fn homes_hold_truth(homes: [Meter], truth: Truth, records: Records, period: Period) {
+  require every meter in homes { is_read_at_home(meter, records, period) }
+  require could_be(truth, records, period)
+  claim allow_all(usages(homes), amounts_of(homes, truth.households))
+
+  prove every meter in homes {
+    allows(meter.usage, total(places(meter.stints), truth.households))
+  } by {
+    meter_holds_truth(
+      meter, truth.households, records.tree.household_fittings, records.households, period,
+    )
+  }
+}
+
+// Adding up household by household gives the same total as in the wiring's order.
+proof fn homes_add_up(homes: [Meter], listed: [Place], amounts: Amounts) {
+  require is_permutation(places(stints_of(homes)), listed)
+  claim amounts_of(homes, amounts).sum() == total(listed, amounts)
+
+  totals_by_home(homes, amounts)
+  permutation_sum(places(stints_of(homes)), listed, place => amount(place, amounts))
+}
+
+proof fn totals_by_home(homes: [Meter], amounts: Amounts) {
+  decreases homes.size
+  claim amounts_of(homes, amounts).sum() == total(places(stints_of(homes)), amounts)
+
+  if homes.last() is some(last) {
+    earlier = homes[..homes.size - 1]
+    totals_by_home(earlier, amounts)
+    prove places(stints_of(homes)) == places(stints_of(earlier)) + places(last.stints)
+  }
+}
+
+proof fn finding_is_sound(
+  finding: Finding,
+  records: Records,
+  period: Period,
+  allowance: Allowance,
+) {
+  require uses_own_readings(finding, records, period), is_settled(finding, allowance)
+  require every listing: Listing {
+    if is_tree_of(records.tree, listing) {
+      has_nearest_meters(finding, records.tree, listing, period)
+    }
+  }
+
+  claim is_sound(finding, records, period, allowance)
+
+  meter = finding.supply.id
+  prove every listing: Listing {
+    every truth: Truth {
+      if is_tree_of(records.tree, listing) and could_be(truth, records, period) {
+        is_true(
+          finding.account,
+          passed(meter, truth),
+          real_loss(meter, truth, records.tree, listing, period),
+          allowance,
+        )
+      }
+    }
+  } by {
+    node_holds_truth(finding.supply, truth, records, period)
+    homes_hold_truth(finding.households, truth, records, period)
+    prove every branch in finding.branches { allows(branch.usage, passed(branch.id, truth)) } by {
+      node_holds_truth(branch, truth, records, period)
+    }
+
+    finding_is_true(finding, truth, records.tree, listing, period, allowance)
+  }
+}
+
+proof fn finding_is_true(
+  finding: Finding,
+  truth: Truth,
+  tree: Tree,
+  listing: Listing,
+  period: Period,
+  allowance: Allowance,
+) {
+  require is_settled(finding, allowance), has_nearest_meters(finding, tree, listing, period)
+  require allows(finding.supply.usage, passed(finding.supply.id, truth))
+  require every branch in finding.branches { allows(branch.usage, passed(branch.id, truth)) }
+  require allow_all(usages(finding.households), amounts_of(finding.households, truth.households))
+  claim is_true(
+    finding.account,
+    passed(finding.supply.id, truth),
+    real_loss(finding.supply.id, truth, tree, listing, period),
+    allowance,
+  )
+
+  meter = finding.supply.id
+  amounts = ids(finding.branches).map(id => passed(id, truth))
+    + amounts_of(finding.households, truth.households)
+  homes_add_up(
+    finding.households,
+    connections_under(meter, tree, listing, period),
+    truth.households,
+  )
+
+  // The real amounts are in the meters' ranges, and adding them in the finding's order gives the
+  // same total as in the listing's.
+  prove allow_all(drawn_from(finding), amounts)
+  prove passed(meter, truth) - amounts.sum() == real_loss(meter, truth, tree, listing, period)
+  settled_for(finding, passed(meter, truth), Counted { amounts }, allowance)
+}
+
+proof fn settled_for(finding: Finding, supplied: Int, real: Counted, allowance: Allowance) {
+  require is_settled(finding, allowance), Int.min_value() <= supplied <= Int.max_value()
+  require allows(finding.supply.usage, supplied), allow_all(drawn_from(finding), real.amounts)
+  claim is_true(finding.account, supplied, supplied - real.amounts.sum(), allowance)
+}
+
+// ## The village's total
+
+proof fn household_usages_by_finding(findings: [Finding]) {
+  decreases findings.size
+  claim usages(all_households(findings))
+    == findings.flat_map(finding => finding.households.map(meter => meter.usage))
+
+  if not findings.is_empty() { household_usages_by_finding(findings[..findings.size - 1]) }
+}
+
+proof fn total_is_sound(found: Audit, records: Records, period: Period) {
+  require found.findings.size > 0, found.findings[0].supply.id == records.tree.nodes[0].id
+  require is_total(
+    found.village,
+    found.findings[0].supply.usage,
+    usages(all_households(found.findings)),
+  )
+  require every finding in found.findings { uses_own_readings(finding, records, period) }
+  require every listing: Listing {
+    if is_tree_of(records.tree, listing) {
+      follow_wiring(found.findings, records.tree, listing, period)
+    }
+  }
+
+  claim adds_up(found, records, period)
+  claim is_total_sound(found.village, records, period)
+
+  plant = found.findings[0].supply
+  households = all_households(found.findings)
+  unread_homes_have_no_limit(households, records, period)
+  prove every listing: Listing {
+    every truth: Truth {
+      if is_tree_of(records.tree, listing) and could_be(truth, records, period) {
+        is_total_true(
+          found.village,
+          passed(plant.id, truth),
+          total(connections(records.tree, period), truth.households),
+        )
+      }
+    }
+  } by {
+    node_holds_truth(plant, truth, records, period)
+    homes_hold_truth(households, truth, records, period)
+    homes_add_up(households, connections(records.tree, period), truth.households)
+    sums_hold(usages(households), amounts_of(households, truth.households))
+  }
 }
