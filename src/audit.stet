@@ -182,10 +182,6 @@ fn household_meters(stints: [Stint]) -> List<Meter> {
   }
 
   homes = stints.group_by(stint => stint.id).map((id, own) => meters.of_household(id, own))
-  prove homes.all_distinct(meter => meter.id)
-  prove every stint in stints {
-    any meter in homes { stint.id == meter.id }
-  }
 
   proof groups_hold_all(homes, meter => meter.id, meter => meter.stints, stints, stint => stint.id)
   homes

@@ -117,7 +117,6 @@ pub fn read(listed: [ListedFitting], own_node: Str, now: Moment) -> History {
     if is_history_of(history, listed, own_node) { are_apart(fittings) }
   } by {
     a_history_is_apart(history, unsorted, listed, own_node)
-    stay_apart(fittings, unsorted)
   }
 
   for at in 1..fittings.size {

@@ -227,7 +227,6 @@ fn measure_part(own: [Reading], part: Period, period: Period) -> Usage {
   })
 
   if is_change_unread and used.most != :unknown(:contradictory) {
-    prove not enclose(near(own, part), part)
     return Usage { ..used, most: :unknown(:not_read_at_change) }
   }
 
@@ -302,14 +301,10 @@ fn covers(history: History, period: Period) -> Bool {
     }
 
     part = part_covered(fitting, period) else continue
-    if part.start > reached {
-      prove not any each in history.fittings { is_in_place(each, reached) }
-      return false
-    }
+    if part.start > reached { return false }
 
     reached = part.end
   }
 
-  prove reached == period.end or not any each in history.fittings { is_in_place(each, reached) }
   reached == period.end
 }

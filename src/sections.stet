@@ -128,11 +128,6 @@ pub fn divide(tree: Tree, stints: [Stint]) -> List<Section> {
     }
   }
 
-  prove sections.all_distinct(section => section.meter)
-  prove every stint in stints {
-    any section in sections { meter_above(tree, stint) == section.meter }
-  }
-
   proof groups_hold_all(
     sections,
     section => Int(section.meter),

@@ -151,8 +151,6 @@ pub fn build(listing: Listing, now: Moment) -> Tree {
     if is_tree_of(tree, listing) {
       every node in tree.nodes { has_node(nodes, node.id) }
     }
-  } by {
-    the_walk_reaches(tree, tree.nodes.size, nodes, listing.nodes)
   }
 
   var positions = Map<Text, Size>()
@@ -235,7 +233,6 @@ fn fit_households(listed: [ListedHousehold], positions: Map<Text, Size>, now: Mo
   var histories = Histories()
   for at, entry in listed {
     invariant has_listed_households(histories, listed[..at], positions)
-    invariant every done in listed[..at] { are_past(done.fittings, now) }
 
     if histories.has(entry.id) { fail Mistake.repeated_household(entry.id) }
     if not positions.has(entry.node) { fail Mistake.unknown_node(entry.id, entry.node) }

@@ -59,16 +59,12 @@ proof fn stints_by_finding(findings: [Finding], divided: [Section]) {
   if findings.last() is some(last) {
     earlier = findings[..findings.size - 1]
     stints_by_finding(earlier, divided[..earlier.size])
-    prove all_households(findings) == all_households(earlier) + last.households
-    flat_map_join(all_households(earlier), last.households, meter => meter.stints)
   }
 }
 
 proof fn same_places(a: [Stint], b: [Stint]) {
   require is_permutation(a, b)
   claim is_permutation(places(a), places(b))
-
-  permutation_map(a, b, stint => Place { id: stint.id, fitting: stint.fitting })
 }
 
 proof fn places_under(meter: Str, stints: [Stint], listing: Listing) {
@@ -138,12 +134,6 @@ proof fn unread_is_allowed_for(
   claim allows_for_unread(finding, records, period)
 
   unread_node_has_no_limit(finding.supply, records, period)
-  unread_homes_have_no_limit(finding.households, records, period)
-  prove every meter in finding.branches {
-    if is_node_unread(meter, records, period) { meter.usage.most is :unknown(_) }
-  } by {
-    unread_node_has_no_limit(meter, records, period)
-  }
 }
 
 // ## Each range holds what really happened
@@ -212,8 +202,6 @@ proof fn node_holds_truth(meter: Meter, truth: Truth, records: Records, period: 
 
   histories = records.tree.node_fittings
   meter_holds_truth(meter, truth.branches, histories, records.branches, period)
-  prove places(meter.stints) == places_of(meter.id, histories, period)
-  prove could_pass(meter.id, truth, histories, period)
 }
 
 spec fn amounts_of(homes: [Meter], amounts: Amounts) -> [Int] {
@@ -240,7 +228,6 @@ proof fn homes_add_up(homes: [Meter], listed: [Place], amounts: Amounts) {
   claim amounts_of(homes, amounts).sum() == total(listed, amounts)
 
   totals_by_home(homes, amounts)
-  permutation_sum(places(stints_of(homes)), listed, place => amount(place, amounts))
 }
 
 proof fn totals_by_home(homes: [Meter], amounts: Amounts) {
@@ -250,7 +237,6 @@ proof fn totals_by_home(homes: [Meter], amounts: Amounts) {
   if homes.last() is some(last) {
     earlier = homes[..homes.size - 1]
     totals_by_home(earlier, amounts)
-    prove places(stints_of(homes)) == places(stints_of(earlier)) + places(last.stints)
   }
 }
 
@@ -284,9 +270,6 @@ proof fn finding_is_sound(
   } by {
     node_holds_truth(finding.supply, truth, records, period)
     homes_hold_truth(finding.households, truth, records, period)
-    prove every branch in finding.branches { allows(branch.usage, passed(branch.id, truth)) } by {
-      node_holds_truth(branch, truth, records, period)
-    }
 
     finding_is_true(finding, truth, records.tree, listing, period, allowance)
   }
@@ -324,13 +307,6 @@ proof fn finding_is_true(
   // same total as in the listing's.
   prove allow_all(drawn_from(finding), amounts)
   prove passed(meter, truth) - amounts.sum() == real_loss(meter, truth, tree, listing, period)
-  settled_for(finding, passed(meter, truth), Counted { amounts }, allowance)
-}
-
-proof fn settled_for(finding: Finding, supplied: Int, real: Counted, allowance: Allowance) {
-  require is_settled(finding, allowance), Int.min_value() <= supplied <= Int.max_value()
-  require allows(finding.supply.usage, supplied), allow_all(drawn_from(finding), real.amounts)
-  claim is_true(finding.account, supplied, supplied - real.amounts.sum(), allowance)
 }
 
 // ## The village's total

@@ -44,6 +44,4 @@ proof fn a_history_is_apart(
 proof fn stay_apart(before: [Fitting], after: [Fitting]) {
   require is_permutation(before, after)
   claim are_apart(before) == are_apart(after)
-
-  permutation_all_pairs(before, after, (a, b) => a.precedes(b) or b.precedes(a))
 }

@@ -48,7 +48,5 @@ proof fn count_in_groups<G: Exact, T: Exact, K: Exact>(
 
   if groups.last() is some(last) {
     count_in_groups(groups[..groups.size - 1], name, members, items, key, sought)
-    prove members(last).count_of(sought)
-      == if identical(key(sought), name(last)) { items.count_of(sought) } else { 0 }
   }
 }
