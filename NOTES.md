@@ -11,19 +11,15 @@
 5. No report is made from part of the data. If a page of readings is lost, or a meter has no place in the wiring tree, or a reading shows use outside its meter's fittings, the command says so and stops.
 6. No section is listed as worth inspecting without naming each meter subtracted from it whose dial didn't move.
 7. Only the wiring's dates make a household count as disconnected. Missing readings never do, and one fitting's readings never narrow another's range.
-8. Wiring with no fittings gives the same report as if each meter had one fitting for all time.
+8. Wiring with no fittings gives the report that it did before there were fittings, in which each meter is there for all time.
 
 ## Other rules
 - The servers' routes and fields are those in README.md, and the allowance is 10% unless the user gives another.
 - A `kwh` that's exactly 0.000001 from a whole watt-hour still counts as that watt-hour, and the limits on a dial apply to the result. So -0.000001 is 0, and 999999999.9999999 is refused. Every digit that's sent counts toward the distance, and a number in quotes is read in the same way.
-- A reading belongs to the fitting whose time includes it, ends included, and is ignored where two fittings meet. One outside every fitting stops the run, unless it equals the `last_kwh` just before it or the `first_kwh` just after.
-- Each fitting gets a range from its own readings, over the part of the period that it covers, and a meter's range is their sum. A node whose fittings don't cover the whole period has no upper limit.
-- In each section, a household is one meter, made of its fittings there that cover more than an instant of the period.
-- A meter with no upper limit takes the problem of its earliest such fitting. One with an upper limit didn't move if any one fitting's range is exactly 0.
-- Fittings that overlap, are out of order, are dated in the future, have a dial with no time, or are at a node that can't have them, are refused whatever the period.
 - A time in a fitting is in the future on the same terms as a reading's, so `2083-03-32T00:00:00+05:45` exits with 3, and not with 1.
 - A household's own `node` has to be listed, even if each of its fittings names another.
 - Every reading that's sent is checked against its meter's fittings, however far it is from the period. Blanks, estimates and readings dated in the future aren't.
+- If some meters aren't listed and others were read outside their fittings, one message names them all.
 - Each reading is taken as exact, so the allowance has to cover the meters' own error.
 - A household, a branch meter or the plant whose dial didn't move has a row among the meters, whatever its section's verdict.
 - Directly under the table "Worth inspecting", and in its order, each section that subtracts such a meter has one line that names them. Branch meters come first, in the order of "Runs to", and then households, in the order of the list of meters.
