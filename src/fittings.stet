@@ -48,7 +48,8 @@ pub spec fn are_in_turn(fittings: [Fitting]) -> Bool {
   }
 }
 
-// Whether the end has the time and the dial that were listed for it.
+// Whether the end has the time and the dial that were listed for it. Only claims use this and
+// `is_past`, which aren't spec functions because `time.parse` can't take a proof's text.
 fn is_end_as_listed(end: End?, at: Text?, kwh: RawJson?) -> Bool {
   text = at else return end is none and notation.is_blank(kwh)
   end is some(known) and time.parse(text) == known.at and match known.count {

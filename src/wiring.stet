@@ -240,10 +240,8 @@ fn fit_households(listed: [ListedHousehold], positions: Map<Text, Size>, now: Mo
       fail Mistake.household_fittings(entry.id, fault)
     }
 
-    if entry.fittings
-          .filter_map(fitting => fitting.node)
-          .first_where(node => not positions.has(node))
-        is some(node) {
+    named = entry.fittings.filter_map(fitting => fitting.node)
+    if named.first_where(node => not positions.has(node)) is some(node) {
       fail Mistake.unknown_node(entry.id, node)
     }
 
