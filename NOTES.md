@@ -1,17 +1,20 @@
 # Notes
 
 ## Open questions
-- **Should a branch meter divide its section in a period when it wasn't there at all?** As the ticket has it, it does, with `no meter for part of the period`. So once a new branch meter is in the wiring, neither of the sections beside it can be flagged for any earlier period, and the same goes for later periods once one is taken out for good. Treating it as a pole for such a period would judge the two as one.
+- **Should a section with a skipped household ever be flagged?** The household could have used any amount (rule 2), so today it can't be, and the village's loss is only "at most". Skipping a stuck household's meter stops a false alarm, but hides any real loss beside it. Flagging one would take a limit on what a household can draw, which no server gives.
 
 ## Rules that must always hold
 1. A section is flagged only when its smallest possible loss exceeds the allowance, and then it always is. Nobody is sent to inspect a loss that the gaps between readings could explain.
-2. An unread meter is never treated as using nothing. A number that billing carries forward without marking it as an estimate counts as a reading.
-3. What a household used is subtracted exactly once, from the section that it was in at the time, which is that of its nearest upstream meter. Each branch meter is subtracted exactly once too.
+2. An unread meter is never treated as using nothing, and nor is a skipped household. A number that billing carries forward without marking it as an estimate counts as a reading.
+3. What a household used is subtracted exactly once, from the section that it was in at the time, which is that of its nearest upstream meter that isn't left out. Each branch meter that isn't left out is subtracted exactly once too. One is left out if it's skipped, or has no fitting that counts in the period. The plant's never is.
 4. What a meter really counted in the period lies in the range given for it, and so does what a section really lost.
-5. No report is made from part of the data. If a page of readings is lost, or a meter has no place in the wiring tree, or a reading shows use outside its meter's fittings, the command says so and stops.
+5. No report is made from part of the data. If a page of readings is lost, or a meter has no place in the wiring tree, or a reading shows use outside its meter's fittings, the command says so and stops, even if that meter is skipped.
 6. No section is listed as worth inspecting without naming each meter subtracted from it whose dial didn't move.
 7. Only the wiring's dates make a household count as disconnected. Missing readings never do, and one fitting's readings never narrow another's range.
-8. Wiring with no fittings gives the report that it did before there were fittings, in which each meter is there for all time.
+8. With nothing skipped, wiring with no fittings gives the report that it did before there were fittings, in which each meter is there for all time.
+9. Leaving out a branch meter never changes the village's totals.
+10. Every meter that an option skips is named in the report, and its readings and dials have no say in any range.
+11. With nothing skipped, and every branch meter there for some of the period, the report is what it was before meters could be left out.
 
 ## Other rules
 - The servers' routes and fields are those in README.md, and the allowance is 10% unless the user gives another.
@@ -20,13 +23,15 @@
 - A household's own `node` has to be listed, even if each of its fittings names another.
 - Every reading that's sent is checked against its meter's fittings, however far it is from the period. Blanks, estimates and readings dated in the future aren't.
 - If some meters aren't listed and others were read outside their fittings, one message names them all.
+- The ids to skip are checked once the servers have answered and the wiring is known to be right, and before the readings are checked against it. So skipping a household that's billed but isn't in the wiring exits with 2, and not with 3. One message names every wrong id.
+- A skipped household is counted only in the sections where it has a fitting that counts. With none, it's just named in the "Skipped" line.
 - Each reading is taken as exact, so the allowance has to cover the meters' own error.
-- A household, a branch meter or the plant whose dial didn't move has a row among the meters, whatever its section's verdict.
+- A household, a branch meter or the plant whose dial didn't move has a row among the meters, whatever its section's verdict, unless it's skipped.
 - Directly under the table "Worth inspecting", and in its order, each section that subtracts such a meter has one line that names them. Branch meters come first, in the order of "Runs to", and then households, in the order of the list of meters.
 - The sections on the two sides of an unread branch meter are judged apart, even if they're certain to have lost too much between them. Only the village's total shows that.
 - A section is flagged by the usual rule even if the one below it drew more than it was supplied.
 - A fitting whose readings go backward, or differ at the same moment, could have used any amount. Only the readings in its part of the period, which includes the two ends, and the nearest beyond each end are looked at, so an older replacement does no harm even if it isn't in the wiring.
-- A reading that's dated in the future is ignored, with a warning, since it's probably a Bikram Sambat date. That includes a day that no Gregorian month has, in a future year.
+- A reading that's dated in the future is ignored, with a warning, since it's probably a Bikram Sambat date. That includes a day that no Gregorian month has, in a future year. A skipped meter gets the warning too.
 - A share is taken of what the section was supplied, which includes what it passed on to the next branches. The smallest loss is judged by the smallest supply, and the largest by the largest. The allowance that's shown is that of the largest supply under "Within the allowance", and of the smallest elsewhere.
 - A section whose largest possible loss is below zero is listed under "More drawn than supplied". If only its smallest is, the loss is shown as "at most".
 - In each list, the section with the largest certain loss comes first, and the rest follow the tree.
