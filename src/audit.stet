@@ -93,7 +93,7 @@ pub fn audit(records: Records, period: Period, allowance: Allowance) -> Audit {
   if not strays.unlisted.is_empty() or not strays.unfitted.is_empty() { fail strays }
 
   stints = household_stints(records, period)
-  divided = sections.divide(tree, stints)
+  divided = sections.divide(tree.without_meters(left_out(tree, period)), stints)
   prove every section in divided {
     are_read_from(section.stints, tree.household_fittings, records.households, period)
   } by {
@@ -146,6 +146,13 @@ fn read_outside(histories: Histories, readings: Readings) -> List<Text> {
   readings.keys().filter(id => {
     histories.get(id) is some(history) and not meters.explains(history, readings[id])
   })
+}
+
+// The branch meters whose nodes count as unmetered.
+fn left_out(tree: Tree, period: Period) -> Set<Text> {
+  histories = tree.node_fittings
+  branches = histories.keys().filter(id => id != tree.nodes[0].id)
+  Set.of(branches.filter(id => meters.is_absent(histories[id], period)))
 }
 
 fn examine(section: Section, records: Records, period: Period, allowance: Allowance) -> Finding {

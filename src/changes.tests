@@ -58,6 +58,13 @@ fn section_of(node: Node) -> Int {
   if node == :x { 0 } else { Int(node) }
 }
 
+fn Village.is_left_out(self, meter: Int) -> Bool { meter > 0 and not @spans(meter).any(counts) }
+
+// The section that a node's meter supplies, or else the one that it has joined.
+fn Village.joined(self, meter: Int) -> Int {
+  if @is_left_out(meter) { 0 } else { meter }
+}
+
 fn Village.household_spans(self) -> List<Span> { [3, 4, 5].flat_map(meter => @spans(meter)) }
 
 // ## What really happened
@@ -84,7 +91,8 @@ fn Village.dial(self, span: Span, date: Int) -> Int {
 
 pub fn Village.leaked(self, section: Str) -> Int {
   meter = ids.find_where(id => id == section) else panic("that's no section")
-  [2, 3, 4].sum(month => @amount(meter, month))
+  parts = [0, 1, 2].filter(part => @joined(part) == meter)
+  parts.sum(part => [2, 3, 4].sum(month => @amount(part, month)))
 }
 
 // ## What the servers send
@@ -212,7 +220,7 @@ fn Village.node_use(self, meter: Int) -> Use {
 
 fn Village.households_in(self, section: Int) -> List<(Text, Use)> {
   [3, 4, 5].filter_map(meter => {
-    spans = @spans(meter).filter(span => counts(span) and section_of(span.node) == section)
+    spans = @spans(meter).filter(span => counts(span) and @joined(section_of(span.node)) == section)
     if spans.is_empty() { none } else { ("household {ids[meter]}", @use_of(spans)) }
   })
 }
@@ -228,8 +236,9 @@ fn lost(supply: Use, drawn: Use) -> Range {
 pub fn Village.report(self) -> printed.Report {
   var report = printed.Report {}
   for meter in 0..node_count {
+    if @is_left_out(meter) { continue }
     (id, supply, homes) = (ids[meter], @node_use(meter), @households_in(meter))
-    below: List<Int> = if meter == 0 { [1, 2] } else { [] }
+    below = [1, 2].filter(branch => meter == 0 and not @is_left_out(branch))
     drawn = below.map(branch => (ids[branch], @node_use(branch))) + homes
     loss = lost(supply, added(drawn.map(((_, use)) => use)))
     (verdict, allowed) = match (loss.least, loss.most, supply.most) {

@@ -342,11 +342,13 @@ fn at_both_ends(meter: Str, first: Str, last: Str) -> List<Text> {
   [entry(meter, day_start, first), entry(meter, day_end, last)]
 }
 
-// The plant is p. Each branch meter and pole is directly under it, and each household is given with
-// its node. `fittings` has the members of each fitting, with the id of its node or household.
+// The plant is p. Each branch meter and pole is directly under it, unless it's in `parents`, and
+// each household is given with its node. `fittings` has the members of each fitting, with the id of
+// its node or household.
 data Day {
   branches: List<Text> = [],
   poles: List<Text> = [],
+  parents: Map<Text, Text> = Map(),
   fittings: List<(Text, Text)> = [],
   households: List<(Text, Text)> = [("h", "p")],
   powerhouse: List<Text> = at_both_ends("p", "0", "100"),
@@ -364,7 +366,8 @@ fn Day.run(self, options: Str = "") -> CommandResult {
   Peers.wiring = json.encode(Listing {
     nodes: [ListedNode { id: "p", metered: true, fittings: @fittings_of("p") }]
       + (@branches + @poles).map(id => {
-        ListedNode { id, parent: "p", metered: @branches.has(id), fittings: @fittings_of(id) }
+        parent = @parents.get(id) else "p"
+        ListedNode { id, parent, metered: @branches.has(id), fittings: @fittings_of(id) }
       }),
     households: @households.map(((id, node)) => ListedHousehold {
       id,
@@ -815,6 +818,84 @@ test "only the wiring's dates disconnect a household that billing has no reading
     expect joined.rows() == unclear + ["p | household h | unknown | no reading at or after the end"]
     expect Day { fittings: [], billing: [] }.rows()
       == unclear + ["p | household h | unknown | no readings"]
+  })
+}
+
+// ## Meters that are left out
+
+// p feeds b, which is stuck, and b feeds c.
+fn stuck_branch() -> Day {
+  Day {
+    branches: ["b", "c"],
+    parents: Map.of_pairs([("c", "b")]),
+    households: [("g", "p"), ("h", "b"), ("k", "c")],
+    powerhouse: at_both_ends("p", "0", "100")
+      + at_both_ends("b", "7", "7")
+      + at_both_ends("c", "0", "20"),
+    billing: at_both_ends("g", "0", "30")
+      + at_both_ends("h", "0", "45")
+      + at_both_ends("k", "0", "19"),
+  }
+}
+
+fn Day.without_readings(self, meter: Str) -> Day {
+  Day {
+    ..self,
+    powerhouse: @powerhouse.filter(sent => not sent.contains("\"{meter}\"")),
+    billing: @billing.filter(sent => not sent.contains("\"{meter}\"")),
+  }
+}
+
+fn Day.with_billed(self, household: Str, first: Str, last: Str) -> Day {
+  Day {
+    ..self,
+    billing: @without_readings(household).billing + at_both_ends(household, first, last),
+  }
+}
+
+fn dead_branch() -> Day {
+  stuck_branch().without_readings("b").with_billed("h", "0", "25")
+}
+
+test "a branch meter that wasn't there in the period is left out, unasked" {
+  fitting = each(from(midnight_of("2025-02-01")), from(day_end), until(day_start))
+  day = Day { ..dead_branch(), fittings: [("b", fitting)] }
+  with_servers(() => {
+    expect day.rows()
+      == ["Worth inspecting", "p | 25 | 10 | 2 | c", "Within the allowance", "c | 1 | 2 | 1"]
+    expect not day.run().stdout.contains("Skipped")
+  })
+}
+
+test "a branch meter that was there for part of the period still divides its section" {
+  day = Day { ..dead_branch(), fittings: [("b", from(noon))] }
+  with_servers(() => {
+    expect day.rows() == [
+      "Can't tell",
+      "p | at most 70 | 10 | 1 | b",
+      "b | unknown | 0 | 1 | c",
+      "Within the allowance",
+      "c | 1 | 2 | 1",
+      "Meters to read or check",
+      "b | its own meter | unknown | no meter for part of the period",
+    ]
+  })
+}
+
+test "the plant's meter isn't left out, even if it wasn't there" {
+  day = Day {
+    fittings: [("p", from(day_end))],
+    powerhouse: [],
+    billing: at_both_ends("h", "0", "9"),
+  }
+
+  with_servers(() => {
+    expect day.rows() == [
+      "Can't tell",
+      "p | unknown | 0 | 1",
+      "Meters to read or check",
+      "p | its own meter | unknown | no meter for part of the period",
+    ]
   })
 }
 

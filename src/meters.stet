@@ -136,6 +136,12 @@ pub spec fn counting(fittings: [Fitting], period: Period) -> [Fitting] {
   fittings.filter(fitting => part_covered(fitting, period) is not none)
 }
 
+pub fn is_absent(history: History, period: Period) -> Bool {
+  claim result == counting(history.fittings, period).is_empty()
+
+  history.fittings.all(fitting => part_covered(fitting, period) is none)
+}
+
 // A fitting of the meter `id`, with its range over the part of the period that it covers.
 pub data Stint { id: Text, fitting: Fitting, usage: Usage }
 

@@ -34,6 +34,16 @@ pub type Tree {
   claim every id, at in @positions { at < @nodes.size and @nodes[at].id == id }
   claim every node in @nodes { @positions.has(node.id) }
 
+// The same wiring, but with no meter at these nodes.
+pub fn Tree.without_meters(self, ids: Set<Text>) -> Tree {
+  require not ids.has(@nodes[0].id)
+
+  nodes = @nodes.map(node => Node { ..node, is_metered: node.is_metered and not ids.has(node.id) })
+  var node_fittings = @node_fittings
+  node_fittings.retain((id, _) => not ids.has(id))
+  Tree { ..self, nodes, node_fittings }
+}
+
 pub type Mistake =
   | no_plant
   | two_plants(Text, Text)
