@@ -9,6 +9,7 @@ import ./meters {
 }
 import ./proofs/groups { groups_hold_all }
 import ./sections { Section, branches_under, listed_meter, metered_ids }
+import ./skips { Skipped }
 import ./usage { Period, Reading, Usage, agree, allows, could_count, near }
 import ./wiring { Histories, Listing, Tree, is_tree_of }
 
@@ -25,7 +26,7 @@ pub data Finding { supply: Meter, branches: List<Meter>, households: List<Meter>
 // The plant against all of the households, which doesn't depend on any branch meter.
 pub data Village { generated: Usage, least_used: Int, most_used: Int?, loss: Loss }
 
-pub data Audit { village: Village, findings: List<Finding> }
+pub data Audit { village: Village, findings: List<Finding>, skipped: Skipped }
 
 pub data MeterIds { branches: List<Text>, households: List<Text> }
 
@@ -35,7 +36,7 @@ pub fn MeterIds.is_empty(self) -> Bool { @branches.is_empty() and @households.is
 // used would look like a loss.
 pub data Strays { unlisted: MeterIds, unfitted: MeterIds }
 
-pub fn audit(records: Records, period: Period, allowance: Allowance) -> Audit {
+pub fn audit(records: Records, period: Period, allowance: Allowance, skipped: Skipped) -> Audit {
   // **No report from part of the data,** and no other reason to refuse one.
   claim succeeds == has_no_strays(records)
 
@@ -79,6 +80,9 @@ pub fn audit(records: Records, period: Period, allowance: Allowance) -> Audit {
   }
 
   tree = records.tree
+  skipped.check(tree)
+
+  // A skipped meter's readings are checked too.
   strays = Strays {
     unlisted: MeterIds {
       branches: missing_from(tree.node_fittings, records.branches),
@@ -93,7 +97,7 @@ pub fn audit(records: Records, period: Period, allowance: Allowance) -> Audit {
   if not strays.unlisted.is_empty() or not strays.unfitted.is_empty() { fail strays }
 
   stints = household_stints(records, period)
-  divided = sections.divide(tree.without_meters(left_out(tree, period)), stints)
+  divided = sections.divide(tree.without_meters(left_out(tree, period, skipped)), stints)
   prove every section in divided {
     are_read_from(section.stints, tree.household_fittings, records.households, period)
   } by {
@@ -112,7 +116,7 @@ pub fn audit(records: Records, period: Period, allowance: Allowance) -> Audit {
     finding_is_sound(finding, records, period, allowance)
   }
 
-  found = Audit { village: add_up(findings), findings }
+  found = Audit { village: add_up(findings), findings, skipped }
   proof total_is_sound(found, records, period)
   found
 }
@@ -149,10 +153,10 @@ fn read_outside(histories: Histories, readings: Readings) -> List<Text> {
 }
 
 // The branch meters whose nodes count as unmetered.
-fn left_out(tree: Tree, period: Period) -> Set<Text> {
+fn left_out(tree: Tree, period: Period, skipped: Skipped) -> Set<Text> {
   histories = tree.node_fittings
   branches = histories.keys().filter(id => id != tree.nodes[0].id)
-  Set.of(branches.filter(id => meters.is_absent(histories[id], period)))
+  Set.of(branches.filter(id => skipped.branches.has(id) or meters.is_absent(histories[id], period)))
 }
 
 fn examine(section: Section, records: Records, period: Period, allowance: Allowance) -> Finding {

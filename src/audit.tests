@@ -29,11 +29,12 @@ fn small_village() -> Records {
 }
 
 fn verdicts(records: Records) -> List<losses.Verdict> {
-  audit(records, days_1_to_3(), :share(10)).findings.map(finding => finding.account.verdict)
+  audit(records, days_1_to_3(), :share(10), Skipped {}).findings
+    .map(finding => finding.account.verdict)
 }
 
 test "a loss is found in its own section, and not in the one above" {
-  found = audit(small_village(), days_1_to_3(), :share(10))
+  found = audit(small_village(), days_1_to_3(), :share(10), Skipped {})
   expect found.findings.map(finding => finding.account.loss.least else -1) == [10, 400]
   expect found.village.loss == Loss { least: 410, most: 410 }
   expect verdicts(small_village()) == [:within_allowance, :inspect]
@@ -49,7 +50,8 @@ test "an unread branch meter leaves both its sides unclear, but not the village'
   var records = small_village()
   _ = records.branches.swap_remove("1")
   expect verdicts(records) == [:unclear, :unclear]
-  expect audit(records, days_1_to_3(), :share(10)).village.loss == Loss { least: 410, most: 410 }
+  expect audit(records, days_1_to_3(), :share(10), Skipped {}).village.loss
+    == Loss { least: 410, most: 410 }
 }
 
 test "a meter with no place in the tree stops the audit" {
@@ -94,7 +96,7 @@ test "each section's range holds what really leaked there" (
   is_always_read: Bool,
 ) {
   parts = villages.assemble(plant, others, is_always_read)
-  found = audit(records_of(parts), days_1_to_3(), :share(10))
+  found = audit(records_of(parts), days_1_to_3(), :share(10), Skipped {})
   expect found.findings.size == parts.count(part => part.kind == :branch)
 
   var total = 0

@@ -1,4 +1,5 @@
 // village-power --from WHEN --to WHEN [--allowance AMOUNT] [--meters]
+//               [--skip-branch ID]...
 //
 // Lists the line sections that lost more power than the gaps between meter readings can explain.
 import cli
@@ -12,6 +13,7 @@ import ./audit { MeterIds, Readings, Records, Strays }
 import ./losses { Allowance }
 import ./report
 import ./servers { Server }
+import ./skips { Skipped, WrongSkips }
 import ./usage { Period }
 import ./wiring
 
@@ -23,10 +25,14 @@ data Options {
   to: Text,  // the period's end, written in the same way
   allowance: Text = "10%",  // what a section may lose: a share of its supply, or such as 50kWh
   meters: Bool,  // list every meter's range
+  skip_branch: List<Text>,  // leave out a branch meter, and join its section to the one above
 }
 
 Options is cli.Cli {
-  from as "--from WHEN", to as "--to WHEN", allowance as "--allowance AMOUNT"
+  from as "--from WHEN",
+  to as "--to WHEN",
+  allowance as "--allowance AMOUNT",
+  skip_branch as "--skip-branch ID"
 }
 
 // The ways that a run can fail. Each one holds the message for the user.
@@ -105,14 +111,21 @@ fn describe_meters(problem: Str, ids: MeterIds) -> Text? {
   "{problem}: {names.join(", ")}"
 }
 
-fn run(period: Period, allowance: Allowance, lists_all_meters: Bool, now: Moment) {
+fn run(
+  period: Period,
+  allowance: Allowance,
+  skipped: Skipped,
+  lists_all_meters: Bool,
+  now: Moment,
+) {
   // **No report from part of the data.**
   claim before report.write(_, _, _, _) { fetch_records returned _ and audit.audit returned _ }
 
-  // What's printed is the report of those same records, for the period and the allowance asked for.
-  claim before audit.audit(audited, dates, allowed) {
+  // What's printed is the report of those same records, with the options that were asked for.
+  claim before audit.audit(audited, dates, allowed, omitted) {
     dates == period
       and allowed == allowance
+      and identical(omitted, skipped)
       and last fetch_records(period, now) returned fetched
       and identical(fetched, audited)
   }
@@ -129,8 +142,11 @@ fn run(period: Period, allowance: Allowance, lists_all_meters: Bool, now: Moment
   }
 
   records = fetch_records(period, now)
-  found = audit.audit(records, period, allowance) catch strays {
-    fail Failure.bad_wiring(describe_strays(strays))
+  found = audit.audit(records, period, allowance, skipped) catch e {
+    match e {
+      WrongSkips(wrong) => fail Failure.bad_setting(wrong.message())
+      Strays(strays) => fail Failure.bad_wiring(describe_strays(strays))
+    }
   }
 
   Console.print(report.write(found, period, allowance, lists_all_meters).trim_suffix("\n"))
@@ -149,9 +165,11 @@ fn main() -> u8 {
     return cli.report(cli.invalid(name, problem.message))
   }
 
+  skipped = Skipped { branches: Set.of(options.skip_branch) }
+
   // The client would otherwise log each failed attempt, on top of the message here.
   with Http = client.new_pool(quiet: true) {
-    run(period, allowance, options.meters, now) catch failure {
+    run(period, allowance, skipped, options.meters, now) catch failure {
       return match failure {
         :cannot_fetch(message) => io.report(1, message_line(message))
         :bad_setting(message) => io.report(2, message_line(message))

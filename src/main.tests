@@ -578,8 +578,8 @@ fn from(at: Str, first: Str = "null") -> Text { "\"from\": \"{at}\", \"first_kwh
 
 fn until(at: Str, last: Str = "null") -> Text { "\"until\": \"{at}\", \"last_kwh\": {last}" }
 
-fn Day.expect_refusal(self, exit_code: Int, message: Str) {
-  run = @run()
+fn Day.expect_refusal(self, exit_code: Int, message: Str, options: Str = "") {
+  run = @run(options)
   expect run.exit_code == exit_code and run.stdout == ""
   expect run.stderr.contains(message) and run.stderr.lines().size == 1
 }
@@ -896,6 +896,94 @@ test "the plant's meter isn't left out, even if it wasn't there" {
       "Meters to read or check",
       "p | its own meter | unknown | no meter for part of the period",
     ]
+  })
+}
+
+test "skipping a stuck branch meter joins its section to the one above" {
+  totals = """
+    Generated           100
+    Used by households  94
+    Lost                6
+
+    """
+  with_servers(() => {
+    expect stuck_branch().rows()[..2] == ["Worth inspecting", "p | 70 | 10 | 1 | b"]
+    expect stuck_branch().run().stdout.contains("Amounts are in kWh.\n\n{totals}")
+    expect stuck_branch().run("--skip-branch b").stdout == """
+      From 2025-01-01T00:00:00+05:45 to 2025-01-02T00:00:00+05:45
+      The allowance is 10% of what a section was supplied. Amounts are in kWh.
+      Skipped: b
+
+      {totals}
+      No section is certain to have lost more than the allowance.
+
+      Within the allowance
+        Section  Lost  Allowance  Households  Runs to
+        p        5     10         2           c
+        c        1     2          1           the end of the line
+
+      """
+  })
+}
+
+test "skipping a dead branch meter shows the loss that it hid" {
+  with_servers(() => {
+    expect dead_branch().rows()[..3]
+      == ["Can't tell", "p | at most 70 | 10 | 1 | b", "b | unknown | 0 | 1 | c"]
+    expect dead_branch().rows("--skip-branch b")
+      == ["Worth inspecting", "p | 25 | 10 | 2 | c", "Within the allowance", "c | 1 | 2 | 1"]
+    expect dead_branch().with_billed("h", "5", "5").rows("--skip-branch b")[..3] == [
+      "Worth inspecting",
+      "p | 50 | 10 | 2 | c",
+      "Before walking p, check these dials, which didn't move: household h",
+    ]
+  })
+}
+
+test "two branch meters in a row can be skipped, and each is named once" {
+  options = "--skip-branch c --skip-branch b --skip-branch c --meters"
+  with_servers(() => {
+    expect stuck_branch().run(options).stdout.lines()[2] == "Skipped: c, b"
+    expect stuck_branch().rows(options) == [
+      "Within the allowance",
+      "p | 6 | 10 | 3",
+      "All meters",
+      "p | its own meter | 100",
+      "p | household g | 30",
+      "p | household h | 45",
+      "p | household k | 19",
+    ]
+  })
+}
+
+test "a branch meter that wasn't there is named if an option skips it" {
+  day = Day { ..dead_branch(), fittings: [("b", from(day_after))] }
+  with_servers(() => {
+    expect day.run("--skip-branch b").stdout.lines()[2] == "Skipped: b"
+    expect day.rows("--skip-branch b") == day.rows()
+  })
+}
+
+test "an id that isn't a meter of that kind, or is the plant's, exits with 2" {
+  (options, message) = each(
+    ("--skip-branch p", "can't skip p, which is the plant's meter"),
+    ("--skip-branch h", "can't skip h, which isn't a branch meter"),
+    ("--skip-branch b --skip-branch pole", "can't skip pole, which isn't a branch meter"),
+  )
+  day = Day { ..stuck_branch(), poles: ["pole"] }
+  with_servers(() => day.expect_refusal(2, message, options))
+}
+
+test "a skipped branch meter's fittings and readings are still checked" {
+  day = stuck_branch()
+  overlapping = Day { ..day, fittings: [("b", until(noon)), ("b", from(hour(11)))] }
+  read_outside = Day { ..day, fittings: [("b", from(day_after))] }
+  unreadable = Day { ..day, powerhouse: day.powerhouse + [entry("b", noon, "-1")] }
+  with_servers(() => {
+    overlapping.expect_refusal(3, "node b, two of them overlap", "--skip-branch b")
+    read_outside.expect_refusal(3, "outside their fittings: branch meter b", "--skip-branch b")
+    read_outside.expect_refusal(3, "outside their fittings: branch meter b")
+    unreadable.expect_refusal(1, "the reading of b dated", "--skip-branch b")
   })
 }
 

@@ -5,6 +5,7 @@ import unicode
 import ./audit { Audit, Finding, Village }
 import ./losses { Allowance, Loss, Verdict }
 import ./meters { Meter }
+import ./skips { Skipped }
 import ./usage { Gap, Kwh, Period, Usage }
 
 // Nepal is 5:45 ahead of UTC all year.
@@ -12,7 +13,10 @@ pub const nepal_offset: time.Offset = 345
 
 // Unless `lists_all_meters` is set, it lists only the meters that need attention.
 pub fn write(found: Audit, period: Period, allowance: Allowance, lists_all_meters: Bool) -> Text {
-  var blocks: List<Text> = [heading(period, allowance), totals(found.village)]
+  var blocks: List<Text> = [
+    heading(period, allowance) + skipped_line(found.skipped),
+    totals(found.village),
+  ]
   if not found.findings.any(finding => finding.account.verdict == :inspect) {
     blocks.push("No section is certain to have lost more than the allowance.\n")
   }
@@ -61,6 +65,14 @@ fn heading(period: Period, allowance: Allowance) -> Text {
 
   "From {nepal_time(period.start)} to {nepal_time(period.end)}\n"
     + "The allowance is {allowed}. Amounts are in kWh.\n"
+}
+
+fn skipped_line(skipped: Skipped) -> Text {
+  names = skipped.names()
+  if names.is_empty() { return "" }
+
+  // A table makes the ids safe to print, just as in the rows.
+  unicode.format_table([["Skipped: {names.join(", ")}"]], [])
 }
 
 fn nepal_time(at: Moment) -> Text { time.Timestamp.of(at).format_with_offset(nepal_offset) }

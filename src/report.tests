@@ -18,7 +18,7 @@ fn finding(supply: Meter, household: Meter) -> Finding {
   Finding { supply, branches: [], households: [household], account }
 }
 
-fn report_of(findings: List<Finding>) -> Text {
+fn report_of(findings: List<Finding>, skipped: Skipped = Skipped {}) -> Text {
   village = Village {
     generated: Usage { least: 0, most: :unknown(:never_read) },
     least_used: 1,
@@ -27,7 +27,7 @@ fn report_of(findings: List<Finding>) -> Text {
   }
 
   period = Period { start: Moment.epoch(), end: Moment.epoch() + 24h }
-  write(Audit { village, findings }, period, :fixed(5000), false)
+  write(Audit { village, findings, skipped }, period, :fixed(5000), false)
 }
 
 test "amounts are exact" {
@@ -99,6 +99,11 @@ test "nor can a name among the dials to check" {
   expect text.lines().has(
     "  Before walking a\u{fffd}\u{fffd}, check these dials, which didn't move: household b\u{fffd}\u{fffd}"
   )
+}
+
+test "nor can a name among those that were skipped" {
+  text = report_of([], Skipped { branches: Set.of(["a\n\u{1b}"]) })
+  expect text.lines()[2..4] == ["Skipped: a\u{fffd}\u{fffd}", ""]
 }
 
 test "the dials to check follow the table's order, with branch meters first" {
@@ -225,7 +230,8 @@ test "every section is printed once, under its own verdict, with its own range" 
   }
 
   period = Period { start: Moment.epoch(), end: Moment.epoch() + 24h }
-  report = printed.parse(write(Audit { village, findings }, period, allowance, lists_all_meters))
+  audited = Audit { village, findings, skipped: Skipped {} }
+  report = printed.parse(write(audited, period, allowance, lists_all_meters))
 
   expect report.sections
     == findings.map(expected_section).sorted_by(row => (Int(row.verdict), -(row.lost.least else 0)))

@@ -1,0 +1,29 @@
+// The meters that the user knows to be faulty, and asks to leave out of one run.
+import ./wiring { Tree }
+
+// Their ids, in the order that they were first given.
+pub data Skipped { branches: Set<Text> = Set() }
+
+pub fn Skipped.names(self) -> List<Text> { @branches.keys() }
+
+pub type Mistake = plant(Text) | no_such_branch(Text)
+pub data WrongSkips { mistakes: List<Mistake> }
+
+pub fn WrongSkips.message(self) -> Text { @mistakes.map(describe).join("; ") }
+
+fn describe(mistake: Mistake) -> Text {
+  match mistake {
+    :plant(id) => "can't skip {id}, which is the plant's meter"
+    :no_such_branch(id) => "can't skip {id}, which isn't a branch meter in the wiring tree"
+  }
+}
+
+pub fn Skipped.check(self, tree: Tree) {
+  mistakes = @branches.keys().filter_map(id => branch_mistake(id, tree))
+  if not mistakes.is_empty() { fail WrongSkips { mistakes } }
+}
+
+fn branch_mistake(id: Str, tree: Tree) -> Mistake? {
+  if id == tree.nodes[0].id { return :plant(id) }
+  if tree.node_fittings.has(id) { none } else { :no_such_branch(id) }
+}
