@@ -96,7 +96,7 @@ pub fn audit(records: Records, period: Period, allowance: Allowance, skipped: Sk
 
   if not strays.unlisted.is_empty() or not strays.unfitted.is_empty() { fail strays }
 
-  stints = household_stints(records, period)
+  stints = household_stints(records, period, skipped)
   divided = sections.divide(tree.without_meters(left_out(tree, period, skipped)), stints)
   prove every section in divided {
     are_read_from(section.stints, tree.household_fittings, records.households, period)
@@ -206,12 +206,13 @@ fn node_meter(at: Size, records: Records, period: Period) -> Meter {
   meters.of_node(id, history, sent_for(id, records.branches), period)
 }
 
-fn household_stints(records: Records, period: Period) -> List<Stint> {
+fn household_stints(records: Records, period: Period, skipped: Skipped) -> List<Stint> {
   claim places(result) == connections(records.tree, period)
   claim are_read_from(result, records.tree.household_fittings, records.households, period)
 
   histories = records.tree.household_fittings
   histories.keys().flat_map(id => {
+    if skipped.households.has(id) { return meters.skipped_stints(id, histories[id], period) }
     meters.stints(id, histories[id], sent_for(id, records.households), period)
   })
 }

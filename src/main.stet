@@ -1,5 +1,5 @@
 // village-power --from WHEN --to WHEN [--allowance AMOUNT] [--meters]
-//               [--skip-branch ID]...
+//               [--skip-branch ID]... [--skip-household ID]...
 //
 // Lists the line sections that lost more power than the gaps between meter readings can explain.
 import cli
@@ -26,13 +26,15 @@ data Options {
   allowance: Text = "10%",  // what a section may lose: a share of its supply, or such as 50kWh
   meters: Bool,  // list every meter's range
   skip_branch: List<Text>,  // leave out a branch meter, and join its section to the one above
+  skip_household: List<Text>,  // ignore a household's meter, so that its use is unknown
 }
 
 Options is cli.Cli {
   from as "--from WHEN",
   to as "--to WHEN",
   allowance as "--allowance AMOUNT",
-  skip_branch as "--skip-branch ID"
+  skip_branch as "--skip-branch ID",
+  skip_household as "--skip-household ID"
 }
 
 // The ways that a run can fail. Each one holds the message for the user.
@@ -165,7 +167,10 @@ fn main() -> u8 {
     return cli.report(cli.invalid(name, problem.message))
   }
 
-  skipped = Skipped { branches: Set.of(options.skip_branch) }
+  skipped = Skipped {
+    branches: Set.of(options.skip_branch),
+    households: Set.of(options.skip_household),
+  }
 
   // The client would otherwise log each failed attempt, on top of the message here.
   with Http = client.new_pool(quiet: true) {

@@ -969,6 +969,12 @@ test "an id that isn't a meter of that kind, or is the plant's, exits with 2" {
     ("--skip-branch p", "can't skip p, which is the plant's meter"),
     ("--skip-branch h", "can't skip h, which isn't a branch meter"),
     ("--skip-branch b --skip-branch pole", "can't skip pole, which isn't a branch meter"),
+    ("--skip-household b", "can't skip b, which isn't a household"),
+    ("--skip-household x", "can't skip x, which isn't a household"),
+    (
+      "--skip-household x --skip-branch y",
+      "y, which isn't a branch meter in the wiring tree; can't skip x",
+    ),
   )
   day = Day { ..stuck_branch(), poles: ["pole"] }
   with_servers(() => day.expect_refusal(2, message, options))
@@ -984,6 +990,72 @@ test "a skipped branch meter's fittings and readings are still checked" {
     read_outside.expect_refusal(3, "outside their fittings: branch meter b", "--skip-branch b")
     read_outside.expect_refusal(3, "outside their fittings: branch meter b")
     unreadable.expect_refusal(1, "the reading of b dated", "--skip-branch b")
+  })
+}
+
+test "a skipped household is still counted, but has no row" {
+  day = stuck_branch().without_readings("g").with_billed("h", "5", "5")
+  options = "--skip-household h --skip-branch b"
+  with_servers(() => {
+    expect day.run(options).stdout.lines()[2] == "Skipped: b, household h"
+    expect day.rows(options) == [
+      "Can't tell",
+      "p | at most 80 | 10 | 2 | c",
+      "Within the allowance",
+      "c | 1 | 2 | 1",
+      "Meters to read or check",
+      "p | household g | unknown | no readings",
+    ]
+    expect not day.rows("{options} --meters").any(row => row.contains("household h"))
+  })
+}
+
+test "a skipped household could have used anything, whatever its fittings' dials say" {
+  day = Day {
+    fittings: [("h", until(noon, "500")), ("h", from(noon, "0") + ", " + until(hour(18), "30"))],
+    billing: [entry("h", day_start, "500")],
+  }
+
+  with_servers(() => {
+    expect day.rows()[..2] == ["Worth inspecting", "p | 70 | 10 | 1"]
+    expect day.rows("--skip-household h") == ["Can't tell", "p | at most 100 | 10 | 1"]
+    expect day.run("--skip-household h").stdout.contains("Used by households  unknown\n")
+  })
+}
+
+test "skipping a former member only names it, and its readings are still checked" {
+  day = joined_and_left("900")
+  with_servers(() => {
+    expect day.run("--skip-household g").stdout
+      == day.run().stdout.replace("in kWh.\n", "in kWh.\nSkipped: household g\n")
+    joined_and_left("905").expect_refusal(3, "fittings: household g", "--skip-household g")
+  })
+}
+
+test "a household that's billed but isn't in the wiring can't be skipped" {
+  day = stuck_branch().with_billed("x", "0", "1")
+  with_servers(() => day.expect_refusal(2, "can't skip x", "--skip-household x"))
+}
+
+test "a branch meter and a household with the same id are skipped apart" {
+  day = Day {
+    branches: ["b"],
+    households: [("b", "b")],
+    powerhouse: at_both_ends("p", "0", "100") + at_both_ends("b", "0", "95"),
+    billing: at_both_ends("b", "0", "60"),
+  }
+
+  with_servers(() => {
+    expect day.rows("--skip-branch b") == ["Worth inspecting", "p | 40 | 10 | 1"]
+    expect day.rows("--skip-household b")
+      == ["Can't tell", "b | at most 95 | 9.5 | 1", "Within the allowance", "p | 5 | 10 | 0 | b"]
+  })
+}
+
+test "--help gives both ways to skip a meter" {
+  with_servers(() => {
+    help = run_command("--help").stdout
+    expect help.contains("--skip-branch ID") and help.contains("--skip-household ID")
   })
 }
 

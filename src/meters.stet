@@ -209,6 +209,13 @@ pub fn stints(id: Str, history: History, readings: [Reading], period: Period) ->
   found
 }
 
+// A meter that's skipped could have counted any amount in each of its fittings.
+pub fn skipped_stints(id: Str, history: History, period: Period) -> List<Stint> {
+  history.fittings
+    .filter(fitting => part_covered(fitting, period) is not none)
+    .map(fitting => Stint { id, fitting, usage: Usage { least: 0, most: :unknown(:skipped) } })
+}
+
 fn measure_part(own: [Reading], part: Period, period: Period) -> Usage {
   // A fitting has no readings from before it began, or after it ended.
   proved require every reading in own {

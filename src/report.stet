@@ -47,7 +47,8 @@ table title(verdict: Verdict) -> Str {
   :within_allowance => "Within the allowance"
 }
 
-table problem(gap: Gap) -> Str {
+// A skipped meter has no row, since the user already knows that it's faulty.
+table problem(gap: Gap) -> Str? {
   :never_read         => "no readings"
   :not_read_before    => "no reading at or before the start"
   :not_read_after     => "no reading at or after the end"
@@ -55,6 +56,7 @@ table problem(gap: Gap) -> Str {
   :contradictory      => "readings go backward or disagree"
   :not_read_at_change => "not read when fitted or removed"
   :meter_out          => "no meter for part of the period"
+  :skipped            => none
 }
 
 fn heading(period: Period, allowance: Allowance) -> Text {
@@ -152,7 +154,9 @@ fn meter_rows(finding: Finding, lists_all_meters: Bool) -> List<List<Text>> {
     name = if at == 0 { "its own meter" } else { "household {meter.id}" }
     used = usage_range(meter.usage)
     match meter.usage.most {
-      :unknown(gap) => rows.push([finding.supply.id, name, used, problem(gap)])
+      :unknown(gap) => if problem(gap) is some(words) {
+        rows.push([finding.supply.id, name, used, words])
+      }
       :at_most(_) if meter.is_still() =>
         rows.push([finding.supply.id, name, used, "dial didn't move"])
       :at_most(_) => if lists_all_meters { rows.push([finding.supply.id, name, used]) }

@@ -181,7 +181,7 @@ fn expected_use(used: Usage) -> Range {
   printed.used(used.least, if used.most is :at_most(most) { most } else { none })
 }
 
-fn expected_meter(section: Str, name: Str, used: Usage) -> MeterRow {
+fn expected_meter(section: Str, name: Str, used: Usage) -> MeterRow? {
   words: Text? = match used.most {
     :at_most(0) => "dial didn't move"
     :at_most(_) => none
@@ -192,6 +192,7 @@ fn expected_meter(section: Str, name: Str, used: Usage) -> MeterRow {
     :unknown(:contradictory) => "readings go backward or disagree"
     :unknown(:not_read_at_change) => "not read when fitted or removed"
     :unknown(:meter_out) => "no meter for part of the period"
+    :unknown(:skipped) => return none
   }
 
   MeterRow { section, name, used: expected_use(used), problem: words }
@@ -199,8 +200,9 @@ fn expected_meter(section: Str, name: Str, used: Usage) -> MeterRow {
 
 fn expected_meters(found: Finding) -> List<MeterRow> {
   id = found.supply.id
-  [expected_meter(id, "its own meter", found.supply.usage)]
+  rows = [expected_meter(id, "its own meter", found.supply.usage)]
     + found.households.map(home => expected_meter(id, "household {home.id}", home.usage))
+  rows.filter_map(row => row)
 }
 
 fn expected_warning(found: Finding) -> Warning? {

@@ -2,11 +2,13 @@
 import ./wiring { Tree }
 
 // Their ids, in the order that they were first given.
-pub data Skipped { branches: Set<Text> = Set() }
+pub data Skipped { branches: Set<Text> = Set(), households: Set<Text> = Set() }
 
-pub fn Skipped.names(self) -> List<Text> { @branches.keys() }
+pub fn Skipped.names(self) -> List<Text> {
+  @branches.keys() + @households.keys().map(id => "household {id}")
+}
 
-pub type Mistake = plant(Text) | no_such_branch(Text)
+pub type Mistake = plant(Text) | no_such_branch(Text) | no_such_household(Text)
 pub data WrongSkips { mistakes: List<Mistake> }
 
 pub fn WrongSkips.message(self) -> Text { @mistakes.map(describe).join("; ") }
@@ -15,11 +17,14 @@ fn describe(mistake: Mistake) -> Text {
   match mistake {
     :plant(id) => "can't skip {id}, which is the plant's meter"
     :no_such_branch(id) => "can't skip {id}, which isn't a branch meter in the wiring tree"
+    :no_such_household(id) => "can't skip {id}, which isn't a household in the wiring tree"
   }
 }
 
 pub fn Skipped.check(self, tree: Tree) {
+  unlisted = @households.keys().filter(id => not tree.household_fittings.has(id))
   mistakes = @branches.keys().filter_map(id => branch_mistake(id, tree))
+    + unlisted.map(id => Mistake.no_such_household(id))
   if not mistakes.is_empty() { fail WrongSkips { mistakes } }
 }
 

@@ -23,6 +23,7 @@ pub type Gap =
   | contradictory
   | not_read_at_change
   | meter_out
+  | skipped
 
 // There's no number to take for a missing upper limit, so it can't be mistaken for zero.
 pub type Limit = at_most(Energy) | unknown(Gap)
