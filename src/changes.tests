@@ -27,7 +27,9 @@ type Node = p | b | c | x
 
 // The bits of the last two say at which dates a reading is skipped, and a dial isn't noted.
 data Life { months: [Month; 7], skipped: u8, unnoted: u8 }
-pub data Village { lives: [Life; 6], is_always_read: Bool }
+
+// The bits of `faulty` say which meters the user skips, apart from the plant's.
+pub data Village { lives: [Life; 6], is_always_read: Bool, faulty: u8 }
 
 // A fitting, from one date until another. The first and last dates stand for open ends.
 data Span { meter: Int, from: Int, until: Int, node: Node }
@@ -58,7 +60,18 @@ fn section_of(node: Node) -> Int {
   if node == :x { 0 } else { Int(node) }
 }
 
-fn Village.is_left_out(self, meter: Int) -> Bool { meter > 0 and not @spans(meter).any(counts) }
+fn Village.is_faulty(self, meter: Int) -> Bool { meter > 0 and has_bit(@faulty, meter) }
+
+pub fn Village.skip_options(self) -> Text {
+  [5, 2, 4, 1, 3, 2]
+    .filter(meter => @is_faulty(meter))
+    .map(meter => "--skip-{if meter < node_count { "branch" } else { "household" }} {ids[meter]}")
+    .join(" ")
+}
+
+fn Village.is_left_out(self, meter: Int) -> Bool {
+  @is_faulty(meter) or (meter > 0 and not @spans(meter).any(counts))
+}
 
 // The section that a node's meter supplies, or else the one that it has joined.
 fn Village.joined(self, meter: Int) -> Int {
@@ -167,6 +180,7 @@ fn Village.is_known(self, span: Span, date: Int) -> Bool {
 
 // Tries every pair of the fitting's readings.
 fn Village.span_use(self, span: Span) -> Use {
+  if @is_faulty(span.meter) { return Use { least: 0, most: none, problem: "skipped" } }
   (from, until) = (max(span.from, start), min(span.until, end))
   known = [0, 1, 2, 3, 4, 5, 6, 7].filter(date => @is_known(span, date))
   var least = 0, most: Int? = none
@@ -234,7 +248,10 @@ fn lost(supply: Use, drawn: Use) -> Range {
 
 // The report with every meter listed, and with its sections and warnings in the order of the tree.
 pub fn Village.report(self) -> printed.Report {
-  var report = printed.Report {}
+  skipped = [2, 1, 5, 4, 3]
+    .filter(meter => @is_faulty(meter))
+    .map(meter => if meter < node_count { ids[meter] } else { "household {ids[meter]}" })
+  var report = printed.Report { skipped }
   for meter in 0..node_count {
     if @is_left_out(meter) { continue }
     (id, supply, homes) = (ids[meter], @node_use(meter), @households_in(meter))
@@ -265,6 +282,7 @@ pub fn Village.report(self) -> printed.Report {
 
     own: List<(Text, Use)> = [("its own meter", supply)]
     for (name, use) in own + homes {
+      if use.problem == "skipped" { continue }
       report.meters.push(MeterRow {
         section: id,
         name,

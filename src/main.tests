@@ -1074,6 +1074,12 @@ fn sent_readings(parts: [Part], kind: Kind) -> List<Text> {
   })
 }
 
+fn serve(parts: [Part]) {
+  Peers.wiring = json.encode(villages.listing_of(parts))
+  Peers.branch_readings = sent_readings(parts, :branch)
+  Peers.household_readings = sent_readings(parts, :household)
+}
+
 // A slow model of the least and the most that these meters counted, from every pair of readings.
 fn model_use(parts: [Part], meters: [Int]) -> (Int, Int?) {
   var least = 0, most: Int? = 0
@@ -1153,9 +1159,7 @@ test "a generated village's report has each section once, with what really leake
   idle: u16,
 ) {
   parts = villages.with_idle(villages.assemble(plant, others, is_always_read), idle)
-  Peers.wiring = json.encode(villages.listing_of(parts))
-  Peers.branch_readings = sent_readings(parts, :branch)
-  Peers.household_readings = sent_readings(parts, :household)
+  serve(parts)
 
   with_servers(() => {
     run = run_command(quarter)
@@ -1178,9 +1182,44 @@ test "a generated village's report has each section once, with what really leake
   })
 }
 
+test "skipping branch meters gives the report of a village with poles there, and the same totals" (
+  plant: Part,
+  others: Parts,
+  is_always_read: Bool,
+  trusted: u16,
+) {
+  parts = villages.assemble(plant, others, is_always_read)
+  skipped = villages.all_of(parts, :branch).filter(at => at > 0 and (Int(trusted) >> at) % 2 == 0)
+  options = skipped.map(at => "--skip-branch {id_of(parts, at)}").join(" ")
+  var with_poles = copy parts
+  for at in skipped { with_poles[at].kind = :pole }
+
+  with_servers(() => {
+    shown = report_on(parts, options)
+    names = skipped.map(at => id_of(parts, at))
+    expect shown == printed.Report { ..report_on(with_poles), skipped: names }
+    expect shown.totals == report_on(parts).totals
+  })
+}
+
+fn report_on(parts: [Part], options: Str = "") -> printed.Report {
+  serve(parts)
+  run = run_command("{quarter} --meters {options}")
+  expect run.exit_code == 0 and run.stderr == ""
+  printed.parse(run.stdout)
+}
+
 test "a village whose meters come and go has the model's report, with what really leaked in range" (
   village: changes.Village,
 ) {
+  expect_as_modeled(changes.Village { ..village, faulty: 0 })
+}
+
+test "so does one in which some meters are skipped" (village: changes.Village) {
+  expect_as_modeled(village)
+}
+
+fn expect_as_modeled(village: changes.Village) {
   Peers.wiring = json.encode(village.listing())
   Peers.branch_readings =
     village.readings([0, 1, 2]).map(((id, date, kwh)) => reading(id, date, kwh))
@@ -1188,7 +1227,7 @@ test "a village whose meters come and go has the model's report, with what reall
     village.readings([3, 4, 5]).map(((id, date, kwh)) => reading(id, date, kwh))
 
   with_servers(() => {
-    run = run_command("{quarter} --meters")
+    run = run_command("{quarter} --meters {village.skip_options()}")
     expect run.exit_code == 0 and run.stderr == ""
 
     var shown = printed.parse(run.stdout)

@@ -19,6 +19,7 @@ pub data MeterRow { section: Text, name: Text, used: Range, problem: Text? }
 pub data Warning { section: Text, dials: List<Text> }
 
 pub data Report {
+  skipped: List<Text> = [],
   totals: List<(Text, Range)> = [],
   says_none_is_flagged: Bool = false,
   sections: List<SectionRow> = [],
@@ -38,6 +39,10 @@ pub fn used(least: Int, most: Int?) -> Range {
 
 pub fn parse(text: Str) -> Report {
   var report = Report {}
+  if text.lines()[2].strip_prefix("Skipped: ") is some(names) {
+    report.skipped = names.split_text(", ").map(name => "{name}")
+  }
+
   for block in text.split_text("\n\n").list()[1..] {
     rows = block.lines().map(cells)
     match rows[0][0].cut(':').0 {

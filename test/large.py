@@ -2,8 +2,8 @@
 # Runs the built program over real sockets, on a network far larger than any village's: one line of
 # 50,000 poles with a household at each, and a branch meter at every 500th that's logged hourly.
 # Households are read about monthly. One section is robbed, and only that one may be flagged.
-# It's run again on an untidy export of the same readings, with every household's dial stuck, and
-# with meters that move.
+# It's run again with many meters skipped, on an untidy export of the same readings, with every
+# household's dial stuck, and with meters that move.
 import datetime
 import http.server
 import json
@@ -95,6 +95,20 @@ supplied = HOURS * (SECTION + STOLEN_EACH_HOUR)
 expected = [f"p{ROBBED}", f"{supplied - most_used:,}", "to", f"{supplied - least_used:,}"]
 assert row.split()[:4] == expected, (row, expected)
 assert report.count(" household h") == POLES
+
+# With every branch meter skipped, the line is one section, and the totals are the same.
+branch_ids = [f"p{pole}" for pole in range(SECTION, POLES, SECTION)]
+joined = run("--meters", *(f"--skip-branch={id}" for id in branch_ids))
+assert joined.splitlines()[2] == "Skipped: " + ", ".join(branch_ids)
+assert joined.split("\n\n")[1] == report.split("\n\n")[1]
+assert joined.count("its own meter") == 1 and joined.count(" household h") == POLES
+
+# Each section has skipped households, which could have used what was stolen.
+household_ids = [f"h{pole}" for pole in range(0, POLES, 5)]
+lines = run("--meters", *(f"--skip-household={id}" for id in household_ids)).splitlines()
+assert lines[2] == "Skipped: " + ", ".join(f"household {id}" for id in household_ids)
+assert "No section is certain to have lost more than the allowance." in lines
+assert sum(" household h" in line for line in lines[3:]) == POLES - len(household_ids)
 
 # Each dial is now the next float up or down.
 last_next = ""
