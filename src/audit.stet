@@ -4,14 +4,14 @@ import ./losses {
   Account, Allowance, Counted, Loss, allow_all, covers, has_no_idle_doubt, is_excessive, is_true,
 }
 import ./meters {
-  Meter, Stint, adds_stints, counting, cover, is_explained, is_measured, is_node_meter, is_unread,
-  own_readings, part_covered,
+  Meter, Stint, adds_stints, counting, cover, is_explained, is_measured, is_node_meter, is_skipped,
+  is_unread, own_readings, part_covered,
 }
 import ./proofs/groups { groups_hold_all }
 import ./sections { Section, branches_under, listed_meter, metered_ids }
-import ./skips { Skipped }
+import ./skips { Skipped, can_skip }
 import ./usage { Period, Reading, Usage, agree, allows, could_count, near }
-import ./wiring { Histories, Listing, Tree, is_tree_of }
+import ./wiring { Histories, Listing, Tree, is_tree_of, with_poles }
 
 part audit_rules, proofs/audit
 
@@ -37,34 +37,42 @@ pub fn MeterIds.is_empty(self) -> Bool { @branches.is_empty() and @households.is
 pub data Strays { unlisted: MeterIds, unfitted: MeterIds }
 
 pub fn audit(records: Records, period: Period, allowance: Allowance, skipped: Skipped) -> Audit {
-  // **No report from part of the data,** and no other reason to refuse one.
-  claim succeeds == has_no_strays(records)
+  // **No report from part of the data,** and no other reason to refuse one but a wrong id to skip.
+  claim succeeds == (has_no_strays(records) and can_skip(skipped, records.tree))
+  claim if succeeds { identical(result.skipped, skipped) }
 
   // **Exactly once, from its nearest upstream meter at the time,** in the wiring that the tree was
-  // built from.
+  // built from, less the branch meters that are left out.
   claim if succeeds {
     every listing: Listing {
       if is_tree_of(records.tree, listing) {
-        follow_wiring(result.findings, records.tree, listing, period)
+        audited = as_audited(listing, records.tree, period, skipped)
+        follow_wiring(result.findings, records.tree, audited, period)
       }
     }
+  }
+
+  // **A skipped branch meter isn't used,** as a supply or to be subtracted.
+  claim if succeeds {
+    every finding in result.findings { has_no_skipped_branch(finding, skipped) }
   }
 
   // **Flagged exactly when the smallest possible loss exceeds the allowance.**
   claim if succeeds {
     every finding in result.findings {
-      uses_own_readings(finding, records, period) and is_flagged_by_rule(finding, allowance)
+      uses_own_readings(finding, records, period, skipped)
+        and is_flagged_by_rule(finding, allowance)
     }
   }
 
-  // **Unread isn't zero.**
+  // **Unread isn't zero,** and nor is a skipped household.
   claim if succeeds {
-    every finding in result.findings { allows_for_unread(finding, records, period) }
+    every finding in result.findings { allows_for_unread(finding, records, period, skipped) }
   }
 
   // **No wasted inspection, and no false comfort,** whatever happened between the readings.
   claim if succeeds {
-    every finding in result.findings { is_sound(finding, records, period, allowance) }
+    every finding in result.findings { is_sound(finding, records, period, allowance, skipped) }
   }
 
   // **No idle doubt.**
@@ -76,7 +84,17 @@ pub fn audit(records: Records, period: Period, allowance: Allowance, skipped: Sk
 
   // **The village's total** is the plant less every household, and holds what was really lost.
   claim if succeeds {
-    adds_up(result, records, period) and is_total_sound(result.village, records, period)
+    adds_up(result, records, period, skipped)
+      and is_total_sound(result.village, records, period, skipped)
+  }
+
+  // **Leaving out a branch meter never changes the total,** since neither of these depends on one.
+  claim if succeeds {
+    is_total(
+      result.village,
+      node_meter(0, records, period).usage,
+      household_stints(records, period, skipped.households).map(stint => stint.usage),
+    )
   }
 
   tree = records.tree
@@ -96,10 +114,12 @@ pub fn audit(records: Records, period: Period, allowance: Allowance, skipped: Sk
 
   if not strays.unlisted.is_empty() or not strays.unfitted.is_empty() { fail strays }
 
-  stints = household_stints(records, period, skipped)
-  divided = sections.divide(tree.without_meters(left_out(tree, period, skipped)), stints)
+  stints = household_stints(records, period, skipped.households)
+  joined = tree.without_meters(left_out(tree, period, skipped))
+  prove every id in skipped.branches { left_out_of(tree, period, skipped).has(id) }
+  divided = sections.divide(joined, stints)
   prove every section in divided {
-    are_read_from(section.stints, tree.household_fittings, records.households, period)
+    are_read_at_home(section.stints, records, period, skipped.households)
   } by {
     prove every stint in section.stints { stints.has(stint) }
   }
@@ -107,17 +127,35 @@ pub fn audit(records: Records, period: Period, allowance: Allowance, skipped: Sk
   findings = divided.map(section => examine(section, records, period, allowance))
 
   prove every listing: Listing {
-    if is_tree_of(tree, listing) { follow_wiring(findings, tree, listing, period) }
+    if is_tree_of(tree, listing) {
+      follow_wiring(findings, tree, as_audited(listing, tree, period, skipped), period)
+    }
   } by {
-    findings_follow_wiring(findings, divided, stints, tree, listing, period)
+    findings_follow_wiring(
+      findings,
+      divided,
+      stints,
+      tree,
+      joined,
+      as_audited(listing, tree, period, skipped),
+      period,
+    )
   }
 
-  prove every finding in findings { is_sound(finding, records, period, allowance) } by {
-    finding_is_sound(finding, records, period, allowance)
+  prove every at, finding in findings { has_no_skipped_branch(finding, skipped) } by {
+    skipped_branches_are_unused(finding, divided[at], tree, joined, skipped)
   }
 
+  prove every finding in findings { is_sound(finding, records, period, allowance, skipped) } by {
+    finding_is_sound(finding, records, period, allowance, skipped)
+  }
+
+  proof same_node_ids(tree, joined, [0])
+  prove findings[0].supply.id == tree.nodes[0].id
+  prove findings[0].supply == node_meter(0, records, period)
   found = Audit { village: add_up(findings), findings, skipped }
-  proof total_is_sound(found, records, period)
+  proof total_by_stint(found, divided, stints)
+  proof total_is_sound(found, records, period, skipped)
   found
 }
 
@@ -153,24 +191,19 @@ fn read_outside(histories: Histories, readings: Readings) -> List<Text> {
 }
 
 // The branch meters whose nodes count as unmetered.
-fn left_out(tree: Tree, period: Period, skipped: Skipped) -> Set<Text> {
+fn left_out(tree: Tree, period: Period, skipped: Skipped) -> List<Text> {
+  claim result == left_out_of(tree, period, skipped)
+
   histories = tree.node_fittings
-  branches = histories.keys().filter(id => id != tree.nodes[0].id)
-  Set.of(branches.filter(id => skipped.branches.has(id) or meters.is_absent(histories[id], period)))
+  plant = tree.nodes[0].id
+  histories.keys().filter(id => {
+    id != plant and (skipped.branches.has(id) or meters.is_absent(histories[id], period))
+  })
 }
 
 fn examine(section: Section, records: Records, period: Period, allowance: Allowance) -> Finding {
-  proved require are_read_from(
-    section.stints, records.tree.household_fittings, records.households, period,
-  )
-
   // All of the section's households and branch meters are subtracted, and nothing else is.
   claim is_finding_for(result, section, records.tree)
-  claim uses_own_readings(result, records, period)
-  claim allows_for_unread(result, records, period) by {
-    unread_is_allowed_for(result, records, period, allowance)
-  }
-
   claim is_settled(result, allowance) and is_flagged_by_rule(result, allowance)
   claim has_no_idle_doubt(result.account, result.supply.usage, allowance)
   claim result.account == losses.settle(
@@ -178,6 +211,17 @@ fn examine(section: Section, records: Records, period: Period, allowance: Allowa
     (result.branches + result.households).map(meter => meter.usage),
     allowance,
   )
+
+  claim every skipped: Skipped {
+    if are_read_at_home(section.stints, records, period, skipped.households) {
+      uses_own_readings(result, records, period, skipped)
+        and allows_for_unread(result, records, period, skipped)
+    }
+  } by {
+    unread_is_allowed_for(result, records, period, allowance, skipped)
+  }
+
+  claim result.supply == node_meter(section.meter, records, period)
 
   supply = node_meter(section.meter, records, period)
   branches = section.branches.map(at => node_meter(at, records, period))
@@ -206,13 +250,13 @@ fn node_meter(at: Size, records: Records, period: Period) -> Meter {
   meters.of_node(id, history, sent_for(id, records.branches), period)
 }
 
-fn household_stints(records: Records, period: Period, skipped: Skipped) -> List<Stint> {
+fn household_stints(records: Records, period: Period, skipped: Set<Text>) -> List<Stint> {
   claim places(result) == connections(records.tree, period)
-  claim are_read_from(result, records.tree.household_fittings, records.households, period)
+  claim are_read_at_home(result, records, period, skipped)
 
   histories = records.tree.household_fittings
   histories.keys().flat_map(id => {
-    if skipped.households.has(id) { return meters.skipped_stints(id, histories[id], period) }
+    if skipped.has(id) { return meters.skipped_stints(id, histories[id], period) }
     meters.stints(id, histories[id], sent_for(id, records.households), period)
   })
 }

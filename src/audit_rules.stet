@@ -40,6 +40,20 @@ spec fn connections_under(meter: Str, tree: Tree, listing: Listing, period: Peri
   connections(tree, period).filter(place => listed_meter(listing, place.fitting.node) == meter)
 }
 
+// The branch meters that are skipped, or have no fitting that counts. No reading has a say in this.
+spec fn left_out_of(tree: Tree, period: Period, skipped: Skipped) -> [Text] {
+  tree.node_fittings.keys().filter(id => {
+    id != tree.nodes[0].id
+      and (skipped.branches.has(id)
+        or counting(fittings_of(id, tree.node_fittings), period).is_empty())
+  })
+}
+
+// The listed wiring, with a pole in place of each of those.
+spec fn as_audited(listing: Listing, tree: Tree, period: Period, skipped: Skipped) -> Listing {
+  with_poles(listing, left_out_of(tree, period, skipped))
+}
+
 // Whether each listed meter supplies one finding, which has just the households' fittings and the
 // branch meters that it's nearest to, and each fitting that counts is in one finding, once.
 spec fn follow_wiring(findings: [Finding], tree: Tree, listing: Listing, period: Period) -> Bool {
@@ -56,6 +70,11 @@ spec fn has_nearest_meters(finding: Finding, tree: Tree, listing: Listing, perio
   )
     and are_grouped(finding.households)
     and is_permutation(ids(finding.branches), branches_under(listing, meter))
+}
+
+spec fn has_no_skipped_branch(finding: Finding, skipped: Skipped) -> Bool {
+  not skipped.branches.has(finding.supply.id)
+    and every meter in finding.branches { not skipped.branches.has(meter.id) }
 }
 
 // Whether each household is one meter, made of its own fittings, and has at least one.
@@ -109,15 +128,39 @@ spec fn is_read_at_node(meter: Meter, records: Records, period: Period) -> Bool 
     and are_read_from(meter.stints, histories, records.branches, period)
 }
 
-spec fn is_read_at_home(meter: Meter, records: Records, period: Period) -> Bool {
-  adds_stints(meter)
-    and are_read_from(meter.stints, records.tree.household_fittings, records.households, period)
+// A skipped household's stints could have counted any amount, whatever was read.
+spec fn are_read_at_home(
+  stints: [Stint],
+  records: Records,
+  period: Period,
+  skipped: Set<Text>,
+) -> Bool {
+  every stint in stints {
+    fittings = fittings_of(stint.id, records.tree.household_fittings)
+    if skipped.has(stint.id) {
+      is_skipped(stint, fittings, period)
+    } else {
+      is_measured(stint, fittings, readings_of(stint.id, records.households), period)
+    }
+  }
 }
 
-spec fn uses_own_readings(finding: Finding, records: Records, period: Period) -> Bool {
+spec fn is_read_at_home(meter: Meter, records: Records, period: Period, skipped: Skipped) -> Bool {
+  adds_stints(meter)
+    and meter.stints.size > 0
+    and (every stint in meter.stints { stint.id == meter.id })
+    and are_read_at_home(meter.stints, records, period, skipped.households)
+}
+
+spec fn uses_own_readings(
+  finding: Finding,
+  records: Records,
+  period: Period,
+  skipped: Skipped,
+) -> Bool {
   is_read_at_node(finding.supply, records, period)
     and (every meter in finding.branches { is_read_at_node(meter, records, period) })
-    and (every meter in finding.households { is_read_at_home(meter, records, period) })
+    and (every meter in finding.households { is_read_at_home(meter, records, period, skipped) })
 }
 
 // Whether one of the meter's fittings wasn't read at or beyond both ends of its part of the period.
@@ -132,8 +175,10 @@ spec fn has_unread(meter: Meter, histories: Histories, readings: Readings, perio
   }
 }
 
-spec fn is_home_unread(meter: Meter, records: Records, period: Period) -> Bool {
-  has_unread(meter, records.tree.household_fittings, records.households, period)
+// A household is unread, too, if it's skipped.
+spec fn is_home_unread(meter: Meter, records: Records, period: Period, skipped: Skipped) -> Bool {
+  skipped.households.has(meter.id)
+    or has_unread(meter, records.tree.household_fittings, records.households, period)
 }
 
 // A node is unread, too, for any time that it had no meter.
@@ -165,10 +210,17 @@ spec fn is_flagged_by_rule(finding: Finding, allowance: Allowance) -> Bool {
       == (loss.least is some(least) and is_excessive(least, finding.supply.usage.least, allowance))
 }
 
-spec fn allows_for_unread(finding: Finding, records: Records, period: Period) -> Bool {
+spec fn allows_for_unread(
+  finding: Finding,
+  records: Records,
+  period: Period,
+  skipped: Skipped,
+) -> Bool {
   account = finding.account
-  is_draw_unread = (any meter in finding.households { is_home_unread(meter, records, period) })
-    or (any meter in finding.branches { is_node_unread(meter, records, period) })
+  is_draw_unread = (any meter in finding.households {
+    is_home_unread(meter, records, period, skipped)
+  }) or (any meter in finding.branches { is_node_unread(meter, records, period) })
+
   is_supply_unread = is_node_unread(finding.supply, records, period)
 
   (if is_draw_unread { account.loss.least is none and account.verdict != :inspect })
@@ -199,17 +251,20 @@ spec fn could_use(used: Int, own: [Reading], part: Period) -> Bool {
   if agree(nearby) { could_count(nearby, part, used) } else { used >= 0 }
 }
 
+// A faulty meter's readings and dials say nothing of what it should have counted.
 spec fn could_all_use(
   amounts: Amounts,
   histories: Histories,
   readings: Readings,
   period: Period,
+  faulty: Set<Text>,
 ) -> Bool {
   every id, history in histories {
     every fitting in history.fittings {
       if part_covered(fitting, period) is some(part) {
         own = own_readings(fitting, history.fittings, readings_of(id, readings))
-        could_use(amount(Place { id, fitting }, amounts), own, part)
+        used = amount(Place { id, fitting }, amounts)
+        if faulty.has(id) { used >= 0 } else { could_use(used, own, part) }
       }
     }
   }
@@ -225,10 +280,12 @@ spec fn could_pass(id: Str, truth: Truth, histories: Histories, period: Period) 
   }
 }
 
-spec fn could_be(truth: Truth, records: Records, period: Period) -> Bool {
+spec fn could_be(truth: Truth, records: Records, period: Period, skipped: Skipped) -> Bool {
   tree = records.tree
-  could_all_use(truth.branches, tree.node_fittings, records.branches, period)
-    and could_all_use(truth.households, tree.household_fittings, records.households, period)
+  could_all_use(truth.branches, tree.node_fittings, records.branches, period, skipped.branches)
+    and could_all_use(
+      truth.households, tree.household_fittings, records.households, period, skipped.households,
+    )
     and every id: Text { could_pass(id, truth, tree.node_fittings, period) }
 }
 
@@ -240,12 +297,19 @@ spec fn real_loss(meter: Str, truth: Truth, tree: Tree, listing: Listing, period
 }
 
 // Whether the finding's range and verdict are right, whatever the readings leave possible.
-spec fn is_sound(finding: Finding, records: Records, period: Period, allowance: Allowance) -> Bool {
+spec fn is_sound(
+  finding: Finding,
+  records: Records,
+  period: Period,
+  allowance: Allowance,
+  skipped: Skipped,
+) -> Bool {
   meter = finding.supply.id
   every listing: Listing {
     every truth: Truth {
-      if is_tree_of(records.tree, listing) and could_be(truth, records, period) {
-        lost = real_loss(meter, truth, records.tree, listing, period)
+      if is_tree_of(records.tree, listing) and could_be(truth, records, period, skipped) {
+        audited = as_audited(listing, records.tree, period, skipped)
+        lost = real_loss(meter, truth, records.tree, audited, period)
         is_true(finding.account, passed(meter, truth), lost, allowance)
       }
     }
@@ -264,21 +328,26 @@ spec fn is_total(village: Village, generated: Usage, used: [Usage]) -> Bool {
     }
 }
 
-spec fn adds_up(found: Audit, records: Records, period: Period) -> Bool {
+spec fn adds_up(found: Audit, records: Records, period: Period, skipped: Skipped) -> Bool {
   plant = found.findings.first()?.supply else return false
   households = all_households(found.findings)
   plant.id == records.tree.nodes[0].id
     and is_total(found.village, plant.usage, usages(households))
-    and if households.any(meter => is_home_unread(meter, records, period)) {
+    and if households.any(meter => is_home_unread(meter, records, period, skipped)) {
       found.village.loss.least is none
     }
 }
 
 // Whether the total's three ranges are right, whatever the readings leave possible.
-spec fn is_total_sound(village: Village, records: Records, period: Period) -> Bool {
+spec fn is_total_sound(
+  village: Village,
+  records: Records,
+  period: Period,
+  skipped: Skipped,
+) -> Bool {
   every listing: Listing {
     every truth: Truth {
-      if is_tree_of(records.tree, listing) and could_be(truth, records, period) {
+      if is_tree_of(records.tree, listing) and could_be(truth, records, period, skipped) {
         generated = passed(records.tree.nodes[0].id, truth)
         is_total_true(
           village,

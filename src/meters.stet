@@ -209,8 +209,19 @@ pub fn stints(id: Str, history: History, readings: [Reading], period: Period) ->
   found
 }
 
+pub spec fn is_skipped(stint: Stint, fittings: [Fitting], period: Period) -> Bool {
+  counting(fittings, period).has(stint.fitting)
+    and stint.usage.least == 0
+    and stint.usage.most is :unknown(:skipped)
+}
+
 // A meter that's skipped could have counted any amount in each of its fittings.
 pub fn skipped_stints(id: Str, history: History, period: Period) -> List<Stint> {
+  claim result.map(stint => stint.fitting) == counting(history.fittings, period)
+  claim every stint in result {
+    stint.id == id and is_skipped(stint, history.fittings, period)
+  }
+
   history.fittings
     .filter(fitting => part_covered(fitting, period) is not none)
     .map(fitting => Stint { id, fitting, usage: Usage { least: 0, most: :unknown(:skipped) } })

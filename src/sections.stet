@@ -37,6 +37,11 @@ pub spec fn is_complete(section: Section, tree: Tree, stints: [Stint]) -> Bool {
     }
 }
 
+pub spec fn is_between_meters(section: Section, tree: Tree) -> Bool {
+  tree.nodes.get(section.meter)?.is_metered == true
+    and every at in section.branches { tree.nodes.get(at)?.is_metered == true }
+}
+
 // The same meter, found by following the listed parents by name, for at most `steps` of them.
 spec fn climb(listing: Listing, id: Str, steps: Int) -> Text? {
   decreases steps
@@ -97,6 +102,12 @@ pub fn divide(tree: Tree, stints: [Stint]) -> List<Section> {
 
   // **From its nearest upstream meter.**
   claim every section in result { is_complete(section, tree, stints) }
+
+  claim every section in result { is_between_meters(section, tree) } by {
+    prove every at in section.branches {
+      times(section.branches, at) > 0 and feeds_branch(tree, section.meter, at)
+    }
+  }
 
   // **Exactly once.** No household's stint is left out, and none is counted twice.
   claim is_permutation(result.flat_map(section => section.stints), stints)

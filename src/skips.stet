@@ -5,6 +5,11 @@ import ./wiring { Tree }
 pub data Skipped { branches: Set<Text> = Set(), households: Set<Text> = Set() }
 
 pub fn Skipped.names(self) -> List<Text> {
+  // **Each one is named,** and no other.
+  claim every id in @branches { result.has(id) }
+  claim every id in @households { result.has("household {id}") }
+  claim result.size == @branches.size + @households.size
+
   @branches.keys() + @households.keys().map(id => "household {id}")
 }
 
@@ -21,7 +26,16 @@ fn describe(mistake: Mistake) -> Text {
   }
 }
 
+// Whether each id is a meter of its kind in the tree, and isn't the plant's.
+pub spec fn can_skip(skipped: Skipped, tree: Tree) -> Bool {
+  not skipped.branches.has(tree.nodes[0].id)
+    and (every id in skipped.branches { tree.node_fittings.has(id) })
+    and (every id in skipped.households { tree.household_fittings.has(id) })
+}
+
 pub fn Skipped.check(self, tree: Tree) {
+  claim succeeds == can_skip(self, tree)
+
   unlisted = @households.keys().filter(id => not tree.household_fittings.has(id))
   mistakes = @branches.keys().filter_map(id => branch_mistake(id, tree))
     + unlisted.map(id => Mistake.no_such_household(id))

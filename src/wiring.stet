@@ -34,13 +34,36 @@ pub type Tree {
   claim every id, at in @positions { at < @nodes.size and @nodes[at].id == id }
   claim every node in @nodes { @positions.has(node.id) }
 
-// The same wiring, but with no meter at these nodes.
-pub fn Tree.without_meters(self, ids: Set<Text>) -> Tree {
-  require not ids.has(@nodes[0].id)
+spec fn unmetered_if_in(entry: ListedNode, ids: [Text]) -> ListedNode {
+  if ids.has(entry.id) { ListedNode { id: entry.id, parent: entry.parent } } else { entry }
+}
 
-  nodes = @nodes.map(node => Node { ..node, is_metered: node.is_metered and not ids.has(node.id) })
-  var node_fittings = @node_fittings
-  node_fittings.retain((id, _) => not ids.has(id))
+// The wiring as it would be listed if these nodes were only poles.
+pub spec fn with_poles(listing: Listing, ids: [Text]) -> Listing {
+  Listing { ..listing, nodes: listing.nodes.map(entry => unmetered_if_in(entry, ids)) }
+}
+
+pub fn Tree.without_meters(self, ids: [Text]) -> Tree {
+  proved require not ids.has(@nodes[0].id)
+
+  // **These nodes count as unmetered,** and nothing else changes.
+  claim result.nodes.map(node => node.id) == @nodes.map(node => node.id)
+  claim every node in result.nodes { not (node.is_metered and ids.has(node.id)) }
+  claim every listing: Listing {
+    if is_tree_of(self, listing) { is_tree_of(result, with_poles(listing, ids)) }
+  } by {
+    poles_are_listed(@nodes, result.nodes, listing.nodes, ids)
+    poles_have_no_fittings(@node_fittings, result.node_fittings, listing.nodes, ids)
+  }
+
+  poles = Set.of(ids)
+  nodes =
+    @nodes.map(node => Node { ..node, is_metered: node.is_metered and not poles.has(node.id) })
+  kept = @node_fittings.keys().filter(id => not poles.has(id))
+  node_fittings = Map.of(kept, id => (id, @node_fittings[id]))
+  prove node_fittings.keys() == kept
+  prove kept == @node_fittings.keys().filter(id => not ids.has(id))
+  prove every id, history in @node_fittings { ids.has(id) or node_fittings.get(id) == history }
   Tree { ..self, nodes, node_fittings }
 }
 

@@ -24,10 +24,12 @@ proof fn findings_follow_wiring(
   divided: [Section],
   stints: [Stint],
   tree: Tree,
+  joined: Tree,
   listing: Listing,
   period: Period,
 ) {
-  require sections.follow_listing(divided, tree, stints, listing), findings.size == divided.size
+  require joined.nodes.map(node => node.id) == tree.nodes.map(node => node.id)
+  require sections.follow_listing(divided, joined, stints, listing), findings.size == divided.size
   require is_permutation(divided.flat_map(section => section.stints), stints)
   require places(stints) == connections(tree, period)
   require every at, finding in findings { is_finding_for(finding, divided[at], tree) }
@@ -36,12 +38,38 @@ proof fn findings_follow_wiring(
   prove findings.map(finding => finding.supply.id)
     == sections.node_ids_at(tree, divided.map(section => section.meter))
 
+  same_node_ids(tree, joined, divided.map(section => section.meter))
+
   stints_by_finding(findings, divided)
   same_places(stints_of(all_households(findings)), stints)
   prove every at, finding in findings { has_nearest_meters(finding, tree, listing, period) } by {
     same_places(stints_of(finding.households), divided[at].stints)
     places_under(finding.supply.id, stints, listing)
+    same_node_ids(tree, joined, divided[at].branches)
   }
+}
+
+proof fn same_node_ids(tree: Tree, joined: Tree, positions: [Size]) {
+  require joined.nodes.map(node => node.id) == tree.nodes.map(node => node.id)
+  claim sections.node_ids_at(tree, positions) == sections.node_ids_at(joined, positions)
+
+  prove every at, node in tree.nodes { joined.nodes.map(each => each.id)[at] == node.id }
+}
+
+proof fn skipped_branches_are_unused(
+  finding: Finding,
+  section: Section,
+  tree: Tree,
+  joined: Tree,
+  skipped: Skipped,
+) {
+  require joined.nodes.map(node => node.id) == tree.nodes.map(node => node.id)
+  require every node in joined.nodes { not (node.is_metered and skipped.branches.has(node.id)) }
+  require is_finding_for(finding, section, tree), sections.is_between_meters(section, joined)
+  claim has_no_skipped_branch(finding, skipped)
+
+  same_node_ids(tree, joined, section.branches)
+  prove every at, meter in finding.branches { meter.id == joined.nodes[section.branches[at]].id }
 }
 
 proof fn stints_by_finding(findings: [Finding], divided: [Section]) {
@@ -114,12 +142,19 @@ proof fn unread_node_has_no_limit(meter: Meter, records: Records, period: Period
   }
 }
 
-proof fn unread_homes_have_no_limit(homes: [Meter], records: Records, period: Period) {
-  require every meter in homes { is_read_at_home(meter, records, period) }
+proof fn unread_homes_have_no_limit(
+  homes: [Meter],
+  records: Records,
+  period: Period,
+  skipped: Skipped,
+) {
+  require every meter in homes { is_read_at_home(meter, records, period, skipped) }
   claim every meter in homes {
-    if is_home_unread(meter, records, period) { meter.usage.most is :unknown(_) }
+    if is_home_unread(meter, records, period, skipped) { meter.usage.most is :unknown(_) }
   } by {
-    unread_has_no_limit(meter, records.tree.household_fittings, records.households, period)
+    if not skipped.households.has(meter.id) {
+      unread_has_no_limit(meter, records.tree.household_fittings, records.households, period)
+    }
   }
 }
 
@@ -128,12 +163,20 @@ proof fn unread_is_allowed_for(
   records: Records,
   period: Period,
   allowance: Allowance,
+  skipped: Skipped,
 ) {
-  require uses_own_readings(finding, records, period), is_flagged_by_rule(finding, allowance)
+  require uses_own_readings(finding, records, period, skipped),
+    is_flagged_by_rule(finding, allowance)
   require finding.account.loss.most is not none or finding.account.verdict is :inspect | :unclear
-  claim allows_for_unread(finding, records, period)
+  claim allows_for_unread(finding, records, period, skipped)
 
   unread_node_has_no_limit(finding.supply, records, period)
+  unread_homes_have_no_limit(finding.households, records, period, skipped)
+  prove every meter in finding.branches {
+    if is_node_unread(meter, records, period) { meter.usage.most is :unknown(_) }
+  } by {
+    unread_node_has_no_limit(meter, records, period)
+  }
 }
 
 // ## Each range holds what really happened
@@ -144,6 +187,7 @@ proof fn stint_holds_truth(
   histories: Histories,
   readings: Readings,
   period: Period,
+  faulty: Set<Text>,
 ) {
   require is_measured(
     stint,
@@ -151,7 +195,7 @@ proof fn stint_holds_truth(
     readings_of(stint.id, readings),
     period,
   )
-  require could_all_use(amounts, histories, readings, period)
+  require could_all_use(amounts, histories, readings, period, faulty), not faulty.has(stint.id)
   claim allows(stint.usage, amount(Place { id: stint.id, fitting: stint.fitting }, amounts))
 
   if part_covered(stint.fitting, period) is some(part) {
@@ -178,16 +222,18 @@ proof fn meter_holds_truth(
   histories: Histories,
   readings: Readings,
   period: Period,
+  faulty: Set<Text>,
 ) {
   require are_read_from(meter.stints, histories, readings, period)
-  require could_all_use(amounts, histories, readings, period)
+  require could_all_use(amounts, histories, readings, period, faulty)
+  require every stint in meter.stints { not faulty.has(stint.id) }
   claim meter.stints.sum(stint => stint.usage.least) <= total(places(meter.stints), amounts)
   claim if adds_stints(meter) { allows(meter.usage, total(places(meter.stints), amounts)) }
 
   prove every stint in meter.stints {
     allows(stint.usage, amount(Place { id: stint.id, fitting: stint.fitting }, amounts))
   } by {
-    stint_holds_truth(stint, amounts, histories, readings, period)
+    stint_holds_truth(stint, amounts, histories, readings, period, faulty)
   }
 
   sums_hold(
@@ -196,29 +242,64 @@ proof fn meter_holds_truth(
   )
 }
 
-proof fn node_holds_truth(meter: Meter, truth: Truth, records: Records, period: Period) {
-  require is_read_at_node(meter, records, period), could_be(truth, records, period)
+proof fn node_holds_truth(
+  meter: Meter,
+  truth: Truth,
+  records: Records,
+  period: Period,
+  skipped: Skipped,
+) {
+  require is_read_at_node(meter, records, period), could_be(truth, records, period, skipped)
+  require not skipped.branches.has(meter.id)
   claim allows(meter.usage, passed(meter.id, truth))
 
   histories = records.tree.node_fittings
-  meter_holds_truth(meter, truth.branches, histories, records.branches, period)
+  meter_holds_truth(meter, truth.branches, histories, records.branches, period, skipped.branches)
+}
+
+proof fn skipped_home_holds_truth(
+  meter: Meter,
+  truth: Truth,
+  records: Records,
+  period: Period,
+  skipped: Skipped,
+) {
+  require is_read_at_home(meter, records, period, skipped), skipped.households.has(meter.id)
+  require could_be(truth, records, period, skipped)
+  claim allows(meter.usage, total(places(meter.stints), truth.households))
+
+  sums_hold(
+    meter.stints.map(stint => stint.usage),
+    places(meter.stints).map(place => amount(place, truth.households)),
+  )
 }
 
 spec fn amounts_of(homes: [Meter], amounts: Amounts) -> [Int] {
   homes.map(meter => total(places(meter.stints), amounts))
 }
 
-proof fn homes_hold_truth(homes: [Meter], truth: Truth, records: Records, period: Period) {
-  require every meter in homes { is_read_at_home(meter, records, period) }
-  require could_be(truth, records, period)
+proof fn homes_hold_truth(
+  homes: [Meter],
+  truth: Truth,
+  records: Records,
+  period: Period,
+  skipped: Skipped,
+) {
+  require every meter in homes { is_read_at_home(meter, records, period, skipped) }
+  require could_be(truth, records, period, skipped)
   claim allow_all(usages(homes), amounts_of(homes, truth.households))
 
   prove every meter in homes {
     allows(meter.usage, total(places(meter.stints), truth.households))
   } by {
-    meter_holds_truth(
-      meter, truth.households, records.tree.household_fittings, records.households, period,
-    )
+    if skipped.households.has(meter.id) {
+      skipped_home_holds_truth(meter, truth, records, period, skipped)
+    } else {
+      meter_holds_truth(
+        meter, truth.households, records.tree.household_fittings, records.households, period,
+        skipped.households,
+      )
+    }
   }
 }
 
@@ -245,33 +326,43 @@ proof fn finding_is_sound(
   records: Records,
   period: Period,
   allowance: Allowance,
+  skipped: Skipped,
 ) {
-  require uses_own_readings(finding, records, period), is_settled(finding, allowance)
+  require uses_own_readings(finding, records, period, skipped), is_settled(finding, allowance)
+  require has_no_skipped_branch(finding, skipped)
   require every listing: Listing {
     if is_tree_of(records.tree, listing) {
-      has_nearest_meters(finding, records.tree, listing, period)
+      audited = as_audited(listing, records.tree, period, skipped)
+      has_nearest_meters(finding, records.tree, audited, period)
     }
   }
 
-  claim is_sound(finding, records, period, allowance)
+  claim is_sound(finding, records, period, allowance, skipped)
 
   meter = finding.supply.id
   prove every listing: Listing {
     every truth: Truth {
-      if is_tree_of(records.tree, listing) and could_be(truth, records, period) {
+      if is_tree_of(records.tree, listing) and could_be(truth, records, period, skipped) {
         is_true(
           finding.account,
           passed(meter, truth),
-          real_loss(meter, truth, records.tree, listing, period),
+          real_loss(
+            meter,
+            truth,
+            records.tree,
+            as_audited(listing, records.tree, period, skipped),
+            period,
+          ),
           allowance,
         )
       }
     }
   } by {
-    node_holds_truth(finding.supply, truth, records, period)
-    homes_hold_truth(finding.households, truth, records, period)
+    node_holds_truth(finding.supply, truth, records, period, skipped)
+    homes_hold_truth(finding.households, truth, records, period, skipped)
 
-    finding_is_true(finding, truth, records.tree, listing, period, allowance)
+    audited = as_audited(listing, records.tree, period, skipped)
+    finding_is_true(finding, truth, records.tree, audited, period, allowance)
   }
 }
 
@@ -319,29 +410,84 @@ proof fn household_usages_by_finding(findings: [Finding]) {
   if not findings.is_empty() { household_usages_by_finding(findings[..findings.size - 1]) }
 }
 
-proof fn total_is_sound(found: Audit, records: Records, period: Period) {
-  require found.findings.size > 0, found.findings[0].supply.id == records.tree.nodes[0].id
+spec fn limit_or_zero(used: Usage) -> Int {
+  if used.most is :at_most(most) { most } else { 0 }
+}
+
+spec fn have_same_sum(a: [Usage], b: [Usage]) -> Bool {
+  a.sum(each => each.least) == b.sum(each => each.least)
+    and a.any(each => each.most is :unknown(_)) == b.any(each => each.most is :unknown(_))
+    and if not a.any(each => each.most is :unknown(_)) {
+      a.sum(each => limit_or_zero(each)) == b.sum(each => limit_or_zero(each))
+    }
+}
+
+proof fn sums_by_home(homes: [Meter]) {
+  require every meter in homes { adds_stints(meter) }
+  decreases homes.size
+  claim have_same_sum(usages(homes), stints_of(homes).map(stint => stint.usage))
+
+  if homes.last() is some(last) {
+    earlier = homes[..homes.size - 1]
+    sums_by_home(earlier)
+    prove usages(homes) == usages(earlier) + [last.usage]
+    prove stints_of(homes).map(stint => stint.usage)
+      == stints_of(earlier).map(stint => stint.usage) + last.stints.map(stint => stint.usage)
+    prove have_same_sum([last.usage], last.stints.map(stint => stint.usage))
+  }
+}
+
+proof fn sums_in_any_order(a: [Stint], b: [Stint]) {
+  require is_permutation(a, b)
+  claim have_same_sum(a.map(stint => stint.usage), b.map(stint => stint.usage))
+}
+
+// The total is the same however the stints were divided among the sections.
+proof fn total_by_stint(found: Audit, divided: [Section], stints: [Stint]) {
+  require found.findings.size == divided.size, found.findings.size > 0
+  require is_permutation(divided.flat_map(section => section.stints), stints)
+  require every at, finding in found.findings {
+    is_permutation(stints_of(finding.households), divided[at].stints)
+      and every meter in finding.households { adds_stints(meter) }
+  }
+
   require is_total(
     found.village,
     found.findings[0].supply.usage,
     usages(all_households(found.findings)),
   )
-  require every finding in found.findings { uses_own_readings(finding, records, period) }
+  claim is_total(found.village, found.findings[0].supply.usage, stints.map(stint => stint.usage))
+
+  stints_by_finding(found.findings, divided)
+  sums_by_home(all_households(found.findings))
+  sums_in_any_order(stints_of(all_households(found.findings)), stints)
+}
+
+proof fn total_is_sound(found: Audit, records: Records, period: Period, skipped: Skipped) {
+  require found.findings.size > 0, found.findings[0].supply.id == records.tree.nodes[0].id
+  require not skipped.branches.has(records.tree.nodes[0].id)
+  require is_total(
+    found.village,
+    found.findings[0].supply.usage,
+    usages(all_households(found.findings)),
+  )
+  require every finding in found.findings { uses_own_readings(finding, records, period, skipped) }
   require every listing: Listing {
     if is_tree_of(records.tree, listing) {
-      follow_wiring(found.findings, records.tree, listing, period)
+      audited = as_audited(listing, records.tree, period, skipped)
+      follow_wiring(found.findings, records.tree, audited, period)
     }
   }
 
-  claim adds_up(found, records, period)
-  claim is_total_sound(found.village, records, period)
+  claim adds_up(found, records, period, skipped)
+  claim is_total_sound(found.village, records, period, skipped)
 
   plant = found.findings[0].supply
   households = all_households(found.findings)
-  unread_homes_have_no_limit(households, records, period)
+  unread_homes_have_no_limit(households, records, period, skipped)
   prove every listing: Listing {
     every truth: Truth {
-      if is_tree_of(records.tree, listing) and could_be(truth, records, period) {
+      if is_tree_of(records.tree, listing) and could_be(truth, records, period, skipped) {
         is_total_true(
           found.village,
           passed(plant.id, truth),
@@ -350,8 +496,8 @@ proof fn total_is_sound(found: Audit, records: Records, period: Period) {
       }
     }
   } by {
-    node_holds_truth(plant, truth, records, period)
-    homes_hold_truth(households, truth, records, period)
+    node_holds_truth(plant, truth, records, period, skipped)
+    homes_hold_truth(households, truth, records, period, skipped)
     homes_add_up(households, connections(records.tree, period), truth.households)
     sums_hold(usages(households), amounts_of(households, truth.households))
   }
