@@ -150,7 +150,6 @@ pub fn audit(records: Records, period: Period, allowance: Allowance, skipped: Sk
     finding_is_sound(finding, records, period, allowance, skipped)
   }
 
-  proof same_node_ids(tree, joined, [0])
   prove findings[0].supply.id == tree.nodes[0].id
   prove findings[0].supply == node_meter(0, records, period)
   found = Audit { village: add_up(findings), findings, skipped }

@@ -43,7 +43,6 @@ proof fn findings_follow_wiring(
   stints_by_finding(findings, divided)
   same_places(stints_of(all_households(findings)), stints)
   prove every at, finding in findings { has_nearest_meters(finding, tree, listing, period) } by {
-    same_places(stints_of(finding.households), divided[at].stints)
     places_under(finding.supply.id, stints, listing)
     same_node_ids(tree, joined, divided[at].branches)
   }
@@ -52,8 +51,6 @@ proof fn findings_follow_wiring(
 proof fn same_node_ids(tree: Tree, joined: Tree, positions: [Size]) {
   require joined.nodes.map(node => node.id) == tree.nodes.map(node => node.id)
   claim sections.node_ids_at(tree, positions) == sections.node_ids_at(joined, positions)
-
-  prove every at, node in tree.nodes { joined.nodes.map(each => each.id)[at] == node.id }
 }
 
 proof fn skipped_branches_are_unused(
@@ -67,9 +64,6 @@ proof fn skipped_branches_are_unused(
   require every node in joined.nodes { not (node.is_metered and skipped.branches.has(node.id)) }
   require is_finding_for(finding, section, tree), sections.is_between_meters(section, joined)
   claim has_no_skipped_branch(finding, skipped)
-
-  same_node_ids(tree, joined, section.branches)
-  prove every at, meter in finding.branches { meter.id == joined.nodes[section.branches[at]].id }
 }
 
 proof fn stints_by_finding(findings: [Finding], divided: [Section]) {
@@ -170,7 +164,6 @@ proof fn unread_is_allowed_for(
   require finding.account.loss.most is not none or finding.account.verdict is :inspect | :unclear
   claim allows_for_unread(finding, records, period, skipped)
 
-  unread_node_has_no_limit(finding.supply, records, period)
   unread_homes_have_no_limit(finding.households, records, period, skipped)
   prove every meter in finding.branches {
     if is_node_unread(meter, records, period) { meter.usage.most is :unknown(_) }
@@ -431,8 +424,6 @@ proof fn sums_by_home(homes: [Meter]) {
     earlier = homes[..homes.size - 1]
     sums_by_home(earlier)
     prove usages(homes) == usages(earlier) + [last.usage]
-    prove stints_of(homes).map(stint => stint.usage)
-      == stints_of(earlier).map(stint => stint.usage) + last.stints.map(stint => stint.usage)
     prove have_same_sum([last.usage], last.stints.map(stint => stint.usage))
   }
 }

@@ -18,13 +18,6 @@ proof fn poles_are_listed(before: [Node], after: [Node], listed: [ListedNode], i
   }
 
   claim has_listed_nodes(after, listed.map(entry => unmetered_if_in(entry, ids)))
-
-  relisted = listed.map(entry => unmetered_if_in(entry, ids))
-  prove every at, node in before {
-    every i, entry in listed {
-      if is_as_listed(node, at, before, entry) { is_as_listed(after[at], at, after, relisted[i]) }
-    }
-  }
 }
 
 proof fn poles_have_no_fittings(
