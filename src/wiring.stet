@@ -27,7 +27,7 @@ pub type Tree {
   pub readonly nodes: List<Node>,
   pub readonly positions: Map<Text, Size>,
   pub readonly node_fittings: Histories,
-  pub readonly household_fittings: Histories,
+  pub readonly household_fittings: Frozen<Histories>,  // large, so copies of a tree share it
 }
   claim @nodes.size > 0 and @nodes[0].is_metered
   claim every at in 1..@nodes.size { @nodes[at].parent < at }
@@ -208,7 +208,7 @@ pub fn build(listing: Listing, now: Moment) -> Tree {
   }
 
   node_fittings = fit_nodes(listing.nodes, now)
-  household_fittings = fit_households(listing.households, positions, now)
+  household_fittings = Frozen.of(fit_households(listing.households, positions, now))
   Tree { nodes, positions, node_fittings, household_fittings }
 }
 
