@@ -106,26 +106,30 @@ Any field may be missing or null. With no `from` the meter was always there, and
 - **Wrong fittings** exit with 3 and name the household or node, whatever the period. They are fittings that overlap by more than an instant, an `until` that isn't after its `from`, a time in the future (which is probably Bikram Sambat), a `first_kwh` with no `from` or a `last_kwh` with no `until`, a `node` that isn't listed, any `node` in a node's fitting, and any fitting on an unmetered node.
 
 ## What's proved, and what's tested
-All of this supposes that the readings and the fittings' dates are exact and right, and that a meter only counts up. Nothing is supposed of a skipped meter's readings or dials. A branch meter that's left out counts as a pole.
+The proofs suppose that the wiring, its dates and the readings are exact and right, and that a meter only counts up. A stuck dial, a number that billing carries forward, or a household that's listed in the wrong place can still get a sound line flagged. Nothing is supposed of a skipped meter's readings or dials.
 
-Proved, from the servers' decoded responses to the findings that the report is written from:
-- **Fetching.** No report is written unless each server's pages were followed until one had no `next`, or an empty one, and none failed. Nothing is asked for after that page, and no more than 10,000 are asked of a server. Each reading on them is kept under its own meter, except for blanks, estimates and those dated in the future, and none is made up. The wiring and the branch readings are the powerhouse's, and the households' readings are the billing server's.
-- **The wiring.** The tree has each listed node once, with its listed parent and meter, and each household once. Each meter has its listed fittings, with their times, dials and nodes, or else one for all time. Wiring is refused exactly when it isn't such a tree under a metered plant, or has wrong or unreadable fittings. The audit stops exactly when a server names a meter that isn't in it, or sends a reading from outside the fittings that isn't one to ignore, or when an id to skip is the plant's or isn't a meter of its kind.
-- **Meters that are left out.** A branch meter is left out exactly when it's skipped or has no fitting that counts, and the plant's never is. The village's totals come from the plant's meter and the households' fittings alone, so they're the same whichever branch meters are left out. Each of a skipped household's fittings could have counted any amount, and no section that subtracts one is flagged. The names for the "Skipped" line include every skipped meter. That the line is printed, and in what order, is only tested.
-- **Each fitting.** The wiring's dates alone decide whether it counts. Unless its meter is skipped, its range comes from its own two dials and the readings that belong to it at its own server: those in its part of the period, and the nearest on each side. If they agree, what it really counted lies in the range, and it could have counted either end, so the range is no wider than it has to be. If they don't, the range is any amount, as it always is if the dial fell between two successive readings whose gap touches that part.
-- **Each meter.** Its range is the sum of its fittings' ranges, except that a node has no upper limit unless its fittings cover the period.
-- **An unread meter never counts as zero.** Unless each fitting that counts was read at or beyond both ends of its part of the period, its meter has no upper limit, and the section that it's subtracted from isn't flagged.
-- **What a household used is subtracted exactly once.** Each of its fittings that counts is subtracted from the nearest meter upstream of that fitting's node, in the wiring that was sent, and each branch meter from the nearest one above it. There's one section for each meter. Its supply is that meter, it subtracts no others, and it has no household twice.
+These rules are proved, from the servers' decoded responses to the figures and verdicts that the report is written from. Decoding the responses and printing the report are only tested.
+- **No report is made from part of the pages.** Each server's pages are followed to the last one, and no further than that or 10,000. If one can't be fetched, there's no report.
+- **No reading is lost or made up.** Each is kept under its own meter, except for blanks, estimates and those dated after the run began. The wiring and the branch readings come from the powerhouse, and the households' readings from billing.
+- **The wiring is used as it was sent,** with each node, household and fitting once, in its listed place. It's refused if it isn't a tree under a metered plant, or if a meter's fittings overlap.
+- **A stray reading stops the run.** That's when a server names a meter that isn't in the wiring, even in a blank, or sends a reading from outside the meter's fittings, unless that just repeats the `last_kwh` before it or the `first_kwh` after it. The run also stops if an id to skip is the plant's, or isn't a meter of that kind.
+- **A branch meter is left out exactly when it's skipped, or wasn't there in the period.** The plant's never is. Leaving one out doesn't change the village's totals. In the rules below, its node counts as unmetered.
+- **A fitting's range holds what it really counted.** The range comes from its own dials and readings: those in its part of the period, and the nearest on each side. If they go backward or disagree, the range is any amount. A range with an upper limit is no wider than it has to be.
+- **A meter's range is the sum of its fittings' ranges.** Only the wiring's dates decide which fittings count. A branch meter or the plant's has no upper limit unless it was there for the whole period.
+- **An unread meter never counts as zero.** A fitting has no upper limit unless it was read at or beyond both ends of its part of the period. A skipped household has none either. A section that subtracts one of those is never flagged.
+- **What a household used is subtracted exactly once,** from the nearest meter upstream of where it was at the time. Each branch meter is subtracted once too, from the nearest one above it. The plant's meter and each branch meter supply one section, which subtracts nothing else.
 - **A section is flagged exactly when its smallest possible loss exceeds the allowance.** That loss is the least that its meter counted, less the most that the meters below it did. Whatever happened between the readings, what it really lost lies in its range, a flagged section really lost more than the allowance, and one that's "within the allowance" didn't.
 - **"Can't tell"** is only said of a section whose own meter has no upper limit, or whose largest possible loss is over the allowance.
-- **The village's total** is the plant less every household's fittings that count, and its three ranges hold the real amounts.
-- **The dials to check** for a section are those of the meters subtracted from it that have an upper limit and a fitting whose range is exactly 0, and no others. That they're printed for each flagged section, and in what order, is only tested.
+- **The village's loss** is what the plant generated, less what every household used. All three ranges hold the real amounts.
+- **A section's dials to check** are all those that it subtracts and that didn't move, and no others.
+- **The names for the "Skipped" line** include every skipped meter.
 
 The claims about the findings are on `audit` in src/audit.stet, in terms that src/audit_rules.stet defines. Those about which fitting a reading belongs to are in src/meters.stet. Those about the dials to check are on `still_dials` in src/report.stet, and those about the skipped names are in src/skips.stet.
 
-The proofs stop at HTTP and JSON on one side, and at the report's text on the other. These are only tested:
-- That the text has each section once, under its own verdict, with its own range, and likewise the meters, their problems, the "Before walking" lines and the totals. Generated findings are printed and read back. Generated villages, whose real leaks are known, are also run from fake servers to the printed report, and compared with a slow model. In some of them, meters come and go or are skipped, and households move.
-- Which problem a meter with no upper limit is given, and which exit code and message wrong fittings get.
+These are only tested:
+- That the printed report has each section once, in order, under its own verdict and with its own range. The same goes for the meters, their problems, the "Before walking" and "Skipped" lines, and the totals. Generated findings are printed and read back. Generated villages, whose real leaks are known, are also run from fake servers to the printed report, and compared with a slow model. In some of them, meters come and go or are skipped, and households move.
+- That good responses do lead to a report, as when one fitting begins just as another ends, and that a fitting dated in the future is refused.
+- Which problem a meter with no upper limit is given, and every exit code and message.
 - Reading the options and the JSON, including which entries are blank or dated in the future, which moment a time stands for and which watt-hour a dial counts as, and the calls themselves: each server's address and token, the dates and the cursor that are sent, retries, timeouts and redirects. The fake servers fail in many ways.
 - That a run ends without a panic, which the proofs take for granted. Wiring with loops is tried, in every arrangement of a plant and three other nodes.
 - The built program, over real sockets, with 50,000 households and 1.5 million readings. That takes about a second of its own time, and 90 MB, even with floating-point noise in every dial. It's also run with every branch meter skipped, with 10,000 households skipped, with every household moved, and with 100,000 fittings of one, which takes as long, and 125 MB.
