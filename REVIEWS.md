@@ -28,3 +28,41 @@ These follow the rules as they're written, but could hurt a user. The plant is p
 
 10. **A blank can still stop the run,** though README.md says that it's ignored. It exits with 3 if its meter isn't in the wiring, and with 1 if its time isn't text, as in `{"meter": "h", "at": 0, "kwh": null}`. With `"at": "n/a"` it's ignored.
 11. **A reading that's taken during the run counts as dated in the future.** So if a server reads a dial when it's asked, that reading is dropped, and the meter may have `no reading at or after the end`.
+
+## 2027-01-08, at 7e8fa12
+**One small bug was found,** which costs a report but never gives a wrong one. This review looked where the last one didn't, on the built program.
+- **https,** with a test authority: a good certificate gives the same report as http. An untrusted or expired one, or one for another host, exits with 1, and no token is sent. README.md's release works through a link, from another folder.
+- **Other ways to speak HTTP:** gzip, chunks, no length, a byte-order mark, 1xx and empty responses, a login page, `Retry-After`, IPv6, proxy settings, and addresses that are swapped or have a query or a password. Each gave the whole report or none.
+- **1,000 random villages,** with periods from 12 ms to 60 days. Each was run against servers that send everything, and against ones that send only what `from` and `to` ask for, shuffled, in mixed time zones and on overlapping pages. The two reports always matched.
+- **Options and sizes:** ids with commas, dashes or spaces, dials with millions of digits or huge exponents, and messages that name 100,000 meters, none of which was cut short.
+
+### Bug
+**Over https, a slow call is given up after 10 seconds, and not a minute.**
+- **Input:** any good village, from an https server with a trusted certificate, which accepts each connection and waits 12 seconds before its side of the TLS handshake.
+- **Right answer:** the report, and exit 0. NOTES.md says "A call is tried up to three times, for a minute each." The same server does get a report if it waits 12 or 50 seconds just after the handshake.
+- **What it did:** it exited with 1 after 32 seconds in all, saying `it wasn't sent, because its timeout, or the time for connecting and the TLS handshake (Network.connect_timeout), ran out first`. A wait of 8 seconds passes. An https powerhouse that serves one connection at a time, and takes 35 seconds to answer, fails in the same way, though over http it gets a report.
+
+### For the owner to decide
+These go on from the last review's list, with the same names and units.
+
+**Someone may be sent to walk a sound line.**
+
+12. **A misspelled field is passed over in silence.** p counts 100, and each of these flags it with no warning. Should a field that the program doesn't know get one?
+    - h reads 0, and then 20 with `"Estimated": true` or `"is_estimate": true`. The estimate counts as a reading, and p has Lost 80.
+    - h reads 10 and 45, and its replacement at noon, from 60 to 0, is under `fitting` in place of `fittings`. p has Lost 65, and not 5.
+    - h reads 0 and 5, and billing sends `next_cursor` in place of `next`. The second page, where an unlisted household uses 90, is never fetched. p has Lost 95, where `next` gives exit 3.
+13. **A placeholder or a reset clock is believed.** A date in the future gets a warning, but none of these does. Should they?
+    - p counts 100. h reads 95 at the end, and its only other reading is 90, taken in the period but dated 1970-01-01. p has Lost 95 to 100.
+    - p's reading at the start is missed and sent as 0, and it reads 5,100 at the end. h counts 95. p has Lost 5,005.
+    - p counts 100. h has no readings, and its fitting's empty `until` is sent as `0001-01-01T00:00:00Z`. h counts as having left, and p has Lost 100.
+14. **A branch that's now fed from somewhere else spoils earlier reports.** Branch meter c was under b in the period, and is now listed under p. p counts 100, b 70, c and its household 40, and g and h 30 each. Nothing was lost, but b is flagged, with Lost 40, and p is under "More drawn than supplied". Only a household's move can be recorded. Should a node's be?
+
+**A real loss may not be flagged.**
+
+15. **One glitch discards all of a meter's readings.** p is logged hourly from 5,000 to 7,400, but reads 0 at noon. h counts 50. p is "Can't tell", and the report doesn't say which reading went backward. The plant can't be skipped. Should the reading be named?
+16. **The nearest entry beyond an end may be an estimate.** p counts 100. h reads 0 at the start, has an estimate an hour after the end, and reads 5 a day after it. If billing sends all three, p is flagged, with Lost 95 to 100. If it stops at the estimate, p is "Can't tell". Should README.md tell servers to send the nearest real reading?
+
+**A run may be slow, or end with no report.**
+
+17. **A powerhouse that serves one connection at a time, and keeps it open,** makes every run take 61 seconds, even with four meters. Python's `HTTPServer` does that under HTTP/1.1. The report is right, and under HTTP/1.0 it takes under 0.1 seconds.
+18. **Some calls are tried only once.** A single 500 or 408 exits with 1 at once. And if each of 100 pages gets a 503 at its first try, the 52nd isn't tried again, and the run exits with 1. With a 503 on every second page, it passes.
