@@ -57,12 +57,14 @@ data Paging {
   last_next: Text = "null",
 }
 
-// `credentials` has each server that was called, with the authorization that it was sent.
+// `credentials` has each server that was called, with the authorization that it was sent. A server
+// that's in `whole_pages` sends those as they're written, and its cursors are their positions.
 shared type Servers {
   wiring: Text,
   branch_readings: List<Text>,
   household_readings: List<Text>,
   paging: Paging = Paging {},
+  whole_pages: Map<Text, List<Text>> = Map(),
   credentials: Set<(Text, Text)> = Set(),
 }
 
@@ -71,6 +73,9 @@ Servers is Peers {
     @credentials.add((request.peer, request.header("authorization") else ""))
     match (request.peer[..], request.route) {
       ("powerhouse", ["GET", "wiring"]) => FakeResponse { body: @wiring }
+      (peer, ["GET", "readings"]) if @whole_pages.get(peer) is some(pages) => FakeResponse {
+        body: pages[request.query.get("cursor")?.to_int() else 0],
+      }
       ("powerhouse", ["GET", "readings"]) => page(@branch_readings, @paging, request)
       ("billing", ["GET", "readings"]) => page(@household_readings, @paging, request)
       else => FakeResponse { status: 404 }
@@ -1056,6 +1061,76 @@ test "--help gives both ways to skip a meter" {
   with_servers(() => {
     help = run_command("--help").stdout
     expect help.contains("--skip-branch ID") and help.contains("--skip-household ID")
+  })
+}
+
+// ## Fields that the program doesn't know
+
+const one_household =
+  `{"nodes": [{"id": "p", "metered": true}], ` + `"households": [{"id": "h", "node": "p"}]}`
+
+fn page_of(entries: [Text], more: Str = "") -> Text {
+  "\{\"readings\": [{entries.join(", ")}]{more}}"
+}
+
+fn run_with(wiring: Str, powerhouse: [Text], billing: [Text]) -> CommandResult {
+  Peers.wiring = wiring
+  Peers.whole_pages["powerhouse"] = powerhouse
+  Peers.whole_pages["billing"] = billing
+  run_command("--from 2025-01-01 --to 2025-01-02")
+}
+
+// The verdict and the loss of a report's only section, in whole kWh.
+fn only_loss(run: CommandResult) -> (Verdict, Int?) {
+  expect run.exit_code == 0
+  [row] = printed.parse(run.stdout).sections else panic("there should be one section")
+  expect row.lost.least == row.lost.most
+  (row.verdict, row.lost.least.map(lost => lost / 1000))
+}
+
+const unknown_in = "village-power: ignored unknown fields, in"
+
+// h's meter was replaced at noon. `phones` has more members for p and for h.
+fn run_replaced(fittings: Str, first_kwh: Str, phones: (Str, Str) = ("", "")) -> CommandResult {
+  wiring = """
+    \{"nodes": [\{"id": "p", "metered": true{phones.0}}],
+     "households": [\{"id": "h", "node": "p"{phones.1}, "{fittings}": [
+       \{{until(noon, "60")}}, \{"from": "{noon}", "{first_kwh}": 0}]}]}
+    """
+  run_with(
+    wiring,
+    [page_of(at_both_ends("p", "0", "100"))],
+    [page_of(at_both_ends("h", "10", "45"))],
+  )
+}
+
+test "a misspelled field in the wiring gets a warning, and the report stays" {
+  phones = (`, "phone": null`, `, "phone": {"home": "1"}`)
+  with_servers(() => {
+    misspelled = run_replaced("fitting", "first_kwh", phones)
+    expect only_loss(misspelled) == (:inspect, 65)
+    expect misspelled.stderr == "{unknown_in} the wiring: fitting, phone\n"
+
+    right = run_replaced("fittings", "first_kwh")
+    expect only_loss(right) == (:within_allowance, 5) and right.stderr == ""
+    expect run_replaced("fittings", "first_kWh").stderr == "{unknown_in} the wiring: first_kWh\n"
+  })
+}
+
+test "so does one in either server's readings, on any page" {
+  powerhouse = page_of(at_both_ends("p", `0, "volts": 230`, `100, "volts": 230`))
+  billing: List<Text> = [
+    page_of([entry("h", day_start, "0"), entry("h", noon, `null, "by": "x"`)], `, "next": "1"`),
+    page_of([entry("h", day_end, `20, "by": "x", "Estimated": true`)], `, "next_cursor": "3"`),
+  ]
+  with_servers(() => {
+    since = checkpoint()
+    run = run_with(one_household, [powerhouse], billing)
+    expect only_loss(run) == (:inspect, 80)
+    expect since.outgoing_calls("GET /readings").count(call => call.peer == "billing") == 2
+    expect run.stderr
+      == "{unknown_in} the powerhouse's readings: volts\n"
+        + "{unknown_in} the billing server's readings: Estimated, by, next_cursor\n"
   })
 }
 
