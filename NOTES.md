@@ -15,9 +15,11 @@
 9. Leaving out a branch meter never changes the village's totals.
 10. Every meter that an option skips is named in the report, and its readings and dials have no say in any range.
 11. With nothing skipped, and every branch meter there for some of the period, the report is what it was before meters could be left out.
+12. No report comes without a warning that names each unknown field.
 
 ## Other rules
 - The servers' routes and fields are those in README.md, and the allowance is 10% unless the user gives another.
+- The warnings of unknown fields are for `the wiring`, `the powerhouse's readings` and `the billing server's readings`, in that order, with each name once, sorted by code point. Blanks and estimates are covered too. They come before any other message, once every response has been read, even if the run then stops.
 - A `kwh` that's exactly 0.000001 from a whole watt-hour still counts as that watt-hour, and the limits on a dial apply to the result. So -0.000001 is 0, and 999999999.9999999 is refused. Every digit that's sent counts toward the distance, and a number in quotes is read in the same way.
 - A time in a fitting is in the future on the same terms as a reading's, so `2083-03-32T00:00:00+05:45` exits with 3, and not with 1.
 - A household's own `node` has to be listed, even if each of its fittings names another.

@@ -78,6 +78,10 @@ Both servers answer `GET /readings?from=TIME&to=TIME`, with each meter's reading
 ```
 `kwh` is what the dial shows, with up to nine digits and three decimal places. One that's within 0.000001 of a whole watt-hour, such as 1050.0000000000002, counts as that watt-hour. A reading with no `kwh`, or with `"estimated": true`, is ignored. `"estimated": null` means that it isn't an estimate. While a page has a `next` that isn't null or `""`, the command asks again with `&cursor=` and that value. Each response can be up to 16 MiB, and each server can send up to 10,000 pages.
 
+A field that isn't described here is ignored, but it may be a misspelling that changes the report. So the wiring and each server's readings get a line on standard error that names their unknown fields, though not what's inside them:
+
+    village-power: ignored unknown fields, in the wiring: fitting, phone
+
 ## Recording changes
 In the wiring, a household or a metered node may list `fittings`, in any order. Each is one meter in one place. A missing, null or empty list means one fitting for all time.
 ```json

@@ -56,7 +56,7 @@ fn fetch_records(period: Period, now: Moment) -> Records {
     any servers.powerhouse() returned server {
       came_from(server, result.branches, period, now)
         and any Server.wiring(asked) returned sent {
-          identical(asked, server) and wiring.is_tree_of(result.tree, sent)
+          identical(asked, server) and wiring.is_tree_of(result.tree, sent.value)
         }
     }
   }
@@ -80,7 +80,12 @@ fn fetch_records(period: Period, now: Moment) -> Records {
     },
   )
 
-  tree = wiring.build(listing, now) catch mistake {
+  // These come first, since a misspelled field may be why the wiring is refused.
+  warn_of_unknown("the wiring", listing.unknown)
+  warn_of_unknown("the powerhouse's readings", branches.unknown)
+  warn_of_unknown("the billing server's readings", households.unknown)
+
+  tree = wiring.build(listing.value, now) catch mistake {
     if mistake.is_unreadable() {
       fail Failure.cannot_fetch("can't get the wiring tree: {mistake.message()}")
     }
@@ -91,6 +96,11 @@ fn fetch_records(period: Period, now: Moment) -> Records {
   warn_of_postdated("branch meters", branches.postdated.keys())
   warn_of_postdated("households", households.postdated.keys())
   Records { tree, branches: branches.readings, households: households.readings }
+}
+
+fn warn_of_unknown(source: Str, names: Set<Text>) {
+  if names.is_empty() { return }
+  Log.line(message_line("ignored unknown fields, in {source}: {names.keys().sorted().join(", ")}"))
 }
 
 fn warn_of_postdated(kind: Str, ids: [Text]) {

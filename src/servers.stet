@@ -6,6 +6,7 @@ import time
 import web
 import ./audit { Readings, readings_of }
 import ./notation
+import ./responses { Sent }
 import ./usage { Count, Period, Reading }
 import ./wiring { Listing }
 
@@ -38,12 +39,12 @@ fn server_at(url: Url, take auth: web.Auth?) -> Server {
   Server { api: web.Client { site: web.site(url), auth, timeout: 60s, retry } }
 }
 
-pub fn Server.wiring(self) -> Listing {
+pub fn Server.wiring(self) -> Sent<Listing> {
   claim if succeeds {
-    last web.Client.get_json<Listing>(_, _) returned sent and sent == result
+    last responses.get<Listing>(_, _) returned sent and sent == result
   }
 
-  @api.get_json<Listing>("/wiring")
+  responses.get<Listing>(@api, "/wiring")
 }
 
 // The time and the dial are left as they were sent, since an ignored entry's needn't make sense.
@@ -60,8 +61,11 @@ fn Entry.is_postdated(self, now: Moment) -> Bool {
   @at is some(text) and notation.is_future(text, now)
 }
 
-// `postdated` has the meters with a reading that was left out because it's dated in the future.
-pub data Fetched { readings: Readings = Map(), postdated: Set<Text> = Set() }
+pub data Fetched {
+  readings: Readings = Map(),
+  unknown: Set<Text> = Set(),    // the names of the unknown fields, on any page
+  postdated: Set<Text> = Set(),  // the meters with a reading that's dated in the future
+}
 
 // The reading that was really taken from the meter, if the entry is one.
 spec fn taken(entry: Entry, now: Moment) -> Reading? {
@@ -86,8 +90,8 @@ spec fn are_kept(entries: [Entry], readings: Readings, now: Moment) -> Bool {
 spec fn were_sent(readings: Readings, now: Moment) -> Bool {
   every meter, kept in readings {
     every reading in kept {
-      any web.Client.get_json<Page>(_, _) returned page {
-        any entry in page.readings { entry.meter == meter and taken(entry, now) == reading }
+      any responses.get<Page>(_, _) returned page {
+        any entry in page.value.readings { entry.meter == meter and taken(entry, now) == reading }
       }
     }
   }
@@ -96,8 +100,8 @@ spec fn were_sent(readings: Readings, now: Moment) -> Bool {
 // Whether each meter was named on the pages fetched so far, even if it has no readings.
 spec fn were_named(readings: Readings) -> Bool {
   every meter, _ in readings {
-    any web.Client.get_json<Page>(_, _) returned page {
-      any entry in page.readings { entry.meter == meter }
+    any responses.get<Page>(_, _) returned page {
+      any entry in page.value.readings { entry.meter == meter }
     }
   }
 }
@@ -111,20 +115,20 @@ const max_pages = 10_000
 pub fn Server.readings(self, period: Period, now: Moment) -> Fetched {
   // **Every page, or none.** No page failed, and the last one said that there were no more.
   claim if succeeds {
-    web.Client.get_json never failed
-      and last web.Client.get_json<Page>(_, _) returned final
-      and is_last(final)
+    responses.get never failed
+      and last responses.get<Page>(_, _) returned final
+      and is_last(final.value)
   }
 
   // **Nothing more is asked for** once a page has said that.
-  claim before web.Client.get_json<Page>(_, _) {
-    every web.Client.get_json<Page>(_, _) returned earlier { not is_last(earlier) }
+  claim before responses.get<Page>(_, _) {
+    every responses.get<Page>(_, _) returned earlier { not is_last(earlier.value) }
   }
 
   // **No reading is dropped, made up or given to another meter.**
   claim if succeeds {
-    were_sent(result.readings, now) and every web.Client.get_json<Page>(_, _) returned sent {
-      are_kept(sent.readings, result.readings, now)
+    were_sent(result.readings, now) and every responses.get<Page>(_, _) returned sent {
+      are_kept(sent.value.readings, result.readings, now)
     }
   }
 
@@ -132,30 +136,31 @@ pub fn Server.readings(self, period: Period, now: Moment) -> Fetched {
   claim if succeeds { were_named(result.readings) }
 
   // **No server can keep it asking forever.**
-  claim web.Client.get_json.calls.size <= max_pages
+  claim responses.get.calls.size <= max_pages
 
   var fetched = Fetched {}, cursors = Set<Text>()
-  var page = @api.get_json<Page>("/readings?from={period.start}&to={period.end}")
+  var page = responses.get<Page>(@api, "/readings?from={period.start}&to={period.end}")
   loop {
-    invariant web.Client.get_json.calls.size == cursors.size + 1 <= max_pages
-    invariant web.Client.get_json never failed
-    invariant last web.Client.get_json<Page>(_, _) returned latest and latest == page
+    invariant responses.get.calls.size == cursors.size + 1 <= max_pages
+    invariant responses.get never failed
+    invariant last responses.get<Page>(_, _) returned latest and latest == page
     invariant were_sent(fetched.readings, now) and were_named(fetched.readings)
-    invariant every web.Client.get_json<Page>(_, _) returned sent {
-      sent == page or are_kept(sent.readings, fetched.readings, now)
+    invariant every responses.get<Page>(_, _) returned sent {
+      sent == page or are_kept(sent.value.readings, fetched.readings, now)
     }
 
-    for at, entry in page.readings {
+    fetched.unknown.add_all(page.unknown)
+    for at, entry in page.value.readings {
       invariant were_sent(fetched.readings, now) and were_named(fetched.readings)
-      invariant are_kept(page.readings[..at], fetched.readings, now)
-      invariant every web.Client.get_json<Page>(_, _) returned sent {
-        sent == page or are_kept(sent.readings, fetched.readings, now)
+      invariant are_kept(page.value.readings[..at], fetched.readings, now)
+      invariant every responses.get<Page>(_, _) returned sent {
+        sent == page or are_kept(sent.value.readings, fetched.readings, now)
       }
 
       fetched.add(entry, now)
     }
 
-    cursor = page.next else return fetched
+    cursor = page.value.next else return fetched
     if cursor.is_empty() { return fetched }
     if cursors.has(cursor) { fail error.other("its pages go around in a circle") }
     cursors.add(cursor)
@@ -163,7 +168,8 @@ pub fn Server.readings(self, period: Period, now: Moment) -> Fetched {
       fail error.other("it still had more after {max_pages} pages")
     }
 
-    page = @api.get_json<Page>("/readings?from={period.start}&to={period.end}&cursor={cursor}")
+    page =
+      responses.get<Page>(@api, "/readings?from={period.start}&to={period.end}&cursor={cursor}")
   }
 }
 
