@@ -1234,6 +1234,67 @@ test "any unknown fields, anywhere, are each named once and change nothing else"
   })
 }
 
+// ## Placeholder dates
+
+const ignored_early = "village-power: ignored readings dated before 1971, of"
+
+fn reset_at(at: Str) -> Day {
+  Day { billing: [entry("h", at, "90"), entry("h", day_end, "95")] }
+}
+
+test "a reading from a clock that was reset is ignored, with a warning" {
+  day = reset_at(each("1970-01-01T00:00:00Z", "1970-12-31T23:59:59Z", "1971-01-01T05:44:59+05:45"))
+  with_servers(() => {
+    run = day.run()
+    expect run.exit_code == 0 and run.stderr == "{ignored_early} households: h\n"
+    expect run.stdout.ends_with("""
+      Can't tell: the readings leave it open
+        Section  Lost         Allowance  Households  Runs to
+        p        at most 100  10         1           the end of the line
+
+      Meters to read or check
+        Section  Meter        Used     Problem
+        p        household h  unknown  no reading at or before the start
+
+      """)
+  })
+}
+
+test "one from the first moment of 1971 is believed" {
+  day = reset_at(each("1971-01-01T00:00:00Z", "1970-12-31T23:00:00-01:00"))
+  with_servers(() => {
+    expect day.rows() == ["Worth inspecting", "p | 95 to 100 | 10 | 1"]
+  })
+}
+
+test "the plant's reading from a clock that was reset doesn't spoil its others" {
+  day = Day {
+    powerhouse: at_both_ends("p", "0", "100") + [entry("p", "1970-01-01T00:00:00Z", "60")],
+    billing: at_both_ends("h", "0", "95"),
+  }
+
+  with_servers(() => {
+    run = day.run()
+    expect only_loss(run) == (:within_allowance, 5)
+    expect run.stderr == "{ignored_early} branch meters: p\n"
+  })
+}
+
+test "an empty date in a fitting that's sent as the year 1 exits with 3" {
+  (id, named) = each(("h", "household h"), ("p", "node p"))
+  members = each(until("0001-01-01T00:00:00Z"), from("0001-01-01T00:00:00Z"))
+  day = Day { fittings: [(id, members)], billing: [] }
+  with_servers(() => day.expect_refusal(3, "in the fittings of {named}, a time is before 1971"))
+}
+
+test "an early time that can't be read still exits with 1" {
+  at = each("0000-00-00T00:00:00Z", "1970-01-32T00:00:00Z", "1970-01-01")
+  with_servers(() => {
+    reset_at(at).expect_refusal(1, "the reading of h dated")
+    Day { fittings: [("h", until(at))], billing: [] }.expect_refusal(1, "household h")
+  })
+}
+
 // ## Generated villages, from the servers to the report
 
 type Parts = List<Part> where 3 <= it.size <= 12
