@@ -5,6 +5,7 @@ import server/scenarios {
   Behavior, CommandResult, FakeResponse, PeerRequest, Peers, checkpoint, peer_address, run_command,
   set_peer, set_peer_behavior,
 }
+import time
 import ./changes
 import ./fittings { ListedFitting }
 import ./losses { Verdict }
@@ -1293,6 +1294,54 @@ test "an early time that can't be read still exits with 1" {
     reset_at(at).expect_refusal(1, "the reading of h dated")
     Day { fittings: [("h", until(at))], billing: [] }.expect_refusal(1, "household h")
   })
+}
+
+// A time from the year 1 to the last second of 1970, in any zone. Half of them are in 1970.
+data EarlyTime { seconds_back: u32, is_ancient: Bool, quarter_hours: i8 }
+
+fn EarlyTime.text(self) -> Text {
+  back = if @is_ancient { Int(@seconds_back) * 14 } else { Int(@seconds_back) % 31_536_000 }
+  last = time.parse("1970-12-31T23:59:59Z") else panic("that's a time")
+  time.Timestamp.of(last - 1s * back).format_with_offset(Int(@quarter_hours) % 57 * 15)
+}
+
+// `meter` picks one of the six in `stuck_branch`. The dial needn't be one that a meter could show.
+data EarlyReading { meter: u8, at: EarlyTime, kwh: i16 }
+
+test "readings from any time before 1971 change nothing, and each one's meter is named" (
+  early: List<EarlyReading>,
+  has_fittings: Bool,
+) {
+  ids: List<Text> = ["p", "b", "c", "g", "h", "k"]
+  fittings = if has_fittings { ids.map(id => (id, from(day_before))) } else { [] }
+  sound = Day { ..stuck_branch(), fittings }
+  var day = copy sound
+  var branches = List<Text>(), households = List<Text>()
+  for sent in early {
+    id = ids[Int(sent.meter) % 6]
+    is_branch = Int(sent.meter) % 6 < 3
+    edit entries = if is_branch { day.powerhouse } else { day.billing }
+    entries.push(entry(id, sent.at.text(), "{sent.kwh}"))
+    edit named = if is_branch { branches } else { households }
+    named.push_unique(id)
+  }
+
+  var stderr = ""
+  for (kind, named) in [("branch meters", branches), ("households", households)] {
+    if not named.is_empty() { stderr.add("{ignored_early} {kind}: {named.join(", ")}\n") }
+  }
+
+  options = each("", "--skip-branch b --skip-household h")
+  with_servers(() => {
+    expect day.run(options) == CommandResult { stdout: sound.run(options).stdout, stderr }
+  })
+}
+
+test "a fitting with any time before 1971 exits with 3" (early: EarlyTime) {
+  (id, named) = each(("h", "household h"), ("b", "node b"), ("p", "node p"))
+  members = each(from(early.text(), "0"), until(early.text()))
+  day = Day { branches: ["b"], fittings: [(id, members)], billing: [] }
+  with_servers(() => day.expect_refusal(3, "in the fittings of {named}, a time is before 1971"))
 }
 
 // ## Generated villages, from the servers to the report
