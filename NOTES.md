@@ -15,7 +15,7 @@
 9. Leaving out a branch meter never changes the village's totals.
 10. Every meter that an option skips is named in the report, and its readings and dials have no say in any range.
 11. With nothing skipped, and every branch meter there for some of the period, the report is what it was before meters could be left out.
-12. No report comes without a warning that names each unknown field.
+12. No report comes without a warning that names each unknown field, and each meter with a reading that was ignored for its date.
 
 ## Other rules
 - The servers' routes and fields are those in README.md, and the allowance is 10% unless the user gives another.
@@ -23,7 +23,7 @@
 - A `kwh` that's exactly 0.000001 from a whole watt-hour still counts as that watt-hour, and the limits on a dial apply to the result. So -0.000001 is 0, and 999999999.9999999 is refused. Every digit that's sent counts toward the distance, and a number in quotes is read in the same way.
 - A time in a fitting is in the future on the same terms as a reading's, so `2083-03-32T00:00:00+05:45` exits with 3, and not with 1.
 - A household's own `node` has to be listed, even if each of its fittings names another.
-- Every reading that's sent is checked against its meter's fittings, however far it is from the period. Blanks, estimates and readings dated in the future aren't.
+- Every reading that's sent is checked against its meter's fittings, however far it is from the period. Blanks, estimates and readings dated in the future or before 1971 aren't.
 - If some meters aren't listed and others were read outside their fittings, one message names them all.
 - The ids to skip are checked once the servers have answered and the wiring is known to be right, and before the readings are checked against it. So skipping a household that's billed but isn't in the wiring exits with 2, and not with 3. One message names every wrong id.
 - A skipped household is counted only in the sections where it has a fitting that counts. With none, it's just named in the "Skipped" line.
@@ -34,6 +34,7 @@
 - A section is flagged by the usual rule even if the one below it drew more than it was supplied.
 - A fitting whose readings go backward, or differ at the same moment, could have used any amount. Only the readings in its part of the period, which includes the two ends, and the nearest beyond each end are looked at, so an older replacement does no harm even if it isn't in the wiring.
 - A reading that's dated in the future is ignored, with a warning, since it's probably a Bikram Sambat date. That includes a day that no Gregorian month has, in a future year. A skipped meter gets the warning too.
+- A reading that's dated before 1971 is ignored in the same way, whatever its dial, and its warning follows those. Its time has to be readable, so `0000-00-00T00:00:00Z` exits with 1. `--from` and `--to` may be before 1971.
 - A share is taken of what the section was supplied, which includes what it passed on to the next branches. The smallest loss is judged by the smallest supply, and the largest by the largest. The allowance that's shown is that of the largest supply under "Within the allowance", and of the smallest elsewhere.
 - A section whose largest possible loss is below zero is listed under "More drawn than supplied". If only its smallest is, the loss is shown as "at most".
 - In each list, the section with the largest certain loss comes first, and the rest follow the tree.

@@ -78,6 +78,8 @@ Both servers answer `GET /readings?from=TIME&to=TIME`, with each meter's reading
 ```
 `kwh` is what the dial shows, with up to nine digits and three decimal places. One that's within 0.000001 of a whole watt-hour, such as 1050.0000000000002, counts as that watt-hour. A reading with no `kwh`, or with `"estimated": true`, is ignored. `"estimated": null` means that it isn't an estimate. While a page has a `next` that isn't null or `""`, the command asks again with `&cursor=` and that value. Each response can be up to 16 MiB, and each server can send up to 10,000 pages.
 
+A reading that's dated in the future, or before 1971-01-01T00:00:00Z as by a clock that was reset, is ignored, and a warning on standard error names its meter. Any other wrong date is believed, and so is a missed reading that's sent as 0. Either can get a sound line flagged.
+
 A field that isn't described here is ignored, but it may be a misspelling that changes the report. So the wiring and each server's readings get a line on standard error that names their unknown fields, though not what's inside them:
 
     village-power: ignored unknown fields, in the wiring: fitting, phone
@@ -107,14 +109,14 @@ Any field may be missing or null. With no `from` the meter was always there, and
 - **Ranges.** Each fitting gets a range from its own readings alone, over the part of the period that it covers, and a meter's range is their sum. A fitting that covers none, or only an instant, doesn't count.
 - **Problems.** Power still passes a node while its meter is out. So unless its fittings cover the whole period, it has no upper limit, and `no meter for part of the period`. A branch meter that covers none of it is [left out](#skipping-a-faulty-meter) instead. Any other meter with no upper limit takes the problem of its earliest such fitting. That's `not read when fitted or removed` if its readings agree, but it began or ended strictly inside the period with no reading then.
 - **Sections.** Each of a household's fittings is subtracted from the nearest meter upstream of that fitting's node. In each section where it has a fitting that counts, the household is counted once, and is one meter made of those fittings. With none, it's in no count and no row. The village's totals take in all of its fittings.
-- **Wrong fittings** exit with 3 and name the household or node, whatever the period. They are fittings that overlap by more than an instant, an `until` that isn't after its `from`, a time in the future (which is probably Bikram Sambat), a `first_kwh` with no `from` or a `last_kwh` with no `until`, a `node` that isn't listed, any `node` in a node's fitting, and any fitting on an unmetered node.
+- **Wrong fittings** exit with 3 and name the household or node, whatever the period. They are fittings that overlap by more than an instant, an `until` that isn't after its `from`, a time in the future (which is probably Bikram Sambat) or before 1971 (a placeholder), a `first_kwh` with no `from` or a `last_kwh` with no `until`, a `node` that isn't listed, any `node` in a node's fitting, and any fitting on an unmetered node.
 
 ## What's proved, and what's tested
 The proofs suppose that the wiring, its dates and the readings are exact and right, and that a meter only counts up. A stuck dial, a number that billing carries forward, or a household that's listed in the wrong place can still get a sound line flagged. Nothing is supposed of a skipped meter's readings or dials.
 
 These rules are proved, from the servers' decoded responses to the figures and verdicts that the report is written from. Decoding the responses and printing the report are only tested.
 - **No report is made from part of the pages.** Each server's pages are followed to the last one, and no further than that or 10,000. If one can't be fetched, there's no report.
-- **No reading is lost or made up.** Each is kept under its own meter, except for blanks, estimates and those dated after the run began. The wiring and the branch readings come from the powerhouse, and the households' readings from billing.
+- **No reading is lost or made up.** Each is kept under its own meter, except for blanks, estimates and those dated after the run began or before 1971. The wiring and the branch readings come from the powerhouse, and the households' readings from billing.
 - **The wiring is used as it was sent,** with each node, household and fitting once, in its listed place. It's refused if it isn't a tree under a metered plant, or if a meter's fittings overlap.
 - **A stray reading stops the run.** That's when a server names a meter that isn't in the wiring, even in a blank, or sends a reading from outside the meter's fittings, unless that just repeats the `last_kwh` before it or the `first_kwh` after it. The run also stops if an id to skip is the plant's, or isn't a meter of that kind.
 - **A branch meter is left out exactly when it's skipped, or wasn't there in the period.** The plant's never is. Leaving one out doesn't change the village's totals. In the rules below, its node counts as unmetered.
@@ -132,9 +134,9 @@ The claims about the findings are on `audit` in src/audit.stet, in terms that sr
 
 These are only tested:
 - That the printed report has each section once, in order, under its own verdict and with its own range. The same goes for the meters, their problems, the "Before walking" and "Skipped" lines, and the totals. Generated findings are printed and read back. Generated villages, whose real leaks are known, are also run from fake servers to the printed report, and compared with a slow model. In some of them, meters come and go or are skipped, and households move.
-- That good responses do lead to a report, as when one fitting begins just as another ends, and that a fitting dated in the future is refused.
+- That good responses do lead to a report, as when one fitting begins just as another ends, and that a fitting dated in the future or before 1971 is refused.
 - Which problem a meter with no upper limit is given, and every exit code and message.
-- Reading the options and the JSON, including which entries are blank or dated in the future, which moment a time stands for and which watt-hour a dial counts as, and the calls themselves: each server's address and token, the dates and the cursor that are sent, retries, timeouts and redirects. The fake servers fail in many ways.
+- Reading the options and the JSON, including which entries are blank or dated in the future or before 1971, which moment a time stands for and which watt-hour a dial counts as, and the calls themselves: each server's address and token, the dates and the cursor that are sent, retries, timeouts and redirects. The fake servers fail in many ways.
 - That a run ends without a panic, which the proofs take for granted. Wiring with loops is tried, in every arrangement of a plant and three other nodes.
 - The built program, over real sockets, with 50,000 households and 1.5 million readings. That takes about a second of its own time, and 90 MB, even with floating-point noise in every dial. It's also run with every branch meter skipped, with 10,000 households skipped, with every household moved, and with 100,000 fittings of one, which takes as long, and 125 MB.
 

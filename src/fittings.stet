@@ -30,6 +30,7 @@ pub table Fault     | message: Str {
   bad_time          | "from and until must be times such as 2026-10-01T07:00:00+05:45"
   bad_dial          | "a dial must be from 0 to 999999999.999, with at most three decimal places"
   future_time       | "a time is in the future (dates are Gregorian, not Bikram Sambat)"
+  placeholder_time  | "a time is before 1971 (an empty from or until has to be null)"
   dial_with_no_time | "there's a first_kwh with no from, or a last_kwh with no until"
   backward          | "there's an until that isn't after its from"
   overlap           | "two of them overlap"
@@ -49,7 +50,7 @@ pub spec fn are_in_turn(fittings: [Fitting]) -> Bool {
 }
 
 // Whether the end has the time and the dial that were listed for it. Only claims use this and
-// `is_past`, which aren't spec functions because `time.parse` can't take a proof's text.
+// `is_real_time`, which aren't spec functions because `time.parse` can't take a proof's text.
 fn is_end_as_listed(end: End?, at: Text?, kwh: RawJson?) -> Bool {
   text = at else return end is none and notation.is_blank(kwh)
   end is some(known) and time.parse(text) == known.at and match known.count {
@@ -86,24 +87,27 @@ pub spec fn is_history_of(history: History, listed: [ListedFitting], own_node: S
   }
 }
 
-fn is_past(at: Text?, now: Moment) -> Bool {
+fn is_real_time(at: Text?, now: Moment) -> Bool {
   text = at else return true
-  time.parse(text) is some(moment) and moment <= now
+  time.parse(text) is some(moment) and moment <= now and not notation.is_placeholder(moment)
 }
 
-pub spec fn are_past(listed: [ListedFitting], now: Moment) -> Bool {
-  every entry in listed { is_past(entry.from, now) and is_past(entry.until, now) }
+pub spec fn have_real_times(listed: [ListedFitting], now: Moment) -> Bool {
+  every entry in listed {
+    is_real_time(entry.from, now) and is_real_time(entry.until, now)
+  }
 }
 
 // `own_node` is where the meter is, for a fitting that doesn't say.
 pub fn read(listed: [ListedFitting], own_node: Str, now: Moment) -> History {
-  // **The fittings that were sent,** and only those are refused that can't be a history up to now.
+  // **The fittings that were sent,** and only those are refused that can't be a history from 1971
+  // to now.
   claim if succeeds {
-    is_history_of(result, listed, own_node) and are_past(listed, now)
+    is_history_of(result, listed, own_node) and have_real_times(listed, now)
   }
 
   claim every history: History {
-    if is_history_of(history, listed, own_node) and are_past(listed, now) { succeeds }
+    if is_history_of(history, listed, own_node) and have_real_times(listed, now) { succeeds }
   }
 
   if listed.is_empty() {
@@ -135,14 +139,14 @@ fn start_of(fitting: Fitting) -> Int { fitting.from?.at.micros() else Int.min_va
 fn read_fitting(listed: ListedFitting, own_node: Str, now: Moment) -> Fitting {
   claim if succeeds {
     is_as_listed(result, listed, own_node)
-      and is_past(listed.from, now)
-      and is_past(listed.until, now)
+      and is_real_time(listed.from, now)
+      and is_real_time(listed.until, now)
   }
 
   claim every fitting: Fitting {
     if is_as_listed(fitting, listed, own_node)
-        and is_past(listed.from, now)
-        and is_past(listed.until, now) {
+        and is_real_time(listed.from, now)
+        and is_real_time(listed.until, now) {
       succeeds
     }
   }
@@ -166,5 +170,7 @@ fn read_end(at: Text?, kwh: RawJson?, now: Moment) -> End? {
   }
 
   if notation.is_future(text, now) { fail Fault.future_time }
-  End { at: time.parse(text) else fail Fault.bad_time, count }
+  moment = time.parse(text) else fail Fault.bad_time
+  if notation.is_placeholder(moment) { fail Fault.placeholder_time }
+  End { at: moment, count }
 }

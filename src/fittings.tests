@@ -1,6 +1,7 @@
-fn day(number: Int) -> Moment { Moment.epoch() + 24h * number }
+// Day 0 is the first of 1971, since an earlier time would be a placeholder.
+fn day(number: Int) -> Moment { Moment.epoch() + 24h * (365 + number) }
 
-// Reads the fittings of a meter at node "own", on the tenth day of 1970.
+// Reads the fittings of a meter at node "own", on the tenth day of 1971.
 fn fittings_of(sent: Str) -> List<Fitting> {
   read(json.decode<List<ListedFitting>>(sent), "own", day(9)).fittings
 }
@@ -13,9 +14,9 @@ test "an empty list, or a fitting with nothing in it, is one fitting for all tim
 
 test "fittings are put in order of time, with their dials and their nodes" {
   sent = `
-    [{"from": "1970-01-10T00:00:00Z", "first_kwh": "1.5"},
-     {"until": "1970-01-02T05:45:00+05:45", "last_kwh": 540.0000000000001, "node": "old"},
-     {"from": "1970-01-02T00:00:00Z", "until": "1970-01-04T00:00:00Z"}]
+    [{"from": "1971-01-10T00:00:00Z", "first_kwh": "1.5"},
+     {"until": "1971-01-02T05:45:00+05:45", "last_kwh": 540.0000000000001, "node": "old"},
+     {"from": "1971-01-02T00:00:00Z", "until": "1971-01-04T00:00:00Z"}]
     `
   expect fittings_of(sent) == [
     Fitting { node: "old", from: none, until: End { at: day(1), count: 540_000 } },
@@ -30,16 +31,17 @@ test "fittings are put in order of time, with their dials and their nodes" {
 
 test "a fitting that makes no sense is refused" {
   (members, fault) = each(
-    (`"from": "1970-01-02"`, Fault.bad_time),
+    (`"from": "1971-01-02"`, Fault.bad_time),
     (`"until": ""`, Fault.bad_time),
-    (`"until": "1970-01-32T00:00:00Z"`, Fault.bad_time),
-    (`"until": "1970-01-02T00:00:00Z", "last_kwh": 0.0005`, Fault.bad_dial),
-    (`"from": "1970-01-02T00:00:00Z", "first_kwh": 1000000000`, Fault.bad_dial),
-    (`"until": "1970-01-10T00:00:01Z"`, Fault.future_time),
+    (`"until": "1971-01-32T00:00:00Z"`, Fault.bad_time),
+    (`"until": "1971-01-02T00:00:00Z", "last_kwh": 0.0005`, Fault.bad_dial),
+    (`"from": "1971-01-02T00:00:00Z", "first_kwh": 1000000000`, Fault.bad_dial),
+    (`"until": "1971-01-10T00:00:01Z"`, Fault.future_time),
+    (`"from": "1971-01-01T05:44:59+05:45"`, Fault.placeholder_time),
     (`"from": "2026-03-32T00:00:00+05:45"`, Fault.future_time),
-    (`"until": "1970-01-02T00:00:00Z", "first_kwh": 0`, Fault.dial_with_no_time),
-    (`"from": "1970-01-02T00:00:00Z", "last_kwh": 0`, Fault.dial_with_no_time),
-    (`"from": "1970-01-03T00:00:00Z", "until": "1970-01-02T00:00:00Z"`, Fault.backward),
+    (`"until": "1971-01-02T00:00:00Z", "first_kwh": 0`, Fault.dial_with_no_time),
+    (`"from": "1971-01-02T00:00:00Z", "last_kwh": 0`, Fault.dial_with_no_time),
+    (`"from": "1971-01-03T00:00:00Z", "until": "1971-01-02T00:00:00Z"`, Fault.backward),
   )
   _ = fittings_of("[\{{members}}]") catch found {
     expect found is Fault(refused) and refused == fault

@@ -93,8 +93,10 @@ fn fetch_records(period: Period, now: Moment) -> Records {
     fail Failure.bad_wiring("the wiring tree is wrong: {mistake.message()}")
   }
 
-  warn_of_postdated("branch meters", branches.postdated.keys())
-  warn_of_postdated("households", households.postdated.keys())
+  warn_of_dates("in the future", "branch meters", branches.postdated)
+  warn_of_dates("in the future", "households", households.postdated)
+  warn_of_dates("before 1971", "branch meters", branches.predated)
+  warn_of_dates("before 1971", "households", households.predated)
   Records { tree, branches: branches.readings, households: households.readings }
 }
 
@@ -103,9 +105,9 @@ fn warn_of_unknown(source: Str, names: Set<Text>) {
   Log.line(message_line("ignored unknown fields, in {source}: {names.keys().sorted().join(", ")}"))
 }
 
-fn warn_of_postdated(kind: Str, ids: [Text]) {
+fn warn_of_dates(when: Str, kind: Str, ids: Set<Text>) {
   if ids.is_empty() { return }
-  Log.line(message_line("ignored readings dated in the future, of {kind}: {ids.join(", ")}"))
+  Log.line(message_line("ignored readings dated {when}, of {kind}: {ids.keys().join(", ")}"))
 }
 
 fn describe_strays(strays: Strays) -> Text {

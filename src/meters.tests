@@ -1,7 +1,8 @@
 import json
 import ./fittings { ListedFitting }
 
-fn day(number: Int) -> Moment { Moment.epoch() + 24h * number }
+// Day 0 is the first of 1971, since an earlier time would be a placeholder.
+fn day(number: Int) -> Moment { Moment.epoch() + 24h * (365 + number) }
 
 // Each end is a day and the dial then, in whole kWh.
 fn fitted(from: (Int, Int?)?, until: (Int, Int?)?) -> ListedFitting {

@@ -31,6 +31,9 @@ pub fn is_blank(kwh: RawJson?) -> Bool {
   sent.text() == "null"
 }
 
+// A clock that was reset shows 1970, and an empty date may be sent as the year 1.
+pub fn is_placeholder(at: Moment) -> Bool { at < Moment.epoch() + 24h * 365 }
+
 // A Bikram Sambat month can have 32 days, so such a date may only be known by its year.
 pub fn is_future(text: Str, now: Moment) -> Bool {
   if time.parse(text) is some(at) { return at > now }

@@ -65,12 +65,18 @@ pub data Fetched {
   readings: Readings = Map(),
   unknown: Set<Text> = Set(),    // the names of the unknown fields, on any page
   postdated: Set<Text> = Set(),  // the meters with a reading that's dated in the future
+  predated: Set<Text> = Set(),   // and those with one that's dated before 1971
+}
+
+spec fn is_predated(entry: Entry) -> Bool {
+  entry.moment() is some(at) and notation.is_placeholder(at)
 }
 
 // The reading that was really taken from the meter, if the entry is one.
 spec fn taken(entry: Entry, now: Moment) -> Reading? {
   at = try entry.moment()
-  if entry.estimated == true or entry.is_blank() or at > now { return none }
+  if entry.estimated == true or entry.is_blank() { return none }
+  if at > now or notation.is_placeholder(at) { return none }
   Reading { at, count: try entry.dial() }
 }
 
@@ -81,7 +87,7 @@ spec fn are_kept(entries: [Entry], readings: Readings, now: Moment) -> Bool {
       and if taken(entry, now) is some(reading) {
         readings_of(entry.meter, readings).has(reading)
       } else {
-        entry.estimated == true or entry.is_blank() or entry.is_postdated(now)
+        entry.estimated == true or entry.is_blank() or entry.is_postdated(now) or is_predated(entry)
       }
   }
 }
@@ -187,6 +193,11 @@ fn Fetched.add(edit self, entry: Entry, now: Moment) {
 
   at = entry.moment()
     else fail unreadable(entry, "at must be a time such as 2026-10-01T07:00:00+05:45")
+  if notation.is_placeholder(at) {
+    @predated.add(entry.meter)
+    return
+  }
+
   count = entry.dial() else fail unreadable(
     entry,
     "kwh must be from 0 to 999999999.999, with at most three decimal places",

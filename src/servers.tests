@@ -1,6 +1,7 @@
-fn day(number: Int) -> Moment { Moment.epoch() + 24h * number }
+// Day 0 is the first of 1971, since an earlier time would be a placeholder.
+fn day(number: Int) -> Moment { Moment.epoch() + 24h * (365 + number) }
 
-// Fetches from a server that gives these pages, on the tenth day of 1970.
+// Fetches from a server that gives these pages, on the tenth day of 1971.
 fn fetch(pages: [Str]) -> Fetched {
   var http = web.FakeHttp { replies: pages.map(page => web.reply(200, page)) }
   server = server_at("https://billing.example", none)
@@ -17,9 +18,9 @@ fn has_no_reading(fetched: Fetched) -> Bool {
 
 test "a meter's readings are gathered from every page, even past an empty one" {
   fetched = fetch([
-    `{"readings": [{"meter": "h", "at": "1970-01-02T05:45:00+05:45", "kwh": 1.5}], "next": "a"}`,
+    `{"readings": [{"meter": "h", "at": "1971-01-02T05:45:00+05:45", "kwh": 1.5}], "next": "a"}`,
     `{"readings": [], "next": "b"}`,
-    `{"readings": [{"meter": "h", "at": "1970-01-05T00:00:00Z", "kwh": 20}], "next": null}`,
+    `{"readings": [{"meter": "h", "at": "1971-01-05T00:00:00Z", "kwh": 20}], "next": null}`,
   ])
   expect fetched.readings.values()
     == [[Reading { at: day(1), count: 1500 }, Reading { at: day(4), count: 20_000 }]]
@@ -29,7 +30,7 @@ test "an empty next ends the pages, as a missing or null one does" {
   ending = each("", `, "next": null`, `, "next": ""`)
   fetched = fetch([
     `{"readings": [], "next": " "}`,
-    `{"readings": [{"meter": "h", "at": "1970-01-05T00:00:00Z", "kwh": 20}]` + ending + "}",
+    `{"readings": [{"meter": "h", "at": "1971-01-05T00:00:00Z", "kwh": 20}]` + ending + "}",
     "this isn't asked for",
   ])
   expect fetched.readings.values() == [[Reading { at: day(4), count: 20_000 }]]
@@ -37,7 +38,7 @@ test "an empty next ends the pages, as a missing or null one does" {
 
 test "a blank or an estimate isn't a reading" {
   members = each(`"kwh": null`, `"note": "gate locked"`, `"kwh": 7, "estimated": true`)
-  expect has_no_reading(fetch([page_with(`"at": "1970-01-05T00:00:00Z", ` + members)]))
+  expect has_no_reading(fetch([page_with(`"at": "1971-01-05T00:00:00Z", ` + members)]))
 }
 
 test "a reading from the future is left out, and noted" {
@@ -46,18 +47,18 @@ test "a reading from the future is left out, and noted" {
 }
 
 test "the largest count is read to the watt-hour" {
-  fetched = fetch([page_with(`"at": "1970-01-05T00:00:00Z", "kwh": 999999999.999`)])
+  fetched = fetch([page_with(`"at": "1971-01-05T00:00:00Z", "kwh": 999999999.999`)])
   expect fetched.readings.values() == [[Reading { at: day(4), count: 999_999_999_999 }]]
 }
 
 test "a count that no dial could show is refused" {
   kwh = each("-1", "1000000000", "1e30", "0.0005", `"seven"`)
-  expect fetch([page_with(`"at": "1970-01-05T00:00:00Z", "kwh": ` + kwh)]) fails error.Error { .. }
+  expect fetch([page_with(`"at": "1971-01-05T00:00:00Z", "kwh": ` + kwh)]) fails error.Error { .. }
 }
 
 // The watt-hours that a reading with this `kwh` counts as, or none if it's refused.
 fn count_of(kwh: Str) -> Int? {
-  fetched = fetch([page_with(`"at": "1970-01-05T00:00:00Z", "kwh": ` + kwh)]) catch _ {
+  fetched = fetch([page_with(`"at": "1971-01-05T00:00:00Z", "kwh": ` + kwh)]) catch _ {
     return none
   }
 
@@ -116,11 +117,12 @@ test "any watt-hour is found from up to a millionth away, and from no further" (
 }
 
 table SentTime  | member: Str {
-  past          | `"at": "1970-01-05T00:00:00Z", `
-  future        | `"at": "1970-01-10T00:00:01Z", `
+  past          | `"at": "1971-01-05T00:00:00Z", `
+  future        | `"at": "1971-01-10T00:00:01Z", `
+  placeholder   | `"at": "1970-12-31T23:59:59.9999999Z", `
   bikram_sambat | `"at": "2026-03-32T00:00:00+05:45", `
-  no_such_day   | `"at": "1970-01-32T00:00:00Z", `
-  no_offset     | `"at": "1970-01-05T00:00:00", `
+  no_such_day   | `"at": "1971-01-32T00:00:00Z", `
+  no_offset     | `"at": "1971-01-05T00:00:00", `
   seconds       | `"at": "345600", `
   empty         | `"at": "", `
   null          | `"at": null, `
@@ -144,8 +146,11 @@ test "every kind of entry is kept, ignored or refused, and only a reading is eve
   page = page_with("{at.member}{kwh.member}\"estimated\": {estimated}")
   if estimated == "true" or kwh is :null | :missing {
     expect has_no_reading(fetch([page])) and fetch([page]).postdated.is_empty()
+    expect fetch([page]).predated.is_empty()
   } else if at is :future | :bikram_sambat {
     expect has_no_reading(fetch([page])) and fetch([page]).postdated.keys() == ["h"]
+  } else if at == :placeholder {
+    expect has_no_reading(fetch([page])) and fetch([page]).predated.keys() == ["h"]
   } else if at == :past and kwh is :number | :quoted | :noisy {
     expect fetch([page]).readings.values() == [[Reading { at: day(4), count: 7500 }]]
   } else {
@@ -179,7 +184,7 @@ test "it gives up on pages that never end" {
 }
 
 test "a server can send 10,000 pages, and no more" {
-  last = page_with(`"at": "1970-01-05T00:00:00Z", "kwh": 7`).trim_suffix("}")
+  last = page_with(`"at": "1971-01-05T00:00:00Z", "kwh": 7`).trim_suffix("}")
     + each("}", `, "next": ""}`)
   pages = unfinished_pages(10_000) + [last]
   all = pages.map(page => page[..])

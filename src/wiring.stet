@@ -1,6 +1,6 @@
 // The wiring tree: what feeds each node of the network, and where each household is connected.
 import json { Json }
-import ./fittings { Fault, History, ListedFitting, are_past, is_history_of }
+import ./fittings { Fault, History, ListedFitting, have_real_times, is_history_of }
 
 part proofs/wiring
 
@@ -116,10 +116,10 @@ pub spec fn is_tree_of(tree: Tree, listing: Listing) -> Bool {
     and has_listed_households(tree.household_fittings, listing.households, tree.positions)
 }
 
-// Whether no fitting has a time after now.
-pub spec fn is_past(listing: Listing, now: Moment) -> Bool {
-  (every entry in listing.nodes { are_past(entry.fittings, now) })
-    and (every entry in listing.households { are_past(entry.fittings, now) })
+// Whether no fitting has a time after now, or before 1971.
+pub spec fn has_real_times(listing: Listing, now: Moment) -> Bool {
+  (every entry in listing.nodes { have_real_times(entry.fittings, now) })
+    and (every entry in listing.households { have_real_times(entry.fittings, now) })
 }
 
 pub spec fn has_listed_nodes(nodes: [Node], listed: [ListedNode]) -> Bool {
@@ -166,11 +166,11 @@ pub spec fn has_listed_households(
 pub fn build(listing: Listing, now: Moment) -> Tree {
   // **The wiring that was sent.** Each node keeps its parent and its meter, and each household has
   // one place at a time, which is the node that it's listed at for that time.
-  claim if succeeds { is_tree_of(result, listing) and is_past(listing, now) }
+  claim if succeeds { is_tree_of(result, listing) and has_real_times(listing, now) }
 
   // **Good wiring is never refused.**
   claim every tree: Tree {
-    if is_tree_of(tree, listing) and is_past(listing, now) { succeeds }
+    if is_tree_of(tree, listing) and has_real_times(listing, now) { succeeds }
   }
 
   prove every tree: Tree {
@@ -215,12 +215,13 @@ pub fn build(listing: Listing, now: Moment) -> Tree {
 fn fit_nodes(listed: [ListedNode], now: Moment) -> Histories {
   proved require listed.all_distinct(entry => entry.id)
   claim if succeeds {
-    has_node_fittings(result, listed) and every entry in listed { are_past(entry.fittings, now) }
+    has_node_fittings(result, listed)
+      and every entry in listed { have_real_times(entry.fittings, now) }
   }
 
   claim every good: Histories {
     if has_node_fittings(good, listed)
-        and (every entry in listed { are_past(entry.fittings, now) }) {
+        and (every entry in listed { have_real_times(entry.fittings, now) }) {
       succeeds
     }
   }
@@ -228,7 +229,7 @@ fn fit_nodes(listed: [ListedNode], now: Moment) -> Histories {
   var histories = Histories()
   for at, entry in listed {
     invariant has_node_fittings(histories, listed[..at])
-    invariant every done in listed[..at] { are_past(done.fittings, now) }
+    invariant every done in listed[..at] { have_real_times(done.fittings, now) }
     invariant every later in listed[at..] { not histories.has(later.id) }
 
     if not entry.metered {
@@ -253,12 +254,12 @@ fn fit_nodes(listed: [ListedNode], now: Moment) -> Histories {
 fn fit_households(listed: [ListedHousehold], positions: Map<Text, Size>, now: Moment) -> Histories {
   claim if succeeds {
     has_listed_households(result, listed, positions)
-      and every entry in listed { are_past(entry.fittings, now) }
+      and every entry in listed { have_real_times(entry.fittings, now) }
   }
 
   claim every good: Histories {
     if has_listed_households(good, listed, positions)
-        and (every entry in listed { are_past(entry.fittings, now) }) {
+        and (every entry in listed { have_real_times(entry.fittings, now) }) {
       succeeds
     }
   }
