@@ -9,7 +9,7 @@ import time
 import ./changes
 import ./fittings { ListedFitting }
 import ./losses { Verdict }
-import ./printed { Range, SectionRow, Warning }
+import ./printed { MeterRow, Range, SectionRow, Warning }
 import ./villages { Kind, Part, flow, id_of }
 import ./wiring { ListedHousehold, ListedNode, Listing }
 
@@ -1521,6 +1521,60 @@ test "a generated village's report has each section once, with what really leake
       lost = villages.leaked(parts, villages.branch_named(parts, row.id))
       expect (row.lost.least else lost) <= lost <= (row.lost.most else lost)
     }
+  })
+}
+
+// The lines that a flagged section should have, going by the report's own list of every meter.
+fn warnings_due(shown: printed.Report, flagged: SectionRow) -> List<Warning> {
+  drawn = drawn_from(shown, flagged)
+  still = drawn.filter(meter => meter.problem == "dial didn't move").map(meter => meter.name)
+  slow = flagged.runs_to.filter(id => {
+    below = shown.sections.first_where(row => row.id == id) else panic("it has a section")
+    not still.has(id)
+      and own_meter(shown, id).used.most is some(counted)
+      and counted < drawn_from(shown, below).sum(meter => meter.used.least else 0)
+  })
+
+  [
+    Warning { section: flagged.id, doubt: :still, dials: still },
+    Warning { section: flagged.id, doubt: :slow, dials: slow },
+  ].filter(warning => not warning.dials.is_empty())
+}
+
+fn own_meter(shown: printed.Report, id: Str) -> MeterRow {
+  row = shown.meters.first_where(meter => meter.section == id) else panic("it has a meter")
+  MeterRow { ..row, name: id }
+}
+
+fn drawn_from(shown: printed.Report, section: SectionRow) -> List<MeterRow> {
+  section.runs_to.map(id => own_meter(shown, id))
+    + shown.meters.filter(meter => meter.section == section.id)[1..]
+}
+
+test "no section is flagged without naming each meter that counted less than was drawn below it" (
+  plant: Part,
+  others: Parts,
+  is_always_read: Bool,
+  idle: u16,
+  paces: [u8; 13],
+) {
+  parts = villages.with_idle(villages.assemble(plant, others, is_always_read), idle)
+  serve(parts)
+
+  // Each branch meter counts all of what passes it, or two thirds, a third or none.
+  Peers.branch_readings = villages.all_of(parts, :branch).flat_map(at => {
+    thirds = if at == 0 { 3 } else { 3 - Int(paces[at]) % 4 }
+    villages.midnights_read(parts[at]).map(midnight => {
+      counted = usage.Kwh.units(flow(parts, at, midnight) * thirds / 3)
+      reading(id_of(parts, at), midnights[midnight], counted)
+    })
+  })
+
+  with_servers(() => {
+    shown = printed.parse(run_command("{quarter} --meters").stdout)
+    expect shown.warnings == shown.sections
+      .filter(row => row.verdict == :inspect)
+      .flat_map(row => warnings_due(shown, row))
   })
 }
 

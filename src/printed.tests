@@ -16,7 +16,12 @@ pub data SectionRow {
 pub data MeterRow { section: Text, name: Text, used: Range, problem: Text? }
 
 // A line that says which dials to check before walking a section.
-pub data Warning { section: Text, dials: List<Text> }
+pub data Warning { section: Text, doubt: Doubt = :still, dials: List<Text> }
+
+pub table Doubt | words: Str {
+  still         | "dials, which didn't move"
+  slow          | "meters, which counted less than was drawn below them"
+}
 
 pub data Report {
   skipped: List<Text> = [],
@@ -92,9 +97,12 @@ fn parse_section(row: [Text], title: Str) -> SectionRow {
 
 fn parse_warning(line: Str) -> Warning {
   rest = line.strip_prefix("  Before walking ") else panic("only warnings follow a warning")
-  (section, some(dials)) =
-    rest.cut_text(", check these dials, which didn't move: ") else panic("that's no warning")
-  Warning { section, dials: dials.split_text(", ").map(dial => "{dial}") }
+  for doubt in Doubt.all {
+    (section, some(dials)) = rest.cut_text(", check these {doubt.words}: ") else continue
+    return Warning { section, doubt, dials: dials.split_text(", ").map(dial => "{dial}") }
+  }
+
+  panic("that's no warning")
 }
 
 fn parse_meter(row: List<Text>) -> MeterRow {
