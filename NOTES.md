@@ -1,6 +1,7 @@
 # Notes
 
 ## Open questions
+- **Should a slow branch meter be named when only the meters further down show it?** Say that p feeds b, b feeds c, and h is at c. p counts 100, b 20 and h 68. If c is unread, or is as slow as b, then p is flagged but b isn't named, since b's own section isn't under "More drawn than supplied". Rule 13 takes "drawn below it" to mean by the meters that its own section subtracts. `--skip-branch c` gets b named.
 - **Should a section with a skipped household ever be flagged?** The household could have used any amount (rule 2), so today it can't be, and the village's loss is only "at most". Skipping a stuck household's meter stops a false alarm, but hides any real loss beside it. Flagging one would take a limit on what a household can draw, which no server gives.
 
 ## Rules that must always hold
@@ -11,11 +12,12 @@
 5. No report is made from part of the data. If a page of readings is lost, or a meter has no place in the wiring tree, or a reading shows use outside its meter's fittings, the command says so and stops, even if that meter is skipped.
 6. No section is listed as worth inspecting without naming each meter subtracted from it whose dial didn't move.
 7. Only the wiring's dates make a household count as disconnected. Missing readings never do, and one fitting's readings never narrow another's range.
-8. With nothing skipped, wiring with no fittings gives the report that it did before there were fittings, in which each meter is there for all time.
+8. With nothing skipped and no placeholder time, wiring with no fittings gives the report that it did before there were fittings, in which each meter is there for all time, apart from the lines on slow meters.
 9. Leaving out a branch meter never changes the village's totals.
 10. Every meter that an option skips is named in the report, and its readings and dials have no say in any range.
-11. With nothing skipped, and every branch meter there for some of the period, the report is what it was before meters could be left out.
+11. With nothing skipped, no placeholder time, and every branch meter there for some of the period, the report is what it was before meters could be left out, apart from those same lines.
 12. No report comes without a warning that names each unknown field, and each meter with a reading that was ignored for its date.
+13. No section is listed as worth inspecting without naming each meter subtracted from it that counted less than was drawn below it. That's one whose own section is under "More drawn than supplied".
 
 ## Other rules
 - The servers' routes and fields are those in README.md, and the allowance is 10% unless the user gives another.
@@ -30,6 +32,7 @@
 - Each reading is taken as exact, so the allowance has to cover the meters' own error.
 - A household, a branch meter or the plant whose dial didn't move has a row among the meters, whatever its section's verdict, unless it's skipped.
 - Directly under the table "Worth inspecting", and in its order, each section that subtracts such a meter has one line that names them. Branch meters come first, in the order of "Runs to", and then households, in the order of the list of meters.
+- A flagged section's line on meters that counted less than was drawn below them directly follows its line on dials, or takes its place. It's in the order of "Runs to", leaves out those that the line on dials names, and isn't there if that leaves none.
 - The sections on the two sides of an unread branch meter are judged apart, even if they're certain to have lost too much between them. Only the village's total shows that.
 - A section is flagged by the usual rule even if the one below it drew more than it was supplied.
 - A fitting whose readings go backward, or differ at the same moment, could have used any amount. Only the readings in its part of the period, which includes the two ends, and the nearest beyond each end are looked at, so an older replacement does no harm even if it isn't in the wiring.

@@ -49,6 +49,10 @@ A dial *didn't move* if its meter has an upper limit, and its range, or that of 
 
 Billing has to send an unread meter as a blank or an estimate, and a dial that stood still for only part of its time in the period isn't noticed.
 
+A branch meter that runs slow also looks like a loss in the section above it. If its own section is under "More drawn than supplied", the flagged one above keeps its verdict, and names it, unless the line on dials already has:
+
+    Before walking plant, check these meters, which counted less than was drawn below them: bazaar
+
 A longer period, or one that begins and ends near a round of readings, leaves less in doubt.
 
 If a server needs a bearer token, set `POWERHOUSE_TOKEN` or `BILLING_TOKEN`. A token is only sent over https, or to the same machine. To install the program, build it with `stet release -o out/village-power` and copy all of out/.

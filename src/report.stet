@@ -27,7 +27,7 @@ pub fn write(found: Audit, period: Period, allowance: Allowance, lists_all_meter
 
     // The largest certain loss comes first. Sections with none stay in the order of the tree.
     in_order = findings.sorted_by(finding => -(certain_loss(finding.account.loss) else 0))
-    warnings = if verdict == :inspect { in_order.filter_map(dial_warning).join("") } else { "" }
+    warnings = if verdict == :inspect { before_walking(in_order, found.findings) } else { "" }
     blocks.push("{title(verdict)}\n{section_table(in_order)}{warnings}")
   }
 
@@ -104,18 +104,23 @@ fn section_row(finding: Finding) -> List<Text> {
   ]
 }
 
-// What passed through a stuck meter looks like a loss in the section that it's subtracted from.
-fn dial_warning(finding: Finding) -> Text? {
-  names = still_dials(finding)
-  if names.is_empty() { return none }
+// What a stuck or slow meter didn't count looks like a loss in the section that it's subtracted
+// from.
+fn before_walking(flagged: [Finding], findings: [Finding]) -> Text {
+  overdrawn = overdrawn_sections(findings)
+  flagged
+    .map(finding => {
+      id = finding.supply.id
+      slow = slow_meters(finding, overdrawn)
+      warning(id, "dials, which didn't move", still_dials(finding))
+        + warning(id, "meters, which counted less than was drawn below them", slow)
+    })
+    .join("")
+}
 
-  // As a table of one cell, it's indented and its ids are made safe to print, just as in the rows.
-  tabulate(
-    [
-      "Before walking {finding.supply.id}, check these dials, which didn't move: {names.join(", ")}",
-    ],
-    [],
-  )
+fn warning(section: Str, suspects: Str, names: [Text]) -> Text {
+  if names.is_empty() { return "" }
+  line_under_table("Before walking {section}, check these {suspects}: {names.join(", ")}")
 }
 
 fn still_dials(finding: Finding) -> List<Text> {
@@ -147,6 +152,34 @@ spec fn stood_still(meter: Meter) -> Bool {
     and any stint in meter.stints { stint.usage.least == 0 and stint.usage.most is :at_most(0) }
 }
 
+fn overdrawn_sections(findings: [Finding]) -> Set<Text> {
+  claim every id: Text {
+    result.has(id) == any finding in findings {
+      finding.supply.id == id and finding.account.verdict == :impossible
+    }
+  }
+
+  overdrawn = findings.filter(finding => finding.account.verdict == :impossible)
+  Set.of(overdrawn.map(finding => finding.supply.id))
+}
+
+fn slow_meters(finding: Finding, overdrawn: Set<Text>) -> List<Text> {
+  // **Each one that's subtracted is named,** here or among the dials that didn't move.
+  claim every meter in finding.branches {
+    if overdrawn.has(meter.id) { result.has(meter.id) or stood_still(meter) }
+  }
+
+  // **No other is.**
+  claim every id in result {
+    overdrawn.has(id)
+      and any meter in finding.branches { meter.id == id and not stood_still(meter) }
+  }
+
+  finding.branches
+    .filter(meter => overdrawn.has(meter.id) and not meter.is_still())
+    .map(meter => meter.id)
+}
+
 // A branch meter is listed once, in the section that it supplies.
 fn meter_rows(finding: Finding, lists_all_meters: Bool) -> List<List<Text>> {
   var rows = List<List<Text>>()
@@ -169,6 +202,9 @@ fn meter_rows(finding: Finding, lists_all_meters: Bool) -> List<List<Text>> {
 fn tabulate(header: List<Text>, rows: List<List<Text>>) -> Text {
   unicode.format_table([header] + rows, []).lines().map(line => "  {line}\n").join("")
 }
+
+// As a table of one cell, it's indented and its ids are made safe to print, just as in the rows.
+fn line_under_table(text: Str) -> Text { tabulate([text], []) }
 
 fn certain_loss(loss: Loss) -> Int? {
   if loss.least is some(least) and least >= 0 { least } else { none }

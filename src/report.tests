@@ -134,6 +134,25 @@ test "the dials to check follow the table's order, with branch meters first" {
   expect text.count("Before walking") == 2
 }
 
+test "each section's slow meters follow its dials, in the order that it runs to them" {
+  (y, x, w) = (meter("y", 1, 1), meter("x", 0, 0), meter("w\n", 1, 1))
+  (v, u) = (meter("v", 1, 1), meter("u", 1, 1))
+  drawn = meter("h", 1000, 1000)
+  text = report_of(
+    [
+      Finding { ..finding(meter("small", 9000, 9000), drawn), branches: [v] },
+      Finding { ..finding(meter("large", 20_000, 20_000), drawn), branches: [y, x, w] },
+      Finding { ..finding(meter("fine", 1000, 1000), drawn), branches: [u] },
+    ] + [u, v, w, x, y].map(slow => finding(slow, drawn))
+  )
+  slow = "check these meters, which counted less than was drawn below them:"
+  expect text.lines().filter(line => line.contains("Before walking")) == [
+    "  Before walking large, check these dials, which didn't move: x",
+    "  Before walking large, {slow} y, w\u{fffd}",
+    "  Before walking small, {slow} v",
+  ]
+}
+
 // ## Any findings, read back from the text
 
 // Amounts go up to 65 kWh or to nearly a billion, so that they sometimes tie and sometimes are
