@@ -1445,6 +1445,89 @@ test "a fitting's first dial is named as a reading is" {
   })
 }
 
+// The period is from the third of these to the seventh, and noon is the fifth.
+const times: List<Text> = [
+  midnight_of("2024-12-30"),
+  day_before,
+  day_start,
+  hour(6),
+  noon,
+  hour(18),
+  day_end,
+  day_after,
+  midnight_of("2025-01-04"),
+]
+
+type Slot = Int where 0 <= it <= 8
+type Dial = Int where 0 <= it <= 9
+
+// A meter's readings, and its last and first dials if it was replaced at noon.
+data Logbook { readings: List<(Slot, Dial)>, replaced: (Dial?, Dial?)? }
+
+fn Logbook.entries(self, id: Str) -> List<Text> {
+  @readings.map(((slot, dial)) => entry(id, times[slot], "{dial}"))
+}
+
+fn Logbook.fittings(self, id: Str) -> List<(Text, Text)> {
+  (last, first) = @replaced else return []
+  [(id, from(noon, json.encode(first))), (id, until(noon, json.encode(last)))]
+}
+
+// Each fitting's readings and dials, in order of the fittings.
+fn Logbook.by_fitting(self) -> List<List<(Slot, Dial)>> {
+  (last, first) = @replaced else return [@readings]
+  var earlier = @readings.filter(((slot, _)) => slot < 4)
+  var later = @readings.filter(((slot, _)) => slot > 4)
+  if last is some(dial) { earlier.push((4, dial)) }
+  if first is some(dial) { later.push((4, dial)) }
+  [earlier, later]
+}
+
+// A slow model, which goes through every time, and every dial from the highest down.
+fn Logbook.first_fall(self) -> Text? {
+  for own in @by_fitting() {
+    var previous: (Int, Int)? = none
+    for slot in 0..=8 {
+      is_hidden = own.any(((other, _)) => (slot, other) is (0, 1) | (8, 7))
+      for dial in reverse 0..10 {
+        if is_hidden or not own.any(read => read.0 == slot and read.1 == dial) { continue }
+        if previous is some((then, higher)) and dial < higher {
+          return "read {higher} at {times[then]}, and {dial} at {times[slot]}"
+        }
+
+        previous = (slot, dial)
+      }
+    }
+  }
+
+  none
+}
+
+test "every row that says that readings go backward has a line with the first fall" (
+  logs: [Logbook; 4],
+  lists_all_meters: Bool,
+) {
+  [p, g, b, h] = logs
+  day = Day {
+    branches: ["b"],
+    households: [("g", "p"), ("h", "b")],
+    fittings: p.fittings("p") + g.fittings("g") + b.fittings("b") + h.fittings("h"),
+    powerhouse: p.entries("p") + b.entries("b"),
+    billing: g.entries("g") + h.entries("h"),
+  }
+
+  names: List<Text> = ["p", "household g", "b", "household h"]
+  with_servers(() => {
+    shown = printed.parse(day.run(if lists_all_meters { "--meters" } else { "" }).stdout)
+    backward = shown.meters.filter(row => row.problem == "readings go backward or disagree")
+    expect shown.falls == backward.map(row => {
+      name = if row.name == "its own meter" { row.section } else { row.name }
+      log = logs[names.find(name) else panic("that's no meter")]
+      "  {name} {log.first_fall() else panic("its readings agree")}"
+    })
+  })
+}
+
 // ## Generated villages, from the servers to the report
 
 type Parts = List<Part> where 3 <= it.size <= 12

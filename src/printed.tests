@@ -30,6 +30,7 @@ pub data Report {
   sections: List<SectionRow> = [],
   warnings: List<Warning> = [],
   meters: List<MeterRow> = [],
+  falls: List<Text> = [],  // the lines under the table of meters
 }
 
 // A loss reads as a use does, except that a smallest loss that's below zero isn't shown.
@@ -54,7 +55,11 @@ pub fn parse(text: Str) -> Report {
       "Generated" => report.totals.append(rows.map(row => (row[0], parse_range(row[1]))))
       "No section is certain to have lost more than the allowance." =>
         report.says_none_is_flagged = true
-      "All meters" | "Meters to read or check" => report.meters.append(rows[2..].map(parse_meter))
+      "All meters" | "Meters to read or check" => {
+        end = rows[2..].find_where(row => row.size == 1).map(at => at + 2) else rows.size
+        report.meters.append(rows[2..end].map(parse_meter))
+        report.falls.append(block.lines()[end..].map(line => "{line}"))
+      }
       "Worth inspecting" => {
         end = rows.find_where(row => row[0].starts_with("Before walking ")) else rows.size
         report.sections.append(rows[2..end].map(row => parse_section(row, "Worth inspecting")))
