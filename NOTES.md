@@ -12,7 +12,7 @@
 5. No report is made from part of the data. If a page of readings is lost, or a meter has no place in the wiring tree, or a reading shows use outside its meter's fittings, the command says so and stops, even if that meter is skipped.
 6. No section is listed as worth inspecting without naming each meter subtracted from it whose dial didn't move.
 7. Only the wiring's dates make a household count as disconnected. Missing readings never do, and one fitting's readings never narrow another's range.
-8. With nothing skipped and no placeholder time, wiring with no fittings gives the report that it did before there were fittings, in which each meter is there for all time, apart from the lines on slow meters.
+8. With nothing skipped and no placeholder time, wiring with no fittings gives the report that it did before there were fittings, in which each meter is there for all time, apart from the lines on slow meters and on readings that go backward.
 9. Leaving out a branch meter never changes the village's totals.
 10. Every meter that an option skips is named in the report, and its readings and dials have no say in any range.
 11. With nothing skipped, no placeholder time, and every branch meter there for some of the period, the report is what it was before meters could be left out, apart from those same lines.
@@ -36,6 +36,7 @@
 - The sections on the two sides of an unread branch meter are judged apart, even if they're certain to have lost too much between them. Only the village's total shows that.
 - A section is flagged by the usual rule even if the one below it drew more than it was supplied.
 - A fitting whose readings go backward, or differ at the same moment, could have used any amount. Only the readings in its part of the period, which includes the two ends, and the nearest beyond each end are looked at, so an older replacement does no harm even if it isn't in the wiring.
+- Each row that says `readings go backward or disagree` has a line directly under the table of meters, in its order. It takes the readings and dials that were looked at in the fitting that gave the problem, in order of time and highest first at the same moment, and names the first two neighbors where the dial falls. A branch meter or the plant's goes by its id alone.
 - A reading that's dated in the future is ignored, with a warning, since it's probably a Bikram Sambat date. That includes a day that no Gregorian month has, in a future year. A skipped meter gets the warning too.
 - A reading that's dated before 1971 is ignored in the same way, whatever its dial, and its warning follows those. Its time has to be readable, so `0000-00-00T00:00:00Z` exits with 1. `--from` and `--to` may be before 1971.
 - A share is taken of what the section was supplied, which includes what it passed on to the next branches. The smallest loss is judged by the smallest supply, and the largest by the largest. The allowance that's shown is that of the largest supply under "Within the allowance", and of the smallest elsewhere.

@@ -53,6 +53,10 @@ A branch meter that runs slow also looks like a loss in the section above it. If
 
     Before walking plant, check these meters, which counted less than was drawn below them: bazaar
 
+A meter whose `readings go backward or disagree` could have counted any amount. A line under the table of meters names the first two readings where its dial falls:
+
+    household H-02 read 410 at 2026-08-03T09:00:00+05:45, and 41 at 2026-09-02T09:30:00+05:45
+
 A longer period, or one that begins and ends near a round of readings, leaves less in doubt.
 
 If a server needs a bearer token, set `POWERHOUSE_TOKEN` or `BILLING_TOKEN`. A token is only sent over https, or to the same machine. To install the program, build it with `stet release -o out/village-power` and copy all of out/.

@@ -2,7 +2,7 @@
 // range from those alone, and adds the ranges up.
 import ./fittings { End, Fitting, History }
 import ./usage {
-  Limit, Period, Reading, Usage, agree, enclose, falls_in, is_range_of, is_sum, near,
+  Limit, Period, Reading, Usage, agree, blames_only, enclose, falls_in, is_range_of, is_sum, near,
 }
 
 // ## Whose reading it is
@@ -157,8 +157,9 @@ pub spec fn is_measured(
   fittings.has(stint.fitting)
     and part_covered(stint.fitting, period) is some(part)
     and is_range_of(stint.usage, near(own, part), part)
+    and blames_only(stint.usage, near(own, part))
     and if falls_in(own, part) {
-      stint.usage.least == 0 and stint.usage.most is :unknown(:contradictory)
+      stint.usage.least == 0 and stint.usage.most is :unknown(:contradictory(_))
     }
 }
 
@@ -234,9 +235,9 @@ fn measure_part(own: [Reading], part: Period, period: Period) -> Usage {
       and (period.end <= part.end or reading.at <= part.end)
   }
 
-  claim is_range_of(result, near(own, part), part)
+  claim is_range_of(result, near(own, part), part) and blames_only(result, near(own, part))
   claim if falls_in(own, part) {
-    result.least == 0 and result.most is :unknown(:contradictory)
+    result.least == 0 and result.most is :unknown(:contradictory(_))
   }
 
   // It's said not to have been read at a change exactly when that's so, and its readings agree.
@@ -250,7 +251,7 @@ fn measure_part(own: [Reading], part: Period, period: Period) -> Usage {
     period.start < at < period.end and not own.any(reading => reading.at == at)
   })
 
-  if is_change_unread and used.most != :unknown(:contradictory) {
+  if is_change_unread and used.most is not :unknown(:contradictory(_)) {
     return Usage { ..used, most: :unknown(:not_read_at_change) }
   }
 

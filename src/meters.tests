@@ -54,6 +54,10 @@ fn at_least(least: Int, gap: usage.Gap) -> Usage {
   Usage { least: least * 1000, most: :unknown(gap) }
 }
 
+fn fell(from: Reading, to: Reading) -> Usage {
+  at_least(0, :contradictory(usage.Fall { from, to }))
+}
+
 // Takes a day and a dial for each reading.
 fn household_use(listed: [ListedFitting], readings: [(Int, Int)]) -> Usage {
   all = readings.map(((number, kwh)) => reading(number, kwh))
@@ -86,12 +90,14 @@ test "one fitting's readings never narrow another's range, even if the dial carr
 
 test "a reading at a fitting's end stands in for its dial, and has to agree with it" {
   expect household_use([fitted((12, none), (15, none))], [(12, 5), (15, 9)]) == between(4, 4)
-  expect household_use([fitted((12, 4), (15, none))], [(12, 5)]) == at_least(0, :contradictory)
+  expect household_use([fitted((12, 4), (15, none))], [(12, 5)])
+    == fell(reading(12, 5), reading(12, 4))
 }
 
 test "a meter with no upper limit takes the problem of its earliest such fitting" {
   backward = fitted((12, 9), (14, 2))
-  expect household_use([backward, fitted((16, none), none)], []) == at_least(0, :contradictory)
+  expect household_use([backward, fitted((16, none), none)], [])
+    == fell(reading(12, 9), reading(14, 2))
   expect household_use([backward, fitted(none, (11, 3))], []) == at_least(0, :not_read_before)
   expect household_use([fitted((10, none), (20, none))], []) == at_least(0, :never_read)
   expect household_use([fitted((10, none), (19, none))], []) == at_least(0, :not_read_at_change)

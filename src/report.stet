@@ -6,7 +6,7 @@ import ./audit { Audit, Finding, Village }
 import ./losses { Allowance, Loss, Verdict }
 import ./meters { Meter }
 import ./skips { Skipped }
-import ./usage { Gap, Kwh, Period, Usage }
+import ./usage { Gap, Kwh, Period, Reading, Usage }
 
 // Nepal is 5:45 ahead of UTC all year.
 pub const nepal_offset: time.Offset = 345
@@ -34,7 +34,8 @@ pub fn write(found: Audit, period: Period, allowance: Allowance, lists_all_meter
   rows = found.findings.flat_map(finding => meter_rows(finding, lists_all_meters))
   if not rows.is_empty() {
     caption = if lists_all_meters { "All meters" } else { "Meters to read or check" }
-    blocks.push("{caption}\n{tabulate(["Section", "Meter", "Used", "Problem"], rows)}")
+    falls = found.findings.flat_map(fall_lines).join("")
+    blocks.push("{caption}\n{tabulate(["Section", "Meter", "Used", "Problem"], rows)}{falls}")
   }
 
   blocks.join("\n")
@@ -53,7 +54,7 @@ table problem(gap: Gap) -> Str? {
   :not_read_before    => "no reading at or before the start"
   :not_read_after     => "no reading at or after the end"
   :only_read_during   => "read only during the period"
-  :contradictory      => "readings go backward or disagree"
+  :contradictory(_)   => "readings go backward or disagree"
   :not_read_at_change => "not read when fitted or removed"
   :meter_out          => "no meter for part of the period"
   :skipped            => none
@@ -198,6 +199,19 @@ fn meter_rows(finding: Finding, lists_all_meters: Bool) -> List<List<Text>> {
 
   rows
 }
+
+// One line for each of the section's rows whose readings go backward or disagree.
+fn fall_lines(finding: Finding) -> List<Text> {
+  own = fall_line("", finding.supply)
+  ([own] + finding.households.map(meter => fall_line("household ", meter))).filter_map(line => line)
+}
+
+fn fall_line(kind: Str, meter: Meter) -> Text? {
+  :unknown(:contradictory(fall)) = meter.usage.most else return none
+  line_under_table("{kind}{meter.id} read {dial_and_time(fall.from)}, and {dial_and_time(fall.to)}")
+}
+
+fn dial_and_time(reading: Reading) -> Text { "{kwh(reading.count)} at {nepal_time(reading.at)}" }
 
 fn tabulate(header: List<Text>, rows: List<List<Text>>) -> Text {
   unicode.format_table([header] + rows, []).lines().map(line => "  {line}\n").join("")

@@ -13,6 +13,12 @@ fn meter(id: Str, least: Count, most: Count) -> Meter {
   meter_with(id, Usage { least, most: :at_most(most) })
 }
 
+fn fallen(id: Str) -> Meter {
+  from = Reading { at: Moment.epoch(), count: 1_200_500 }
+  to = Reading { at: Moment.epoch() + 1500ms, count: 0 }
+  meter_with(id, Usage { least: 0, most: :unknown(:contradictory(usage.Fall { from, to })) })
+}
+
 fn finding(supply: Meter, household: Meter) -> Finding {
   account = losses.settle(supply.usage, [household.usage], :fixed(5000))
   Finding { supply, branches: [], households: [household], account }
@@ -44,7 +50,7 @@ test "a range with an open end is never shown as a number" {
 }
 
 test "sections are grouped by verdict, with the largest certain loss first" {
-  unread = meter_with("e", Usage { least: 0, most: :unknown(:contradictory) })
+  unread = fallen("e")
   text = report_of([
     finding(meter("fine", 9000, 9000), meter("a", 8000, 8000)),
     finding(meter("small", 9000, 90_000), meter("b", 1000, 2000)),
@@ -80,6 +86,7 @@ test "sections are grouped by verdict, with the largest certain loss first" {
     Meters to read or check
       Section  Meter        Used     Problem
       open     household e  unknown  readings go backward or disagree
+      household e read 1,200.5 at 1970-01-01T05:45:00+05:45, and 0 at 1970-01-01T05:45:01.5+05:45
 
     """
 }
@@ -99,6 +106,11 @@ test "nor can a name among the dials to check" {
   expect text.lines().has(
     "  Before walking a\u{fffd}\u{fffd}, check these dials, which didn't move: household b\u{fffd}\u{fffd}"
   )
+}
+
+test "nor can the name of a meter that went backward" {
+  text = report_of([finding(fallen("a\n\u{1b}"), meter("b", 1, 1))])
+  expect text.lines().last()?.starts_with("  a\u{fffd}\u{fffd} read 1,200.5 at ") == true
 }
 
 test "nor can a name among those that were skipped" {
@@ -208,7 +220,7 @@ fn expected_meter(section: Str, name: Str, used: Usage) -> MeterRow? {
     :unknown(:not_read_before) => "no reading at or before the start"
     :unknown(:not_read_after) => "no reading at or after the end"
     :unknown(:only_read_during) => "read only during the period"
-    :unknown(:contradictory) => "readings go backward or disagree"
+    :unknown(:contradictory(_)) => "readings go backward or disagree"
     :unknown(:not_read_at_change) => "not read when fitted or removed"
     :unknown(:meter_out) => "no meter for part of the period"
     :unknown(:skipped) => return none
@@ -262,6 +274,8 @@ test "every section is printed once, under its own verdict, with its own range" 
   expect report.says_none_is_flagged == report.sections.all(row => row.verdict != :inspect)
   expect report.meters == findings.flat_map(expected_meters)
     .filter(row => lists_all_meters or (row.used.most else 0) == 0)
+  expect report.falls.size
+    == report.meters.count(row => row.problem == "readings go backward or disagree")
   expect report.totals == [
     ("Generated", expected_use(generated)),
     ("Used by households", printed.used(village.least_used, village.most_used)),

@@ -14,13 +14,16 @@ pub type Kwh = Decimal(3)
 pub data Reading { at: Moment, count: Count }
 pub data Period { start: Moment, end: Moment } where start < end
 
+// Two readings that a meter that only counts up can't both have given.
+pub data Fall { from: Reading, to: Reading } where from.at <= to.at and from.count > to.count
+
 // Why the readings set no upper limit.
 pub type Gap =
   | never_read
   | not_read_before
   | not_read_after
   | only_read_during
-  | contradictory
+  | contradictory(Fall)
   | not_read_at_change
   | meter_out
   | skipped
@@ -139,10 +142,18 @@ pub spec fn is_range_of(usage: Usage, readings: [Reading], period: Period) -> Bo
   is_true and is_limit_read and is_least_possible and is_most_possible
 }
 
+// Whether any fall that's given as the problem is between two of these readings.
+pub spec fn blames_only(usage: Usage, readings: [Reading]) -> Bool {
+  if usage.most is :unknown(:contradictory(fall)) {
+    readings.has(fall.from) and readings.has(fall.to)
+  }
+}
+
 // The readings may come in any order.
 pub fn measure(readings: [Reading], period: Period) -> Usage {
   claim is_range_of(result, readings, period)
-  claim (result.most == :unknown(:contradictory)) != agree(readings)
+  claim (result.most is :unknown(:contradictory(_))) != agree(readings)
+  claim blames_only(result, readings)
   claim result.most is not :unknown(:not_read_at_change | :meter_out)
 
   // **Use that was seen isn't forgotten,** which would hide a loss below this meter.
@@ -154,7 +165,9 @@ pub fn measure(readings: [Reading], period: Period) -> Usage {
     }
   }
 
-  if not are_consistent(readings) { return Usage { least: 0, most: :unknown(:contradictory) } }
+  if first_fall(readings) is some(fall) {
+    return Usage { least: 0, most: :unknown(:contradictory(fall)) }
+  }
 
   // The use is smallest if the meter was as high as it could be at the start, and as low as it
   // could be at the end. Those two can cross, if it wasn't read during the period.
@@ -198,23 +211,23 @@ spec fn is_in_step(earlier: Reading, later: Reading) -> Bool {
   earlier.count <= later.count and if earlier.at == later.at { earlier.count == later.count }
 }
 
-// A meter that goes backward was replaced, rolled over or was misread.
-fn are_consistent(readings: [Reading]) -> Bool {
-  claim result == agree(readings)
+// A meter that goes backward was replaced, rolled over or was misread. At any one moment the
+// highest reading comes first, so two that differ are a fall too.
+fn first_fall(readings: [Reading]) -> Fall? {
+  claim (result is none) == agree(readings)
+  claim if result is some(fall) { readings.has(fall.from) and readings.has(fall.to) }
 
-  in_order = readings.sorted_by(reading => reading.at)
+  in_order = readings.sorted_by(reading => (reading.at, -reading.count))
   for i in 1..in_order.size {
     invariant every j in 0..min(i, in_order.size) {
       every k in 0..=j { is_in_step(in_order[k], in_order[j]) }
     }
 
-    earlier = in_order[i - 1]
-    later = in_order[i]
-    if later.count < earlier.count { return false }
-    if later.at == earlier.at and later.count != earlier.count { return false }
+    (from, to) = (in_order[i - 1], in_order[i])
+    if to.count < from.count { return Fall { from, to } }
   }
 
-  true
+  none
 }
 
 // Whether the dial fell from one reading to the next, at a time that may have been in the period.

@@ -12,6 +12,15 @@ fn between(least: Count, most: Count) -> Usage { Usage { least, most: :at_most(m
 
 fn at_least(least: Count, gap: Gap) -> Usage { Usage { least, most: :unknown(gap) } }
 
+fn fell(from: (Int, Count), to: (Int, Count)) -> Usage {
+  fall = Fall {
+    from: Reading { at: day(from.0), count: from.1 },
+    to: Reading { at: day(to.0), count: to.1 },
+  }
+
+  at_least(0, :contradictory(fall))
+}
+
 test "readings at both ends give the exact use" {
   expect usage_of([(5, 1), (10, 100), (20, 130), (25, 900)]) == between(30, 30)
 }
@@ -32,14 +41,14 @@ test "only readings can show that a meter used nothing" {
 }
 
 test "readings that contradict each other say nothing" {
-  expect usage_of([(8, 100), (12, 900), (15, 3), (22, 950)]) == at_least(0, :contradictory)
-  expect usage_of([(8, 100), (8, 101), (22, 150)]) == at_least(0, :contradictory)
+  expect usage_of([(8, 100), (12, 900), (15, 3), (22, 950)]) == fell((12, 900), (15, 3))
+  expect usage_of([(8, 100), (8, 101), (22, 150)]) == fell((8, 101), (8, 100))
   expect usage_of([(8, 100), (8, 100), (22, 150)]) == between(0, 50)
 }
 
 test "a reading at an end of the period is checked against the next one out, and no further" {
-  expect usage_of([(9, 90), (10, 0), (20, 130)]) == at_least(0, :contradictory)
-  expect usage_of([(10, 100), (20, 930), (21, 135)]) == at_least(0, :contradictory)
+  expect usage_of([(9, 90), (10, 0), (20, 130)]) == fell((9, 90), (10, 0))
+  expect usage_of([(10, 100), (20, 930), (21, 135)]) == fell((20, 930), (21, 135))
   expect usage_of([(1, 9000), (9, 90), (10, 100), (20, 130), (21, 135), (30, 2)]) == between(30, 30)
 }
 
