@@ -42,4 +42,4 @@
 - A share is taken of what the section was supplied, which includes what it passed on to the next branches. The smallest loss is judged by the smallest supply, and the largest by the largest. The allowance that's shown is that of the largest supply under "Within the allowance", and of the smallest elsewhere.
 - A section whose largest possible loss is below zero is listed under "More drawn than supplied". If only its smallest is, the loss is shown as "at most".
 - In each list, the section with the largest certain loss comes first, and the rest follow the tree.
-- A call is tried up to three times, for a minute each. Redirects aren't followed.
+- A call is tried up to three times, for a minute each, of which a TLS handshake may take 25 seconds. Redirects aren't followed.

@@ -59,6 +59,8 @@ A meter whose `readings go backward or disagree` could have counted any amount. 
 
 A longer period, or one that begins and ends near a round of readings, leaves less in doubt.
 
+Each call is tried up to three times, for a minute each. Over https, the handshake can take only 25 seconds of that minute, since Stet's TLS library waits no longer.
+
 If a server needs a bearer token, set `POWERHOUSE_TOKEN` or `BILLING_TOKEN`. A token is only sent over https, or to the same machine. To install the program, build it with `stet release -o out/village-power` and copy all of out/.
 
 It exits with 0 after a report, whether or not a section is flagged. With no report, it exits with 1 if a server can't be reached or understood, 2 for a wrong option or setting, and 3 if the wiring isn't a tree, has wrong fittings, or leaves out a meter or a fitting that has readings. If the report can't be written, as on a full disk, it exits with 101.

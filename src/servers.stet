@@ -36,7 +36,11 @@ fn unusable_token(server: LogLine) -> error.Error {
 // A link to the hills can be slow or drop out, and every call only reads, so it's safe to repeat.
 fn server_at(url: Url, take auth: web.Auth?) -> Server {
   retry = web.Retry { max_attempts: 3, first_delay: 1s }
-  Server { api: web.Client { site: web.site(url), auth, timeout: 60s, retry } }
+  timeout = 60s
+
+  // Without this a TLS handshake gets 10 seconds. With it, it gets the library's most, which is 25.
+  network = web.Network { connect_timeout: timeout }
+  Server { api: web.Client { site: web.site(url), auth, timeout, retry, network } }
 }
 
 pub fn Server.wiring(self) -> Sent<Listing> {
