@@ -2,11 +2,10 @@
 
 ## Open questions
 - **Should a slow branch meter be named when only the meters further down show it?** Say that p feeds b, b feeds c, and h is at c. p counts 100, b 20 and h 68. If c is unread, or is as slow as b, then p is flagged but b isn't named, since b's own section isn't under "More drawn than supplied". Rule 13 takes "drawn below it" to mean by the meters that its own section subtracts. `--skip-branch c` gets b named.
-- **Should a section with a skipped household ever be flagged?** The household could have used any amount (rule 2), so today it can't be, and the village's loss is only "at most". Skipping a stuck household's meter stops a false alarm, but hides any real loss beside it. Flagging one would take a limit on what a household can draw, which no server gives.
 
 ## Rules that must always hold
 1. A section is flagged only when its smallest possible loss exceeds the allowance, and then it always is. Nobody is sent to inspect a loss that the gaps between readings could explain.
-2. An unread meter is never treated as using nothing, and nor is a skipped household. A number that billing carries forward without marking it as an estimate counts as a reading.
+2. An unread meter is never treated as using nothing, and nor is a skipped household, whose section is never flagged. A number that billing carries forward without marking it as an estimate counts as a reading.
 3. What a household used is subtracted exactly once, from the section that it was in at the time, which is that of its nearest upstream meter that isn't left out. Each branch meter that isn't left out is subtracted exactly once too. One is left out if it's skipped, or has no fitting that counts in the period. The plant's never is.
 4. What a meter really counted in the period lies in the range given for it, and so does what a section really lost.
 5. No report is made from part of the data. If a page of readings is lost, or a meter has no place in the wiring tree, or a reading shows use outside its meter's fittings, the command says so and stops, even if that meter is skipped.
