@@ -127,26 +127,29 @@ The proofs suppose that the wiring, its dates and the readings are exact and rig
 These rules are proved, from the servers' decoded responses to the figures and verdicts that the report is written from. Decoding the responses and printing the report are only tested.
 - **No report is made from part of the pages.** Each server's pages are followed to the last one, and no further than that or 10,000. If one can't be fetched, there's no report.
 - **No reading is lost or made up.** Each is kept under its own meter, except for blanks, estimates and those dated after the run began or before 1971. The wiring and the branch readings come from the powerhouse, and the households' readings from billing.
+- **Nothing that's noted for a warning is forgotten.** Each meter with a reading that's ignored for its date is noted, and so are the unknown fields that were found in each response. There's no report unless all of those were passed on to be warned of. Finding the fields and writing the warnings are only tested.
 - **The wiring is used as it was sent,** with each node, household and fitting once, in its listed place. It's refused if it isn't a tree under a metered plant, or if a meter's fittings overlap.
 - **A stray reading stops the run.** That's when a server names a meter that isn't in the wiring, even in a blank, or sends a reading from outside the meter's fittings, unless that just repeats the `last_kwh` before it or the `first_kwh` after it. The run also stops if an id to skip is the plant's, or isn't a meter of that kind.
 - **A branch meter is left out exactly when it's skipped, or wasn't there in the period.** The plant's never is. Leaving one out doesn't change the village's totals. In the rules below, its node counts as unmetered.
-- **A fitting's range holds what it really counted.** The range comes from its own dials and readings: those in its part of the period, and the nearest on each side. If they go backward or disagree, the range is any amount. A range with an upper limit is no wider than it has to be.
+- **A fitting's range holds what it really counted.** The range comes from its own dials and readings: those in its part of the period, and the nearest on each side. If they go backward or disagree, the range is any amount, and the two that are blamed are among them. That those are the first two is only tested. A range with an upper limit is no wider than it has to be.
 - **A meter's range is the sum of its fittings' ranges.** Only the wiring's dates decide which fittings count. A branch meter or the plant's has no upper limit unless it was there for the whole period.
 - **An unread meter never counts as zero.** A fitting has no upper limit unless it was read at or beyond both ends of its part of the period. A skipped household has none either. A section that subtracts one of those is never flagged.
 - **What a household used is subtracted exactly once,** from the nearest meter upstream of where it was at the time. Each branch meter is subtracted once too, from the nearest one above it. The plant's meter and each branch meter supply one section, which subtracts nothing else.
 - **A section is flagged exactly when its smallest possible loss exceeds the allowance.** That loss is the least that its meter counted, less the most that the meters below it did. Whatever happened between the readings, what it really lost lies in its range, a flagged section really lost more than the allowance, and one that's "within the allowance" didn't.
+- **"More drawn than supplied"** is said exactly when even a section's largest possible loss is below zero.
 - **"Can't tell"** is only said of a section whose own meter has no upper limit, or whose largest possible loss is over the allowance.
 - **The village's loss** is what the plant generated, less what every household used. All three ranges hold the real amounts.
 - **A section's dials to check** are all those that it subtracts and that didn't move, and no others.
+- **A section's slow meters to check** are all the branch meters that it subtracts and whose own sections are under "More drawn than supplied", apart from those dials, and no others.
 - **The names for the "Skipped" line** include every skipped meter.
 
-The claims about the findings are on `audit` in src/audit.stet, in terms that src/audit_rules.stet defines. Those about which fitting a reading belongs to are in src/meters.stet. Those about the dials to check are on `still_dials` in src/report.stet, and those about the skipped names are in src/skips.stet.
+The claims about the findings are on `audit` in src/audit.stet, in terms that src/audit_rules.stet defines. Those about which fitting a reading belongs to are in src/meters.stet. Those about the dials and meters to check are on `still_dials`, `slow_meters` and `overdrawn_sections` in src/report.stet, and those about the skipped names are in src/skips.stet.
 
 These are only tested:
-- That the printed report has each section once, in order, under its own verdict and with its own range. The same goes for the meters, their problems, the "Before walking" and "Skipped" lines, and the totals. Generated findings are printed and read back. Generated villages, whose real leaks are known, are also run from fake servers to the printed report, and compared with a slow model. In some of them, meters come and go or are skipped, and households move.
+- That the printed report has each section once, in order, under its own verdict and with its own range. The same goes for the meters, their problems, the "Before walking" and "Skipped" lines, the lines on readings that go backward, and the totals. Generated findings are printed and read back. Generated villages, whose real leaks are known, are also run from fake servers to the printed report, and compared with a slow model. In some of them, meters come and go, run slow or are skipped, and households move.
 - That good responses do lead to a report, as when one fitting begins just as another ends, and that a fitting dated in the future or before 1971 is refused.
 - Which problem a meter with no upper limit is given, and every exit code and message.
-- Reading the options and the JSON, including which entries are blank or dated in the future or before 1971, which moment a time stands for and which watt-hour a dial counts as, and the calls themselves: each server's address and token, the dates and the cursor that are sent, retries, timeouts and redirects. The fake servers fail in many ways.
+- Reading the options and the JSON, including which entries are blank or dated in the future or before 1971, which moment a time stands for and which watt-hour a dial counts as, and the calls themselves: each server's address and token, the dates and the cursor that are sent, retries, timeouts and redirects. The fake servers fail in many ways. The built program is also run against an https server whose handshake is up to 21 seconds late, or whose certificate isn't trusted.
 - That a run ends without a panic, which the proofs take for granted. Wiring with loops is tried, in every arrangement of a plant and three other nodes.
 - The built program, over real sockets, with 50,000 households and 1.5 million readings. That takes about a second of its own time, and 90 MB, even with floating-point noise in every dial. It's also run with every branch meter skipped, with 10,000 households skipped, with every household moved, and with 100,000 fittings of one, which takes as long, and 125 MB.
 

@@ -1,7 +1,8 @@
 // Puts the wiring and the readings together, and settles the account of each section.
 import ./fittings { Fitting }
 import ./losses {
-  Account, Allowance, Counted, Loss, allow_all, covers, has_no_idle_doubt, is_excessive, is_true,
+  Account, Allowance, Counted, Loss, allow_all, covers, has_no_idle_doubt, is_excessive,
+  is_overdrawn_by_rule, is_true,
 }
 import ./meters {
   Meter, Stint, adds_stints, counting, cover, is_explained, is_measured, is_node_meter, is_skipped,
@@ -73,6 +74,11 @@ pub fn audit(records: Records, period: Period, allowance: Allowance, skipped: Sk
   // **No wasted inspection, and no false comfort,** whatever happened between the readings.
   claim if succeeds {
     every finding in result.findings { is_sound(finding, records, period, allowance, skipped) }
+  }
+
+  // **"More drawn than supplied" exactly when even the largest possible loss is below zero.**
+  claim if succeeds {
+    every finding in result.findings { is_overdrawn_by_rule(finding.account) }
   }
 
   // **No idle doubt.**
@@ -205,6 +211,7 @@ fn examine(section: Section, records: Records, period: Period, allowance: Allowa
   claim is_finding_for(result, section, records.tree)
   claim is_settled(result, allowance) and is_flagged_by_rule(result, allowance)
   claim has_no_idle_doubt(result.account, result.supply.usage, allowance)
+  claim is_overdrawn_by_rule(result.account)
   claim result.account == losses.settle(
     result.supply.usage,
     (result.branches + result.households).map(meter => meter.usage),

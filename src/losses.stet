@@ -131,6 +131,10 @@ pub spec fn has_no_idle_doubt(account: Account, supplied: Usage, allowance: Allo
   account.loss.most is some(lost) and is_excessive(lost, supply, allowance)
 }
 
+pub spec fn is_overdrawn_by_rule(account: Account) -> Bool {
+  (account.verdict == :impossible) == (account.loss.most is some(most) and most < 0)
+}
+
 // Each end of the loss is judged by the supply that gives it. Any more that was supplied was all
 // lost, so the loss grows at least as fast as its share does.
 pub fn settle(supplied: Usage, drawn: [Usage], allowance: Allowance) -> Account {
@@ -147,6 +151,9 @@ pub fn settle(supplied: Usage, drawn: [Usage], allowance: Allowance) -> Account 
   claim result.loss == subtract(supplied, drawn)
   claim (result.verdict == :inspect)
     == (result.loss.least is some(least) and is_excessive(least, supplied.least, allowance))
+
+  // **So is a meter that certainly counted less than was drawn below it.**
+  claim is_overdrawn_by_rule(result)
 
   // **No idle doubt.**
   claim has_no_idle_doubt(result, supplied, allowance)

@@ -50,6 +50,14 @@ spec fn came_from(server: Server, readings: Readings, period: Period, now: Momen
   }
 }
 
+spec fn were_warned_of(unknown: Set<Text>) -> Bool {
+  any warn_of_unknown(_, names) returned _ { identical(names, unknown) }
+}
+
+spec fn dates_were_warned_of(meters: Set<Text>) -> Bool {
+  any warn_of_dates(_, _, ids) returned _ { identical(ids, meters) }
+}
+
 fn fetch_records(period: Period, now: Moment) -> Records {
   // **Each from its own server.**
   claim if succeeds {
@@ -63,6 +71,19 @@ fn fetch_records(period: Period, now: Moment) -> Records {
 
   claim if succeeds {
     any servers.billing() returned server { came_from(server, result.households, period, now) }
+  }
+
+  // **No records without the warnings** for all that was ignored in them.
+  claim if succeeds {
+    not any Server.wiring(_) returned sent { not were_warned_of(sent.unknown) }
+  }
+
+  claim if succeeds {
+    not any Server.readings(_, _, _) returned fetched {
+      not were_warned_of(fetched.unknown)
+        or not dates_were_warned_of(fetched.postdated)
+        or not dates_were_warned_of(fetched.predated)
+    }
   }
 
   powerhouse = servers.powerhouse() catch e { fail Failure.bad_setting("{e}") }

@@ -84,14 +84,18 @@ spec fn taken(entry: Entry, now: Moment) -> Reading? {
   Reading { at, count: try entry.dial() }
 }
 
-// Whether each entry's meter is noted, with its reading unless there's a reason to ignore it.
-spec fn are_kept(entries: [Entry], readings: Readings, now: Moment) -> Bool {
+// Whether each entry's meter is noted, with its reading unless there's a reason to ignore it. If
+// that reason is its date, the meter is noted for a warning too.
+spec fn are_kept(entries: [Entry], fetched: Fetched, now: Moment) -> Bool {
   every entry in entries {
-    readings.has(entry.meter)
+    fetched.readings.has(entry.meter)
       and if taken(entry, now) is some(reading) {
-        readings_of(entry.meter, readings).has(reading)
+        readings_of(entry.meter, fetched.readings).has(reading)
       } else {
-        entry.estimated == true or entry.is_blank() or entry.is_postdated(now) or is_predated(entry)
+        entry.estimated == true
+          or entry.is_blank()
+          or (entry.is_postdated(now) and fetched.postdated.has(entry.meter))
+          or (is_predated(entry) and fetched.predated.has(entry.meter))
       }
   }
 }
@@ -138,12 +142,17 @@ pub fn Server.readings(self, period: Period, now: Moment) -> Fetched {
   // **No reading is dropped, made up or given to another meter.**
   claim if succeeds {
     were_sent(result.readings, now) and every responses.get<Page>(_, _) returned sent {
-      are_kept(sent.value.readings, result.readings, now)
+      are_kept(sent.value.readings, result, now)
     }
   }
 
   // **No meter is made up,** which would stop the audit.
   claim if succeeds { were_named(result.readings) }
+
+  // **No page's unknown fields are forgotten.**
+  claim if succeeds {
+    every responses.get<Page>(_, _) returned sent { result.unknown.has_all(sent.unknown) }
+  }
 
   // **No server can keep it asking forever.**
   claim responses.get.calls.size <= max_pages
@@ -156,15 +165,16 @@ pub fn Server.readings(self, period: Period, now: Moment) -> Fetched {
     invariant last responses.get<Page>(_, _) returned latest and latest == page
     invariant were_sent(fetched.readings, now) and were_named(fetched.readings)
     invariant every responses.get<Page>(_, _) returned sent {
-      sent == page or are_kept(sent.value.readings, fetched.readings, now)
+      sent == page
+        or (are_kept(sent.value.readings, fetched, now) and fetched.unknown.has_all(sent.unknown))
     }
 
     fetched.unknown.add_all(page.unknown)
     for at, entry in page.value.readings {
       invariant were_sent(fetched.readings, now) and were_named(fetched.readings)
-      invariant are_kept(page.value.readings[..at], fetched.readings, now)
+      invariant are_kept(page.value.readings[..at], fetched, now)
       invariant every responses.get<Page>(_, _) returned sent {
-        sent == page or are_kept(sent.value.readings, fetched.readings, now)
+        sent == page or are_kept(sent.value.readings, fetched, now)
       }
 
       fetched.add(entry, now)
