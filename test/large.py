@@ -3,7 +3,7 @@
 # 50,000 poles with a household at each, and a branch meter at every 500th that's logged hourly.
 # Households are read about monthly. One section is robbed, and only that one may be flagged.
 # It's run again with many meters skipped, on an untidy export of the same readings, with every
-# household's dial stuck, and with meters that move.
+# household's dial stuck, with meters that move, and with faults in every meter and entry.
 import datetime
 import http.server
 import json
@@ -80,12 +80,14 @@ threading.Thread(target=server.serve_forever, daemon=True).start()
 base = f"http://127.0.0.1:{server.server_port}"
 
 
-def run(*options):
-    return subprocess.run(
+def run(*options, warnings=""):
+    result = subprocess.run(
         [os.environ["PROGRAM"], "--from", "2025-01-01", "--to", "2026-01-01", *options],
         env={**os.environ, "POWERHOUSE_URL": f"{base}/powerhouse", "BILLING_URL": f"{base}/billing"},
-        check=True, stdout=subprocess.PIPE, text=True, timeout=300,
-    ).stdout
+        capture_output=True, text=True, timeout=300,
+    )
+    assert result.returncode == 0 and result.stderr == warnings, result.stderr[:1000]
+    return result.stdout
 
 
 report = run("--meters")
@@ -156,3 +158,34 @@ households = [{"meter": "h", "at": at, "kwh": 5} for at in times[1:-1]]
 report = run("--meters")
 assert f"Used by households  {FITTINGS * FULL:,}\n" in report
 assert report.count(" household h") == POLES
+
+# Of each three nodes, the first has a household whose dial goes backward, and the second feeds the third,
+# whose meter is slow. Every household has a reading from 1970, with an unknown field of its own.
+wiring["nodes"] = [
+    {"id": f"p{pole}", "parent": f"p{pole - 1 if pole % 3 == 2 else 0}" if pole else None, "metered": True}
+    for pole in range(POLES)
+]
+wiring["households"] = [{"id": f"h{pole}", "node": f"p{pole}"} for pole in range(1, POLES)]
+branches, households = [], []
+for pole in range(POLES):
+    branches += [reading(f"p{pole}", 0, 0), reading(f"p{pole}", HOURS, [9, 100, 1][pole % 3])]
+for pole in range(1, POLES):
+    households += [
+        reading(f"h{pole}", 0, 5),
+        reading(f"h{pole}", HOURS, 7 if pole % 3 else 4),
+        {"meter": f"h{pole}", "at": "1970-01-01T00:00:00Z", "kwh": 6, f"x{pole}": 0},
+    ]
+report = run(warnings=(
+    "village-power: ignored unknown fields, in the billing server's readings: "
+    + ", ".join(sorted(f"x{pole}" for pole in range(1, POLES)))
+    + "\nvillage-power: ignored readings dated before 1971, of households: "
+    + ", ".join(f"h{pole}" for pole in range(1, POLES)) + "\n"
+))
+assert [line for line in report.splitlines() if line.startswith("  Before walking")] == [
+    f"  Before walking p{pole - 1}, check these meters, which counted less than was drawn below them: p{pole}"
+    for pole in range(2, POLES, 3)
+]
+start, end = (reading(None, hour, None)["at"] for hour in [0, HOURS])
+assert report.endswith("".join(
+    f"  household h{pole} read 5 at {start}, and 4 at {end}\n" for pole in range(3, POLES, 3)
+))
