@@ -151,6 +151,6 @@ These are only tested:
 - Which problem a meter with no upper limit is given, and every exit code and message.
 - Reading the options and the JSON, including which entries are blank or dated in the future or before 1971, which moment a time stands for and which watt-hour a dial counts as, and the calls themselves: each server's address and token, the dates and the cursor that are sent, retries, timeouts and redirects. The fake servers fail in many ways. The built program is also run against an https server whose handshake is up to 21 seconds late, or whose certificate isn't trusted.
 - That a run ends without a panic, which the proofs take for granted. Wiring with loops is tried, in every arrangement of a plant and three other nodes.
-- The built program, over real sockets, with 50,000 households and 1.5 million readings. That takes about a second of its own time, and 90 MB, even with floating-point noise in every dial. It's also run with every branch meter skipped, with 10,000 households skipped, with every household moved, with tens of thousands of slow meters, falling dials, placeholder dates and unknown fields, and with 100,000 fittings of one, which takes as long, and 125 MB.
+- The built program, over real sockets, with 50,000 households and 1.5 million readings. That takes about a second of its own time, and 100 MB, even with floating-point noise in every dial. It's also run with every branch meter skipped, with 10,000 households skipped, with every household moved, with tens of thousands of slow meters, falling dials, placeholder dates and unknown fields, and with 100,000 fittings of one, which takes as long, and 155 MB.
 
 Sums are checked for overflow as it runs.
