@@ -1,21 +1,23 @@
-// These tests run the real main against two fake servers, on a simulated network and clock. Each
-// test begins on 2027-03-01.
 import json
 import server/scenarios {
-  Behavior, CommandResult, FakeResponse, PeerRequest, Peers, checkpoint, peer_address, run_command,
-  set_peer, set_peer_behavior,
+  Behavior, CommandResult, Peers, checkpoint, run_command, set_peer, set_peer_behavior,
 }
 import time
 import ./changes
 import ./fittings { ListedFitting }
 import ./losses { Verdict }
 import ./printed { MeterRow, Range, SectionRow, Warning }
+import ./testing/fake_servers {
+  Dates, Served, credentials_sent, cursor_to, entry, expect_refusal, midnight_of, page_of, paged,
+  server_addresses, with_servers, with_settings,
+}
 import ./villages { Kind, Part, flow, id_of }
 import ./wiring { ListedHousehold, ListedNode, Listing }
 
 with scenarios
+with Peers = fake_servers.Servers()
 
-// ## The fake servers
+// ## One quarter, in a village of three sections
 
 const village_wiring = """
   \{"nodes": [\{"id": "plant", "metered": true},
@@ -26,93 +28,43 @@ const village_wiring = """
                   \{"id": "inn", "node": "bazaar"}, \{"id": "farm", "node": "ridge"}]}
   """
 
-fn reading(meter: Str, date: Str, kwh: usage.Kwh) -> Text {
-  "\{\"meter\": \"{meter}\", \"at\": \"{date}T00:00:00+05:45\", \"kwh\": {kwh}}"
-}
-
 const branch_readings: List<Text> = [
-  reading("plant", "2026-10-01", 50_000),
-  reading("plant", "2027-01-01", 52_000),
-  reading("bazaar", "2026-10-01", 7000),
-  reading("bazaar", "2027-01-01", 8200),
-  reading("ridge", "2026-10-01", 900),
-  reading("ridge", "2027-01-01", 1200),
+  entry("plant", midnight_of("2026-10-01"), "50000"),
+  entry("plant", midnight_of("2027-01-01"), "52000"),
+  entry("bazaar", midnight_of("2026-10-01"), "7000"),
+  entry("bazaar", midnight_of("2027-01-01"), "8200"),
+  entry("ridge", midnight_of("2026-10-01"), "900"),
+  entry("ridge", midnight_of("2027-01-01"), "1200"),
 ]
 
 const household_readings: List<Text> = [
-  reading("mill", "2026-10-01", 100),
-  reading("mill", "2027-01-01", 550),
-  reading("shop", "2026-09-20", 1000),
-  reading("shop", "2026-10-18", 1080),
-  reading("shop", "2026-12-21", 1300),
-  reading("shop", "2027-01-05", 1350),
-  reading("inn", "2026-09-28", 40),
-  reading("inn", "2027-01-03", 440),
-  reading("farm", "2026-09-25", 10),
+  entry("mill", midnight_of("2026-10-01"), "100"),
+  entry("mill", midnight_of("2027-01-01"), "550"),
+  entry("shop", midnight_of("2026-09-20"), "1000"),
+  entry("shop", midnight_of("2026-10-18"), "1080"),
+  entry("shop", midnight_of("2026-12-21"), "1300"),
+  entry("shop", midnight_of("2027-01-05"), "1350"),
+  entry("inn", midnight_of("2026-09-28"), "40"),
+  entry("inn", midnight_of("2027-01-03"), "440"),
+  entry("farm", midnight_of("2026-09-25"), "10"),
 ]
 
-// The period that a server expects to be asked for, and the `next` that it sends on its last page.
-data Paging {
-  from: Text = "2026-09-30T18:15:00.000Z",
-  to: Text = "2026-12-31T18:15:00.000Z",
-  last_next: Text = "null",
+const quarter = Dates {
+  options: "--from 2026-10-01 --to 2027-01-01",
+  from: "2026-09-30T18:15:00.000Z",
+  to: "2026-12-31T18:15:00.000Z",
 }
 
-// `credentials` has each server that was called, with the authorization that it was sent. A server
-// that's in `whole_pages` sends those as they're written, and its cursors are their positions.
-shared type Servers {
-  wiring: Text,
-  branch_readings: List<Text>,
-  household_readings: List<Text>,
-  paging: Paging = Paging {},
-  whole_pages: Map<Text, List<Text>> = Map(),
-  credentials: Set<(Text, Text)> = Set(),
+const hill_village = Served {
+  dates: quarter,
+  wiring: village_wiring,
+  powerhouse: paged(branch_readings),
+  billing: paged(household_readings),
 }
 
-Servers is Peers {
-  fn respond(edit self, request: PeerRequest) -> FakeResponse {
-    @credentials.add((request.peer, request.header("authorization") else ""))
-    match (request.peer[..], request.route) {
-      ("powerhouse", ["GET", "wiring"]) => FakeResponse { body: @wiring }
-      (peer, ["GET", "readings"]) if @whole_pages.get(peer) is some(pages) => FakeResponse {
-        body: pages[request.query.get("cursor")?.to_int() else 0],
-      }
-      ("powerhouse", ["GET", "readings"]) => page(@branch_readings, @paging, request)
-      ("billing", ["GET", "readings"]) => page(@household_readings, @paging, request)
-      else => FakeResponse { status: 404 }
-    }
-  }
+fn also_billing(extra: Text) -> Served {
+  Served { ..hill_village, billing: paged(household_readings + [extra]) }
 }
-
-with Peers = Servers { wiring: village_wiring, branch_readings, household_readings }
-
-// A page has four readings. Its cursor has characters that a URL has to escape.
-fn page(readings: [Text], paging: Paging, request: PeerRequest) -> FakeResponse {
-  expect request.query.get("from") == paging.from
-  expect request.query.get("to") == paging.to
-
-  cursor = request.query.get("cursor") else "&+/=0"
-  first = cursor.trim_prefix("&+/=").to_int() else panic("the cursor was changed")
-  next = if first + 4 < readings.size { "\"&+/={first + 4}\"" } else { paging.last_next }
-  FakeResponse {
-    body: "\{\"readings\": [{readings[first..].first_items(4).join(",")}], \"next\": {next}}",
-  }
-}
-
-// ## Running the command
-
-fn with_servers(scene: fn()) { with_settings([], scene) }
-
-fn with_settings(more: [Text], scene: fn()) {
-  urls: List<Text> = [
-    "POWERHOUSE_URL={peer_address("powerhouse")}",
-    "BILLING_URL={peer_address("billing")}",
-  ]
-  all = urls + more
-  scenarios.run(main, autostart: false, settings: all.map(setting => setting[..]), scene)
-}
-
-const quarter = "--from 2026-10-01 --to 2027-01-01"
 
 const quarter_report = """
   From 2026-10-01T00:00:00+05:45 to 2027-01-01T00:00:00+05:45
@@ -144,16 +96,16 @@ const quarter_report = """
 
 test "it flags the section whose loss the gaps can't explain" {
   with_servers(() => {
-    expect run_command(quarter) == CommandResult { stdout: quarter_report }
+    expect hill_village.run() == CommandResult { stdout: quarter_report }
   })
 }
 
 test "the allowance decides what's flagged" {
   with_servers(() => {
-    expect run_command("{quarter} --allowance 449.999kWh").stdout.contains("Worth inspecting")
-    expect run_command("{quarter} --allowance 450kWh").stdout.contains("No section is certain")
-    expect run_command("{quarter} --allowance 37.49%").stdout.contains("Worth inspecting")
-    expect run_command("{quarter} --allowance 37.5%").stdout.contains("No section is certain")
+    expect hill_village.run("--allowance 449.999kWh").stdout.contains("Worth inspecting")
+    expect hill_village.run("--allowance 450kWh").stdout.contains("No section is certain")
+    expect hill_village.run("--allowance 37.49%").stdout.contains("Worth inspecting")
+    expect hill_village.run("--allowance 37.5%").stdout.contains("No section is certain")
   })
 }
 
@@ -171,31 +123,25 @@ test "--meters lists each meter's range" {
 
     """
   with_servers(() => {
-    expect run_command("{quarter} --meters").stdout.ends_with(all_meters)
+    expect hill_village.run("--meters").stdout.ends_with(all_meters)
   })
 }
 
 test "a wrong option or a missing address exits with 2" {
-  scenarios.run(main, autostart: false, () => {
+  with_settings([], () => {
     expect run_command("--from 2026-10-01").exit_code == 2
-    wrong = run_command("{quarter} --allowance 10")
+    wrong = hill_village.run("--allowance 10")
     expect wrong.exit_code == 2 and wrong.stderr.contains("--allowance must be")
-    expect run_command(quarter)
+    expect hill_village.run()
       == CommandResult { exit_code: 2, stderr: "village-power: POWERHOUSE_URL isn't set\n" }
   })
 }
 
 // ## When something is wrong
 
-fn expect_refusal(exit_code: Int, message: Str) {
-  run = run_command(quarter)
-  expect run.exit_code == exit_code and run.stdout == ""
-  expect run.stderr.contains(message) and run.stderr.lines().size == 1
-}
-
 test "whatever the network does, there's the whole report or none" {
   with_servers(() => {
-    run = simulate(() => run_command(quarter))
+    run = simulate(() => hill_village.run())
     expect run.stdout == if run.exit_code == 0 { quarter_report } else { "" }
   })
 }
@@ -203,7 +149,7 @@ test "whatever the network does, there's the whole report or none" {
 test "a billing server that fails now and then can't change the report" {
   with_servers(() => {
     set_peer("billing", :flaky(30))
-    run = simulate(only: [], () => run_command(quarter))
+    run = simulate(only: [], () => hill_village.run())
     expect run == CommandResult { stdout: quarter_report }
       or (run.exit_code == 1 and run.stdout == "")
   })
@@ -213,7 +159,7 @@ test "a busy server is tried three times" {
   with_servers(() => {
     set_peer("billing", :status(503))
     since = checkpoint()
-    expect_refusal(1, "can't get the billing server's readings")
+    expect_refusal(hill_village.run(), 1, "can't get the billing server's readings")
     expect since.outgoing_calls("GET /readings").count(call => call.peer == "billing") == 3
   })
 }
@@ -228,16 +174,16 @@ test "a server that hangs, or doesn't send what it should, exits with 1" {
   (path, message) = each(("/wiring", "the wiring tree"), ("/readings", "the powerhouse's readings"))
   with_servers(() => {
     set_peer_behavior("powerhouse", Behavior { ..behavior, path })
-    expect_refusal(1, "can't get {message}")
+    expect_refusal(hill_village.run(), 1, "can't get {message}")
   })
 }
 
 test "a server is given a minute to answer" {
   with_servers(() => {
     set_peer_behavior("billing", Behavior { delay: 59s })
-    expect run_command(quarter) == CommandResult { stdout: quarter_report }
+    expect hill_village.run() == CommandResult { stdout: quarter_report }
     set_peer_behavior("billing", Behavior { delay: 61s })
-    expect_refusal(1, "can't get the billing server's readings")
+    expect_refusal(hill_village.run(), 1, "can't get the billing server's readings")
   })
 }
 
@@ -247,7 +193,7 @@ test "a redirect isn't followed" {
     moved = Behavior { response: :status(302), path, headers: [("location", "/moved")] }
     set_peer_behavior("powerhouse", moved)
     since = checkpoint()
-    expect_refusal(1, "can't get the")
+    expect_refusal(hill_village.run(), 1, "can't get the")
     expect since.outgoing_calls("GET /moved").is_empty()
   })
 }
@@ -256,25 +202,25 @@ test "wiring that isn't a tree exits with 3" {
   with_servers(() => {
     body = `{"nodes": [{"id": "a", "metered": true}, {"id": "b", "parent": "b"}], "households": []}`
     set_peer_behavior("powerhouse", Behavior { path: "/wiring", body })
-    expect_refusal(3, "the wiring tree is wrong: node b is fed from a loop")
+    expect_refusal(hill_village.run(), 3, "the wiring tree is wrong: node b is fed from a loop")
   })
 }
 
 test "a household that's billed but isn't in the tree exits with 3" {
-  Peers.household_readings.push(reading(`new\nhouse`, "2026-12-01", 5))
-  with_servers(() => expect_refusal(3, "no meter in the wiring tree: household new"))
+  served = also_billing(entry(`new\nhouse`, midnight_of("2026-12-01"), "5"))
+  with_servers(() => expect_refusal(served.run(), 3, "no meter in the wiring tree: household new"))
 }
 
 test "a Bikram Sambat date doesn't pass for a reading after the period" {
-  Peers.household_readings.push(reading("farm", "2083-07-15", 20))
+  served = also_billing(entry("farm", midnight_of("2083-07-15"), "20"))
   stderr = "village-power: ignored readings dated in the future, of households: farm\n"
   with_servers(() => {
-    expect run_command(quarter) == CommandResult { stdout: quarter_report, stderr }
+    expect served.run() == CommandResult { stdout: quarter_report, stderr }
   })
 }
 
 test "an entry that's to be ignored doesn't stop the report" {
-  Peers.household_readings.push(
+  served = also_billing(
     each(
       `{"meter": "farm", "at": null, "kwh": null}`,
       `{"meter": "farm", "at": "2027-01-02T00:00:00+05:45", "kwh": 43.33333, "estimated": true}`,
@@ -282,27 +228,27 @@ test "an entry that's to be ignored doesn't stop the report" {
     )
   )
   with_servers(() => {
-    run = run_command(quarter)
+    run = served.run()
     expect run.exit_code == 0 and run.stdout == quarter_report
   })
 }
 
 test "a reading that can't be understood exits with 1, and names its meter" {
-  Peers.household_readings.push(reading("farm", "2026-11-01", -1))
-  with_servers(() => expect_refusal(1, "in the reading of farm dated"))
+  served = also_billing(entry("farm", midnight_of("2026-11-01"), "-1"))
+  with_servers(() => expect_refusal(served.run(), 1, "in the reading of farm dated"))
 }
 
 test "a glitch at the very start or end of the period doesn't get a section flagged" {
   // The plant's meter really showed 50,000 and 52,000, and its section lost only 50.
-  (first, last) = each((usage.Kwh(0), usage.Kwh(52_000)), (usage.Kwh(50_000), usage.Kwh(57_000)))
-  Peers.branch_readings = branch_readings[2..] + [
-    reading("plant", "2026-09-30", 49_980),
-    reading("plant", "2026-10-01", first),
-    reading("plant", "2027-01-01", last),
-    reading("plant", "2027-01-02", 52_020),
+  (first, last) = each(("0", "52000"), ("50000", "57000"))
+  readings = branch_readings[2..] + [
+    entry("plant", midnight_of("2026-09-30"), "49980"),
+    entry("plant", midnight_of("2026-10-01"), first),
+    entry("plant", midnight_of("2027-01-01"), last),
+    entry("plant", midnight_of("2027-01-02"), "52020"),
   ]
   with_servers(() => {
-    shown = printed.parse(run_command(quarter).stdout)
+    shown = printed.parse(Served { ..hill_village, powerhouse: paged(readings) }.run().stdout)
     expect shown.sections.filter(row => row.verdict == :inspect).map(row => row.id) == ["bazaar"]
     expect shown.meters[0].section == "plant"
     expect shown.meters[0].problem == "readings go backward or disagree"
@@ -310,9 +256,10 @@ test "a glitch at the very start or end of the period doesn't get a section flag
 }
 
 test "each token goes to its own server alone" {
-  with_settings(["POWERHOUSE_TOKEN=first-placeholder", "BILLING_TOKEN=second-placeholder"], () => {
-    expect run_command(quarter) == CommandResult { stdout: quarter_report }
-    expect Peers.credentials == Set.of([
+  tokens: List<Text> = ["POWERHOUSE_TOKEN=first-placeholder", "BILLING_TOKEN=second-placeholder"]
+  with_settings(server_addresses() + tokens, () => {
+    expect hill_village.run() == CommandResult { stdout: quarter_report }
+    expect credentials_sent() == Set.of([
       ("powerhouse", "Bearer first-placeholder"),
       ("billing", "Bearer second-placeholder"),
     ])
@@ -326,8 +273,9 @@ test "a token isn't sent in the clear" {
     "{server}_TOKEN=placeholder",
     "{other}_URL=https://other.example",
   ]
-  scenarios.run(main, autostart: false, settings: all.map(setting => setting[..]), () => {
+  with_settings(all, () => {
     expect_refusal(
+      hill_village.run(),
       2,
       "village-power: {server}_TOKEN must be just the token, and needs {server}_URL to be https",
     )
@@ -336,13 +284,14 @@ test "a token isn't sent in the clear" {
 
 // ## One day, in a village of a few meters
 
+const one_day = Dates {
+  options: "--from 2025-01-01 --to 2025-01-02",
+  from: "2024-12-31T18:15:00.000Z",
+  to: "2025-01-01T18:15:00.000Z",
+}
+
 const day_start = "2025-01-01T00:00:00+05:45"
 const day_end = "2025-01-02T00:00:00+05:45"
-
-// `kwh` is sent just as it's written, and may be followed by more members.
-fn entry(meter: Str, at: Str, kwh: Str) -> Text {
-  "\{\"meter\": \"{meter}\", \"at\": \"{at}\", \"kwh\": {kwh}}"
-}
 
 fn at_both_ends(meter: Str, first: Str, last: Str) -> List<Text> {
   [entry(meter, day_start, first), entry(meter, day_end, last)]
@@ -368,8 +317,8 @@ fn Day.fittings_of(self, id: Str) -> List<ListedFitting> {
     .map(((_, members)) => json.decode<ListedFitting>("\{{members}}"))
 }
 
-fn Day.run(self, options: Str = "") -> CommandResult {
-  Peers.wiring = json.encode(Listing {
+fn Day.served(self) -> Served {
+  wiring = json.encode(Listing {
     nodes: [ListedNode { id: "p", metered: true, fittings: @fittings_of("p") }]
       + (@branches + @poles).map(id => {
         parent = @parents.get(id) else "p"
@@ -382,16 +331,15 @@ fn Day.run(self, options: Str = "") -> CommandResult {
     }),
   })
 
-  Peers.branch_readings = @powerhouse
-  Peers.household_readings = @billing
-  Peers.paging = Paging {
-    from: "2024-12-31T18:15:00.000Z",
-    to: "2025-01-01T18:15:00.000Z",
-    last_next: @last_next,
+  Served {
+    dates: one_day,
+    wiring,
+    powerhouse: paged(@powerhouse, @last_next),
+    billing: paged(@billing, @last_next),
   }
-
-  run_command("--from 2025-01-01 --to 2025-01-02 {options}")
 }
+
+fn Day.run(self, options: Str = "") -> CommandResult { @served().run(options) }
 
 // What a report says below its heading and its totals.
 fn findings_of(run: CommandResult) -> Text {
@@ -578,17 +526,9 @@ test "a dial that may have moved isn't pointed out" {
 
 fn hour(number: Int) -> Text { "2025-01-01T{number.zero_pad(2)}:00:00+05:45" }
 
-fn midnight_of(date: Str) -> Text { "{date}T00:00:00+05:45" }
-
 fn from(at: Str, first: Str = "null") -> Text { "\"from\": \"{at}\", \"first_kwh\": {first}" }
 
 fn until(at: Str, last: Str = "null") -> Text { "\"until\": \"{at}\", \"last_kwh\": {last}" }
-
-fn Day.expect_refusal(self, exit_code: Int, message: Str, options: Str = "") {
-  run = @run(options)
-  expect run.exit_code == exit_code and run.stdout == ""
-  expect run.stderr.contains(message) and run.stderr.lines().size == 1
-}
 
 test "wrong fittings exit with 3, and name their household or node" {
   wrong: List<List<Text>> = [
@@ -605,25 +545,25 @@ test "wrong fittings exit with 3, and name their household or node" {
   (id, named) = each(("h", "household h"), ("b", "node b"), ("p", "node p"))
   fittings = wrong[each(0..wrong.size)].map(members => ("{id}", members))
   day = Day { branches: ["b"], fittings, billing: [] }
-  with_servers(() => day.expect_refusal(3, named))
+  with_servers(() => expect_refusal(day.run(), 3, named))
 }
 
 test "a fitting on a pole exits with 3" {
   day = Day { poles: ["b"], fittings: [("b", from(noon))], billing: [] }
-  with_servers(() => day.expect_refusal(3, "node b"))
+  with_servers(() => expect_refusal(day.run(), 3, "node b"))
 }
 
 test "a fitting's bad time or dial exits with 1" {
   (id, named) = each(("h", "household h"), ("p", "node p"))
   members = each(from(noon, "-1"), from("yesterday"), `"first_kwh": -1`, until(noon, "true"))
   day = Day { fittings: [(id, members)], billing: [] }
-  with_servers(() => day.expect_refusal(1, named))
+  with_servers(() => expect_refusal(day.run(), 1, named))
 }
 
 test "null or empty fittings change nothing, even on a pole" {
-  Peers.wiring = village_wiring.replace(`{"id"`, `{"fittings": ` + each("null", "[]") + `, "id"`)
+  wiring = village_wiring.replace(`{"id"`, `{"fittings": ` + each("null", "[]") + `, "id"`)
   with_servers(() => {
-    expect run_command(quarter) == CommandResult { stdout: quarter_report }
+    expect Served { ..hill_village, wiring }.run() == CommandResult { stdout: quarter_report }
   })
 }
 
@@ -660,7 +600,7 @@ test "each meter that's read outside its fittings is named, along with any that 
   day.billing.append([entry("k", noon, "0"), entry("x", noon, "0")])
   message = "these have readings, but no meter in the wiring tree: household x; "
     + "these have readings from outside their fittings: branch meter p, household g, household k\n"
-  with_servers(() => day.expect_refusal(3, message))
+  with_servers(() => expect_refusal(day.run(), 3, message))
 }
 
 test "a blank, an estimate or a future date outside the fittings doesn't stop the report" {
@@ -983,7 +923,7 @@ test "an id that isn't a meter of that kind, or is the plant's, exits with 2" {
     ),
   )
   day = Day { ..stuck_branch(), poles: ["pole"] }
-  with_servers(() => day.expect_refusal(2, message, options))
+  with_servers(() => expect_refusal(day.run(options), 2, message))
 }
 
 test "a skipped branch meter's fittings and readings are still checked" {
@@ -992,10 +932,10 @@ test "a skipped branch meter's fittings and readings are still checked" {
   read_outside = Day { ..day, fittings: [("b", from(day_after))] }
   unreadable = Day { ..day, powerhouse: day.powerhouse + [entry("b", noon, "-1")] }
   with_servers(() => {
-    overlapping.expect_refusal(3, "node b, two of them overlap", "--skip-branch b")
-    read_outside.expect_refusal(3, "outside their fittings: branch meter b", "--skip-branch b")
-    read_outside.expect_refusal(3, "outside their fittings: branch meter b")
-    unreadable.expect_refusal(1, "the reading of b dated", "--skip-branch b")
+    expect_refusal(overlapping.run("--skip-branch b"), 3, "node b, two of them overlap")
+    expect_refusal(read_outside.run("--skip-branch b"), 3, "outside their fittings: branch meter b")
+    expect_refusal(read_outside.run(), 3, "outside their fittings: branch meter b")
+    expect_refusal(unreadable.run("--skip-branch b"), 1, "the reading of b dated")
   })
 }
 
@@ -1034,13 +974,13 @@ test "skipping a former member only names it, and its readings are still checked
   with_servers(() => {
     expect day.run("--skip-household g").stdout
       == day.run().stdout.replace("in kWh.\n", "in kWh.\nSkipped: household g\n")
-    joined_and_left("905").expect_refusal(3, "fittings: household g", "--skip-household g")
+    expect_refusal(joined_and_left("905").run("--skip-household g"), 3, "fittings: household g")
   })
 }
 
 test "a household that's billed but isn't in the wiring can't be skipped" {
   day = stuck_branch().with_billed("x", "0", "1")
-  with_servers(() => day.expect_refusal(2, "can't skip x", "--skip-household x"))
+  with_servers(() => expect_refusal(day.run("--skip-household x"), 2, "can't skip x"))
 }
 
 test "a branch meter and a household with the same id are skipped apart" {
@@ -1067,20 +1007,6 @@ test "--help gives both ways to skip a meter" {
 
 // ## Fields that the program doesn't know
 
-const one_household =
-  `{"nodes": [{"id": "p", "metered": true}], ` + `"households": [{"id": "h", "node": "p"}]}`
-
-fn page_of(entries: [Text], more: Str = "") -> Text {
-  "\{\"readings\": [{entries.join(", ")}]{more}}"
-}
-
-fn run_with(wiring: Str, powerhouse: [Text], billing: [Text]) -> CommandResult {
-  Peers.wiring = wiring
-  Peers.whole_pages["powerhouse"] = powerhouse
-  Peers.whole_pages["billing"] = billing
-  run_command("--from 2025-01-01 --to 2025-01-02")
-}
-
 // The verdict and the loss of a report's only section, in whole kWh.
 fn only_loss(run: CommandResult) -> (Verdict, Int?) {
   expect run.exit_code == 0
@@ -1098,11 +1024,7 @@ fn run_replaced(fittings: Str, first_kwh: Str, phones: (Str, Str) = ("", "")) ->
      "households": [\{"id": "h", "node": "p"{phones.1}, "{fittings}": [
        \{{until(noon, "60")}}, \{"from": "{noon}", "{first_kwh}": 0}]}]}
     """
-  run_with(
-    wiring,
-    [page_of(at_both_ends("p", "0", "100"))],
-    [page_of(at_both_ends("h", "10", "45"))],
-  )
+  Served { ..Day { billing: at_both_ends("h", "10", "45") }.served(), wiring }.run()
 }
 
 test "a misspelled field in the wiring gets a warning, and the report stays" {
@@ -1119,14 +1041,17 @@ test "a misspelled field in the wiring gets a warning, and the report stays" {
 }
 
 test "so does one in either server's readings, on any page" {
-  powerhouse = page_of(at_both_ends("p", `0, "volts": 230`, `100, "volts": 230`))
+  day = Day { powerhouse: at_both_ends("p", `0, "volts": 230`, `100, "volts": 230`), billing: [] }
   billing: List<Text> = [
-    page_of([entry("h", day_start, "0"), entry("h", noon, `null, "by": "x"`)], `, "next": "1"`),
-    page_of([entry("h", day_end, `20, "by": "x", "Estimated": true`)], `, "next_cursor": "3"`),
+    page_of(
+      [entry("h", day_start, "0"), entry("h", noon, `null, "by": "x"`)],
+      "\"next\": {cursor_to(1)}",
+    ),
+    page_of([entry("h", day_end, `20, "by": "x", "Estimated": true`)], `"next_cursor": "3"`),
   ]
   with_servers(() => {
     since = checkpoint()
-    run = run_with(one_household, [powerhouse], billing)
+    run = Served { ..day.served(), billing }.run()
     expect only_loss(run) == (:inspect, 80)
     expect since.outgoing_calls("GET /readings").count(call => call.peer == "billing") == 2
     expect run.stderr
@@ -1194,7 +1119,7 @@ fn Exporter.wiring(edit self) -> Text {
 // Each page has a reading, and entries that are ignored.
 fn Exporter.pages(edit self, meter: Str, last: Str) -> List<Text> {
   var pages = List<Text>()
-  for (at, kwh, next) in [(day_start, "0", `"1"`), (day_end, last, "null")] {
+  for (at, kwh, next) in [(day_start, "0", cursor_to(1)), (day_end, last, "null")] {
     var entries = List<Text>()
     for (dial, estimated) in [(kwh, false), ("null", false), ("7", true)] {
       entries.push(
@@ -1224,9 +1149,15 @@ test "any unknown fields, anywhere, are each named once and change nothing else"
   var wiring = Exporter { extras: in_wiring, count: 6 }
   var powerhouse = Exporter { extras: in_powerhouse, count: 8 }
   var billing = Exporter { extras: in_billing, count: 8 }
-  sent = (wiring.wiring(), powerhouse.pages("p", "100"), billing.pages("h", "90"))
+  served = Served {
+    dates: one_day,
+    wiring: wiring.wiring(),
+    powerhouse: powerhouse.pages("p", "100"),
+    billing: billing.pages("h", "90"),
+  }
+
   with_servers(() => {
-    run = run_with(sent.0, sent.1, sent.2)
+    run = served.run()
     expect run.exit_code == 0 and run.stdout.ends_with(lost_ten)
     expect run.stderr
       == wiring.warning("the wiring")
@@ -1285,14 +1216,16 @@ test "an empty date in a fitting that's sent as the year 1 exits with 3" {
   (id, named) = each(("h", "household h"), ("p", "node p"))
   members = each(until("0001-01-01T00:00:00Z"), from("0001-01-01T00:00:00Z"))
   day = Day { fittings: [(id, members)], billing: [] }
-  with_servers(() => day.expect_refusal(3, "in the fittings of {named}, a time is before 1971"))
+  with_servers(
+    () => expect_refusal(day.run(), 3, "in the fittings of {named}, a time is before 1971")
+  )
 }
 
 test "an early time that can't be read still exits with 1" {
   at = each("0000-00-00T00:00:00Z", "1970-01-32T00:00:00Z", "1970-01-01")
   with_servers(() => {
-    reset_at(at).expect_refusal(1, "the reading of h dated")
-    Day { fittings: [("h", until(at))], billing: [] }.expect_refusal(1, "household h")
+    expect_refusal(reset_at(at).run(), 1, "the reading of h dated")
+    expect_refusal(Day { fittings: [("h", until(at))], billing: [] }.run(), 1, "household h")
   })
 }
 
@@ -1341,7 +1274,9 @@ test "a fitting with any time before 1971 exits with 3" (early: EarlyTime) {
   (id, named) = each(("h", "household h"), ("b", "node b"), ("p", "node p"))
   members = each(from(early.text(), "0"), until(early.text()))
   day = Day { branches: ["b"], fittings: [(id, members)], billing: [] }
-  with_servers(() => day.expect_refusal(3, "in the fittings of {named}, a time is before 1971"))
+  with_servers(
+    () => expect_refusal(day.run(), 3, "in the fittings of {named}, a time is before 1971")
+  )
 }
 
 // ## Branch meters that count too little
@@ -1535,18 +1470,25 @@ type Parts = List<Part> where 3 <= it.size <= 12
 // The quarter is from the second of these to the fourth.
 const midnights: List<Text> = ["2026-09-01", "2026-10-01", "2026-11-15", "2027-01-01", "2027-02-01"]
 
-fn sent_readings(parts: [Part], kind: Kind) -> List<Text> {
-  villages.all_of(parts, kind).flat_map(at => {
+// `counted` gives what the meter at a position shows for an amount that has flowed through it.
+fn pages_of(parts: [Part], kind: Kind, counted: fn(Int, Int) -> Int) -> List<Text> {
+  entries = villages.all_of(parts, kind).flat_map(at => {
     villages.midnights_read(parts[at]).map(midnight => {
-      reading(id_of(parts, at), midnights[midnight], usage.Kwh.units(flow(parts, at, midnight)))
+      dial = usage.Kwh.units(counted(at, flow(parts, at, midnight)))
+      entry(id_of(parts, at), midnight_of(midnights[midnight]), "{dial}")
     })
   })
+
+  paged(entries)
 }
 
-fn serve(parts: [Part]) {
-  Peers.wiring = json.encode(villages.listing_of(parts))
-  Peers.branch_readings = sent_readings(parts, :branch)
-  Peers.household_readings = sent_readings(parts, :household)
+fn served_of(parts: [Part]) -> Served {
+  Served {
+    dates: quarter,
+    wiring: json.encode(villages.listing_of(parts)),
+    powerhouse: pages_of(parts, :branch, (_, amount) => amount),
+    billing: pages_of(parts, :household, (_, amount) => amount),
+  }
 }
 
 // A slow model of the least and the most that these meters counted, from every pair of readings.
@@ -1628,10 +1570,8 @@ test "a generated village's report has each section once, with what really leake
   idle: u16,
 ) {
   parts = villages.with_idle(villages.assemble(plant, others, is_always_read), idle)
-  serve(parts)
-
   with_servers(() => {
-    run = run_command(quarter)
+    run = served_of(parts).run()
     expect run.exit_code == 0 and run.stderr == ""
 
     shown = printed.parse(run.stdout)
@@ -1686,19 +1626,15 @@ test "no section is flagged without naming each meter that counted less than was
   paces: [u8; 13],
 ) {
   parts = villages.with_idle(villages.assemble(plant, others, is_always_read), idle)
-  serve(parts)
 
   // Each branch meter counts all of what passes it, or two thirds, a third or none.
-  Peers.branch_readings = villages.all_of(parts, :branch).flat_map(at => {
+  powerhouse = pages_of(parts, :branch, (at, amount) => {
     thirds = if at == 0 { 3 } else { 3 - Int(paces[at]) % 4 }
-    villages.midnights_read(parts[at]).map(midnight => {
-      counted = usage.Kwh.units(flow(parts, at, midnight) * thirds / 3)
-      reading(id_of(parts, at), midnights[midnight], counted)
-    })
+    amount * thirds / 3
   })
 
   with_servers(() => {
-    shown = printed.parse(run_command("{quarter} --meters").stdout)
+    shown = printed.parse(Served { ..served_of(parts), powerhouse }.run("--meters").stdout)
     expect shown.warnings == shown.sections
       .filter(row => row.verdict == :inspect)
       .flat_map(row => warnings_due(shown, row))
@@ -1726,8 +1662,7 @@ test "skipping branch meters gives the report of a village with poles there, and
 }
 
 fn report_on(parts: [Part], options: Str = "") -> printed.Report {
-  serve(parts)
-  run = run_command("{quarter} --meters {options}")
+  run = served_of(parts).run("--meters {options}")
   expect run.exit_code == 0 and run.stderr == ""
   printed.parse(run.stdout)
 }
@@ -1742,15 +1677,20 @@ test "so does one in which some meters are skipped" (village: changes.Village) {
   expect_as_modeled(village)
 }
 
+fn entries_of(village: changes.Village, meters: [Int]) -> List<Text> {
+  village.readings(meters).map(((id, date, kwh)) => entry(id, midnight_of(date), "{kwh}"))
+}
+
 fn expect_as_modeled(village: changes.Village) {
-  Peers.wiring = json.encode(village.listing())
-  Peers.branch_readings =
-    village.readings([0, 1, 2]).map(((id, date, kwh)) => reading(id, date, kwh))
-  Peers.household_readings =
-    village.readings([3, 4, 5]).map(((id, date, kwh)) => reading(id, date, kwh))
+  served = Served {
+    dates: quarter,
+    wiring: json.encode(village.listing()),
+    powerhouse: paged(entries_of(village, [0, 1, 2])),
+    billing: paged(entries_of(village, [3, 4, 5])),
+  }
 
   with_servers(() => {
-    run = run_command("{quarter} --meters {village.skip_options()}")
+    run = served.run("--meters {village.skip_options()}")
     expect run.exit_code == 0 and run.stderr == ""
 
     var shown = printed.parse(run.stdout)
