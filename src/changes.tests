@@ -3,7 +3,7 @@
 import json
 import ./fittings { ListedFitting }
 import ./losses { Verdict }
-import ./printed { MeterRow, Range, SectionRow, Warning }
+import ./testing/printed { MeterRow, Range, SectionRow, Warning }
 import ./usage { Kwh }
 import ./wiring { ListedHousehold, ListedNode, Listing }
 

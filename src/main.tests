@@ -4,93 +4,23 @@ import server/scenarios {
 }
 import time
 import ./changes
-import ./fittings { ListedFitting }
 import ./losses { Verdict }
-import ./printed { MeterRow, Range, SectionRow, Warning }
+import ./testing/printed { MeterRow, Range, SectionRow, Warning }
+import ./testing/day_village {
+  Day, at_both_ends, day_after, day_before, day_end, day_start, findings_of, from, hour,
+  joined_and_left, lost_ten, noon, one_day, only_loss, stuck_branch, until,
+}
+import ./testing/quarter_village {
+  also_billing, branch_readings, hill_village, quarter, quarter_report,
+}
 import ./testing/fake_servers {
   Dates, Served, credentials_sent, cursor_to, entry, expect_refusal, midnight_of, page_of, paged,
   server_addresses, with_servers, with_settings,
 }
 import ./villages { Kind, Part, flow, id_of }
-import ./wiring { ListedHousehold, ListedNode, Listing }
 
 with scenarios
 with Peers = fake_servers.Servers()
-
-// ## One quarter, in a village of three sections
-
-const village_wiring = """
-  \{"nodes": [\{"id": "plant", "metered": true},
-             \{"id": "fork", "parent": "plant"},
-             \{"id": "bazaar", "parent": "fork", "metered": true},
-             \{"id": "ridge", "parent": "fork", "metered": true}],
-   "households": [\{"id": "mill", "node": "fork"}, \{"id": "shop", "node": "bazaar"},
-                  \{"id": "inn", "node": "bazaar"}, \{"id": "farm", "node": "ridge"}]}
-  """
-
-const branch_readings: List<Text> = [
-  entry("plant", midnight_of("2026-10-01"), "50000"),
-  entry("plant", midnight_of("2027-01-01"), "52000"),
-  entry("bazaar", midnight_of("2026-10-01"), "7000"),
-  entry("bazaar", midnight_of("2027-01-01"), "8200"),
-  entry("ridge", midnight_of("2026-10-01"), "900"),
-  entry("ridge", midnight_of("2027-01-01"), "1200"),
-]
-
-const household_readings: List<Text> = [
-  entry("mill", midnight_of("2026-10-01"), "100"),
-  entry("mill", midnight_of("2027-01-01"), "550"),
-  entry("shop", midnight_of("2026-09-20"), "1000"),
-  entry("shop", midnight_of("2026-10-18"), "1080"),
-  entry("shop", midnight_of("2026-12-21"), "1300"),
-  entry("shop", midnight_of("2027-01-05"), "1350"),
-  entry("inn", midnight_of("2026-09-28"), "40"),
-  entry("inn", midnight_of("2027-01-03"), "440"),
-  entry("farm", midnight_of("2026-09-25"), "10"),
-]
-
-const quarter = Dates {
-  options: "--from 2026-10-01 --to 2027-01-01",
-  from: "2026-09-30T18:15:00.000Z",
-  to: "2026-12-31T18:15:00.000Z",
-}
-
-const hill_village = Served {
-  dates: quarter,
-  wiring: village_wiring,
-  powerhouse: paged(branch_readings),
-  billing: paged(household_readings),
-}
-
-fn also_billing(extra: Text) -> Served {
-  Served { ..hill_village, billing: paged(household_readings + [extra]) }
-}
-
-const quarter_report = """
-  From 2026-10-01T00:00:00+05:45 to 2027-01-01T00:00:00+05:45
-  The allowance is 10% of what a section was supplied. Amounts are in kWh.
-
-  Generated           2,000
-  Used by households  at least 670
-  Lost                at most 1,330
-
-  Worth inspecting: the smallest possible loss is over the allowance
-    Section  Lost        Allowance  Households  Runs to
-    bazaar   450 to 980  120        2           the end of the line
-
-  Can't tell: the readings leave it open
-    Section  Lost         Allowance  Households  Runs to
-    ridge    at most 300  30         1           the end of the line
-
-  Within the allowance
-    Section  Lost  Allowance  Households  Runs to
-    plant    50    200        1           bazaar, ridge
-
-  Meters to read or check
-    Section  Meter           Used     Problem
-    ridge    household farm  unknown  no reading at or after the end
-
-  """
 
 // ## Tests
 
@@ -284,78 +214,6 @@ test "a token isn't sent in the clear" {
 
 // ## One day, in a village of a few meters
 
-const one_day = Dates {
-  options: "--from 2025-01-01 --to 2025-01-02",
-  from: "2024-12-31T18:15:00.000Z",
-  to: "2025-01-01T18:15:00.000Z",
-}
-
-const day_start = "2025-01-01T00:00:00+05:45"
-const day_end = "2025-01-02T00:00:00+05:45"
-
-fn at_both_ends(meter: Str, first: Str, last: Str) -> List<Text> {
-  [entry(meter, day_start, first), entry(meter, day_end, last)]
-}
-
-// The plant is p. Each branch meter and pole is directly under it, unless it's in `parents`, and
-// each household is given with its node. `fittings` has the members of each fitting, with the id of
-// its node or household.
-data Day {
-  branches: List<Text> = [],
-  poles: List<Text> = [],
-  parents: Map<Text, Text> = Map(),
-  fittings: List<(Text, Text)> = [],
-  households: List<(Text, Text)> = [("h", "p")],
-  powerhouse: List<Text> = at_both_ends("p", "0", "100"),
-  billing: List<Text>,
-  last_next: Text = "null",
-}
-
-fn Day.fittings_of(self, id: Str) -> List<ListedFitting> {
-  @fittings
-    .filter(((owner, _)) => owner == id)
-    .map(((_, members)) => json.decode<ListedFitting>("\{{members}}"))
-}
-
-fn Day.served(self) -> Served {
-  wiring = json.encode(Listing {
-    nodes: [ListedNode { id: "p", metered: true, fittings: @fittings_of("p") }]
-      + (@branches + @poles).map(id => {
-        parent = @parents.get(id) else "p"
-        ListedNode { id, parent, metered: @branches.has(id), fittings: @fittings_of(id) }
-      }),
-    households: @households.map(((id, node)) => ListedHousehold {
-      id,
-      node,
-      fittings: @fittings_of(id),
-    }),
-  })
-
-  Served {
-    dates: one_day,
-    wiring,
-    powerhouse: paged(@powerhouse, @last_next),
-    billing: paged(@billing, @last_next),
-  }
-}
-
-fn Day.run(self, options: Str = "") -> CommandResult { @served().run(options) }
-
-// What a report says below its heading and its totals.
-fn findings_of(run: CommandResult) -> Text {
-  expect run.exit_code == 0 and run.stderr == ""
-  run.stdout.split_text("\n\n").list()[2..].join("\n\n")
-}
-
-const lost_ten = """
-  No section is certain to have lost more than the allowance.
-
-  Within the allowance
-    Section  Lost  Allowance  Households  Runs to
-    p        10    10         1           the end of the line
-
-  """
-
 test "either server may send a null for estimated, and end its pages with an empty next" {
   day = Day {
     powerhouse: at_both_ends("p", `0, "estimated": null`, `100, "estimated": null`),
@@ -391,10 +249,6 @@ test "a dial that's further from a watt-hour exits with 1, and names its meter" 
     expect run.exit_code == 1 and run.stdout == "" and run.stderr.contains("the reading of h dated")
   })
 }
-
-const day_before = "2024-12-31T00:00:00+05:45"
-const noon = "2025-01-01T12:00:00+05:45"
-const day_after = "2025-01-03T00:00:00+05:45"
 
 test "a flagged section names the household whose dial didn't move" {
   day = Day { billing: at_both_ends("h", "5", each("5", "5.000000000000001")) }
@@ -524,12 +378,6 @@ test "a dial that may have moved isn't pointed out" {
 
 // ## Meters that are fitted, replaced, moved or removed
 
-fn hour(number: Int) -> Text { "2025-01-01T{number.zero_pad(2)}:00:00+05:45" }
-
-fn from(at: Str, first: Str = "null") -> Text { "\"from\": \"{at}\", \"first_kwh\": {first}" }
-
-fn until(at: Str, last: Str = "null") -> Text { "\"until\": \"{at}\", \"last_kwh\": {last}" }
-
 test "wrong fittings exit with 3, and name their household or node" {
   wrong: List<List<Text>> = [
     [until(noon), from(hour(11))],
@@ -561,27 +409,10 @@ test "a fitting's bad time or dial exits with 1" {
 }
 
 test "null or empty fittings change nothing, even on a pole" {
-  wiring = village_wiring.replace(`{"id"`, `{"fittings": ` + each("null", "[]") + `, "id"`)
+  wiring = hill_village.wiring.replace(`{"id"`, `{"fittings": ` + each("null", "[]") + `, "id"`)
   with_servers(() => {
     expect Served { ..hill_village, wiring }.run() == CommandResult { stdout: quarter_report }
   })
-}
-
-// h joins in the period, g left years before it, and k joins after it.
-fn joined_and_left(last_of_g: Str) -> Day {
-  Day {
-    households: [("h", "p"), ("g", "p"), ("k", "p")],
-    fittings: [
-      ("h", from(hour(6), "10")),
-      ("g", until(midnight_of("2019-06-01"), "900")),
-      ("k", from(midnight_of("2025-02-01"))),
-    ],
-    billing: [
-      entry("h", hour(18), "40"),
-      entry("h", day_after, "60"),
-      entry("g", midnight_of("2019-06-02"), last_of_g),
-    ],
-  }
 }
 
 test "a former member whose dial has moved since exits with 3" {
@@ -607,22 +438,6 @@ test "a blank, an estimate or a future date outside the fittings doesn't stop th
   var day = joined_and_left(each("null", `905, "estimated": true`))
   day.billing.push(entry("g", midnight_of("2083-01-01"), "905"))
   with_servers(() => { expect day.run().exit_code == 0 })
-}
-
-// Each section's row and each meter's, with the verdicts, on one line each and with no padding.
-fn Day.rows(self, options: Str = "") -> List<Text> {
-  findings_of(@run(options))
-    .lines()
-    .filter(
-      line => not (line.is_empty()
-        or line.starts_with("  Section  ")
-        or line.starts_with("No section"))
-    )
-    .map(line => {
-      if not line.starts_with("  ") { return "{line.cut(':').0}" }
-      cells = line.split_text("  ").filter(cell => not cell.is_blank()).map(cell => "{cell.trim()}")
-      cells.join(" | ").trim_suffix(" | the end of the line")
-    })
 }
 
 test "a replaced meter is followed, if it was read as it came out" {
@@ -768,36 +583,6 @@ test "only the wiring's dates disconnect a household that billing has no reading
 }
 
 // ## Meters that are left out
-
-// p feeds b, which is stuck, and b feeds c.
-fn stuck_branch() -> Day {
-  Day {
-    branches: ["b", "c"],
-    parents: Map.of_pairs([("c", "b")]),
-    households: [("g", "p"), ("h", "b"), ("k", "c")],
-    powerhouse: at_both_ends("p", "0", "100")
-      + at_both_ends("b", "7", "7")
-      + at_both_ends("c", "0", "20"),
-    billing: at_both_ends("g", "0", "30")
-      + at_both_ends("h", "0", "45")
-      + at_both_ends("k", "0", "19"),
-  }
-}
-
-fn Day.without_readings(self, meter: Str) -> Day {
-  Day {
-    ..self,
-    powerhouse: @powerhouse.filter(sent => not sent.contains("\"{meter}\"")),
-    billing: @billing.filter(sent => not sent.contains("\"{meter}\"")),
-  }
-}
-
-fn Day.with_billed(self, household: Str, first: Str, last: Str) -> Day {
-  Day {
-    ..self,
-    billing: @without_readings(household).billing + at_both_ends(household, first, last),
-  }
-}
 
 fn dead_branch() -> Day {
   stuck_branch().without_readings("b").with_billed("h", "0", "25")
@@ -1006,14 +791,6 @@ test "--help gives both ways to skip a meter" {
 }
 
 // ## Fields that the program doesn't know
-
-// The verdict and the loss of a report's only section, in whole kWh.
-fn only_loss(run: CommandResult) -> (Verdict, Int?) {
-  expect run.exit_code == 0
-  [row] = printed.parse(run.stdout).sections else panic("there should be one section")
-  expect row.lost.least == row.lost.most
-  (row.verdict, row.lost.least.map(lost => lost / 1000))
-}
 
 const unknown_in = "village-power: ignored unknown fields, in"
 

@@ -1,6 +1,6 @@
 import ./fittings { Fitting }
 import ./meters { Stint }
-import ./printed { MeterRow, Range, SectionRow, Warning }
+import ./testing/printed { MeterRow, Range, SectionRow, Warning }
 import ./usage { Count }
 
 // A meter with one fitting, for all time.

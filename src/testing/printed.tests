@@ -1,5 +1,5 @@
 // Reads a report back from its text, as a person would, and with none of the code that wrote it.
-import ./losses { Verdict }
+import ../losses { Verdict }
 
 // In watt-hours. An end that the text leaves open is none.
 pub data Range { least: Int?, most: Int? }
@@ -70,6 +70,19 @@ pub fn parse(text: Str) -> Report {
   }
 
   report
+}
+
+// The titles and rows of a report's findings, with one line for each and no padding. It leaves out
+// the tables' headers, and says nothing of a section that runs to the end of the line.
+pub fn outline(findings: Str) -> List<Text> {
+  findings.lines().filter_map(line => {
+    if line.is_empty() or line.starts_with("  Section  ") or line.starts_with("No section") {
+      return none
+    }
+
+    if not line.starts_with("  ") { return "{line.cut(':').0}" }
+    "{cells(line).join(" | ").trim_suffix(" | the end of the line")}"
+  })
 }
 
 fn cells(line: Str) -> List<Text> {
