@@ -1,5 +1,5 @@
 import ./usage { Count }
-import ./villages { Kind, Part, flow }
+import ./testing/village_generator { Kind, Part, flow }
 import ./wiring { ListedHousehold, ListedNode, Listing }
 
 fn day(number: Int) -> Moment { Moment.epoch() + 24h * number }
@@ -73,16 +73,16 @@ test "a meter with no place in the tree stops the audit" {
 // ## A village where the truth is known
 
 fn readings_by_id(parts: [Part], kind: Kind) -> Readings {
-  Map.of(villages.all_of(parts, kind), at => {
-    readings = villages.midnights_read(parts[at])
+  Map.of(village_generator.all_of(parts, kind), at => {
+    readings = village_generator.midnights_read(parts[at])
       .map(midnight => Reading { at: day(midnight), count: flow(parts, at, midnight) })
-    (villages.id_of(parts, at), readings)
+    (village_generator.id_of(parts, at), readings)
   })
 }
 
 fn records_of(parts: [Part]) -> Records {
   Records {
-    tree: wiring.build(villages.listing_of(parts), day(9)),
+    tree: wiring.build(village_generator.listing_of(parts), day(9)),
     branches: readings_by_id(parts, :branch),
     households: readings_by_id(parts, :household),
   }
@@ -95,14 +95,14 @@ test "each section's range holds what really leaked there" (
   others: List<Part>,
   is_always_read: Bool,
 ) {
-  parts = villages.assemble(plant, others, is_always_read)
+  parts = village_generator.assemble(plant, others, is_always_read)
   found = audit(records_of(parts), days_1_to_3(), :share(10), Skipped {})
   expect found.findings.size == parts.count(part => part.kind == :branch)
 
   var total = 0
   for finding in found.findings {
-    meter = villages.branch_named(parts, finding.supply.id)
-    lost = villages.leaked(parts, meter)
+    meter = village_generator.branch_named(parts, finding.supply.id)
+    lost = village_generator.leaked(parts, meter)
     is_too_much = lost * 10 > flow(parts, meter, 3) - flow(parts, meter, 1)
     total += lost
 

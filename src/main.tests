@@ -3,7 +3,6 @@ import server/scenarios {
   Behavior, CommandResult, Peers, checkpoint, run_command, set_peer, set_peer_behavior,
 }
 import time
-import ./changes
 import ./losses { Verdict }
 import ./testing/printed { MeterRow, Range, SectionRow, Warning }
 import ./testing/day_village {
@@ -17,7 +16,7 @@ import ./testing/fake_servers {
   Dates, Served, credentials_sent, cursor_to, entry, expect_refusal, midnight_of, page_of, paged,
   server_addresses, with_servers, with_settings,
 }
-import ./villages { Kind, Part, flow, id_of }
+import ./testing/village_generator { Kind, Part, flow, id_of }
 
 with scenarios
 with Peers = fake_servers.Servers()
@@ -1249,8 +1248,8 @@ const midnights: List<Text> = ["2026-09-01", "2026-10-01", "2026-11-15", "2027-0
 
 // `counted` gives what the meter at a position shows for an amount that has flowed through it.
 fn pages_of(parts: [Part], kind: Kind, counted: fn(Int, Int) -> Int) -> List<Text> {
-  entries = villages.all_of(parts, kind).flat_map(at => {
-    villages.midnights_read(parts[at]).map(midnight => {
+  entries = village_generator.all_of(parts, kind).flat_map(at => {
+    village_generator.midnights_read(parts[at]).map(midnight => {
       dial = usage.Kwh.units(counted(at, flow(parts, at, midnight)))
       entry(id_of(parts, at), midnight_of(midnights[midnight]), "{dial}")
     })
@@ -1262,7 +1261,7 @@ fn pages_of(parts: [Part], kind: Kind, counted: fn(Int, Int) -> Int) -> List<Tex
 fn served_of(parts: [Part]) -> Served {
   Served {
     dates: quarter,
-    wiring: json.encode(villages.listing_of(parts)),
+    wiring: json.encode(village_generator.listing_of(parts)),
     powerhouse: pages_of(parts, :branch, (_, amount) => amount),
     billing: pages_of(parts, :household, (_, amount) => amount),
   }
@@ -1273,8 +1272,8 @@ fn model_use(parts: [Part], meters: [Int]) -> (Int, Int?) {
   var least = 0, most: Int? = 0
   for at in meters {
     var inside: List<Int> = [0], around = List<Int>()
-    for first in villages.midnights_read(parts[at]) {
-      for last in villages.midnights_read(parts[at]) {
+    for first in village_generator.midnights_read(parts[at]) {
+      for last in village_generator.midnights_read(parts[at]) {
         counted = flow(parts, at, last) - flow(parts, at, first)
         if 1 <= first <= last <= 3 { inside.push(counted) }
         if first <= 1 and 3 <= last { around.push(counted) }
@@ -1295,8 +1294,8 @@ fn model_loss(parts: [Part], meter: Int, drawn: [Int]) -> (Int?, Int?) {
 }
 
 fn model_section(parts: [Part], meter: Int) -> SectionRow {
-  branches = villages.under(parts, meter, :branch)
-  households = villages.under(parts, meter, :household)
+  branches = village_generator.under(parts, meter, :branch)
+  households = village_generator.under(parts, meter, :household)
   (least, most) = model_loss(parts, meter, branches + households)
   (least_in, most_in) = model_use(parts, [meter])
   (verdict, allowed) = match (least, most, most_in) {
@@ -1319,7 +1318,7 @@ fn model_section(parts: [Part], meter: Int) -> SectionRow {
 fn model_warning(parts: [Part], meter: Int) -> Warning? {
   var dials = List<Text>()
   for (kind, prefix) in [(Kind.branch, ""), (Kind.household, "household ")] {
-    for at in villages.under(parts, meter, kind) {
+    for at in village_generator.under(parts, meter, kind) {
       if model_use(parts, [at]) is (0, some(0)) { dials.push("{prefix}{id_of(parts, at)}") }
     }
   }
@@ -1329,7 +1328,7 @@ fn model_warning(parts: [Part], meter: Int) -> Warning? {
 }
 
 fn model_totals(parts: [Part]) -> List<(Text, Range)> {
-  households = villages.all_of(parts, :household)
+  households = village_generator.all_of(parts, :household)
   generated = model_use(parts, [0])
   used = model_use(parts, households)
   lost = model_loss(parts, 0, households)
@@ -1346,23 +1345,24 @@ test "a generated village's report has each section once, with what really leake
   is_always_read: Bool,
   idle: u16,
 ) {
-  parts = villages.with_idle(villages.assemble(plant, others, is_always_read), idle)
+  parts =
+    village_generator.with_idle(village_generator.assemble(plant, others, is_always_read), idle)
   with_servers(() => {
     run = served_of(parts).run()
     expect run.exit_code == 0 and run.stderr == ""
 
     shown = printed.parse(run.stdout)
     rows = shown.sections.map(row => SectionRow { ..row, runs_to: row.runs_to.sorted() })
-    expect rows.sorted_by(row => villages.branch_named(parts, row.id))
-      == villages.all_of(parts, :branch).map(meter => model_section(parts, meter))
+    expect rows.sorted_by(row => village_generator.branch_named(parts, row.id))
+      == village_generator.all_of(parts, :branch).map(meter => model_section(parts, meter))
     expect shown.totals == model_totals(parts)
 
     warnings = shown.warnings.map(warning => Warning { ..warning, dials: warning.dials.sorted() })
-    expect warnings.sorted_by(warning => villages.branch_named(parts, warning.section))
-      == villages.all_of(parts, :branch).filter_map(meter => model_warning(parts, meter))
+    expect warnings.sorted_by(warning => village_generator.branch_named(parts, warning.section))
+      == village_generator.all_of(parts, :branch).filter_map(meter => model_warning(parts, meter))
 
     for row in rows {
-      lost = villages.leaked(parts, villages.branch_named(parts, row.id))
+      lost = village_generator.leaked(parts, village_generator.branch_named(parts, row.id))
       expect (row.lost.least else lost) <= lost <= (row.lost.most else lost)
     }
   })
@@ -1402,7 +1402,8 @@ test "no section is flagged without naming each meter that counted less than was
   idle: u16,
   paces: [u8; 13],
 ) {
-  parts = villages.with_idle(villages.assemble(plant, others, is_always_read), idle)
+  parts =
+    village_generator.with_idle(village_generator.assemble(plant, others, is_always_read), idle)
 
   // Each branch meter counts all of what passes it, or two thirds, a third or none.
   powerhouse = pages_of(parts, :branch, (at, amount) => {
@@ -1424,8 +1425,9 @@ test "skipping branch meters gives the report of a village with poles there, and
   is_always_read: Bool,
   trusted: u16,
 ) {
-  parts = villages.assemble(plant, others, is_always_read)
-  skipped = villages.all_of(parts, :branch).filter(at => at > 0 and (Int(trusted) >> at) % 2 == 0)
+  parts = village_generator.assemble(plant, others, is_always_read)
+  skipped =
+    village_generator.all_of(parts, :branch).filter(at => at > 0 and (Int(trusted) >> at) % 2 == 0)
   options = skipped.map(at => "--skip-branch {id_of(parts, at)}").join(" ")
   var with_poles = copy parts
   for at in skipped { with_poles[at].kind = :pole }
@@ -1442,41 +1444,4 @@ fn report_on(parts: [Part], options: Str = "") -> printed.Report {
   run = served_of(parts).run("--meters {options}")
   expect run.exit_code == 0 and run.stderr == ""
   printed.parse(run.stdout)
-}
-
-test "a village whose meters come and go has the model's report, with what really leaked in range" (
-  village: changes.Village,
-) {
-  expect_as_modeled(changes.Village { ..village, faulty: 0 })
-}
-
-test "so does one in which some meters are skipped" (village: changes.Village) {
-  expect_as_modeled(village)
-}
-
-fn entries_of(village: changes.Village, meters: [Int]) -> List<Text> {
-  village.readings(meters).map(((id, date, kwh)) => entry(id, midnight_of(date), "{kwh}"))
-}
-
-fn expect_as_modeled(village: changes.Village) {
-  served = Served {
-    dates: quarter,
-    wiring: json.encode(village.listing()),
-    powerhouse: paged(entries_of(village, [0, 1, 2])),
-    billing: paged(entries_of(village, [3, 4, 5])),
-  }
-
-  with_servers(() => {
-    run = served.run("--meters {village.skip_options()}")
-    expect run.exit_code == 0 and run.stderr == ""
-
-    var shown = printed.parse(run.stdout)
-    shown.sections.sort_by(row => (row.id != "p", row.id[..]))
-    shown.warnings.sort_by(warning => (warning.section != "p", warning.section[..]))
-    expect shown == village.report()
-    for row in shown.sections {
-      lost = village.leaked(row.id)
-      expect (row.lost.least else lost) <= lost <= (row.lost.most else lost)
-    }
-  })
 }

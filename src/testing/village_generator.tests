@@ -1,5 +1,5 @@
 // Generated villages, where the truth is known. The period is from midnight 1 to midnight 3.
-import ./wiring { ListedHousehold, ListedNode, Listing }
+import ../wiring { ListedHousehold, ListedNode, Listing }
 
 // A node or a household. It uses or leaks `daily` on each of four days, and the bits of `read_on`
 // say on which of the five midnights its meter is read.
