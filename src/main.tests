@@ -1,27 +1,22 @@
+// Tests of the command and its options. Its other tests are in src/scenes, by subject.
 import json
+import time
 import server/scenarios {
   Behavior, CommandResult, Peers, checkpoint, run_command, set_peer, set_peer_behavior,
 }
-import time
-import ./losses { Verdict }
-import ./testing/printed { MeterRow, Range, SectionRow, Warning }
 import ./testing/day_village {
   Day, at_both_ends, day_after, day_before, day_end, day_start, findings_of, from, hour,
   joined_and_left, lost_ten, noon, one_day, only_loss, stuck_branch, until,
 }
-import ./testing/quarter_village {
-  also_billing, branch_readings, hill_village, quarter, quarter_report,
-}
 import ./testing/fake_servers {
-  Dates, Served, credentials_sent, cursor_to, entry, expect_refusal, midnight_of, page_of, paged,
+  Served, Servers, credentials_sent, cursor_to, entry, expect_refusal, midnight_of, page_of, paged,
   server_addresses, with_servers, with_settings,
 }
-import ./testing/village_generator { Kind, Part, flow, id_of }
+import ./testing/printed
+import ./testing/quarter_village { also_billing, branch_readings, hill_village, quarter_report }
 
 with scenarios
-with Peers = fake_servers.Servers()
-
-// ## Tests
+with Peers = Servers()
 
 test "it flags the section whose loss the gaps can't explain" {
   with_servers(() => {
@@ -1237,211 +1232,4 @@ test "every row that says that readings go backward has a line with the first fa
       "  {name} {log.first_fall() else panic("its readings agree")}"
     })
   })
-}
-
-// ## Generated villages, from the servers to the report
-
-type Parts = List<Part> where 3 <= it.size <= 12
-
-// The quarter is from the second of these to the fourth.
-const midnights: List<Text> = ["2026-09-01", "2026-10-01", "2026-11-15", "2027-01-01", "2027-02-01"]
-
-// `counted` gives what the meter at a position shows for an amount that has flowed through it.
-fn pages_of(parts: [Part], kind: Kind, counted: fn(Int, Int) -> Int) -> List<Text> {
-  entries = village_generator.all_of(parts, kind).flat_map(at => {
-    village_generator.midnights_read(parts[at]).map(midnight => {
-      dial = usage.Kwh.units(counted(at, flow(parts, at, midnight)))
-      entry(id_of(parts, at), midnight_of(midnights[midnight]), "{dial}")
-    })
-  })
-
-  paged(entries)
-}
-
-fn served_of(parts: [Part]) -> Served {
-  Served {
-    dates: quarter,
-    wiring: json.encode(village_generator.listing_of(parts)),
-    powerhouse: pages_of(parts, :branch, (_, amount) => amount),
-    billing: pages_of(parts, :household, (_, amount) => amount),
-  }
-}
-
-// A slow model of the least and the most that these meters counted, from every pair of readings.
-fn model_use(parts: [Part], meters: [Int]) -> (Int, Int?) {
-  var least = 0, most: Int? = 0
-  for at in meters {
-    var inside: List<Int> = [0], around = List<Int>()
-    for first in village_generator.midnights_read(parts[at]) {
-      for last in village_generator.midnights_read(parts[at]) {
-        counted = flow(parts, at, last) - flow(parts, at, first)
-        if 1 <= first <= last <= 3 { inside.push(counted) }
-        if first <= 1 and 3 <= last { around.push(counted) }
-      }
-    }
-
-    least += inside.max() else panic("it starts with an item")
-    most = if most is some(total) and around.min() is some(limit) { total + limit } else { none }
-  }
-
-  (least, most)
-}
-
-fn model_loss(parts: [Part], meter: Int, drawn: [Int]) -> (Int?, Int?) {
-  (least_in, most_in) = model_use(parts, [meter])
-  (least_out, most_out) = model_use(parts, drawn)
-  (most_out.map(out => least_in - out), most_in.map(supply => supply - least_out))
-}
-
-fn model_section(parts: [Part], meter: Int) -> SectionRow {
-  branches = village_generator.under(parts, meter, :branch)
-  households = village_generator.under(parts, meter, :household)
-  (least, most) = model_loss(parts, meter, branches + households)
-  (least_in, most_in) = model_use(parts, [meter])
-  (verdict, allowed) = match (least, most, most_in) {
-    (some(lost), _, _) if lost * 10 > least_in => (Verdict.inspect, least_in / 10)
-    (_, some(lost), some(supply)) if lost * 10 <= supply => (Verdict.within_allowance, supply / 10)
-    else => (Verdict.unclear, least_in / 10)
-  }
-
-  SectionRow {
-    id: id_of(parts, meter),
-    verdict,
-    lost: printed.loss(least, most),
-    allowed,
-    households: households.size,
-    runs_to: branches.map(at => id_of(parts, at)).sorted(),
-  }
-}
-
-// The names are sorted, since the model doesn't know the order of the meters.
-fn model_warning(parts: [Part], meter: Int) -> Warning? {
-  var dials = List<Text>()
-  for (kind, prefix) in [(Kind.branch, ""), (Kind.household, "household ")] {
-    for at in village_generator.under(parts, meter, kind) {
-      if model_use(parts, [at]) is (0, some(0)) { dials.push("{prefix}{id_of(parts, at)}") }
-    }
-  }
-
-  if model_section(parts, meter).verdict != :inspect or dials.is_empty() { return none }
-  Warning { section: id_of(parts, meter), dials: dials.sorted() }
-}
-
-fn model_totals(parts: [Part]) -> List<(Text, Range)> {
-  households = village_generator.all_of(parts, :household)
-  generated = model_use(parts, [0])
-  used = model_use(parts, households)
-  lost = model_loss(parts, 0, households)
-  [
-    ("Generated", printed.used(generated.0, generated.1)),
-    ("Used by households", printed.used(used.0, used.1)),
-    ("Lost", printed.loss(lost.0, lost.1)),
-  ]
-}
-
-test "a generated village's report has each section once, with what really leaked in its range" (
-  plant: Part,
-  others: Parts,
-  is_always_read: Bool,
-  idle: u16,
-) {
-  parts =
-    village_generator.with_idle(village_generator.assemble(plant, others, is_always_read), idle)
-  with_servers(() => {
-    run = served_of(parts).run()
-    expect run.exit_code == 0 and run.stderr == ""
-
-    shown = printed.parse(run.stdout)
-    rows = shown.sections.map(row => SectionRow { ..row, runs_to: row.runs_to.sorted() })
-    expect rows.sorted_by(row => village_generator.branch_named(parts, row.id))
-      == village_generator.all_of(parts, :branch).map(meter => model_section(parts, meter))
-    expect shown.totals == model_totals(parts)
-
-    warnings = shown.warnings.map(warning => Warning { ..warning, dials: warning.dials.sorted() })
-    expect warnings.sorted_by(warning => village_generator.branch_named(parts, warning.section))
-      == village_generator.all_of(parts, :branch).filter_map(meter => model_warning(parts, meter))
-
-    for row in rows {
-      lost = village_generator.leaked(parts, village_generator.branch_named(parts, row.id))
-      expect (row.lost.least else lost) <= lost <= (row.lost.most else lost)
-    }
-  })
-}
-
-// The lines that a flagged section should have, going by the report's own list of every meter.
-fn warnings_due(shown: printed.Report, flagged: SectionRow) -> List<Warning> {
-  drawn = drawn_from(shown, flagged)
-  still = drawn.filter(meter => meter.problem == "dial didn't move").map(meter => meter.name)
-  slow = flagged.runs_to.filter(id => {
-    below = shown.sections.first_where(row => row.id == id) else panic("it has a section")
-    not still.has(id)
-      and own_meter(shown, id).used.most is some(counted)
-      and counted < drawn_from(shown, below).sum(meter => meter.used.least else 0)
-  })
-
-  [
-    Warning { section: flagged.id, doubt: :still, dials: still },
-    Warning { section: flagged.id, doubt: :slow, dials: slow },
-  ].filter(warning => not warning.dials.is_empty())
-}
-
-fn own_meter(shown: printed.Report, id: Str) -> MeterRow {
-  row = shown.meters.first_where(meter => meter.section == id) else panic("it has a meter")
-  MeterRow { ..row, name: id }
-}
-
-fn drawn_from(shown: printed.Report, section: SectionRow) -> List<MeterRow> {
-  section.runs_to.map(id => own_meter(shown, id))
-    + shown.meters.filter(meter => meter.section == section.id)[1..]
-}
-
-test "no section is flagged without naming each meter that counted less than was drawn below it" (
-  plant: Part,
-  others: Parts,
-  is_always_read: Bool,
-  idle: u16,
-  paces: [u8; 13],
-) {
-  parts =
-    village_generator.with_idle(village_generator.assemble(plant, others, is_always_read), idle)
-
-  // Each branch meter counts all of what passes it, or two thirds, a third or none.
-  powerhouse = pages_of(parts, :branch, (at, amount) => {
-    thirds = if at == 0 { 3 } else { 3 - Int(paces[at]) % 4 }
-    amount * thirds / 3
-  })
-
-  with_servers(() => {
-    shown = printed.parse(Served { ..served_of(parts), powerhouse }.run("--meters").stdout)
-    expect shown.warnings == shown.sections
-      .filter(row => row.verdict == :inspect)
-      .flat_map(row => warnings_due(shown, row))
-  })
-}
-
-test "skipping branch meters gives the report of a village with poles there, and the same totals" (
-  plant: Part,
-  others: Parts,
-  is_always_read: Bool,
-  trusted: u16,
-) {
-  parts = village_generator.assemble(plant, others, is_always_read)
-  skipped =
-    village_generator.all_of(parts, :branch).filter(at => at > 0 and (Int(trusted) >> at) % 2 == 0)
-  options = skipped.map(at => "--skip-branch {id_of(parts, at)}").join(" ")
-  var with_poles = copy parts
-  for at in skipped { with_poles[at].kind = :pole }
-
-  with_servers(() => {
-    shown = report_on(parts, options)
-    names = skipped.map(at => id_of(parts, at))
-    expect shown == printed.Report { ..report_on(with_poles), skipped: names }
-    expect shown.totals == report_on(parts).totals
-  })
-}
-
-fn report_on(parts: [Part], options: Str = "") -> printed.Report {
-  run = served_of(parts).run("--meters {options}")
-  expect run.exit_code == 0 and run.stderr == ""
-  printed.parse(run.stdout)
 }

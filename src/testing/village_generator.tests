@@ -1,5 +1,9 @@
 // Generated villages, where the truth is known. The period is from midnight 1 to midnight 3.
+import json
+import ../usage { Kwh }
 import ../wiring { ListedHousehold, ListedNode, Listing }
+import ./fake_servers { Served, entry, midnight_of, paged }
+import ./quarter_village { quarter }
 
 // A node or a household. It uses or leaks `daily` on each of four days, and the bits of `read_on`
 // say on which of the five midnights its meter is read.
@@ -87,4 +91,28 @@ pub fn listing_of(parts: [Part]) -> Listing {
   }
 
   listing
+}
+
+// The quarter is from the second of these to the fourth.
+const midnights: List<Text> = ["2026-09-01", "2026-10-01", "2026-11-15", "2027-01-01", "2027-02-01"]
+
+// `counted` gives what the meter at a position shows for an amount that has flowed through it.
+pub fn pages_of(parts: [Part], kind: Kind, counted: fn(Int, Int) -> Int) -> List<Text> {
+  entries = all_of(parts, kind).flat_map(at => {
+    midnights_read(parts[at]).map(midnight => {
+      dial = Kwh.units(counted(at, flow(parts, at, midnight)))
+      entry(id_of(parts, at), midnight_of(midnights[midnight]), "{dial}")
+    })
+  })
+
+  paged(entries)
+}
+
+pub fn served_of(parts: [Part]) -> Served {
+  Served {
+    dates: quarter,
+    wiring: json.encode(listing_of(parts)),
+    powerhouse: pages_of(parts, :branch, (_, amount) => amount),
+    billing: pages_of(parts, :household, (_, amount) => amount),
+  }
 }
