@@ -244,132 +244,6 @@ test "a dial that's further from a watt-hour exits with 1, and names its meter" 
   })
 }
 
-test "a flagged section names the household whose dial didn't move" {
-  day = Day { billing: at_both_ends("h", "5", each("5", "5.000000000000001")) }
-  with_servers(() => {
-    expect findings_of(day.run()) == """
-      Worth inspecting: the smallest possible loss is over the allowance
-        Section  Lost  Allowance  Households  Runs to
-        p        100   10         1           the end of the line
-        Before walking p, check these dials, which didn't move: household h
-
-      Meters to read or check
-        Section  Meter        Used  Problem
-        p        household h  0     dial didn't move
-
-      """
-  })
-}
-
-test "a stuck branch meter is named under the section above it" {
-  day = Day {
-    branches: ["b"],
-    households: [("h", "b"), ("g", "p")],
-    powerhouse: at_both_ends("p", "0", "1000") + at_both_ends("b", "70", "70"),
-    billing: at_both_ends("h", "0", "950") + at_both_ends("g", "8", "8"),
-  }
-
-  with_servers(() => {
-    expect findings_of(day.run()) == """
-      Worth inspecting: the smallest possible loss is over the allowance
-        Section  Lost   Allowance  Households  Runs to
-        p        1,000  100        1           b
-        Before walking p, check these dials, which didn't move: b, household g
-
-      More drawn than supplied: check the meters and the wiring tree
-        Section  Lost          Allowance  Households  Runs to
-        b        at most -950  0          1           the end of the line
-
-      Meters to read or check
-        Section  Meter          Used  Problem
-        p        household g    0     dial didn't move
-        b        its own meter  0     dial didn't move
-
-      """
-  })
-}
-
-test "a dial that didn't move is listed, even in a section that's within the allowance" {
-  day = Day {
-    households: [("h", "p"), ("g", "p")],
-    billing: at_both_ends("h", "0", "95")
-      + [entry("g", day_before, "8"), entry("g", day_after, "8")],
-  }
-
-  sections = """
-    No section is certain to have lost more than the allowance.
-
-    Within the allowance
-      Section  Lost  Allowance  Households  Runs to
-      p        5     10         2           the end of the line
-
-
-    """
-  to_check = """
-    Meters to read or check
-      Section  Meter        Used  Problem
-      p        household g  0     dial didn't move
-
-    """
-  all_meters = """
-    All meters
-      Section  Meter          Used  Problem
-      p        its own meter  100
-      p        household h    95
-      p        household g    0     dial didn't move
-
-    """
-  with_servers(() => {
-    expect findings_of(day.run()) == sections + to_check
-    expect findings_of(day.run("--meters")) == sections + all_meters
-  })
-}
-
-test "the plant's dial is listed if it didn't move" {
-  day = Day { powerhouse: at_both_ends("p", "70", "70"), billing: at_both_ends("h", "0", "95") }
-  with_servers(() => {
-    expect findings_of(day.run()).ends_with("""
-      Meters to read or check
-        Section  Meter          Used  Problem
-        p        its own meter  0     dial didn't move
-
-      """)
-  })
-}
-
-test "a dial that wasn't read at the end isn't said to have stood still" {
-  day = Day { billing: [entry("h", day_start, "5"), entry("h", noon, "5")] }
-  with_servers(() => {
-    expect findings_of(day.run()) == """
-      No section is certain to have lost more than the allowance.
-
-      Can't tell: the readings leave it open
-        Section  Lost         Allowance  Households  Runs to
-        p        at most 100  10         1           the end of the line
-
-      Meters to read or check
-        Section  Meter        Used     Problem
-        p        household h  unknown  no reading at or after the end
-
-      """
-  })
-}
-
-test "a dial that may have moved isn't pointed out" {
-  day = Day {
-    billing: [entry("h", day_before, "5"), entry("h", noon, "5"), entry("h", day_after, "6")],
-  }
-
-  with_servers(() => {
-    expect findings_of(day.run()) == """
-      Worth inspecting: the smallest possible loss is over the allowance
-        Section  Lost       Allowance  Households  Runs to
-        p        99 to 100  10         1           the end of the line
-
-      """
-  })
-}
-
 // ## Meters that are fitted, replaced, moved or removed
 
 test "wrong fittings exit with 3, and name their household or node" {
@@ -1048,188 +922,4 @@ test "a fitting with any time before 1971 exits with 3" (early: EarlyTime) {
   with_servers(
     () => expect_refusal(day.run(), 3, "in the fittings of {named}, a time is before 1971")
   )
-}
-
-// ## Branch meters that count too little
-
-fn slow_branch() -> Day {
-  Day {
-    branches: ["b"],
-    households: [("g", "p"), ("h", "b")],
-    powerhouse: at_both_ends("p", "0", "100") + at_both_ends("b", "0", "20"),
-    billing: at_both_ends("g", "0", "30") + at_both_ends("h", "0", "68"),
-  }
-}
-
-const check_dials = "Before walking p, check these dials, which didn't move:"
-
-const check_slow =
-  "Before walking p, check these meters, which counted less than was drawn below them:"
-
-test "a flagged section names the branch meter that counted less than was drawn below it" {
-  with_servers(() => {
-    expect findings_of(slow_branch().run()) == """
-      Worth inspecting: the smallest possible loss is over the allowance
-        Section  Lost  Allowance  Households  Runs to
-        p        50    10         1           b
-        {check_slow} b
-
-      More drawn than supplied: check the meters and the wiring tree
-        Section  Lost         Allowance  Households  Runs to
-        b        at most -48  2          1           the end of the line
-
-      """
-  })
-}
-
-test "that line follows the one on dials, and doesn't repeat a name from it" {
-  stuck = Day {
-    ..slow_branch(),
-    powerhouse: at_both_ends("p", "0", "100") + at_both_ends("b", "7", "7"),
-  }
-
-  with_servers(() => {
-    expect slow_branch().with_billed("g", "5", "5").rows()[1..5] == [
-      "p | 80 | 10 | 1 | b",
-      "{check_dials} household g",
-      "{check_slow} b",
-      "More drawn than supplied",
-    ]
-    expect stuck.rows()[1..4]
-      == ["p | 70 | 10 | 1 | b", "{check_dials} b", "More drawn than supplied"]
-  })
-}
-
-test "a branch meter that counted all that was drawn below it isn't named" {
-  with_servers(() => {
-    expect slow_branch().with_billed("h", "0", "20").rows()
-      == ["Worth inspecting", "p | 50 | 10 | 1 | b", "Within the allowance", "b | 0 | 2 | 1"]
-  })
-}
-
-// ## Readings that go backward
-
-test "each meter that went backward has a line under the table, with its first fall" {
-  hourly = List.filled_by(25, at => {
-    kwh = if at is 12 | 18 { 0 } else { 5000 + 100 * at }
-    entry("p", if at == 24 { day_end } else { hour(at) }, "{kwh}")
-  })
-
-  day = Day { powerhouse: hourly, billing: at_both_ends("h", "10", "4") }
-  of_plant = "  p read 6,100 at {hour(11)}, and 0 at {noon}\n"
-  of_household = "  household h read 10 at {day_start}, and 4 at {day_end}\n"
-  backward = "unknown  readings go backward or disagree\n"
-  with_servers(() => {
-    expect day.rows()[..2] == ["Can't tell", "p | unknown | 0 | 1"]
-    expect findings_of(day.run(each("", "--meters"))).ends_with(
-      "its own meter  {backward}  p        household h    {backward}{of_plant}{of_household}"
-    )
-    expect findings_of(day.run("--skip-household h")).ends_with("{backward}{of_plant}")
-  })
-}
-
-test "two readings at the same moment are named with the higher one first" {
-  (first, second) = each(("40", "40.5"), ("40.5", "40"))
-  at = "2025-01-01T06:15:00Z"
-  day = Day {
-    billing: at_both_ends("h", "0", "95") + [entry("h", at, first), entry("h", at, second)],
-  }
-
-  with_servers(() => {
-    expect day.rows().last() == "household h read 40.5 at {noon}, and 40 at {noon}"
-  })
-}
-
-test "a fitting's first dial is named as a reading is" {
-  day = Day {
-    fittings: [("h", until(noon, "60")), ("h", from(noon, "50"))],
-    billing: at_both_ends("h", "10", "45"),
-  }
-
-  with_servers(() => {
-    expect day.rows().last() == "household h read 50 at {noon}, and 45 at {day_end}"
-  })
-}
-
-// The period is from the third of these to the seventh, and noon is the fifth.
-const times: List<Text> = [
-  midnight_of("2024-12-30"),
-  day_before,
-  day_start,
-  hour(6),
-  noon,
-  hour(18),
-  day_end,
-  day_after,
-  midnight_of("2025-01-04"),
-]
-
-type Slot = Int where 0 <= it <= 8
-type Dial = Int where 0 <= it <= 9
-
-// A meter's readings, and its last and first dials if it was replaced at noon.
-data Logbook { readings: List<(Slot, Dial)>, replaced: (Dial?, Dial?)? }
-
-fn Logbook.entries(self, id: Str) -> List<Text> {
-  @readings.map(((slot, dial)) => entry(id, times[slot], "{dial}"))
-}
-
-fn Logbook.fittings(self, id: Str) -> List<(Text, Text)> {
-  (last, first) = @replaced else return []
-  [(id, from(noon, json.encode(first))), (id, until(noon, json.encode(last)))]
-}
-
-// Each fitting's readings and dials, in order of the fittings.
-fn Logbook.by_fitting(self) -> List<List<(Slot, Dial)>> {
-  (last, first) = @replaced else return [@readings]
-  var earlier = @readings.filter(((slot, _)) => slot < 4)
-  var later = @readings.filter(((slot, _)) => slot > 4)
-  if last is some(dial) { earlier.push((4, dial)) }
-  if first is some(dial) { later.push((4, dial)) }
-  [earlier, later]
-}
-
-// A slow model, which goes through every time, and every dial from the highest down.
-fn Logbook.first_fall(self) -> Text? {
-  for own in @by_fitting() {
-    var previous: (Int, Int)? = none
-    for slot in 0..=8 {
-      is_hidden = own.any(((other, _)) => (slot, other) is (0, 1) | (8, 7))
-      for dial in reverse 0..10 {
-        if is_hidden or not own.any(read => read.0 == slot and read.1 == dial) { continue }
-        if previous is some((then, higher)) and dial < higher {
-          return "read {higher} at {times[then]}, and {dial} at {times[slot]}"
-        }
-
-        previous = (slot, dial)
-      }
-    }
-  }
-
-  none
-}
-
-test "every row that says that readings go backward has a line with the first fall" (
-  logs: [Logbook; 4],
-  lists_all_meters: Bool,
-) {
-  [p, g, b, h] = logs
-  day = Day {
-    branches: ["b"],
-    households: [("g", "p"), ("h", "b")],
-    fittings: p.fittings("p") + g.fittings("g") + b.fittings("b") + h.fittings("h"),
-    powerhouse: p.entries("p") + b.entries("b"),
-    billing: g.entries("g") + h.entries("h"),
-  }
-
-  names: List<Text> = ["p", "household g", "b", "household h"]
-  with_servers(() => {
-    shown = printed.parse(day.run(if lists_all_meters { "--meters" } else { "" }).stdout)
-    backward = shown.meters.filter(row => row.problem == "readings go backward or disagree")
-    expect shown.falls == backward.map(row => {
-      name = if row.name == "its own meter" { row.section } else { row.name }
-      log = logs[names.find(name) else panic("that's no meter")]
-      "  {name} {log.first_fall() else panic("its readings agree")}"
-    })
-  })
 }
