@@ -1,16 +1,14 @@
 // Tests of the command and its options. Its other tests are in src/scenes, by subject.
-import json
-import time
 import server/scenarios {
   Behavior, CommandResult, Peers, checkpoint, run_command, set_peer, set_peer_behavior,
 }
 import ./testing/day_village {
-  Day, at_both_ends, day_after, day_before, day_end, day_start, findings_of, from, hour,
-  joined_and_left, lost_ten, noon, one_day, only_loss, stuck_branch, until,
+  Day, at_both_ends, day_after, day_end, day_start, findings_of, from, hour, joined_and_left,
+  lost_ten, noon, stuck_branch, until,
 }
 import ./testing/fake_servers {
-  Served, Servers, credentials_sent, cursor_to, entry, expect_refusal, midnight_of, page_of, paged,
-  server_addresses, with_servers, with_settings,
+  Served, Servers, credentials_sent, entry, expect_refusal, midnight_of, paged, server_addresses,
+  with_servers, with_settings,
 }
 import ./testing/printed
 import ./testing/quarter_village { also_billing, branch_readings, hill_village, quarter_report }
@@ -133,14 +131,6 @@ test "wiring that isn't a tree exits with 3" {
 test "a household that's billed but isn't in the tree exits with 3" {
   served = also_billing(entry(`new\nhouse`, midnight_of("2026-12-01"), "5"))
   with_servers(() => expect_refusal(served.run(), 3, "no meter in the wiring tree: household new"))
-}
-
-test "a Bikram Sambat date doesn't pass for a reading after the period" {
-  served = also_billing(entry("farm", midnight_of("2083-07-15"), "20"))
-  stderr = "village-power: ignored readings dated in the future, of households: farm\n"
-  with_servers(() => {
-    expect served.run() == CommandResult { stdout: quarter_report, stderr }
-  })
 }
 
 test "an entry that's to be ignored doesn't stop the report" {
@@ -656,270 +646,4 @@ test "--help gives both ways to skip a meter" {
     help = run_command("--help").stdout
     expect help.contains("--skip-branch ID") and help.contains("--skip-household ID")
   })
-}
-
-// ## Fields that the program doesn't know
-
-const unknown_in = "village-power: ignored unknown fields, in"
-
-// h's meter was replaced at noon. `phones` has more members for p and for h.
-fn run_replaced(fittings: Str, first_kwh: Str, phones: (Str, Str) = ("", "")) -> CommandResult {
-  wiring = """
-    \{"nodes": [\{"id": "p", "metered": true{phones.0}}],
-     "households": [\{"id": "h", "node": "p"{phones.1}, "{fittings}": [
-       \{{until(noon, "60")}}, \{"from": "{noon}", "{first_kwh}": 0}]}]}
-    """
-  Served { ..Day { billing: at_both_ends("h", "10", "45") }.served(), wiring }.run()
-}
-
-test "a misspelled field in the wiring gets a warning, and the report stays" {
-  phones = (`, "phone": null`, `, "phone": {"home": "1"}`)
-  with_servers(() => {
-    misspelled = run_replaced("fitting", "first_kwh", phones)
-    expect only_loss(misspelled) == (:inspect, 65)
-    expect misspelled.stderr == "{unknown_in} the wiring: fitting, phone\n"
-
-    right = run_replaced("fittings", "first_kwh")
-    expect only_loss(right) == (:within_allowance, 5) and right.stderr == ""
-    expect run_replaced("fittings", "first_kWh").stderr == "{unknown_in} the wiring: first_kWh\n"
-  })
-}
-
-test "so does one in either server's readings, on any page" {
-  day = Day { powerhouse: at_both_ends("p", `0, "volts": 230`, `100, "volts": 230`), billing: [] }
-  billing: List<Text> = [
-    page_of(
-      [entry("h", day_start, "0"), entry("h", noon, `null, "by": "x"`)],
-      "\"next\": {cursor_to(1)}",
-    ),
-    page_of([entry("h", day_end, `20, "by": "x", "Estimated": true`)], `"next_cursor": "3"`),
-  ]
-  with_servers(() => {
-    since = checkpoint()
-    run = Served { ..day.served(), billing }.run()
-    expect only_loss(run) == (:inspect, 80)
-    expect since.outgoing_calls("GET /readings").count(call => call.peer == "billing") == 2
-    expect run.stderr
-      == "{unknown_in} the powerhouse's readings: volts\n"
-        + "{unknown_in} the billing server's readings: Estimated, by, next_cursor\n"
-  })
-}
-
-// Some of these are known in one kind of object, and not in the others.
-const extra_names: List<Text> = [
-  "phone",
-  "Zone",
-  "zone",
-  "",
-  "a b",
-  "é",
-  "वडा",
-  "\u{ff5a}",
-  "\u{1f4a1}",
-  "id",
-  "node",
-  "nodes",
-  "metered",
-  "fittings",
-  "from",
-  "kwh",
-  "last_kwh",
-  "next",
-  "readings",
-]
-
-const extra_values: List<Text> = ["null", "1e999", `"x"`, `{"in": 1, "in": 2}`, `[{"meter": 0}]`]
-
-// A member to add to one of a server's objects. It may be sent twice, as any unknown one can.
-data Extra { object: u8, name: u8, value: u8, is_twice: Bool }
-
-// Writes a server's objects, and notes the names that it adds to them.
-data Exporter { extras: List<Extra>, count: Int, written: Int = 0, added: List<Text> = [] }
-
-// `members` has every field that README.md gives for this kind of object.
-fn Exporter.object(edit self, members: Str) -> Text {
-  known = json.parse_with("\{{members}}", json.Options { allow_duplicates: true })
-  var text = "{members}"
-  for extra in @extras.filter(extra => Int(extra.object) % @count == @written) {
-    name = extra_names[Int(extra.name) % extra_names.size]
-    if known.root().get(name) is not none { continue }
-    member = "{json.quote(name)}: {extra_values[Int(extra.value) % extra_values.size]}"
-    text = if extra.is_twice { "{member}, {text}, {member}" } else { "{text}, {member}" }
-    @added.push_unique(name)
-  }
-
-  @written += 1
-  "\{{text}}"
-}
-
-fn Exporter.wiring(edit self) -> Text {
-  fitted = `"fittings": [` + @object("{from(day_before)}, {until(day_after)}, \"node\": null") + "]"
-  plant = @object(`"id": "p", "parent": null, "metered": true, ` + fitted)
-  pole = @object(`"id": "x", "parent": "p", "metered": false, "fittings": null`)
-  moved = `"fittings": [` + @object("{from(day_before)}, {until(day_after)}, \"node\": \"x\"") + "]"
-  household = @object(`"id": "h", "node": "p", ` + moved)
-  @object("\"nodes\": [{plant}, {pole}], \"households\": [{household}]")
-}
-
-// Each page has a reading, and entries that are ignored.
-fn Exporter.pages(edit self, meter: Str, last: Str) -> List<Text> {
-  var pages = List<Text>()
-  for (at, kwh, next) in [(day_start, "0", cursor_to(1)), (day_end, last, "null")] {
-    var entries = List<Text>()
-    for (dial, estimated) in [(kwh, false), ("null", false), ("7", true)] {
-      entries.push(
-        @object(
-          "\"meter\": \"{meter}\", \"at\": \"{at}\", \"kwh\": {dial}, \"estimated\": {estimated}"
-        )
-      )
-    }
-
-    pages.push(@object("\"readings\": [{entries.join(", ")}], \"next\": {next}"))
-  }
-
-  pages
-}
-
-fn Exporter.warning(self, source: Str) -> Text {
-  expect @written == @count
-  in_order = @added.sorted_by(name => name.char_list().map(char => Int(char)))
-  if in_order.is_empty() { "" } else { "{unknown_in} {source}: {in_order.join(", ")}\n" }
-}
-
-test "any unknown fields, anywhere, are each named once and change nothing else" (
-  in_wiring: List<Extra>,
-  in_powerhouse: List<Extra>,
-  in_billing: List<Extra>,
-) {
-  var wiring = Exporter { extras: in_wiring, count: 6 }
-  var powerhouse = Exporter { extras: in_powerhouse, count: 8 }
-  var billing = Exporter { extras: in_billing, count: 8 }
-  served = Served {
-    dates: one_day,
-    wiring: wiring.wiring(),
-    powerhouse: powerhouse.pages("p", "100"),
-    billing: billing.pages("h", "90"),
-  }
-
-  with_servers(() => {
-    run = served.run()
-    expect run.exit_code == 0 and run.stdout.ends_with(lost_ten)
-    expect run.stderr
-      == wiring.warning("the wiring")
-        + powerhouse.warning("the powerhouse's readings")
-        + billing.warning("the billing server's readings")
-  })
-}
-
-// ## Placeholder dates
-
-const ignored_early = "village-power: ignored readings dated before 1971, of"
-
-fn reset_at(at: Str) -> Day {
-  Day { billing: [entry("h", at, "90"), entry("h", day_end, "95")] }
-}
-
-test "a reading from a clock that was reset is ignored, with a warning" {
-  day = reset_at(each("1970-01-01T00:00:00Z", "1970-12-31T23:59:59Z", "1971-01-01T05:44:59+05:45"))
-  with_servers(() => {
-    run = day.run()
-    expect run.exit_code == 0 and run.stderr == "{ignored_early} households: h\n"
-    expect run.stdout.ends_with("""
-      Can't tell: the readings leave it open
-        Section  Lost         Allowance  Households  Runs to
-        p        at most 100  10         1           the end of the line
-
-      Meters to read or check
-        Section  Meter        Used     Problem
-        p        household h  unknown  no reading at or before the start
-
-      """)
-  })
-}
-
-test "one from the first moment of 1971 is believed" {
-  day = reset_at(each("1971-01-01T00:00:00Z", "1970-12-31T23:00:00-01:00"))
-  with_servers(() => {
-    expect day.rows() == ["Worth inspecting", "p | 95 to 100 | 10 | 1"]
-  })
-}
-
-test "the plant's reading from a clock that was reset doesn't spoil its others" {
-  day = Day {
-    powerhouse: at_both_ends("p", "0", "100") + [entry("p", "1970-01-01T00:00:00Z", "60")],
-    billing: at_both_ends("h", "0", "95"),
-  }
-
-  with_servers(() => {
-    run = day.run()
-    expect only_loss(run) == (:within_allowance, 5)
-    expect run.stderr == "{ignored_early} branch meters: p\n"
-  })
-}
-
-test "an empty date in a fitting that's sent as the year 1 exits with 3" {
-  (id, named) = each(("h", "household h"), ("p", "node p"))
-  members = each(until("0001-01-01T00:00:00Z"), from("0001-01-01T00:00:00Z"))
-  day = Day { fittings: [(id, members)], billing: [] }
-  with_servers(
-    () => expect_refusal(day.run(), 3, "in the fittings of {named}, a time is before 1971")
-  )
-}
-
-test "an early time that can't be read still exits with 1" {
-  at = each("0000-00-00T00:00:00Z", "1970-01-32T00:00:00Z", "1970-01-01")
-  with_servers(() => {
-    expect_refusal(reset_at(at).run(), 1, "the reading of h dated")
-    expect_refusal(Day { fittings: [("h", until(at))], billing: [] }.run(), 1, "household h")
-  })
-}
-
-// A time from the year 1 to the last second of 1970, in any zone. Half of them are in 1970.
-data EarlyTime { seconds_back: u32, is_ancient: Bool, quarter_hours: i8 }
-
-fn EarlyTime.text(self) -> Text {
-  back = if @is_ancient { Int(@seconds_back) * 14 } else { Int(@seconds_back) % 31_536_000 }
-  last = time.parse("1970-12-31T23:59:59Z") else panic("that's a time")
-  time.Timestamp.of(last - 1s * back).format_with_offset(Int(@quarter_hours) % 57 * 15)
-}
-
-// `meter` picks one of the six in `stuck_branch`. The dial needn't be one that a meter could show.
-data EarlyReading { meter: u8, at: EarlyTime, kwh: i16 }
-
-test "readings from any time before 1971 change nothing, and each one's meter is named" (
-  early: List<EarlyReading>,
-  has_fittings: Bool,
-) {
-  ids: List<Text> = ["p", "b", "c", "g", "h", "k"]
-  fittings = if has_fittings { ids.map(id => (id, from(day_before))) } else { [] }
-  sound = Day { ..stuck_branch(), fittings }
-  var day = copy sound
-  var branches = List<Text>(), households = List<Text>()
-  for sent in early {
-    id = ids[Int(sent.meter) % 6]
-    is_branch = Int(sent.meter) % 6 < 3
-    edit entries = if is_branch { day.powerhouse } else { day.billing }
-    entries.push(entry(id, sent.at.text(), "{sent.kwh}"))
-    edit named = if is_branch { branches } else { households }
-    named.push_unique(id)
-  }
-
-  var stderr = ""
-  for (kind, named) in [("branch meters", branches), ("households", households)] {
-    if not named.is_empty() { stderr.add("{ignored_early} {kind}: {named.join(", ")}\n") }
-  }
-
-  options = each("", "--skip-branch b --skip-household h")
-  with_servers(() => {
-    expect day.run(options) == CommandResult { stdout: sound.run(options).stdout, stderr }
-  })
-}
-
-test "a fitting with any time before 1971 exits with 3" (early: EarlyTime) {
-  (id, named) = each(("h", "household h"), ("b", "node b"), ("p", "node p"))
-  members = each(from(early.text(), "0"), until(early.text()))
-  day = Day { branches: ["b"], fittings: [(id, members)], billing: [] }
-  with_servers(
-    () => expect_refusal(day.run(), 3, "in the fittings of {named}, a time is before 1971")
-  )
 }

@@ -2,8 +2,6 @@
 // branch meter b and the pole x, and x feeds the branch meter c.
 import json
 import ../fittings { ListedFitting }
-import ../losses { Verdict }
-import ./printed { MeterRow, Range, SectionRow, Warning }
 import ../usage { Kwh }
 import ../wiring { ListedHousehold, ListedNode, Listing }
 import ./fake_servers { Served, entry, midnight_of, paged }
