@@ -91,7 +91,7 @@ test "sections are grouped by verdict, with the largest certain loss first" {
     """
 }
 
-test "it says so when nothing is flagged" {
+test "a report with nothing flagged says so" {
   text = report_of([finding(meter("fine", 9000, 9000), meter("a", 8000, 8000))])
   expect text.contains("No section is certain") and not text.contains("Worth inspecting")
 }
@@ -101,19 +101,19 @@ test "a name can't forge a line or drive the terminal" {
   expect text.contains("पूर्व\u{fffd}\u{fffd}[2J")
 }
 
-test "nor can a name among the dials to check" {
+test "a name among the dials to check can't forge a line or drive the terminal" {
   text = report_of([finding(meter("a\n\u{1b}", 9000, 9000), meter("b\r\u{202e}\u{200e}", 0, 0))])
   expect text.lines().has(
     "  Before walking a\u{fffd}\u{fffd}, check these dials, which didn't move: household b\u{fffd}\u{fffd}"
   )
 }
 
-test "nor can the name of a meter that went backward" {
+test "the name of a meter that went backward can't forge a line or drive the terminal" {
   text = report_of([finding(fallen("a\n\u{1b}"), meter("b", 1, 1))])
   expect text.lines().last()?.starts_with("  a\u{fffd}\u{fffd} read 1,200.5 at ") == true
 }
 
-test "nor can a name among those that were skipped" {
+test "a skipped meter's name can't forge a line or drive the terminal" {
   text = report_of([], Skipped { branches: Set.of(["a\n\u{1b}"]) })
   expect text.lines()[2..4] == ["Skipped: a\u{fffd}\u{fffd}", ""]
 }

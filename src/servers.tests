@@ -83,7 +83,7 @@ test "a count within a millionth of a kWh of a watt-hour is that watt-hour" {
   expect count_of(kwh) == count and count_of(json.quote(kwh)) == count
 }
 
-test "a count that's any further away, or is near a watt-hour that no dial shows, is refused" {
+test "a count is refused unless it's within a millionth of a kWh of what a dial can show" {
   kwh = each(
     "1049.999998",
     "1050.0005",
@@ -173,7 +173,7 @@ fn unfinished_pages(count: Size) -> List<Text> {
   List.filled_by(count, number => "\{\"readings\": [], \"next\": \"{number}\"}")
 }
 
-test "it gives up on pages that never end" {
+test "pages that never end are given up on" {
   var http = web.FakeHttp { replies: unfinished_pages(11_000).map(page => web.reply(200, page)) }
   server = server_at("https://billing.example", none)
   with Http = edit http {
