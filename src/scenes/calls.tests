@@ -1,7 +1,8 @@
 // The calls to the two servers: their failures, their time limits and their tokens.
 import server/scenarios { Behavior, CommandResult, Peers, checkpoint, set_peer, set_peer_behavior }
+import ../testing/day_village { Day, only_loss }
 import ../testing/fake_servers {
-  Servers, credentials_sent, expect_refusal, server_addresses, with_servers, with_settings,
+  Served, Servers, credentials_sent, expect_refusal, server_addresses, with_servers, with_settings,
 }
 import ../testing/quarter_village { hill_village, quarter_report }
 
@@ -91,5 +92,29 @@ test "a token isn't sent in the clear" {
       2,
       "village-power: {server}_TOKEN must be just the token, and needs {server}_URL to be https",
     )
+  })
+}
+
+// Gives the run, and how many times billing was asked.
+fn run_after_error(status: Int) -> (CommandResult, Int) {
+  since = checkpoint()
+  run = Served { ..Day {}.served(), billing_errors: [status] }.run()
+  (run, since.outgoing_calls("GET /readings").count(call => call.peer == "billing"))
+}
+
+test "a call that gets a 429, a 502, a 503 or a 504 is tried again" {
+  status = each(429, 502, 503, 504)
+  with_servers(() => {
+    (run, calls) = run_after_error(status)
+    expect calls == 2 and only_loss(run) == (:within_allowance, 5)
+  })
+}
+
+test "a call that gets a 408 or a 500 isn't tried again" {
+  status = each(408, 500)
+  with_servers(() => {
+    (run, calls) = run_after_error(status)
+    expect calls == 1
+    expect_refusal(run, 1, "can't get the billing server's readings")
   })
 }

@@ -11,7 +11,13 @@ import ../main
 pub data Dates { options: Text, from: Text, to: Text }
 
 // A village as its servers send it: the wiring, and each server's pages of readings.
-pub data Served { dates: Dates, wiring: Text, powerhouse: List<Text>, billing: List<Text> }
+pub data Served {
+  dates: Dates,
+  wiring: Text,
+  powerhouse: List<Text>,
+  billing: List<Text>,
+  billing_errors: List<Int> = [],  // the statuses that billing answers its first calls with
+}
 
 pub fn midnight_of(date: Str) -> Text { "{date}T00:00:00+05:45" }
 
@@ -49,11 +55,14 @@ pub fn Servers.new() -> Servers { Servers {} }
 
 pub Servers is Peers {
   fn respond(edit self, request: PeerRequest) -> FakeResponse {
-    served = @served else panic("only `Served.run` should call the servers")
+    edit served = @served else panic("only `Served.run` should call the servers")
     @credentials.add((request.peer, request.header("authorization") else ""))
     match (request.peer[..], request.route) {
       ("powerhouse", ["GET", "wiring"]) => FakeResponse { body: served.wiring }
       ("powerhouse", ["GET", "readings"]) => send_page(served.powerhouse, served.dates, request)
+      ("billing", _) if not served.billing_errors.is_empty() => FakeResponse {
+        status: served.billing_errors.remove(0),
+      }
       ("billing", ["GET", "readings"]) => send_page(served.billing, served.dates, request)
       else => FakeResponse { status: 404 }
     }
