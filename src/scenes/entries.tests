@@ -1,6 +1,6 @@
 // What the servers may send, and what's refused.
 import server/scenarios { Behavior, Peers, checkpoint, set_peer_behavior }
-import ../testing/day_village { Day, at_both_ends, findings_of, lost_ten }
+import ../testing/day_village { Day, at_both_ends, findings_of, lost_ten, only_loss }
 import ../testing/fake_servers {
   Served, Servers, entry, expect_refusal, midnight_of, paged, with_servers,
 }
@@ -92,5 +92,18 @@ test "a dial that's over a millionth of a kWh from a watt-hour exits with 1, and
   with_servers(() => {
     run = day.run()
     expect run.exit_code == 1 and run.stdout == "" and run.stderr.contains("the reading of h dated")
+  })
+}
+
+fn with_blank_at(at: Str) -> Day {
+  blank = "\{\"meter\": \"h\", \"at\": {at}, \"kwh\": null}"
+  Day { billing: at_both_ends("h", "0", "95") + [blank] }
+}
+
+test "a blank's time can be any text, but not a number" {
+  with_servers(() => {
+    run = with_blank_at(`"n/a"`).run()
+    expect only_loss(run) == (:within_allowance, 5) and run.stderr == ""
+    expect_refusal(with_blank_at("0").run(), 1, "can't get the billing server's readings")
   })
 }

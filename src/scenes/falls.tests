@@ -76,3 +76,38 @@ test "every row that says that readings go backward has a line with the first fa
     })
   })
 }
+
+test "a household that moved, and fell in both places, has a row and a line for each" {
+  day = Day {
+    branches: ["b"],
+    households: [("h", "b")],
+    fittings: [("h", until(noon, "5") + `, "node": "p"`), ("h", from(noon, "50"))],
+    powerhouse: at_both_ends("p", "0", "100") + at_both_ends("b", "0", "50"),
+    billing: at_both_ends("h", "10", "45"),
+  }
+
+  with_servers(() => {
+    expect day.rows() == [
+      "Can't tell",
+      "p | at most 50 | 10 | 1 | b",
+      "b | at most 50 | 5 | 1",
+      "Meters to read or check",
+      "p | household h | unknown | readings go backward or disagree",
+      "b | household h | unknown | readings go backward or disagree",
+      "household h read 10 at {day_start}, and 5 at {noon}",
+      "household h read 50 at {noon}, and 45 at {day_end}",
+    ]
+  })
+}
+
+test "a fall has no line if its meter's row gives another problem" {
+  day = Day { fittings: [("p", from(noon, "60"))], powerhouse: [entry("p", day_end, "40")] }
+  with_servers(() => {
+    expect day.rows() == [
+      "Can't tell",
+      "p | unknown | 0 | 1",
+      "Meters to read or check",
+      "p | its own meter | unknown | no meter for part of the period",
+    ]
+  })
+}

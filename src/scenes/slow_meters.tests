@@ -60,3 +60,32 @@ test "a branch meter that counted all that was drawn below it isn't named" {
       == ["Worth inspecting", "p | 50 | 10 | 1 | b", "Within the allowance", "b | 0 | 2 | 1"]
   })
 }
+
+test "a slow meter above an unread one is named only once that one is skipped" {
+  day = Day {
+    branches: ["b", "c"],
+    parents: Map.of_pairs([("c", "b")]),
+    households: [("h", "c")],
+    powerhouse: at_both_ends("p", "0", "100") + at_both_ends("b", "0", "20"),
+    billing: at_both_ends("h", "0", "68"),
+  }
+
+  with_servers(() => {
+    expect day.rows() == [
+      "Worth inspecting",
+      "p | 80 | 10 | 0 | b",
+      "Can't tell",
+      "b | at most 20 | 2 | 0 | c",
+      "c | unknown | 0 | 1",
+      "Meters to read or check",
+      "c | its own meter | unknown | no readings",
+    ]
+    expect day.rows("--skip-branch c") == [
+      "Worth inspecting",
+      "p | 80 | 10 | 0 | b",
+      "{check_slow} b",
+      "More drawn than supplied",
+      "b | at most -48 | 2 | 1",
+    ]
+  })
+}

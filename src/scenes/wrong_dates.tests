@@ -2,9 +2,11 @@
 import time
 import server/scenarios { CommandResult, Peers }
 import ../testing/day_village {
-  Day, at_both_ends, day_before, day_end, from, only_loss, stuck_branch, until,
+  Day, at_both_ends, day_before, day_end, from, one_day, only_loss, stuck_branch, until,
 }
-import ../testing/fake_servers { Servers, entry, expect_refusal, midnight_of, with_servers }
+import ../testing/fake_servers {
+  Dates, Served, Servers, entry, expect_refusal, midnight_of, with_servers,
+}
 import ../testing/quarter_village { also_billing, quarter_report }
 
 with scenarios
@@ -127,4 +129,36 @@ test "a fitting with any time before 1971 exits with 3" (early: EarlyTime) {
   with_servers(
     () => expect_refusal(day.run(), 3, "in the fittings of {named}, a time is before 1971")
   )
+}
+
+test "a period can begin before 1971" {
+  dates = Dates {
+    ..one_day,
+    options: "--from 1960-01-01 --to 2025-01-02",
+    from: "1959-12-31T18:15:00.000Z",
+  }
+
+  stdout = """
+    From 1960-01-01T00:00:00+05:45 to 2025-01-02T00:00:00+05:45
+    The allowance is 2.5 kWh for each section. Amounts are in kWh.
+
+    Generated           at least 100
+    Used by households  at least 95
+    Lost                unknown
+
+    No section is certain to have lost more than the allowance.
+
+    Can't tell: the readings leave it open
+      Section  Lost     Allowance  Households  Runs to
+      p        unknown  2.5        1           the end of the line
+
+    Meters to read or check
+      Section  Meter          Used          Problem
+      p        its own meter  at least 100  no reading at or before the start
+      p        household h    at least 95   no reading at or before the start
+
+    """
+  with_servers(() => {
+    expect Served { ..Day {}.served(), dates }.run("--allowance 2.5kWh") == CommandResult { stdout }
+  })
 }
