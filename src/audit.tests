@@ -1,14 +1,9 @@
-import ./usage { Count }
+import ./testing/samples { day, days, reading }
 import ./testing/village_generator { Kind, Part, flow }
+import ./usage { Count }
 import ./wiring { ListedHousehold, ListedNode, Listing }
 
-fn day(number: Int) -> Moment { Moment.epoch() + 24h * number }
-
-fn days_1_to_3() -> Period { Period { start: day(1), end: day(3) } }
-
-fn exactly(used: Count) -> List<Reading> {
-  [Reading { at: day(1), count: 0 }, Reading { at: day(3), count: used }]
-}
+fn exactly(used: Count) -> List<Reading> { [reading(1, 0), reading(3, used)] }
 
 // The plant feeds a pole, which feeds the branch meter "1". There's a household at each of those.
 fn small_village() -> Records {
@@ -29,12 +24,12 @@ fn small_village() -> Records {
 }
 
 fn verdicts(records: Records) -> List<losses.Verdict> {
-  audit(records, days_1_to_3(), :share(10), Skipped {}).findings
+  audit(records, days(1, 3), :share(10), Skipped {}).findings
     .map(finding => finding.account.verdict)
 }
 
 test "a loss is found in its own section, and not in the one above" {
-  found = audit(small_village(), days_1_to_3(), :share(10), Skipped {})
+  found = audit(small_village(), days(1, 3), :share(10), Skipped {})
   expect found.findings.map(finding => finding.account.loss.least else -1) == [10, 400]
   expect found.village.loss == Loss { least: 410, most: 410 }
   expect verdicts(small_village()) == [:within_allowance, :inspect]
@@ -50,7 +45,7 @@ test "an unread branch meter leaves both its sides unclear, but not the village'
   var records = small_village()
   _ = records.branches.swap_remove("1")
   expect verdicts(records) == [:unclear, :unclear]
-  expect audit(records, days_1_to_3(), :share(10), Skipped {}).village.loss
+  expect audit(records, days(1, 3), :share(10), Skipped {}).village.loss
     == Loss { least: 410, most: 410 }
 }
 
@@ -75,7 +70,7 @@ test "a meter with no place in the tree stops the audit" {
 fn readings_by_id(parts: [Part], kind: Kind) -> Readings {
   Map.of(village_generator.all_of(parts, kind), at => {
     readings = village_generator.midnights_read(parts[at])
-      .map(midnight => Reading { at: day(midnight), count: flow(parts, at, midnight) })
+      .map(midnight => reading(midnight, flow(parts, at, midnight)))
     (village_generator.id_of(parts, at), readings)
   })
 }
@@ -96,7 +91,7 @@ test "each section's range holds what really leaked there" (
   is_always_read: Bool,
 ) {
   parts = village_generator.assemble(plant, others, is_always_read)
-  found = audit(records_of(parts), days_1_to_3(), :share(10), Skipped {})
+  found = audit(records_of(parts), days(1, 3), :share(10), Skipped {})
   expect found.findings.size == parts.count(part => part.kind == :branch)
 
   var total = 0

@@ -1,5 +1,4 @@
-// Day 0 is the first of 1971, since an earlier time would be a placeholder.
-fn day(number: Int) -> Moment { Moment.epoch() + 24h * (365 + number) }
+import ./testing/samples { day }
 
 // Reads the fittings of a meter at node "own", on the tenth day of 1971.
 fn fittings_of(sent: Str) -> List<Fitting> {

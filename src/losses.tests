@@ -1,6 +1,4 @@
-fn between(least: Count, most: Count) -> Usage { Usage { least, most: :at_most(most) } }
-
-fn at_least(least: Count) -> Usage { Usage { least, most: :unknown(:not_read_after) } }
+import ./testing/samples { at_least, between }
 
 fn verdict(supplied: Usage, drawn: Usage, allowance: Allowance = :share(10)) -> Verdict {
   settle(supplied, [drawn], allowance).verdict

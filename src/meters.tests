@@ -1,22 +1,21 @@
 import json
 import ./fittings { ListedFitting }
+import ./testing/samples { at_least, between, day, days, fell, reading, readings_on }
+import ./usage { Count, Kwh }
 
-// Day 0 is the first of 1971, since an earlier time would be a placeholder.
-fn day(number: Int) -> Moment { Moment.epoch() + 24h * (365 + number) }
+fn sent_dial(count: Int?) -> json.RawJson { json.encode_raw(count.map(units => Kwh.units(units))) }
 
-// Each end is a day and the dial then, in whole kWh.
+// Each end is a day and the count then.
 fn fitted(from: (Int, Int?)?, until: (Int, Int?)?) -> ListedFitting {
   ListedFitting {
     from: from.map(end => "{day(end.0)}"),
     until: until.map(end => "{day(end.0)}"),
-    first_kwh: from.map(end => json.encode_raw(end.1)),
-    last_kwh: until.map(end => json.encode_raw(end.1)),
+    first_kwh: from.map(end => sent_dial(end.1)),
+    last_kwh: until.map(end => sent_dial(end.1)),
   }
 }
 
 fn history_of(listed: [ListedFitting]) -> History { fittings.read(listed, "own", day(99)) }
-
-fn reading(number: Int, kwh: Int) -> Reading { Reading { at: day(number), count: kwh * 1000 } }
 
 test "a reading belongs to the one fitting whose time includes it" {
   history = history_of([fitted((2, 0), (4, 9)), fitted((4, 0), (6, 9)), fitted((8, 0), none)])
@@ -38,40 +37,24 @@ test "a reading outside the fittings has to equal the dial just before it or jus
     history_of([fitted((2, 1), (4, 2)), fitted((6, 3), (8, 4)), fitted((10, none), (12, 5))])
   (number, dials) = each((1, "1"), (5, "2 3"), (9, "4"), (13, "5"))
   expect [0, 1, 2, 3, 4, 5, 6]
-      .filter(kwh => explains(history, [reading(3, 7), reading(number, kwh)]))
-      .map(kwh => "{kwh}")
+      .filter(count => explains(history, [reading(3, 7), reading(number, count)]))
+      .map(count => "{count}")
       .join(" ")
     == dials
 }
 
-fn days_10_to_20() -> Period { Period { start: day(10), end: day(20) } }
-
-fn between(least: Int, most: Int) -> Usage {
-  Usage { least: least * 1000, most: :at_most(most * 1000) }
+// Takes a day and a count for each reading.
+fn household_use(listed: [ListedFitting], counts: [(Int, Count)]) -> Usage {
+  of_household("h", stints("h", history_of(listed), readings_on(counts), days(10, 20))).usage
 }
 
-fn at_least(least: Int, gap: usage.Gap) -> Usage {
-  Usage { least: least * 1000, most: :unknown(gap) }
-}
-
-fn fell(from: Reading, to: Reading) -> Usage {
-  at_least(0, :contradictory(usage.Fall { from, to }))
-}
-
-// Takes a day and a dial for each reading.
-fn household_use(listed: [ListedFitting], readings: [(Int, Int)]) -> Usage {
-  all = readings.map(((number, kwh)) => reading(number, kwh))
-  of_household("h", stints("h", history_of(listed), all, days_10_to_20())).usage
-}
-
-fn node_use(listed: [ListedFitting], readings: [(Int, Int)]) -> Usage {
-  all = readings.map(((number, kwh)) => reading(number, kwh))
-  of_node("b", history_of(listed), all, days_10_to_20()).usage
+fn node_use(listed: [ListedFitting], counts: [(Int, Count)]) -> Usage {
+  of_node("b", history_of(listed), readings_on(counts), days(10, 20)).usage
 }
 
 test "a meter's range is the sum of its fittings' ranges" {
   replaced = [fitted(none, (15, 540)), fitted((15, 0), none)]
-  readings = [(8, 490), (12, 500), (15, 540), (15, 0), (18, 30), (22, 35)]
+  readings: [(Int, Count)] = [(8, 490), (12, 500), (15, 540), (15, 0), (18, 30), (22, 35)]
   expect household_use(replaced, readings) == between(70, 85)
   expect node_use(replaced, readings) == between(70, 85)
 }
@@ -90,14 +73,12 @@ test "one fitting's readings never narrow another's range, even if the dial carr
 
 test "a reading at a fitting's end stands in for its dial, and has to agree with it" {
   expect household_use([fitted((12, none), (15, none))], [(12, 5), (15, 9)]) == between(4, 4)
-  expect household_use([fitted((12, 4), (15, none))], [(12, 5)])
-    == fell(reading(12, 5), reading(12, 4))
+  expect household_use([fitted((12, 4), (15, none))], [(12, 5)]) == fell((12, 5), (12, 4))
 }
 
 test "a meter with no upper limit takes the problem of its earliest such fitting" {
   backward = fitted((12, 9), (14, 2))
-  expect household_use([backward, fitted((16, none), none)], [])
-    == fell(reading(12, 9), reading(14, 2))
+  expect household_use([backward, fitted((16, none), none)], []) == fell((12, 9), (14, 2))
   expect household_use([backward, fitted(none, (11, 3))], []) == at_least(0, :not_read_before)
   expect household_use([fitted((10, none), (20, none))], []) == at_least(0, :never_read)
   expect household_use([fitted((10, none), (19, none))], []) == at_least(0, :not_read_at_change)
@@ -120,6 +101,6 @@ test "a node's missing meter comes before any other problem" {
 }
 
 test "a sum can be more than any one dial holds" {
-  listed = [fitted((10, 0), (15, 999_999_999)), fitted((15, 0), (20, 999_999_999))]
-  expect node_use(listed, []) == between(1_999_999_998, 1_999_999_998)
+  listed = [fitted((10, 0), (15, 999_999_999_999)), fitted((15, 0), (20, 999_999_999_999))]
+  expect node_use(listed, []) == between(1_999_999_999_998, 1_999_999_999_998)
 }

@@ -1,13 +1,10 @@
-// Day 0 is the first of 1971, since an earlier time would be a placeholder.
-fn day(number: Int) -> Moment { Moment.epoch() + 24h * (365 + number) }
+import ./testing/samples { day, days }
 
 // Fetches from a server that gives these pages, on the tenth day of 1971.
 fn fetch(pages: [Str]) -> Fetched {
   var http = web.FakeHttp { replies: pages.map(page => web.reply(200, page)) }
   server = server_at("https://billing.example", none)
-  with Http = edit http {
-    server.readings(Period { start: day(1), end: day(3) }, day(9))
-  }
+  with Http = edit http { server.readings(days(1, 3), day(9)) }
 }
 
 fn page_with(members: Str) -> Text { `{"readings": [{"meter": "h", ` + members + "}]}" }
@@ -177,7 +174,7 @@ test "pages that never end are given up on" {
   var http = web.FakeHttp { replies: unfinished_pages(11_000).map(page => web.reply(200, page)) }
   server = server_at("https://billing.example", none)
   with Http = edit http {
-    expect server.readings(Period { start: day(1), end: day(3) }, day(9)) fails error.Error { .. }
+    expect server.readings(days(1, 3), day(9)) fails error.Error { .. }
   }
 
   expect http.sent.size < 11_000

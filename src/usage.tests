@@ -1,24 +1,8 @@
-fn day(number: Int) -> Moment { Moment.epoch() + 24h * number }
-
-fn days_10_to_20() -> Period { Period { start: day(10), end: day(20) } }
+import ./testing/samples { at_least, between, day, days, fell, readings_on }
 
 // Takes a day and a count for each reading.
-fn usage_of(readings: [(Int, Count)]) -> Usage {
-  all = readings.map(((number, count)) => Reading { at: day(number), count })
-  measure(nearest(all, days_10_to_20()), days_10_to_20())
-}
-
-fn between(least: Count, most: Count) -> Usage { Usage { least, most: :at_most(most) } }
-
-fn at_least(least: Count, gap: Gap) -> Usage { Usage { least, most: :unknown(gap) } }
-
-fn fell(from: (Int, Count), to: (Int, Count)) -> Usage {
-  fall = Fall {
-    from: Reading { at: day(from.0), count: from.1 },
-    to: Reading { at: day(to.0), count: to.1 },
-  }
-
-  at_least(0, :contradictory(fall))
+fn usage_of(counts: [(Int, Count)]) -> Usage {
+  measure(nearest(readings_on(counts), days(10, 20)), days(10, 20))
 }
 
 test "readings at both ends give the exact use" {
@@ -69,7 +53,7 @@ test "the range is that of all the histories that fit the readings" {
     histories = longer
   }
 
-  period = Period { start: day(1), end: day(4) }
+  period = days(1, 4)
   for truth in histories {
     for choice in 0..64 {
       read_days = [0, 1, 2, 3, 4, 5].filter(number => (choice >> number) % 2 == 1)
