@@ -1,6 +1,6 @@
 import ./fittings { Fitting }
 import ./meters { Stint }
-import ./testing/printed { MeterRow, Range, SectionRow, Warning }
+import ./testing/printed { BeforeWalking, MeterRow, Range, SectionRow }
 import ./usage { Count }
 
 // A meter with one fitting, for all time.
@@ -236,15 +236,15 @@ fn expected_meters(found: Finding) -> List<MeterRow> {
   rows.filter_map(row => row)
 }
 
-fn expected_warning(found: Finding) -> Warning? {
-  var dials = List<Text>()
+fn expected_before_walking(found: Finding) -> BeforeWalking? {
+  var names = List<Text>()
   for at, drawn in found.branches + found.households {
     if expected_use(drawn.usage) != (Range { least: 0, most: 0 }) { continue }
-    dials.push(if at < found.branches.size { drawn.id } else { "household {drawn.id}" })
+    names.push(if at < found.branches.size { drawn.id } else { "household {drawn.id}" })
   }
 
-  if found.account.verdict != :inspect or dials.is_empty() { return none }
-  Warning { section: found.supply.id, dials }
+  if found.account.verdict != :inspect or names.is_empty() { return none }
+  BeforeWalking { section: found.supply.id, names }
 }
 
 test "every section is printed once, under its own verdict, with its own range" (
@@ -268,9 +268,9 @@ test "every section is printed once, under its own verdict, with its own range" 
 
   expect report.sections
     == findings.map(expected_section).sorted_by(row => (Int(row.verdict), -(row.lost.least else 0)))
-  warnings = findings.filter_map(expected_warning)
-  expect report.warnings
-    == report.sections.flat_map(row => warnings.filter(warning => warning.section == row.id))
+  lines = findings.filter_map(expected_before_walking)
+  expect report.before_walking
+    == report.sections.flat_map(row => lines.filter(line => line.section == row.id))
   expect report.says_none_is_flagged == report.sections.all(row => row.verdict != :inspect)
   expect report.meters == findings.flat_map(expected_meters)
     .filter(row => lists_all_meters or (row.used.most else 0) == 0)

@@ -27,7 +27,7 @@ fn expect_as_modeled(village: Village) {
 
     var shown = printed.parse(run.stdout)
     shown.sections.sort_by(row => (row.id != "p", row.id[..]))
-    shown.warnings.sort_by(warning => (warning.section != "p", warning.section[..]))
+    shown.before_walking.sort_by(line => (line.section != "p", line.section[..]))
     expect shown == changing_village_model.report_of(village)
     for row in shown.sections {
       lost = village.leaked(row.id)

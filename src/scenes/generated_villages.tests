@@ -1,11 +1,13 @@
 // Generated villages, from the servers to the report.
 import server/scenarios { Peers }
 import ../testing/fake_servers { Served, Servers, with_servers }
-import ../testing/printed { SectionRow, Warning }
+import ../testing/printed { BeforeWalking, SectionRow }
 import ../testing/village_generator {
   Part, all_of, assemble, branch_named, id_of, leaked, pages_of, served_of, with_idle,
 }
-import ../testing/village_model { model_section, model_totals, model_warning, warnings_due }
+import ../testing/village_model {
+  before_walking_due, model_before_walking, model_section, model_totals,
+}
 
 with scenarios
 with Peers = Servers()
@@ -29,9 +31,9 @@ test "a generated village's report has each section once, with what really leake
       == all_of(parts, :branch).map(meter => model_section(parts, meter))
     expect shown.totals == model_totals(parts)
 
-    warnings = shown.warnings.map(warning => Warning { ..warning, dials: warning.dials.sorted() })
-    expect warnings.sorted_by(warning => branch_named(parts, warning.section))
-      == all_of(parts, :branch).filter_map(meter => model_warning(parts, meter))
+    lines = shown.before_walking.map(line => BeforeWalking { ..line, names: line.names.sorted() })
+    expect lines.sorted_by(line => branch_named(parts, line.section))
+      == all_of(parts, :branch).filter_map(meter => model_before_walking(parts, meter))
 
     for row in rows {
       lost = leaked(parts, branch_named(parts, row.id))
@@ -57,9 +59,9 @@ test "no section is flagged without naming each meter that counted less than was
 
   with_servers(() => {
     shown = printed.parse(Served { ..served_of(parts), powerhouse }.run("--meters").stdout)
-    expect shown.warnings == shown.sections
+    expect shown.before_walking == shown.sections
       .filter(row => row.verdict == :inspect)
-      .flat_map(row => warnings_due(shown, row))
+      .flat_map(row => before_walking_due(shown, row))
   })
 }
 

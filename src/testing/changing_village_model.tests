@@ -4,7 +4,7 @@ import ../losses { Verdict }
 import ./changing_village_generator {
   Span, Village, counts, end, ids, node_count, section_of, start,
 }
-import ./printed { MeterRow, Range, SectionRow, Warning }
+import ./printed { BeforeWalking, MeterRow, Range, SectionRow }
 
 data Use { least: Int, most: Int?, problem: Text? }
 
@@ -83,7 +83,7 @@ fn lost(supply: Use, drawn: Use) -> Range {
   )
 }
 
-// The report with every meter listed, and with its sections and warnings in the order of the tree.
+// The report with every meter listed, and with its sections and lines in the order of the tree.
 pub fn report_of(village: Village) -> printed.Report {
   skipped = [2, 1, 5, 4, 3]
     .filter(meter => village.is_faulty(meter))
@@ -112,9 +112,9 @@ pub fn report_of(village: Village) -> printed.Report {
       runs_to,
     })
 
-    dials = drawn.filter(((_, use)) => use.problem == "dial didn't move").map(((name, _)) => name)
-    if verdict == :inspect and not dials.is_empty() {
-      report.warnings.push(Warning { section: id, dials })
+    names = drawn.filter(((_, use)) => use.problem == "dial didn't move").map(((name, _)) => name)
+    if verdict == :inspect and not names.is_empty() {
+      report.before_walking.push(BeforeWalking { section: id, names })
     }
 
     own: List<(Text, Use)> = [("its own meter", supply)]

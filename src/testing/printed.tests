@@ -15,8 +15,8 @@ pub data SectionRow {
 
 pub data MeterRow { section: Text, name: Text, used: Range, problem: Text? }
 
-// A line that says which dials to check before walking a section.
-pub data Warning { section: Text, doubt: Doubt = :still, dials: List<Text> }
+// A line that says which meters to check before walking a section.
+pub data BeforeWalking { section: Text, doubt: Doubt = :still, names: List<Text> }
 
 pub table Doubt | words: Str {
   still         | "dials, which didn't move"
@@ -28,7 +28,7 @@ pub data Report {
   totals: List<(Text, Range)> = [],
   says_none_is_flagged: Bool = false,
   sections: List<SectionRow> = [],
-  warnings: List<Warning> = [],
+  before_walking: List<BeforeWalking> = [],
   meters: List<MeterRow> = [],
   falls: List<Text> = [],  // the lines under the table of meters
 }
@@ -63,7 +63,7 @@ pub fn parse(text: Str) -> Report {
       "Worth inspecting" => {
         end = rows.find_where(row => row[0].starts_with("Before walking ")) else rows.size
         report.sections.append(rows[2..end].map(row => parse_section(row, "Worth inspecting")))
-        report.warnings.append(block.lines()[end..].map(parse_warning))
+        report.before_walking.append(block.lines()[end..].map(parse_before_walking))
       }
       title => report.sections.append(rows[2..].map(row => parse_section(row, title)))
     }
@@ -113,14 +113,14 @@ fn parse_section(row: [Text], title: Str) -> SectionRow {
   }
 }
 
-fn parse_warning(line: Str) -> Warning {
-  rest = line.strip_prefix("  Before walking ") else panic("only warnings follow a warning")
+fn parse_before_walking(line: Str) -> BeforeWalking {
+  rest = line.strip_prefix("  Before walking ") else panic("only such lines follow the first")
   for doubt in Doubt.all {
-    (section, some(dials)) = rest.cut_text(", check these {doubt.words}: ") else continue
-    return Warning { section, doubt, dials: dials.split_text(", ").map(dial => "{dial}") }
+    (section, some(names)) = rest.cut_text(", check these {doubt.words}: ") else continue
+    return BeforeWalking { section, doubt, names: names.split_text(", ").map(name => "{name}") }
   }
 
-  panic("that's no warning")
+  panic("that's no reason to check a meter")
 }
 
 fn parse_meter(row: List<Text>) -> MeterRow {

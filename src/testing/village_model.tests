@@ -1,6 +1,6 @@
 // A slow model of the report on a generated village. It uses none of the program's code.
 import ../losses { Verdict }
-import ./printed { MeterRow, Range, SectionRow, Warning }
+import ./printed { BeforeWalking, MeterRow, Range, SectionRow }
 import ./village_generator { Kind, Part, all_of, flow, id_of, midnights_read, under }
 
 // The least and the most that these meters counted, from every pair of readings.
@@ -51,16 +51,16 @@ pub fn model_section(parts: [Part], meter: Int) -> SectionRow {
 }
 
 // The names are sorted, since the model doesn't know the order of the meters.
-pub fn model_warning(parts: [Part], meter: Int) -> Warning? {
-  var dials = List<Text>()
+pub fn model_before_walking(parts: [Part], meter: Int) -> BeforeWalking? {
+  var names = List<Text>()
   for (kind, prefix) in [(Kind.branch, ""), (Kind.household, "household ")] {
     for at in under(parts, meter, kind) {
-      if model_use(parts, [at]) is (0, some(0)) { dials.push("{prefix}{id_of(parts, at)}") }
+      if model_use(parts, [at]) is (0, some(0)) { names.push("{prefix}{id_of(parts, at)}") }
     }
   }
 
-  if model_section(parts, meter).verdict != :inspect or dials.is_empty() { return none }
-  Warning { section: id_of(parts, meter), dials: dials.sorted() }
+  if model_section(parts, meter).verdict != :inspect or names.is_empty() { return none }
+  BeforeWalking { section: id_of(parts, meter), names: names.sorted() }
 }
 
 pub fn model_totals(parts: [Part]) -> List<(Text, Range)> {
@@ -76,7 +76,7 @@ pub fn model_totals(parts: [Part]) -> List<(Text, Range)> {
 }
 
 // The lines that a flagged section should have, going by the report's own list of every meter.
-pub fn warnings_due(shown: printed.Report, flagged: SectionRow) -> List<Warning> {
+pub fn before_walking_due(shown: printed.Report, flagged: SectionRow) -> List<BeforeWalking> {
   drawn = drawn_from(shown, flagged)
   still = drawn.filter(meter => meter.problem == "dial didn't move").map(meter => meter.name)
   slow = flagged.runs_to.filter(id => {
@@ -87,9 +87,9 @@ pub fn warnings_due(shown: printed.Report, flagged: SectionRow) -> List<Warning>
   })
 
   [
-    Warning { section: flagged.id, doubt: :still, dials: still },
-    Warning { section: flagged.id, doubt: :slow, dials: slow },
-  ].filter(warning => not warning.dials.is_empty())
+    BeforeWalking { section: flagged.id, doubt: :still, names: still },
+    BeforeWalking { section: flagged.id, doubt: :slow, names: slow },
+  ].filter(line => not line.names.is_empty())
 }
 
 fn own_meter(shown: printed.Report, id: Str) -> MeterRow {
