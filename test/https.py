@@ -2,17 +2,15 @@
 # Runs the built program against a powerhouse that speaks https, and is slow to begin its side of
 # each handshake. The runs go side by side, since they only wait.
 import concurrent.futures
-import http.server
-import json
 import os
 import pathlib
 import shutil
 import ssl
 import subprocess
 import sys
-import threading
 import time
-import urllib.parse
+
+from harness import Village, handler_for, run, serving
 
 if not shutil.which("openssl"):
     pathlib.Path(os.environ["SKIP_FILE"]).write_text("it needs openssl, to make certificates")
@@ -39,26 +37,14 @@ context.load_cert_chain("powerhouse.pem", "powerhouse.key")
 
 def readings(meter, used):
     ends = [("2025-01-01T00:00:00+05:45", 0), ("2025-01-02T00:00:00+05:45", used)]
-    return {"readings": [{"meter": meter, "at": at, "kwh": kwh} for at, kwh in ends]}
+    return [{"meter": meter, "at": at, "kwh": kwh} for at, kwh in ends]
 
 
-RESPONSES = {
-    "/powerhouse/wiring": {"nodes": [{"id": "p", "metered": True}], "households": [{"id": "h", "node": "p"}]},
-    "/powerhouse/readings": readings("p", 100),
-    "/billing/readings": readings("h", 95),
-}
-
-
-class Plain(http.server.BaseHTTPRequestHandler):
-    def do_GET(self):
-        body = json.dumps(RESPONSES[urllib.parse.urlparse(self.path).path]).encode()
-        self.send_response(200)
-        self.send_header("Content-Length", str(len(body)))
-        self.end_headers()
-        self.wfile.write(body)
-
-    def log_message(self, *_):
-        pass
+Plain = handler_for(Village(
+    wiring={"nodes": [{"id": "p", "metered": True}], "households": [{"id": "h", "node": "p"}]},
+    branches=readings("p", 100),
+    households=readings("h", 95),
+))
 
 
 def slow_handshake(seconds):
@@ -73,29 +59,16 @@ def slow_handshake(seconds):
     return handle
 
 
-def serve(handler):
-    server = http.server.ThreadingHTTPServer(("127.0.0.1", 0), handler)
-    threading.Thread(target=server.serve_forever, daemon=True).start()
-    return f"127.0.0.1:{server.server_port}"
-
-
-def run(seconds, trusted="authority"):
-    return subprocess.run(
-        [os.environ["PROGRAM"], "--from", "2025-01-01", "--to", "2025-01-02"],
-        env={
-            **os.environ,
-            "SSL_CERT_FILE": os.path.abspath(f"{trusted}.pem"),
-            "POWERHOUSE_URL": f"https://{serve(slow_handshake(seconds))}/powerhouse",
-            "BILLING_URL": f"http://{serve(Plain)}/billing",
-        },
-        capture_output=True, text=True, timeout=120,
-    )
+def run_after(seconds, trusted="authority"):
+    with serving(slow_handshake(seconds), "https") as powerhouse, serving(Plain) as billing:
+        options = ["--from", "2025-01-01", "--to", "2025-01-02"]
+        return run(powerhouse, billing, options, timeout=120, SSL_CERT_FILE=os.path.abspath(f"{trusted}.pem"))
 
 
 WAITS = [0, 12, 18, 21]
 with concurrent.futures.ThreadPoolExecutor(len(WAITS) + 1) as pool:
-    untrusted = pool.submit(run, 0, "stranger")
-    for seconds, result in zip(WAITS, pool.map(run, WAITS)):
+    untrusted = pool.submit(run_after, 0, "stranger")
+    for seconds, result in zip(WAITS, pool.map(run_after, WAITS)):
         assert (result.returncode, result.stderr) == (0, ""), (seconds, result)
         *_, verdict, _, row = result.stdout.splitlines()
         assert verdict == "Within the allowance" and row.split()[:2] == ["p", "5"], (seconds, result)
