@@ -26,9 +26,9 @@ pub data Fitting { node: Text, from: End?, until: End? }
 pub type History { pub readonly fittings: List<Fitting> }
   claim @fittings.size > 0 and are_in_turn(@fittings)
 
-pub table Fault     | message: Str {
-  bad_time          | "from and until must be times such as 2026-10-01T07:00:00+05:45"
-  bad_dial          | "a dial must be from 0 to 999999999.999, with at most three decimal places"
+pub table Fault     | message: LogLine {
+  bad_time          | "from and until must be times such as {notation.example_time}"
+  bad_dial          | "a dial must be {notation.dial_rule}"
   future_time       | "a time is in the future (dates are Gregorian, not Bikram Sambat)"
   placeholder_time  | "a time is before 1971 (an empty from or until has to be null)"
   dial_with_no_time | "there's a first_kwh with no from, or a last_kwh with no until"
@@ -169,8 +169,10 @@ fn read_end(at: Text?, kwh: RawJson?, now: Moment) -> End? {
     return none
   }
 
-  if notation.is_future(text, now) { fail Fault.future_time }
-  moment = time.parse(text) else fail Fault.bad_time
-  if notation.is_placeholder(moment) { fail Fault.placeholder_time }
-  End { at: moment, count }
+  match notation.read_time(text, now) {
+    :real(moment) => End { at: moment, count }
+    :future => fail Fault.future_time
+    :placeholder => fail Fault.placeholder_time
+    :unreadable => fail Fault.bad_time
+  }
 }

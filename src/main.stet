@@ -81,8 +81,8 @@ fn fetch_records(period: Period, now: Moment) -> Records {
   claim if succeeds {
     not any Server.readings(_, _, _) returned fetched {
       not were_warned_of(fetched.unknown)
-        or not dates_were_warned_of(fetched.postdated)
-        or not dates_were_warned_of(fetched.predated)
+        or not dates_were_warned_of(fetched.with_future_time)
+        or not dates_were_warned_of(fetched.with_placeholder_time)
     }
   }
 
@@ -114,10 +114,10 @@ fn fetch_records(period: Period, now: Moment) -> Records {
     fail Failure.bad_wiring("the wiring tree is wrong: {mistake.message()}")
   }
 
-  warn_of_dates("in the future", "branch meters", branches.postdated)
-  warn_of_dates("in the future", "households", households.postdated)
-  warn_of_dates("before 1971", "branch meters", branches.predated)
-  warn_of_dates("before 1971", "households", households.predated)
+  warn_of_dates("in the future", "branch meters", branches.with_future_time)
+  warn_of_dates("in the future", "households", households.with_future_time)
+  warn_of_dates("before 1971", "branch meters", branches.with_placeholder_time)
+  warn_of_dates("before 1971", "households", households.with_placeholder_time)
   Records { tree, branches: branches.readings, households: households.readings }
 }
 

@@ -55,30 +55,37 @@ pub fn Server.wiring(self) -> Sent<Listing> {
 data Entry is Json { meter: Text, at: Text?, kwh: RawJson?, estimated: Bool? = none }
 data Page is Json { readings: List<Entry>, next: Text? = none }
 
-fn Entry.moment(self) -> Moment? { time.parse(try @at) }
+fn Entry.sent_time(self, now: Moment) -> notation.SentTime {
+  notation.read_time(@at else return :unreadable, now)
+}
 
 fn Entry.dial(self) -> Count? { notation.count(try @kwh) }
 
 fn Entry.is_blank(self) -> Bool { notation.is_blank(@kwh) }
 
-fn Entry.is_postdated(self, now: Moment) -> Bool {
-  @at is some(text) and notation.is_future(text, now)
-}
-
 pub data Fetched {
   readings: Readings = Map(),
-  unknown: Set<Text> = Set(),    // the names of the unknown fields, on any page
-  postdated: Set<Text> = Set(),  // the meters with a reading that's dated in the future
-  predated: Set<Text> = Set(),   // and those with one that's dated before 1971
+  unknown: Set<Text> = Set(),                // the names of the unknown fields, on any page
+  with_future_time: Set<Text> = Set(),       // the meters with a reading that's dated in the future
+  with_placeholder_time: Set<Text> = Set(),  // and those with one that's dated before 1971
 }
 
-spec fn is_predated(entry: Entry) -> Bool {
-  entry.moment() is some(at) and notation.is_placeholder(at)
+// Only claims use these three, to say what a time is without asking `notation.read_time`. They
+// aren't spec functions because `time.parse` can't take a proof's text.
+fn moment_of(entry: Entry) -> Moment? { time.parse(try entry.at) }
+
+fn has_future_time(entry: Entry, now: Moment) -> Bool {
+  if moment_of(entry) is some(at) { return at > now }
+  entry.at is some(text) and notation.has_future_year(text, now)
+}
+
+fn has_placeholder_time(entry: Entry) -> Bool {
+  moment_of(entry) is some(at) and notation.is_placeholder(at)
 }
 
 // The reading that was really taken from the meter, if the entry is one.
 spec fn taken(entry: Entry, now: Moment) -> Reading? {
-  at = try entry.moment()
+  at = try moment_of(entry)
   if entry.estimated == true or entry.is_blank() { return none }
   if at > now or notation.is_placeholder(at) { return none }
   Reading { at, count: try entry.dial() }
@@ -94,8 +101,8 @@ spec fn are_kept(entries: [Entry], fetched: Fetched, now: Moment) -> Bool {
       } else {
         entry.estimated == true
           or entry.is_blank()
-          or (entry.is_postdated(now) and fetched.postdated.has(entry.meter))
-          or (is_predated(entry) and fetched.predated.has(entry.meter))
+          or (has_future_time(entry, now) and fetched.with_future_time.has(entry.meter))
+          or (has_placeholder_time(entry) and fetched.with_placeholder_time.has(entry.meter))
       }
   }
 }
@@ -199,24 +206,15 @@ fn Fetched.add(edit self, entry: Entry, now: Moment) {
   edit readings = @readings.get_or_insert(entry.meter, [])
   if entry.estimated == true or entry.is_blank() { return }
 
-  // A Bikram Sambat year that's sent as a Gregorian one would pass for a reading after the period.
-  if entry.is_postdated(now) {
-    @postdated.add(entry.meter)
-    return
+  match entry.sent_time(now) {
+    :real(at) => {
+      count = entry.dial() else fail unreadable(entry, "kwh must be {notation.dial_rule}")
+      readings.push(Reading { at, count })
+    }
+    :future => @with_future_time.add(entry.meter)
+    :placeholder => @with_placeholder_time.add(entry.meter)
+    :unreadable => fail unreadable(entry, "at must be a time such as {notation.example_time}")
   }
-
-  at = entry.moment()
-    else fail unreadable(entry, "at must be a time such as 2026-10-01T07:00:00+05:45")
-  if notation.is_placeholder(at) {
-    @predated.add(entry.meter)
-    return
-  }
-
-  count = entry.dial() else fail unreadable(
-    entry,
-    "kwh must be from 0 to 999999999.999, with at most three decimal places",
-  )
-  readings.push(Reading { at, count })
 }
 
 fn unreadable(entry: Entry, rule: LogLine) -> error.Error {

@@ -40,7 +40,7 @@ test "a blank or an estimate isn't a reading" {
 
 test "a reading from the future is left out, and noted" {
   fetched = fetch([page_with(`"at": "2026-09-17T00:00:00Z", "kwh": 7`)])
-  expect has_no_reading(fetched) and fetched.postdated.keys() == ["h"]
+  expect has_no_reading(fetched) and fetched.with_future_time.keys() == ["h"]
 }
 
 test "the largest count is read to the watt-hour" {
@@ -142,12 +142,12 @@ test "every kind of entry is kept, ignored or refused, and only a reading is eve
   (at, kwh, estimated) = (each(SentTime.all), each(SentDial.all), each("false", "null", "true"))
   page = page_with("{at.member}{kwh.member}\"estimated\": {estimated}")
   if estimated == "true" or kwh is :null | :missing {
-    expect has_no_reading(fetch([page])) and fetch([page]).postdated.is_empty()
-    expect fetch([page]).predated.is_empty()
+    expect has_no_reading(fetch([page])) and fetch([page]).with_future_time.is_empty()
+    expect fetch([page]).with_placeholder_time.is_empty()
   } else if at is :future | :bikram_sambat {
-    expect has_no_reading(fetch([page])) and fetch([page]).postdated.keys() == ["h"]
+    expect has_no_reading(fetch([page])) and fetch([page]).with_future_time.keys() == ["h"]
   } else if at == :placeholder {
-    expect has_no_reading(fetch([page])) and fetch([page]).predated.keys() == ["h"]
+    expect has_no_reading(fetch([page])) and fetch([page]).with_placeholder_time.keys() == ["h"]
   } else if at == :past and kwh is :number | :quoted | :noisy {
     expect fetch([page]).readings.values() == [[Reading { at: day(4), count: 7500 }]]
   } else {

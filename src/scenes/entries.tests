@@ -1,6 +1,6 @@
 // What the servers may send, and what's refused.
 import server/scenarios { Behavior, Peers, checkpoint, set_peer_behavior }
-import ../testing/day_village { Day, at_both_ends, findings_of, lost_ten, only_loss }
+import ../testing/day_village { Day, at_both_ends, findings_of, from, lost_ten, noon, only_loss }
 import ../testing/fake_servers {
   Served, Servers, entry, expect_refusal, midnight_of, paged, with_servers,
 }
@@ -106,4 +106,16 @@ test "a blank's time can be any text, but not a number" {
     expect only_loss(run) == (:within_allowance, 5) and run.stderr == ""
     expect_refusal(with_blank_at("0").run(), 1, "can't get the billing server's readings")
   })
+}
+
+test "a bad dial or time is refused in the same terms, in a reading or a fitting" {
+  dial = "must be from 0 to 999999999.999, with at most three decimal places\n"
+  example = "such as 2026-10-01T07:00:00+05:45\n"
+  (day, message) = each(
+    (Day { billing: [entry("h", noon, "-1")] }, ", kwh {dial}"),
+    (Day { fittings: [("h", from(noon, "-1"))] }, ", a dial {dial}"),
+    (Day { billing: [entry("h", "noon", "1")] }, ", at must be a time {example}"),
+    (Day { fittings: [("h", from("noon"))] }, ", from and until must be times {example}"),
+  )
+  with_servers(() => expect_refusal(day.run(), 1, message))
 }
