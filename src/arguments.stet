@@ -1,7 +1,7 @@
 // Reads the period and the allowance as the user writes them.
 import time
 import ./losses { Allowance, Hundredths, Percent }
-import ./report { nepal_offset }
+import ./nepal
 import ./usage { Count, Kwh, Period }
 
 pub table Problem | message: LogLine {
@@ -25,7 +25,7 @@ pub fn period(from: Str, to: Str, now: Moment) -> Period {
 // A date stands for the midnight that begins it in Nepal.
 fn moment(text: Str) -> Moment? {
   date = time.Date.read(text) else return time.parse(text)
-  date.start_of_day() - 1m * nepal_offset
+  nepal.start_of_day(date)
 }
 
 // The unit is required, since a bare 10 could mean either.

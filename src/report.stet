@@ -1,15 +1,12 @@
 // Words an audit for the people who will walk the lines. Amounts are printed to the watt-hour, so
 // no rounding can narrow a range or hide why a section was flagged.
-import time
 import unicode
 import ./audit { Audit, Finding, Village }
 import ./losses { Allowance, Loss, Verdict }
 import ./meters { Meter }
+import ./nepal
 import ./skips { Skipped }
 import ./usage { Gap, Kwh, Period, Reading, Usage }
-
-// Nepal is 5:45 ahead of UTC all year.
-pub const nepal_offset: time.Offset = 345
 
 // Unless `lists_all_meters` is set, it lists only the meters that need attention.
 pub fn write(found: Audit, period: Period, allowance: Allowance, lists_all_meters: Bool) -> Text {
@@ -66,7 +63,7 @@ fn heading(period: Period, allowance: Allowance) -> Text {
     :fixed(amount) => "{kwh(amount)} kWh for each section"
   }
 
-  "From {nepal_time(period.start)} to {nepal_time(period.end)}\n"
+  "From {nepal.format(period.start)} to {nepal.format(period.end)}\n"
     + "The allowance is {allowed}. Amounts are in kWh.\n"
 }
 
@@ -77,8 +74,6 @@ fn skipped_line(skipped: Skipped) -> Text {
   // A table makes the ids safe to print, just as in the rows.
   unicode.format_table([["Skipped: {names.join(", ")}"]], [])
 }
-
-fn nepal_time(at: Moment) -> Text { time.Timestamp.of(at).format_with_offset(nepal_offset) }
 
 fn totals(village: Village) -> Text {
   rows: List<List<Text>> = [
@@ -211,7 +206,7 @@ fn fall_line(kind: Str, meter: Meter) -> Text? {
   line_under_table("{kind}{meter.id} read {dial_and_time(fall.from)}, and {dial_and_time(fall.to)}")
 }
 
-fn dial_and_time(reading: Reading) -> Text { "{kwh(reading.count)} at {nepal_time(reading.at)}" }
+fn dial_and_time(reading: Reading) -> Text { "{kwh(reading.count)} at {nepal.format(reading.at)}" }
 
 fn tabulate(header: List<Text>, rows: List<List<Text>>) -> Text {
   unicode.format_table([header] + rows, []).lines().map(line => "  {line}\n").join("")
