@@ -11,6 +11,7 @@ import web { Http }
 import ./arguments
 import ./audit { MeterIds, Readings, Records, Strays }
 import ./losses { Allowance }
+import ./meters { household_name }
 import ./report
 import ./servers { Server }
 import ./skips { Skipped, WrongSkips }
@@ -142,7 +143,7 @@ fn describe_strays(strays: Strays) -> Text {
 
 fn describe_meters(problem: Str, ids: MeterIds) -> Text? {
   if ids.is_empty() { return none }
-  names = ids.branches.map(id => "branch meter {id}") + ids.households.map(id => "household {id}")
+  names = ids.branches.map(id => "branch meter {id}") + ids.households.map(id => household_name(id))
   "{problem}: {names.join(", ")}"
 }
 

@@ -263,6 +263,9 @@ fn measure_part(own: [Reading], part: Period, period: Period) -> Usage {
 // A node's meter, or a household's in one section. Its stints are in order of time.
 pub data Meter { id: Text, stints: List<Stint>, usage: Usage }
 
+// How a report or a message names a household, whose id may be a branch meter's too.
+pub fn household_name(id: Str) -> Text { "household {id}" }
+
 // Whether a dial didn't move. Stuck meters are the ones that get replaced, so one is enough.
 pub fn Meter.is_still(self) -> Bool {
   @usage.most is :at_most(_) and @stints.any(stint => stint.usage.is_still())

@@ -3,7 +3,7 @@
 import unicode
 import ./audit { Audit, Finding, Village }
 import ./losses { Allowance, Loss, Verdict }
-import ./meters { Meter }
+import ./meters { Meter, household_name }
 import ./nepal
 import ./skips { Skipped }
 import ./usage { Gap, Kwh, Period, Reading, Usage }
@@ -24,38 +24,20 @@ pub fn write(found: Audit, period: Period, allowance: Allowance, lists_all_meter
 
     // The largest certain loss comes first. Sections with none stay in the order of the tree.
     in_order = findings.sorted_by(finding => -(certain_loss(finding.account.loss) else 0))
-    warnings = if verdict == :inspect { before_walking(in_order, found.findings) } else { "" }
-    blocks.push("{title(verdict)}\n{section_table(in_order)}{warnings}")
+    advice = if verdict == :inspect { before_walking_lines(in_order, found.findings) } else { "" }
+    blocks.push("{title(verdict)}\n{section_table(in_order)}{advice}")
   }
 
   rows = found.findings.flat_map(finding => meter_rows(finding, lists_all_meters))
   if not rows.is_empty() {
     caption = if lists_all_meters { "All meters" } else { "Meters to read or check" }
-    falls = found.findings.flat_map(fall_lines).join("")
-    blocks.push("{caption}\n{tabulate(["Section", "Meter", "Used", "Problem"], rows)}{falls}")
+    blocks.push("{caption}\n{meter_table(rows)}")
   }
 
   blocks.join("\n")
 }
 
-table title(verdict: Verdict) -> Str {
-  :inspect          => "Worth inspecting: the smallest possible loss is over the allowance"
-  :impossible       => "More drawn than supplied: check the meters and the wiring tree"
-  :unclear          => "Can't tell: the readings leave it open"
-  :within_allowance => "Within the allowance"
-}
-
-// A skipped meter has no row, since the user already knows that it's faulty.
-table problem(gap: Gap) -> Str? {
-  :never_read         => "no readings"
-  :not_read_before    => "no reading at or before the start"
-  :not_read_after     => "no reading at or after the end"
-  :only_read_during   => "read only during the period"
-  :contradictory(_)   => "readings go backward or disagree"
-  :not_read_at_change => "not read when fitted or removed"
-  :meter_out          => "no meter for part of the period"
-  :skipped            => none
-}
+// ## The heading and the totals
 
 fn heading(period: Period, allowance: Allowance) -> Text {
   allowed = match allowance {
@@ -84,6 +66,15 @@ fn totals(village: Village) -> Text {
   unicode.format_table(rows, [])
 }
 
+// ## The sections
+
+table title(verdict: Verdict) -> Str {
+  :inspect          => "Worth inspecting: the smallest possible loss is over the allowance"
+  :impossible       => "More drawn than supplied: check the meters and the wiring tree"
+  :unclear          => "Can't tell: the readings leave it open"
+  :within_allowance => "Within the allowance"
+}
+
 fn section_table(findings: [Finding]) -> Text {
   rows = findings.map(section_row)
   tabulate(["Section", "Lost", "Allowance", "Households", "Runs to"], rows)
@@ -100,21 +91,22 @@ fn section_row(finding: Finding) -> List<Text> {
   ]
 }
 
+// ## What to check before walking
+
 // What a stuck or slow meter didn't count looks like a loss in the section that it's subtracted
 // from.
-fn before_walking(flagged: [Finding], findings: [Finding]) -> Text {
+fn before_walking_lines(flagged: [Finding], findings: [Finding]) -> Text {
   overdrawn = overdrawn_sections(findings)
   flagged
     .map(finding => {
-      id = finding.supply.id
-      slow = slow_meters(finding, overdrawn)
-      warning(id, "dials, which didn't move", still_dials(finding))
-        + warning(id, "meters, which counted less than was drawn below them", slow)
+      (id, still, slow) = (finding.supply.id, still_dials(finding), slow_meters(finding, overdrawn))
+      before_walking_line(id, "dials, which didn't move", still)
+        + before_walking_line(id, "meters, which counted less than was drawn below them", slow)
     })
     .join("")
 }
 
-fn warning(section: Str, suspects: Str, names: [Text]) -> Text {
+fn before_walking_line(section: Str, suspects: Str, names: [Text]) -> Text {
   if names.is_empty() { return "" }
   line_under_table("Before walking {section}, check these {suspects}: {names.join(", ")}")
 }
@@ -140,7 +132,7 @@ fn still_dials(finding: Finding) -> List<Text> {
 
   branches = finding.branches.filter(meter => meter.is_still())
   households = finding.households.filter(meter => meter.is_still())
-  branches.map(meter => meter.id) + households.map(meter => "household {meter.id}")
+  branches.map(meter => meter.id) + households.map(meter => household_name(meter.id))
 }
 
 spec fn stood_still(meter: Meter) -> Bool {
@@ -176,37 +168,73 @@ fn slow_meters(finding: Finding, overdrawn: Set<Text>) -> List<Text> {
     .map(meter => meter.id)
 }
 
+// ## The meters
+
+// What a meter is to the section that it's listed in.
+type Role = supply | household
+
+// A row of the table of meters. The lines under the table are written from these too.
+data MeterRow { section: Text, role: Role, id: Text, usage: Usage, problem: Text? }
+
 // A branch meter is listed once, in the section that it supplies.
-fn meter_rows(finding: Finding, lists_all_meters: Bool) -> List<List<Text>> {
-  var rows = List<List<Text>>()
-  for at, meter in [finding.supply] + finding.households {
-    name = if at == 0 { "its own meter" } else { "household {meter.id}" }
-    used = usage_range(meter.usage)
-    match meter.usage.most {
-      :unknown(gap) => if problem(gap) is some(words) {
-        rows.push([finding.supply.id, name, used, words])
-      }
-      :at_most(_) if meter.is_still() =>
-        rows.push([finding.supply.id, name, used, "dial didn't move"])
-      :at_most(_) => if lists_all_meters { rows.push([finding.supply.id, name, used]) }
-    }
+fn meter_rows(finding: Finding, lists_all_meters: Bool) -> List<MeterRow> {
+  section = finding.supply.id
+  rows = [meter_row(section, :supply, finding.supply, lists_all_meters)]
+    + finding.households.map(meter => meter_row(section, :household, meter, lists_all_meters))
+  rows.filter_map(row => row)
+}
+
+fn meter_row(section: Str, role: Role, meter: Meter, lists_all_meters: Bool) -> MeterRow? {
+  problem: Text? = match meter.usage.most {
+    :unknown(gap) => gap_problem(gap) else return none
+    :at_most(_) if meter.is_still() => "dial didn't move"
+    :at_most(_) if lists_all_meters => none
+    :at_most(_) => return none
   }
 
-  rows
+  MeterRow { section, role, id: meter.id, usage: meter.usage, problem }
 }
 
-// One line for each of the section's rows whose readings go backward or disagree.
-fn fall_lines(finding: Finding) -> List<Text> {
-  own = fall_line("", finding.supply)
-  ([own] + finding.households.map(meter => fall_line("household ", meter))).filter_map(line => line)
+// A skipped meter has no row, since the user already knows that it's faulty.
+table gap_problem(gap: Gap) -> Str? {
+  :never_read         => "no readings"
+  :not_read_before    => "no reading at or before the start"
+  :not_read_after     => "no reading at or after the end"
+  :only_read_during   => "read only during the period"
+  :contradictory(_)   => "readings go backward or disagree"
+  :not_read_at_change => "not read when fitted or removed"
+  :meter_out          => "no meter for part of the period"
+  :skipped            => none
 }
 
-fn fall_line(kind: Str, meter: Meter) -> Text? {
-  :unknown(:contradictory(fall)) = meter.usage.most else return none
-  line_under_table("{kind}{meter.id} read {dial_and_time(fall.from)}, and {dial_and_time(fall.to)}")
+fn meter_table(rows: [MeterRow]) -> Text {
+  tabulate(["Section", "Meter", "Used", "Problem"], rows.map(row => row.cells()))
+    + rows.filter_map(row => row.fall_line()).join("")
+}
+
+fn MeterRow.name(self) -> Text {
+  match @role {
+    :supply => @id
+    :household => household_name(@id)
+  }
+}
+
+// A supply has its section's name, which is already in the first cell.
+fn MeterRow.cells(self) -> List<Text> {
+  name = if @role == :supply { "its own meter" } else { @name() }
+  var cells: List<Text> = [@section, name, usage_range(@usage)]
+  if @problem is some(words) { cells.push(words) }
+  cells
+}
+
+fn MeterRow.fall_line(self) -> Text? {
+  :unknown(:contradictory(fall)) = @usage.most else return none
+  line_under_table("{@name()} read {dial_and_time(fall.from)}, and {dial_and_time(fall.to)}")
 }
 
 fn dial_and_time(reading: Reading) -> Text { "{kwh(reading.count)} at {nepal.format(reading.at)}" }
+
+// ## Tables and amounts
 
 fn tabulate(header: List<Text>, rows: List<List<Text>>) -> Text {
   unicode.format_table([header] + rows, []).lines().map(line => "  {line}\n").join("")

@@ -1,4 +1,5 @@
 // The meters that the user knows to be faulty, and asks to leave out of one run.
+import ./meters { household_name }
 import ./wiring { Tree }
 
 // Their ids, in the order that they were first given.
@@ -10,7 +11,7 @@ pub fn Skipped.names(self) -> List<Text> {
   claim every id in @households { result.has("household {id}") }
   claim result.size == @branches.size + @households.size
 
-  @branches.keys() + @households.keys().map(id => "household {id}")
+  @branches.keys() + @households.keys().map(id => household_name(id))
 }
 
 pub type Mistake = plant(Text) | no_such_branch(Text) | no_such_household(Text)
