@@ -5,22 +5,18 @@ import ./losses {
   is_overdrawn_by_rule, is_true,
 }
 import ./meters {
-  Meter, Stint, adds_stints, counting, cover, is_explained, is_measured, is_node_meter, is_skipped,
-  is_unread, own_readings, part_covered,
+  Meter, Stint, adds_stints, counting, cover, is_measured, is_node_meter, is_skipped, is_unread,
+  own_readings, part_covered,
 }
 import ./proofs/groups { groups_hold_all }
+import ./records { Readings, Records, readings_of, sent_for }
 import ./sections { Section, branches_under, listed_meter, metered_ids }
 import ./skips { Skipped, can_skip }
+import ./strays { has_no_strays }
 import ./usage { Period, Reading, Usage, agree, allows, could_count, near }
 import ./wiring { Histories, Listing, Tree, is_tree_of, with_poles }
 
 part audit_rules, proofs/audit
-
-// Each meter's readings, by its id.
-pub type Readings = Map<Text, List<Reading>>
-
-// Branch meters and households are numbered by different people, so an id may be in both.
-pub data Records { tree: Tree, branches: Readings, households: Readings }
 
 pub data Finding { supply: Meter, branches: List<Meter>, households: List<Meter>, account: Account }
 
@@ -28,14 +24,6 @@ pub data Finding { supply: Meter, branches: List<Meter>, households: List<Meter>
 pub data Village { generated: Usage, least_used: Int, most_used: Int?, loss: Loss }
 
 pub data Audit { village: Village, findings: List<Finding>, skipped: Skipped }
-
-pub data MeterIds { branches: List<Text>, households: List<Text> }
-
-pub fn MeterIds.is_empty(self) -> Bool { @branches.is_empty() and @households.is_empty() }
-
-// Meters that have readings but no place in the tree, or none at the time of a reading. What they
-// used would look like a loss.
-pub data Strays { unlisted: MeterIds, unfitted: MeterIds }
 
 pub fn audit(records: Records, period: Period, allowance: Allowance, skipped: Skipped) -> Audit {
   // **No report from part of the data,** and no other reason to refuse one but a wrong id to skip.
@@ -105,20 +93,7 @@ pub fn audit(records: Records, period: Period, allowance: Allowance, skipped: Sk
 
   tree = records.tree
   skipped.check(tree)
-
-  // A skipped meter's readings are checked too.
-  strays = Strays {
-    unlisted: MeterIds {
-      branches: missing_from(tree.node_fittings, records.branches),
-      households: missing_from(tree.household_fittings, records.households),
-    },
-    unfitted: MeterIds {
-      branches: read_outside(tree.node_fittings, records.branches),
-      households: read_outside(tree.household_fittings, records.households),
-    },
-  }
-
-  if not strays.unlisted.is_empty() or not strays.unfitted.is_empty() { fail strays }
+  strays.check(records)  // A skipped meter's readings are checked too.
 
   stints = household_stints(records, period, skipped.households)
   joined = tree.without_meters(left_out(tree, period, skipped))
@@ -178,21 +153,6 @@ fn add_up(findings: [Finding]) -> Village {
     most_used: losses.most_used(used),
     loss: losses.subtract(generated, used),
   }
-}
-
-fn missing_from(histories: Histories, readings: Readings) -> List<Text> {
-  claim result.is_empty() == every id, _ in readings { histories.has(id) }
-
-  readings.keys().filter(id => not histories.has(id))
-}
-
-fn read_outside(histories: Histories, readings: Readings) -> List<Text> {
-  // **Each such meter is named,** and no other.
-  claim every id: Text { result.has(id) == is_read_outside(id, histories, readings) }
-
-  readings.keys().filter(id => {
-    histories.get(id) is some(history) and not meters.explains(history, readings[id])
-  })
 }
 
 // The branch meters whose nodes count as unmetered.
@@ -265,10 +225,4 @@ fn household_stints(records: Records, period: Period, skipped: Set<Text>) -> Lis
     if skipped.has(id) { return meters.skipped_stints(id, histories[id], period) }
     meters.stints(id, histories[id], sent_for(id, records.households), period)
   })
-}
-
-fn sent_for(id: Str, readings: Readings) -> [Reading] {
-  claim result == readings_of(id, readings)
-
-  if readings.get(id) is some(all) { all } else { [] }
 }

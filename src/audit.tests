@@ -1,3 +1,4 @@
+import ./strays { MeterIds, Strays }
 import ./testing/samples { day, days, reading }
 import ./testing/village_generator { Kind, Part, flow }
 import ./usage { Count }

@@ -84,30 +84,7 @@ spec fn are_grouped(households: [Meter]) -> Bool {
   }
 }
 
-spec fn is_read_outside(id: Str, histories: Histories, readings: Readings) -> Bool {
-  histories.get(id) is some(history)
-    and any reading in readings_of(id, readings) { not is_explained(reading, history.fittings) }
-}
-
-spec fn are_placed(readings: Readings, histories: Histories) -> Bool {
-  every id, _ in readings {
-    histories.has(id) and not is_read_outside(id, histories, readings)
-  }
-}
-
-// Whether every meter that a server has readings for is a meter of that kind in the tree, and shows
-// no use outside its fittings.
-spec fn has_no_strays(records: Records) -> Bool {
-  are_placed(records.branches, records.tree.node_fittings)
-    and are_placed(records.households, records.tree.household_fittings)
-}
-
 // ## What the readings say
-
-// A meter that its server has never heard of has no readings.
-pub spec fn readings_of(id: Str, readings: Readings) -> [Reading] {
-  if readings.get(id) is some(all) { all } else { [] }
-}
 
 // Whether each stint's range comes from its own readings, among those of one server.
 spec fn are_read_from(

@@ -9,12 +9,13 @@ import system
 import tasks
 import web { Http }
 import ./arguments
-import ./audit { MeterIds, Readings, Records, Strays }
+import ./audit
 import ./losses { Allowance }
-import ./meters { household_name }
+import ./records { Readings, Records }
 import ./report
 import ./servers { Server }
 import ./skips { Skipped, WrongSkips }
+import ./strays { Strays }
 import ./usage { Period }
 import ./wiring
 
@@ -132,21 +133,6 @@ fn warn_of_dates(when: Str, kind: Str, ids: Set<Text>) {
   Log.line(message_line("ignored readings dated {when}, of {kind}: {ids.keys().join(", ")}"))
 }
 
-fn describe_strays(strays: Strays) -> Text {
-  [
-    describe_meters("these have readings, but no meter in the wiring tree", strays.unlisted),
-    describe_meters("these have readings from outside their fittings", strays.unfitted),
-  ]
-    .filter_map(sentence => sentence)
-    .join("; ")
-}
-
-fn describe_meters(problem: Str, ids: MeterIds) -> Text? {
-  if ids.is_empty() { return none }
-  names = ids.branches.map(id => "branch meter {id}") + ids.households.map(id => household_name(id))
-  "{problem}: {names.join(", ")}"
-}
-
 fn run(
   period: Period,
   allowance: Allowance,
@@ -181,7 +167,7 @@ fn run(
   found = audit.audit(records, period, allowance, skipped) catch e {
     match e {
       WrongSkips(wrong) => fail Failure.bad_setting(wrong.message())
-      Strays(strays) => fail Failure.bad_wiring(describe_strays(strays))
+      Strays(strays) => fail Failure.bad_wiring(strays.message())
     }
   }
 

@@ -4,8 +4,8 @@ import json { Json, RawJson }
 import settings
 import time
 import web
-import ./audit { Readings, readings_of }
 import ./notation
+import ./records { Readings, readings_of }
 import ./responses { Sent }
 import ./usage { Count, Period, Reading }
 import ./wiring { Listing }
