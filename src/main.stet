@@ -5,19 +5,19 @@
 import cli
 import client
 import io
-import system
 import tasks
 import web { Http }
 import ./arguments
 import ./audit
 import ./losses { Allowance }
+import ./messages
 import ./records { Readings, Records }
 import ./report
-import ./servers { Server }
+import ./servers { Answers, Server }
 import ./skips { Skipped, WrongSkips }
 import ./strays { Strays }
 import ./usage { Period }
-import ./wiring
+import ./wiring { Listing, Tree }
 
 const name = "village-power"
 
@@ -52,12 +52,12 @@ spec fn came_from(server: Server, readings: Readings, period: Period, now: Momen
   }
 }
 
-spec fn were_warned_of(unknown: Set<Text>) -> Bool {
-  any warn_of_unknown(_, names) returned _ { identical(names, unknown) }
+spec fn unknown_fields_were_warned_of(names: Set<Text>) -> Bool {
+  any messages.warn_of_fields(_, warned) returned _ { identical(warned, names) }
 }
 
-spec fn dates_were_warned_of(meters: Set<Text>) -> Bool {
-  any warn_of_dates(_, _, ids) returned _ { identical(ids, meters) }
+spec fn ignored_dates_were_warned_of(meters: Set<Text>) -> Bool {
+  any messages.warn_of_dates(_, _, warned) returned _ { identical(warned, meters) }
 }
 
 fn fetch_records(period: Period, now: Moment) -> Records {
@@ -77,20 +77,32 @@ fn fetch_records(period: Period, now: Moment) -> Records {
 
   // **No records without the warnings** for all that was ignored in them.
   claim if succeeds {
-    not any Server.wiring(_) returned sent { not were_warned_of(sent.unknown) }
+    after Server.wiring(_) returned sent { unknown_fields_were_warned_of(sent.unknown) }
   }
 
   claim if succeeds {
-    not any Server.readings(_, _, _) returned fetched {
-      not were_warned_of(fetched.unknown)
-        or not dates_were_warned_of(fetched.with_future_time)
-        or not dates_were_warned_of(fetched.with_placeholder_time)
+    after Server.readings(_, _, _) returned fetched {
+      unknown_fields_were_warned_of(fetched.unknown)
+        and ignored_dates_were_warned_of(fetched.with_future_time)
+        and ignored_dates_were_warned_of(fetched.with_placeholder_time)
     }
   }
 
-  powerhouse = servers.powerhouse() catch e { fail Failure.bad_setting("{e}") }
-  billing = servers.billing() catch e { fail Failure.bad_setting("{e}") }
+  (powerhouse, billing) = find_servers()
+  answers = ask_servers(powerhouse, billing, period, now)
 
+  // These come first, since a misspelled field may be why the wiring is refused.
+  messages.warn_of_unknown_fields(answers)
+  tree = build_tree(answers.listing.value, now)
+  messages.warn_of_ignored_dates(answers)
+  Records { tree, branches: answers.branches.readings, households: answers.households.readings }
+}
+
+fn find_servers() -> (Server, Server) {
+  (servers.powerhouse(), servers.billing()) catch e { fail Failure.bad_setting("{e}") }
+}
+
+fn ask_servers(powerhouse: Server, billing: Server, period: Period, now: Moment) -> Answers {
   (listing, branches, households) = tasks.all(
     () => powerhouse.wiring() catch e {
       fail Failure.cannot_fetch("can't get the wiring tree: {e.operator_message()}")
@@ -102,35 +114,17 @@ fn fetch_records(period: Period, now: Moment) -> Records {
       fail Failure.cannot_fetch("can't get the billing server's readings: {e.operator_message()}")
     },
   )
+  Answers { listing, branches, households }
+}
 
-  // These come first, since a misspelled field may be why the wiring is refused.
-  warn_of_unknown("the wiring", listing.unknown)
-  warn_of_unknown("the powerhouse's readings", branches.unknown)
-  warn_of_unknown("the billing server's readings", households.unknown)
-
-  tree = wiring.build(listing.value, now) catch mistake {
+fn build_tree(listing: Listing, now: Moment) -> Tree {
+  wiring.build(listing, now) catch mistake {
     if mistake.is_unreadable() {
       fail Failure.cannot_fetch("can't get the wiring tree: {mistake.message()}")
     }
 
     fail Failure.bad_wiring("the wiring tree is wrong: {mistake.message()}")
   }
-
-  warn_of_dates("in the future", "branch meters", branches.with_future_time)
-  warn_of_dates("in the future", "households", households.with_future_time)
-  warn_of_dates("before 1971", "branch meters", branches.with_placeholder_time)
-  warn_of_dates("before 1971", "households", households.with_placeholder_time)
-  Records { tree, branches: branches.readings, households: households.readings }
-}
-
-fn warn_of_unknown(source: Str, names: Set<Text>) {
-  if names.is_empty() { return }
-  Log.line(message_line("ignored unknown fields, in {source}: {names.keys().sorted().join(", ")}"))
-}
-
-fn warn_of_dates(when: Str, kind: Str, ids: Set<Text>) {
-  if ids.is_empty() { return }
-  Log.line(message_line("ignored readings dated {when}, of {kind}: {ids.keys().join(", ")}"))
 }
 
 fn run(
@@ -174,9 +168,6 @@ fn run(
   Console.print(report.write(found, period, allowance, lists_all_meters).trim_suffix("\n"))
 }
 
-// Messages hold names from the servers, so control characters are escaped.
-fn message_line(message: Str) -> LogLine { "village-power: {system.unquoted_line(message)}" }
-
 fn main() -> u8 {
   options = cli.read<Options>(name) catch e { return cli.report(e) }
   now = Clock.now()
@@ -196,9 +187,9 @@ fn main() -> u8 {
   with Http = client.new_pool(quiet: true) {
     run(period, allowance, skipped, options.meters, now) catch failure {
       return match failure {
-        :cannot_fetch(message) => io.report(1, message_line(message))
-        :bad_setting(message) => io.report(2, message_line(message))
-        :bad_wiring(message) => io.report(3, message_line(message))
+        :cannot_fetch(message) => io.report(1, messages.line(message))
+        :bad_setting(message) => io.report(2, messages.line(message))
+        :bad_wiring(message) => io.report(3, messages.line(message))
       }
     }
   }

@@ -70,6 +70,9 @@ pub data Fetched {
   with_placeholder_time: Set<Text> = Set(),  // and those with one that's dated before 1971
 }
 
+// All that the two servers sent in one run.
+pub data Answers { listing: Sent<Listing>, branches: Fetched, households: Fetched }
+
 // Only claims use these three, to say what a time is without asking `notation.read_time`. They
 // aren't spec functions because `time.parse` can't take a proof's text.
 fn moment_of(entry: Entry) -> Moment? { time.parse(try entry.at) }
