@@ -91,48 +91,15 @@ pub fn audit(records: Records, period: Period, allowance: Allowance, skipped: Sk
     )
   }
 
-  tree = records.tree
-  skipped.check(tree)
+  skipped.check(records.tree)
   strays.check(records)  // A skipped meter's readings are checked too.
 
   stints = household_stints(records, period, skipped.households)
-  joined = tree.without_meters(left_out(tree, period, skipped))
-  prove every id in skipped.branches { left_out_of(tree, period, skipped).has(id) }
+  joined = records.tree.without_meters(left_out(records.tree, period, skipped))
   divided = sections.divide(joined, stints)
-  prove every section in divided {
-    are_read_at_home(section.stints, records, period, skipped.households)
-  } by {
-    prove every stint in section.stints { stints.has(stint) }
-  }
-
   findings = divided.map(section => examine(section, records, period, allowance))
+  proof findings_are_right(findings, divided, joined, stints, records, period, allowance, skipped)
 
-  prove every listing: Listing {
-    if is_tree_of(tree, listing) {
-      follow_wiring(findings, tree, as_audited(listing, tree, period, skipped), period)
-    }
-  } by {
-    findings_follow_wiring(
-      findings,
-      divided,
-      stints,
-      tree,
-      joined,
-      as_audited(listing, tree, period, skipped),
-      period,
-    )
-  }
-
-  prove every at, finding in findings { has_no_skipped_branch(finding, skipped) } by {
-    skipped_branches_are_unused(finding, divided[at], tree, joined, skipped)
-  }
-
-  prove every finding in findings { is_sound(finding, records, period, allowance, skipped) } by {
-    finding_is_sound(finding, records, period, allowance, skipped)
-  }
-
-  prove findings[0].supply.id == tree.nodes[0].id
-  prove findings[0].supply == node_meter(0, records, period)
   found = Audit { village: add_up(findings), findings, skipped }
   proof total_by_stint(found, divided, stints)
   proof total_is_sound(found, records, period, skipped)

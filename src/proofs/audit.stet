@@ -19,6 +19,92 @@ spec fn is_settled(finding: Finding, allowance: Allowance) -> Bool {
   } and drawn_from(finding).size <= 1 << 48
 }
 
+// ## The findings follow the wiring
+
+// This requires what the steps of `audit` claim, in the order that it takes them.
+proof fn findings_are_right(
+  findings: [Finding],
+  divided: [Section],
+  joined: Tree,
+  stints: [Stint],
+  records: Records,
+  period: Period,
+  allowance: Allowance,
+  skipped: Skipped,
+) {
+  require can_skip(skipped, records.tree)
+
+  require places(stints) == connections(records.tree, period)
+  require are_read_at_home(stints, records, period, skipped.households)
+
+  require joined.nodes.map(node => node.id) == records.tree.nodes.map(node => node.id)
+  require every node in joined.nodes {
+    not (node.is_metered and left_out_of(records.tree, period, skipped).has(node.id))
+  }
+
+  require divided.size > 0, divided[0].meter == 0
+  require is_permutation(divided.flat_map(section => section.stints), stints)
+  require every section in divided {
+    sections.is_complete(section, joined, stints) and sections.is_between_meters(section, joined)
+  }
+
+  require every listing: Listing {
+    if is_tree_of(records.tree, listing) {
+      audited = as_audited(listing, records.tree, period, skipped)
+      sections.follow_listing(divided, joined, stints, audited)
+    }
+  }
+
+  require findings.size == divided.size
+  require every at, finding in findings {
+    is_finding_for(finding, divided[at], records.tree)
+      and is_settled(finding, allowance)
+      and if are_read_at_home(divided[at].stints, records, period, skipped.households) {
+        uses_own_readings(finding, records, period, skipped)
+      }
+  }
+
+  claim findings[0].supply.id == records.tree.nodes[0].id
+  claim every section in divided {
+    are_read_at_home(section.stints, records, period, skipped.households)
+  }
+
+  claim every listing: Listing {
+    if is_tree_of(records.tree, listing) {
+      audited = as_audited(listing, records.tree, period, skipped)
+      follow_wiring(findings, records.tree, audited, period)
+    }
+  }
+
+  claim every finding in findings { has_no_skipped_branch(finding, skipped) }
+  claim every finding in findings { is_sound(finding, records, period, allowance, skipped) }
+
+  tree = records.tree
+  prove every id in skipped.branches { left_out_of(tree, period, skipped).has(id) }
+  prove every section in divided {
+    are_read_at_home(section.stints, records, period, skipped.households)
+  } by {
+    prove every stint in section.stints { stints.has(stint) }
+  }
+
+  prove every listing: Listing {
+    if is_tree_of(tree, listing) {
+      follow_wiring(findings, tree, as_audited(listing, tree, period, skipped), period)
+    }
+  } by {
+    audited = as_audited(listing, tree, period, skipped)
+    findings_follow_wiring(findings, divided, stints, tree, joined, audited, period)
+  }
+
+  prove every at, finding in findings { has_no_skipped_branch(finding, skipped) } by {
+    skipped_branches_are_unused(finding, divided[at], tree, joined, skipped)
+  }
+
+  prove every finding in findings { is_sound(finding, records, period, allowance, skipped) } by {
+    finding_is_sound(finding, records, period, allowance, skipped)
+  }
+}
+
 proof fn findings_follow_wiring(
   findings: [Finding],
   divided: [Section],
