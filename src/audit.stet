@@ -1,7 +1,7 @@
 // Puts the wiring and the readings together, and settles the account of each section.
 import ./fittings { Fitting }
 import ./losses {
-  Account, Allowance, Counted, Loss, allow_all, covers, has_no_idle_doubt, is_excessive,
+  Account, Allowance, Counted, Loss, allow_all, allows_loss, has_no_idle_doubt, is_excessive,
   is_overdrawn_by_rule, is_true,
 }
 import ./meters {
@@ -183,13 +183,13 @@ fn node_meter(at: Size, records: Records, period: Period) -> Meter {
   meters.of_node(id, history, sent_for(id, records.branches), period)
 }
 
-fn household_stints(records: Records, period: Period, skipped: Set<Text>) -> List<Stint> {
+fn household_stints(records: Records, period: Period, skipped_ids: Set<Text>) -> List<Stint> {
   claim places(result) == connections(records.tree, period)
-  claim are_read_at_home(result, records, period, skipped)
+  claim are_read_at_home(result, records, period, skipped_ids)
 
   histories = records.tree.household_fittings
   histories.keys().flat_map(id => {
-    if skipped.has(id) { return meters.skipped_stints(id, histories[id], period) }
+    if skipped_ids.has(id) { return meters.skipped_stints(id, histories[id], period) }
     meters.stints(id, histories[id], sent_for(id, records.households), period)
   })
 }

@@ -110,11 +110,11 @@ spec fn are_read_at_home(
   stints: [Stint],
   records: Records,
   period: Period,
-  skipped: Set<Text>,
+  skipped_ids: Set<Text>,
 ) -> Bool {
   every stint in stints {
     fittings = fittings_of(stint.id, records.tree.household_fittings)
-    if skipped.has(stint.id) {
+    if skipped_ids.has(stint.id) {
       is_skipped(stint, fittings, period)
     } else {
       is_measured(stint, fittings, readings_of(stint.id, records.households), period)
@@ -228,20 +228,20 @@ spec fn could_use(used: Int, own: [Reading], part: Period) -> Bool {
   if agree(nearby) { could_count(nearby, part, used) } else { used >= 0 }
 }
 
-// A faulty meter's readings and dials say nothing of what it should have counted.
+// A skipped meter's readings and dials say nothing of what it should have counted.
 spec fn could_all_use(
   amounts: Amounts,
   histories: Histories,
   readings: Readings,
   period: Period,
-  faulty: Set<Text>,
+  skipped_ids: Set<Text>,
 ) -> Bool {
   every id, history in histories {
     every fitting in history.fittings {
       if part_covered(fitting, period) is some(part) {
         own = own_readings(fitting, history.fittings, readings_of(id, readings))
         used = amount(Place { id, fitting }, amounts)
-        if faulty.has(id) { used >= 0 } else { could_use(used, own, part) }
+        if skipped_ids.has(id) { used >= 0 } else { could_use(used, own, part) }
       }
     }
   }
@@ -340,5 +340,5 @@ spec fn is_total_true(village: Village, generated: Int, used: Int) -> Bool {
   allows(village.generated, generated)
     and village.least_used <= used
     and (if village.most_used is some(most) { used <= most })
-    and covers(village.loss, generated - used)
+    and allows_loss(village.loss, generated - used)
 }

@@ -26,7 +26,7 @@ pub spec fn allow_all(usages: [Usage], amounts: [Int]) -> Bool {
   amounts.size == usages.size and every at, usage in usages { allows(usage, amounts[at]) }
 }
 
-pub spec fn covers(loss: Loss, lost: Int) -> Bool {
+pub spec fn allows_loss(loss: Loss, lost: Int) -> Bool {
   (if loss.least is some(least) { least <= lost }) and (if loss.most is some(most) { lost <= most })
 }
 
@@ -48,7 +48,7 @@ pub fn subtract(supplied: Usage, drawn: [Usage]) -> Loss {
   claim every real_supply: Int {
     every real: Counted {
       if allows(supplied, real_supply) and allow_all(drawn, real.amounts) {
-        covers(result, real_supply - real.amounts.sum())
+        allows_loss(result, real_supply - real.amounts.sum())
       }
     }
   }
@@ -115,7 +115,7 @@ pub data Account { loss: Loss, allowed: Energy, verdict: Verdict }
 
 // Whether the account is right about a line that was really supplied and really lost this much.
 pub spec fn is_true(account: Account, supplied: Int, lost: Int, allowance: Allowance) -> Bool {
-  covers(account.loss, lost) and match account.verdict {
+  allows_loss(account.loss, lost) and match account.verdict {
     :inspect => is_excessive(lost, supplied, allowance)
     :impossible => lost < 0
     :unclear => true

@@ -312,11 +312,12 @@ pub fn of_node(id: Str, history: History, readings: [Reading], period: Period) -
 
   found = stints(id, history, readings, period)
   counted = usage.sum(found.map(stint => stint.usage))
-  most: Limit = if covers(history, period) { counted.most } else { :unknown(:meter_out) }
+  has_no_gap = is_in_place_throughout(history, period)
+  most: Limit = if has_no_gap { counted.most } else { :unknown(:meter_out) }
   Meter { id, stints: found, usage: Usage { least: counted.least, most } }
 }
 
-fn covers(history: History, period: Period) -> Bool {
+fn is_in_place_throughout(history: History, period: Period) -> Bool {
   claim result == cover(history.fittings, period)
 
   var reached = period.start

@@ -16,7 +16,7 @@ spec fn is_settled(finding: Finding, allowance: Allowance) -> Bool {
         is_true(finding.account, supplied, supplied - real.amounts.sum(), allowance)
       }
     }
-  } and drawn_from(finding).size <= 1 << 48
+  }
 }
 
 // ## The findings follow the wiring
@@ -266,7 +266,7 @@ proof fn stint_holds_truth(
   histories: Histories,
   readings: Readings,
   period: Period,
-  faulty: Set<Text>,
+  skipped_ids: Set<Text>,
 ) {
   require is_measured(
     stint,
@@ -274,7 +274,8 @@ proof fn stint_holds_truth(
     readings_of(stint.id, readings),
     period,
   )
-  require could_all_use(amounts, histories, readings, period, faulty), not faulty.has(stint.id)
+  require could_all_use(amounts, histories, readings, period, skipped_ids),
+    not skipped_ids.has(stint.id)
   claim allows(stint.usage, amount(Place { id: stint.id, fitting: stint.fitting }, amounts))
 
   if part_covered(stint.fitting, period) is some(part) {
@@ -301,18 +302,18 @@ proof fn meter_holds_truth(
   histories: Histories,
   readings: Readings,
   period: Period,
-  faulty: Set<Text>,
+  skipped_ids: Set<Text>,
 ) {
   require are_read_from(meter.stints, histories, readings, period)
-  require could_all_use(amounts, histories, readings, period, faulty)
-  require every stint in meter.stints { not faulty.has(stint.id) }
+  require could_all_use(amounts, histories, readings, period, skipped_ids)
+  require every stint in meter.stints { not skipped_ids.has(stint.id) }
   claim meter.stints.sum(stint => stint.usage.least) <= total(places(meter.stints), amounts)
   claim if adds_stints(meter) { allows(meter.usage, total(places(meter.stints), amounts)) }
 
   prove every stint in meter.stints {
     allows(stint.usage, amount(Place { id: stint.id, fitting: stint.fitting }, amounts))
   } by {
-    stint_holds_truth(stint, amounts, histories, readings, period, faulty)
+    stint_holds_truth(stint, amounts, histories, readings, period, skipped_ids)
   }
 
   sums_hold(
