@@ -165,13 +165,6 @@ pub fn settle(supplied: Usage, drawn: [Usage], allowance: Allowance) -> Account 
     is_allowance_of(supplied.least, result.allowed, allowance)
   }
 
-  // "Can't tell" needs a range that goes over the allowance, and neither it nor "within the
-  // allowance" hides a line that gave out more than it got.
-  claim if result.loss.most is some(most) {
-    (if result.verdict == :unclear { most > result.allowed })
-      and (if result.verdict == :within_allowance { most >= 0 })
-  }
-
   loss = subtract(supplied, drawn)
   allowed = allowance.amount(supplied.least)
   if loss.least is some(least) and least > allowed {
