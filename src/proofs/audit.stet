@@ -251,6 +251,8 @@ proof fn unread_is_allowed_for(
   claim allows_for_unread(finding, records, period, skipped)
 
   unread_homes_have_no_limit(finding.households, records, period, skipped)
+
+  // Nor has an unread branch meter, or one that was out.
   prove every meter in finding.branches {
     if is_node_unread(meter, records, period) { meter.usage.most is :unknown(_) }
   } by {
@@ -474,9 +476,10 @@ proof fn finding_is_true(
     truth.households,
   )
 
-  // The real amounts are in the meters' ranges, and adding them in the finding's order gives the
-  // same total as in the listing's.
+  // The real amounts are in the meters' ranges.
   prove allow_all(drawn_from(finding), amounts)
+
+  // Adding them in the finding's order gives the same total as in the listing's.
   prove passed(meter, truth) - amounts.sum() == real_loss(meter, truth, tree, listing, period)
 }
 
