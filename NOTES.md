@@ -17,7 +17,6 @@
 - A reading that's ignored for its date may have any dial. `--from` and `--to` may be before 1971.
 - A household's own `node` has to be listed, even if each of its fittings names another.
 - Every reading that's sent is checked against its meter's fittings, however far it is from the period. Blanks, estimates and readings that are ignored for their dates aren't.
-- Redirects aren't followed.
 
 ### Warnings and refusals
 - The warnings of unknown fields come before any other message, once every response has been read, even if the run then stops. They're for `the wiring`, `the powerhouse's readings` and `the billing server's readings`, in that order, with each name once, sorted by code point. Blanks and estimates are covered too.
@@ -26,7 +25,6 @@
 - If some meters aren't listed and others were read outside their fittings, one message names them all.
 
 ### Ranges and verdicts
-- Each reading is taken as exact, so the allowance has to cover the meters' own error.
 - A fitting's range comes only from the readings in its part of the period, which includes the two ends, and the nearest beyond each end. So an older replacement does no harm even if it isn't in the wiring. Two of those readings disagree if they differ at the same moment.
 - A share is taken of what the section was supplied, which includes what it passed on to the next branches. The smallest loss is judged by the smallest supply, and the largest by the largest. The allowance that's shown is that of the largest supply under "Within the allowance", and of the smallest elsewhere.
 - The sections on the two sides of an unread branch meter are judged apart, even if they're certain to have lost too much between them. Only the village's total shows that.

@@ -1,15 +1,19 @@
 # Where Village Power Goes
-`village-power` compares a small hydro plant's output with its branch and household meters, and lists the line sections that lost more than the gaps between readings can explain.
+`village-power` tells a small hydro cooperative which stretches of its line are worth walking to look for lost power. It fetches the wiring and the branch meters' readings from the powerhouse's server, and the households' readings from the billing server. Then it lists the sections that lost more than the gaps between readings can explain.
 
-Meters are seldom read just as a period starts or ends, so each one's use is a range. The readings inside the period give the least, and the nearest ones outside give the most. A *section* is the line from one meter down to the next meters, and is named after the meter that supplies it. Its loss is what that meter counted, less its households and the next branch meters.
+A *section* is the line from one meter down to the next meters, and is named after the meter that supplies it. Its loss is what that meter counted, less what its households and the next branch meters did. Meters are seldom read just as a period starts or ends, so each amount is a range. The readings inside the period give the least, and the nearest ones outside give the most.
 
-## Running it
-This builds it, and runs it on the made-up village in demo/.
+## A first run
+You need `stet` and Python 3. From this folder, these commands build the program, serve the made-up village in demo/, and report on one quarter.
 
-    stet build
-    python3 -m http.server 8000 --bind 127.0.0.1 --directory demo    # in another terminal
-    export POWERHOUSE_URL=http://127.0.0.1:8000/powerhouse BILLING_URL=http://127.0.0.1:8000/billing
-    tmp/main --from 2026-07-01 --to 2026-10-01
+```sh
+stet build
+python3 -m http.server 8000 --bind 127.0.0.1 --directory demo >/dev/null 2>&1 &
+sleep 1
+export POWERHOUSE_URL=http://127.0.0.1:8000/powerhouse BILLING_URL=http://127.0.0.1:8000/billing
+tmp/main --from 2026-07-01 --to 2026-10-01
+kill $!
+```
 
 ```text
 From 2026-07-01T00:00:00+05:45 to 2026-10-01T00:00:00+05:45
@@ -36,34 +40,53 @@ Meters to read or check
   upper-ward  household H-04  unknown  no reading at or after the end
 ```
 
-| Option | Meaning |
-|-|-|
-| `--from`, `--to` | The period, which has to be over. Each is a time such as `2026-10-01T07:00:00+05:45`, or a Gregorian date, which means the midnight that begins that day in Nepal. |
-| `--allowance` | What each section may lose: a share of what it was supplied, such as `7.5%`, or an amount, such as `50kWh`. The default is `10%`. |
-| `--meters` | Lists every meter's range. |
-| `--skip-branch ID`, `--skip-household ID` | [Leaves out a meter](#skipping-a-faulty-meter) that you know is faulty. Each may be given many times. |
+The bazaar section lost at least 483 kWh, where 96.3 was allowed, so that's the line to walk. The upper ward can't be judged until household H-04 is read.
 
-A dial *didn't move* if its meter has an upper limit, and its range, or that of any one of its [fittings](#recording-changes), is exactly 0. The readings can't tell a stuck meter, or a number that was carried forward, from an empty house. So the dial is taken at its word, and is listed under "Meters to read or check". Each flagged section that subtracts one also gets a line under "Worth inspecting":
+## Reading the report
+Each section gets one of four verdicts, by comparing its range of losses with the *allowance*, which is how much a sound line may lose.
+
+| Verdict | What it means | What to do |
+|-|-|-|
+| Worth inspecting | Even its smallest possible loss is over the allowance. Such a section is *flagged*. | Check any meters that a "Before walking" line names, and then walk it. |
+| More drawn than supplied | Even its largest possible loss is below zero. | Check its meters and the wiring, since one of them is wrong. |
+| Can't tell | The readings leave it open whether it lost too much. | Read the meters that are listed. A longer period, or one that begins and ends near a round of readings, also leaves less in doubt. |
+| Within the allowance | Even its largest possible loss isn't over the allowance. | Nothing is needed. |
+
+"Meters to read or check" lists each meter that has a problem, such as a missing reading. Three kinds of faulty meter can also get a line under a table.
+
+**A dial that didn't move** may be stuck, or its house may be empty. It's that of a meter that has an upper limit, and whose range is exactly 0, as a whole or in any one of its [fittings](#recording-changes). The dial is taken at its word, but it's listed among the meters, and each flagged section that subtracts it names it:
 
     Before walking bazaar, check these dials, which didn't move: school-lane, household H-02
 
-Billing has to send an unread meter as a blank or an estimate, and a dial that stood still for only part of its time in the period isn't noticed.
-
-A branch meter that runs slow also looks like a loss in the section above it. If its own section is under "More drawn than supplied", the flagged one above keeps its verdict, and names it, unless the line on dials already has:
+**A branch meter that runs slow** looks like a loss in the section above it. That section stays flagged, and names the meter, unless the line on dials already has:
 
     Before walking plant, check these meters, which counted less than was drawn below them: bazaar
 
-A meter whose `readings go backward or disagree` could have counted any amount. A line under the table of meters names the first two readings where its dial falls:
+A slow branch meter is named only if its own section is under "More drawn than supplied". [Skipping](#skipping-a-faulty-meter) an unread meter below it may get it named.
+
+**A meter whose readings go backward or disagree** could have counted any amount. A line under the table of meters names the first two readings where its dial falls:
 
     household H-02 read 410 at 2026-08-03T09:00:00+05:45, and 41 at 2026-09-02T09:30:00+05:45
 
-A longer period, or one that begins and ends near a round of readings, leaves less in doubt.
+## Running it on your village
+To install the program, build it with `stet release -o out/village-power` and copy all of out/. Set `POWERHOUSE_URL` and `BILLING_URL` to your [two servers](#what-the-servers-send). If one needs a bearer token, set `POWERHOUSE_TOKEN` or `BILLING_TOKEN`. A token is only sent over https, or to the same machine.
 
-Each call is tried up to three times, for a minute each. Over https, the handshake can take only 25 seconds of that minute, since Stet's TLS library waits no longer.
+| Option | Meaning |
+|-|-|
+| `--from`, `--to` | These give the period, which has to be over. Each is a time such as `2026-10-01T07:00:00+05:45`, or a Gregorian date, which means the midnight that begins that day in Nepal. |
+| `--allowance` | This is a share of what a section was supplied, such as `7.5%`, or an amount, such as `50kWh`. The default is `10%`. |
+| `--meters` | This lists every meter's range. |
+| `--skip-branch ID`, `--skip-household ID` | These [leave out a meter](#skipping-a-faulty-meter) that you know is faulty. Each may be given many times. |
 
-If a server needs a bearer token, set `POWERHOUSE_TOKEN` or `BILLING_TOKEN`. A token is only sent over https, or to the same machine. To install the program, build it with `stet release -o out/village-power` and copy all of out/.
+The report goes to standard output, and warnings and errors go to standard error.
 
-It exits with 0 after a report, whether or not a section is flagged. With no report, it exits with 1 if a server can't be reached or understood, 2 for a wrong option or setting, and 3 if the wiring isn't a tree, has wrong fittings, or leaves out a meter or a fitting that has readings. If the report can't be written, as on a full disk, it exits with 101.
+| Exit code | Meaning |
+|-|-|
+| 0 | There's a report, whether or not a section is flagged. |
+| 1 | A server can't be reached or understood. |
+| 2 | An option or a setting is wrong. |
+| 3 | The wiring isn't a tree, has wrong fittings, or leaves out a meter or a fitting that has readings. |
+| 101 | The report can't be written, as on a full disk. |
 
 ## Skipping a faulty meter
 A skipped meter's readings and dials aren't used, in any of its fittings. It has no row among the meters, even with `--meters`, and is in no "Before walking" line. The report's third line names what was skipped, with branch meters first, in the order given:
@@ -82,17 +105,18 @@ The powerhouse answers `GET /wiring`. The plant is the one node with no parent, 
 {"nodes": [{"id": "plant", "metered": true}, {"id": "bridge", "parent": "plant"}],
  "households": [{"id": "mill", "node": "bridge"}]}
 ```
-Both servers answer `GET /readings?from=TIME&to=TIME`, with each meter's readings in the period, which includes its two ends, and the nearest beyond each end. They may send more, in any order. `meter` is a node's id at the powerhouse, and a household's at the billing server.
+Both servers answer `GET /readings?from=TIME&to=TIME`, with each meter's readings in the period, which includes its two ends. A server should also send the nearest real reading beyond each end, and not stop at an estimate. It may send more, in any order.
 ```json
 {"readings": [{"meter": "mill", "at": "2026-06-29T10:00:00+05:45", "kwh": 9020.5}], "next": "page-2"}
 ```
-`kwh` is what the dial shows, with up to nine digits and three decimal places. One that's within 0.000001 of a whole watt-hour, such as 1050.0000000000002, counts as that watt-hour. A reading with no `kwh`, or with `"estimated": true`, is ignored. `"estimated": null` means that it isn't an estimate. While a page has a `next` that isn't null or `""`, the command asks again with `&cursor=` and that value. Each response can be up to 16 MiB, and each server can send up to 10,000 pages.
+`meter` is a node's id at the powerhouse, and a household's at the billing server. `kwh` is what the dial shows. One that's within 0.000001 of a whole watt-hour, such as 1050.0000000000002, counts as that watt-hour. While a page has a `next` that isn't null or `""`, the command asks again with `&cursor=` and that value.
 
-A reading that's dated in the future, or before 1971-01-01T00:00:00Z as by a clock that was reset, is ignored, and a warning on standard error names its meter. Any other wrong date is believed, and so is a missed reading that's sent as 0. Either can get a sound line flagged.
+Three things are ignored.
+- **Blanks and estimates** aren't readings. A blank has a missing or null `kwh`, and an estimate has `"estimated": true`, where a null means that it isn't one. Either still has to name a listed meter, and its time has to be text or null.
+- **A reading with an impossible date** gets a warning that names its meter. That's a date in the future, or one before 1971-01-01T00:00:00Z, as from a clock that was reset.
+- **A field that isn't described here** may be a misspelling that changes the report. So the wiring and each server's readings get a warning that names their unknown fields, though not what's inside them:
 
-A field that isn't described here is ignored, but it may be a misspelling that changes the report. So the wiring and each server's readings get a line on standard error that names their unknown fields, though not what's inside them:
-
-    village-power: ignored unknown fields, in the wiring: fitting, phone
+      village-power: ignored unknown fields, in the wiring: fitting, phone
 
 ## Recording changes
 In the wiring, a household or a metered node may list `fittings`, in any order. Each is one meter in one place. A missing, null or empty list means one fitting for all time.
@@ -121,36 +145,38 @@ Any field may be missing or null. With no `from` the meter was always there, and
 - **Sections.** Each of a household's fittings is subtracted from the nearest meter upstream of that fitting's node. In each section where it has a fitting that counts, the household is counted once, and is one meter made of those fittings. With none, it's in no count and no row. The village's totals take in all of its fittings.
 - **Wrong fittings** exit with 3 and name the household or node, whatever the period. They are fittings that overlap by more than an instant, an `until` that isn't after its `from`, a time in the future (which is probably Bikram Sambat) or before 1971 (a placeholder), a `first_kwh` with no `from` or a `last_kwh` with no `until`, a `node` that isn't listed, any `node` in a node's fitting, and any fitting on an unmetered node.
 
-## What's proved, and what's tested
-The proofs suppose that the wiring, its dates and the readings are exact and right, and that a meter only counts up. A stuck dial, a number that billing carries forward, or a household that's listed in the wrong place can still get a sound line flagged. Nothing is supposed of a skipped meter's readings or dials.
+## Limits
+**The program believes what it's sent,** so each of these can get a sound line flagged.
+- Each reading is taken as exact, so the allowance has to cover the meters' own error.
+- A number that billing carries forward counts as a reading, and so does a missed reading that's sent as 0. Billing has to send an unread meter as a blank or an estimate.
+- A dial that stood still for only part of its time in the period isn't noticed.
+- A wrong date is believed if it's between 1971 and now, and so is a household that's listed in the wrong place.
 
-These rules are proved, from the servers' decoded responses to the figures and verdicts that the report is written from. Decoding the responses and printing the report are only tested.
-- **No report is made from part of the pages.** Each server's pages are followed to the last one, and no further than that or 10,000. If one can't be fetched, there's no report.
-- **No reading is lost or made up.** Each is kept under its own meter, except for blanks, estimates and those dated after the run began or before 1971. The wiring and the branch readings come from the powerhouse, and the households' readings from billing.
-- **Nothing that's noted for a warning is forgotten.** Each meter with a reading that's ignored for its date is noted, and so are the unknown fields that were found in each response. There's no report unless all of those were passed on to be warned of. Finding the fields and writing the warnings are only tested.
-- **The wiring is used as it was sent,** with each node, household and fitting once, in its listed place. It's refused if it isn't a tree under a metered plant, or if a meter's fittings overlap.
-- **A stray reading stops the run.** That's when a server names a meter that isn't in the wiring, even in a blank, or sends a reading from outside the meter's fittings, unless that just repeats the `last_kwh` before it or the `first_kwh` after it. The run also stops if an id to skip is the plant's, or isn't a meter of that kind.
-- **A branch meter is left out exactly when it's skipped, or wasn't there in the period.** The plant's never is. Leaving one out doesn't change the village's totals. In the rules below, its node counts as unmetered.
-- **A fitting's range holds what it really counted.** The range comes from its own dials and readings: those in its part of the period, and the nearest on each side. If they go backward or disagree, the range is any amount, and the two that are blamed are among them. That those are the first two is only tested. A range with an upper limit is no wider than it has to be.
-- **A meter's range is the sum of its fittings' ranges.** Only the wiring's dates decide which fittings count. A branch meter or the plant's has no upper limit unless it was there for the whole period.
-- **An unread meter never counts as zero.** A fitting has no upper limit unless it was read at or beyond both ends of its part of the period. A skipped household has none either. A section that subtracts one of those is never flagged.
-- **What a household used is subtracted exactly once,** from the nearest meter upstream of where it was at the time. Each branch meter is subtracted once too, from the nearest one above it. The plant's meter and each branch meter supply one section, which subtracts nothing else.
-- **A section is flagged exactly when its smallest possible loss exceeds the allowance.** That loss is the least that its meter counted, less the most that the meters below it did. Whatever happened between the readings, what it really lost lies in its range, a flagged section really lost more than the allowance, and one that's "within the allowance" didn't.
-- **"More drawn than supplied"** is said exactly when even a section's largest possible loss is below zero.
-- **"Can't tell"** is only said of a section whose own meter has no upper limit, or whose largest possible loss is over the allowance.
-- **The village's loss** is what the plant generated, less what every household used. All three ranges hold the real amounts.
-- **A section's dials to check** are all those that it subtracts and that didn't move, and no others.
-- **A section's slow meters to check** are all the branch meters that it subtracts and whose own sections are under "More drawn than supplied", apart from those dials, and no others.
-- **The names for the "Skipped" line** include every skipped meter.
+**The servers have to keep within these limits.**
+- A dial can have up to nine digits and three decimal places.
+- Each response can be up to 16 MiB, and each server can send up to 10,000 pages. Redirects aren't followed.
+- Each call is tried up to three times, for a minute each. Over https, the handshake can take only 25 seconds of that minute, since Stet's TLS library waits no longer.
+- A 429, 502, 503 or 504 is tried again, but a 408 or a 500 isn't. A server that's busy on very many pages stops being tried again.
 
-The claims about the findings are on `audit` in src/audit.stet, in terms that src/audit_rules.stet defines. Those about which fitting a reading belongs to are in src/meters.stet. Those about the dials and meters to check are on `still_dials`, `slow_meters` and `overdrawn_sections` in src/report.stet, and those about the skipped names are in src/skips.stet.
+A network of 50,000 households and 1.5 million readings takes one or two seconds of the program's own time, and about 110 MB. With 100,000 fittings it takes about 155 MB.
 
-These are only tested:
-- That the printed report has each section once, in order, under its own verdict and with its own range. The same goes for the meters, their problems, the "Before walking" and "Skipped" lines, the lines on readings that go backward, and the totals. Generated findings are printed and read back. Generated villages, whose real leaks are known, are also run from fake servers to the printed report, and compared with a slow model. In some of them, meters come and go, run slow or are skipped, and households move.
-- That good responses do lead to a report, as when one fitting begins just as another ends, and that a fitting dated in the future or before 1971 is refused.
-- Which problem a meter with no upper limit is given, and every exit code and message.
-- Reading the options and the JSON, including which entries are blank or dated in the future or before 1971, which moment a time stands for and which watt-hour a dial counts as, and the calls themselves: each server's address and token, the dates and the cursor that are sent, retries, timeouts and redirects. The fake servers fail in many ways. The built program is also run against an https server whose handshake is up to 21 seconds late, or whose certificate isn't trusted.
-- That a run ends without a panic, which the proofs take for granted. Wiring with loops is tried, in every arrangement of a plant and three other nodes.
-- The built program, over real sockets, with 50,000 households and 1.5 million readings. That takes about a second of its own time, and 100 MB, even with floating-point noise in every dial. It's also run with every branch meter skipped, with 10,000 households skipped, with every household moved, with tens of thousands of slow meters, falling dials, placeholder dates and unknown fields, and with 100,000 fittings of one, which takes as long, and 155 MB.
+## What's proved, and what's only tested
+Stet's compiler proves the rules below for every input, from the servers' decoded responses to the figures and verdicts that the report is written from. The proofs suppose that the wiring, its dates and the readings are right, apart from a skipped meter's, and that a meter only counts up.
 
-Sums are checked for overflow as it runs.
+- **The verdicts are right.** A section is flagged exactly when its smallest possible loss exceeds the allowance, and is under "More drawn than supplied" exactly when its largest is below zero. Whatever happened between the readings, a flagged section really lost too much, and one that's within the allowance didn't. "Can't tell" is only said if its largest possible loss is too much, or its own meter has no upper limit.
+- **The ranges hold the real amounts,** for each meter, each section and the village's totals. A meter's range adds up those of its fittings, and each of those comes from its own readings. A fitting's range that has an upper limit is no wider than they require.
+- **An unread meter never counts as zero.** A section is never flagged if it subtracts a skipped household, a meter that wasn't read at or beyond both ends of its time, or a branch meter that was out for part of the period.
+- **Everything is subtracted exactly once,** from the nearest meter upstream of where the wiring says that it was at the time. A branch meter is left out exactly when it's skipped or wasn't there, and that never changes the village's totals.
+- **No report is made from part of the data.** Every page is fetched from its own server, no reading is made up, and none is lost apart from those that are ignored. The run stops if a page can't be fetched, if the wiring isn't a tree or has fittings that overlap, if a meter isn't listed or shows use outside its fittings, or if an id to skip is wrong.
+- **Nothing doubtful is forgotten.** A section's lists of still dials and slow meters have all that they should and no others, and the list for the "Skipped" line has every skipped meter. The unknown fields that were found, and the meters with an ignored date, are all passed on for a warning.
+
+The rest is only tested.
+- **Reading the options and the JSON is only tested.** That includes finding unknown fields, which entries are blanks or have an ignored date, and which moment and watt-hour a reading stands for.
+- **Printing is only tested,** for the report, the warnings, the messages and the exit codes. So are the problem that a meter is given, and which two readings are named where a dial falls. Generated villages, whose real leaks are known, are run from fake servers to the printed report and compared with slow models.
+- **The calls are only tested,** with their addresses, tokens, retries and time limits. The fake servers fail in many ways, and the built program is run over real sockets, on the large network above and against a slow https server.
+- **That good responses lead to a report is only tested,** and so is that a run doesn't panic, which the proofs take for granted. Sums are checked for overflow as it runs.
+
+## Working on it
+`stet prove` checks the proofs, and `stet test --scripts` runs the tests. NOTES.md has the rules that must always hold, and the finer ones that this page leaves out.
+
+Start at `run` in src/main.stet, which fetches the records, audits them and writes the report. The main claims are on `audit` in src/audit.stet, in terms that src/audit_rules.stet defines. Each module's tests are beside it, and those of the whole command are in src/scenes, by subject. src/testing has their fake servers, village generators and slow models, and the scripts in test/ run the built program.
